@@ -1,0 +1,3 @@
+# Support threads that hide secrets
+
+An HTTP support service that masks the passwords which customers paste into their messages.

@@ -1,0 +1,35 @@
+// Signing up and logging in.
+import server/http { Anyone, NoLimit, Request, Response, SignedIn }
+import server/members
+import server/saved_state { Tx }
+import server/verbs { Verbs }
+import ./state { database, Person }
+
+pub fn add_routes(edit router: http.Router<Text>) {
+  router.write("POST /logout", log_out)
+
+  // These hash a password, so they get a longer time limit.
+  router.with(members.slow, group => {
+    group.write("POST /join", join)
+    group.write("POST /login", log_in)
+  })
+}
+
+// The member that a signed-in route's change is made for.
+pub fn acting_person(tx: Tx) -> Person {
+  member = tx.members.get(tx.user_id) else panic("members are never removed")
+  Person { id: tx.user_id, name: member.name }
+}
+
+// server/members limits how often these two are called.
+fn join(_: Anyone<NoLimit>, request: Request) -> Response {
+  members.sign_up_by_name(request, database)
+}
+
+fn log_in(_: Anyone<NoLimit>, request: Request) -> Response {
+  members.log_in_by_name(request, database)
+}
+
+fn log_out(caller: SignedIn<Text>, request: Request) -> Response {
+  members.log_out(request, caller, database)
+}
