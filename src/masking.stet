@@ -1,0 +1,252 @@
+// Replaces known secrets with placeholders. A case's secrets are a list that only grows, and a
+// secret's number is its position there, counting from 1.
+import server/store
+
+// Anything shorter would be masked inside most words.
+pub const min_secret_size = 3
+
+pub type SecretText = Text where it.size >= min_secret_size, "must have at least 3 bytes"
+
+pub const placeholder_start = "[hidden-"
+
+pub fn placeholder(number: Int) -> Text { "{placeholder_start}{number}]" }
+
+// The bytes that one placeholder stands for.
+data Span { start: Size, end: Size, number: Size }
+
+// What someone wrote, and where its secrets are. No function gives the original back, so other
+// modules can only show it masked.
+pub type Masked { original: Text, spans: List<Span> }
+  claim are_in_order(@spans)
+  claim every span in @spans { span.start < span.end <= @original.size }
+
+pub Masked is store.Row
+
+// Secrets can overlap, so spans can too, but none is inside another.
+spec fn are_in_order(spans: [Span]) -> Bool {
+  every i in 1..spans.size {
+    spans[i - 1].start < spans[i].start and spans[i - 1].end < spans[i].end
+  }
+}
+
+spec fn is_at(text: [u8], secrets: [SecretText], index: Int, at: Int) -> Bool {
+  0 <= index < secrets.size and appears_at(text, secrets[index].bytes, at)
+}
+
+spec fn covers(spans: [Span], start: Int, end: Int) -> Bool {
+  any span in spans { span.start <= start and end <= span.end }
+}
+
+// Every occurrence of every secret is wholly under a placeholder.
+spec fn hides_all(text: [u8], spans: [Span], secrets: [SecretText]) -> Bool {
+  every index in 0..secrets.size {
+    every at in 0..text.size {
+      if is_at(text, secrets, index, at) { covers(spans, at, at + secrets[index].size) }
+    }
+  }
+}
+
+// A placeholder stands for exactly the secret that has its number.
+spec fn hides_only(text: [u8], spans: [Span], secrets: [SecretText]) -> Bool {
+  every span in spans {
+    is_at(text, secrets, span.number - 1, span.start)
+      and span.end == span.start + secrets[span.number - 1].size
+  }
+}
+
+pub spec fn Masked.is_masked_with(self, secrets: [SecretText]) -> Bool {
+  hides_all(@original.bytes, @spans, secrets) and hides_only(@original.bytes, @spans, secrets)
+}
+
+pub fn Masked.new(text: Str, secrets: [SecretText]) -> Masked {
+  claim result.original == text and result.is_masked_with(secrets)
+
+  Masked { original: text, spans: find_spans(text.bytes, secrets) }
+}
+
+// Masks the text again, now that the case has `secrets`, of which the first `known` were masked
+// already. Returns none if the new ones aren't in it.
+pub fn Masked.with_new_secrets(self, secrets: [SecretText], known: Size) -> Masked? {
+  require known <= secrets.size
+  claim if result is some(masked) {
+    masked.original == @original and masked.is_masked_with(secrets)
+  }
+
+  claim if result is none and @is_masked_with(secrets[..known]) { @is_masked_with(secrets) }
+
+  if not secrets[known..].any(secret => @original.bytes.contains(secret.bytes)) { return none }
+  Masked(@original, secrets)
+}
+
+// The text with a placeholder for each secret.
+pub fn Masked.shown(self) -> Text {
+  claim result.bytes == rendered(@original.bytes, @spans) + @original.bytes[end_of(@spans)..]
+
+  var shown = "", done: Size = 0
+  for i, span in @spans {
+    invariant done == end_of(@spans[..i]) and shown.bytes == rendered(@original.bytes, @spans[..i])
+
+    if done < span.start { shown.add(@original[done..span.start]) }
+    shown.add(placeholder(span.number))
+    done = span.end
+  }
+
+  shown.add(@original[done..])
+  shown
+}
+
+spec fn end_of(spans: [Span]) -> Int { spans.last()?.end else 0 }
+
+// What's shown up to the end of the last span.
+spec fn rendered(text: [u8], spans: [Span]) -> [u8] {
+  last = spans.last() else return []
+  earlier = spans[..spans.size - 1]
+  gap = if end_of(earlier) < last.start <= text.size {
+    text[end_of(earlier)..last.start]
+  } else {
+    []
+  }
+
+  rendered(text, earlier) + gap + placeholder_start.bytes + signed_decimal(last.number) + "]".bytes
+}
+
+// The harm that must never happen: whatever is under the placeholders, a reader sees the same.
+pub proof fn hidden_bytes_make_no_difference(a: Masked, b: Masked) {
+  require a.spans == b.spans and differ_only_under(a.spans, a.original.bytes, b.original.bytes)
+  claim if a.shown() returns first and b.shown() returns second { first == second }
+
+  rendered_alike(a.spans, a.spans.size, a.original.bytes, b.original.bytes)
+  nothing_is_covered_after(a.spans, a.spans.size)
+  prove every at in end_of(a.spans)..a.original.size { not covers(a.spans, at, at + 1) }
+  prove a.original.bytes[end_of(a.spans)..] == b.original.bytes[end_of(a.spans)..]
+}
+
+spec fn differ_only_under(spans: [Span], a: [u8], b: [u8]) -> Bool {
+  a.size == b.size and every at in 0..a.size { a[at] == b[at] or covers(spans, at, at + 1) }
+}
+
+proof fn nothing_is_covered_after(spans: [Span], count: Int) {
+  require are_in_order(spans) and 0 <= count <= spans.size
+  claim every i in 0..count { spans[i].end <= end_of(spans[..count]) }
+
+  if count > 0 { nothing_is_covered_after(spans, count - 1) }
+}
+
+proof fn nothing_is_covered_before(spans: [Span], first: Int) {
+  require are_in_order(spans) and 0 <= first < spans.size
+  claim every i in first..spans.size { spans[first].start <= spans[i].start }
+  decreases spans.size - first
+
+  if first + 1 < spans.size { nothing_is_covered_before(spans, first + 1) }
+}
+
+proof fn rendered_alike(spans: [Span], count: Int, a: [u8], b: [u8]) {
+  require are_in_order(spans) and 0 <= count <= spans.size and differ_only_under(spans, a, b)
+  claim rendered(a, spans[..count]) == rendered(b, spans[..count])
+
+  if count > 0 {
+    rendered_alike(spans, count - 1, a, b)
+    nothing_is_covered_after(spans, count - 1)
+    nothing_is_covered_before(spans, count - 1)
+    (from, to) = (end_of(spans[..count - 1]), spans[count - 1].start)
+    prove every at in from..to { not covers(spans, at, at + 1) }
+    prove if from < to <= a.size { a[from..to] == b[from..to] }
+  }
+}
+
+fn find_spans(text: [u8], secrets: [SecretText]) -> List<Span> {
+  claim hides_all(text, result, secrets) and hides_only(text, result, secrets)
+  claim are_in_order(result)
+
+  longest = longest_secrets(text, secrets)
+  var spans = List<Span>()
+  for start, found in longest {
+    invariant hides_only(text, spans, secrets) and are_in_order(spans)
+    invariant every span in spans { span.start < start }
+    invariant every at in 0..start {
+      if longest[at] is some(index) { covers(spans, at, at + secrets[index].size) }
+    }
+
+    index = found else continue
+    end = start + secrets[index].size
+    if spans.last() is some(last) and end <= last.end { continue }
+    spans.push(Span { start, end, number: index + 1 })
+  }
+
+  spans
+}
+
+// `longest[at]` is a secret that's no shorter than `size`.
+spec fn reaches(longest: [Size?], secrets: [SecretText], at: Int, size: Int) -> Bool {
+  0 <= at < longest.size
+    and longest[at] is some(index)
+    and index < secrets.size
+    and secrets[index].size >= size
+}
+
+// For each byte of the text, the index of the longest secret that starts there.
+fn longest_secrets(text: [u8], secrets: [SecretText]) -> List<Size?> {
+  claim result.size == text.size
+  claim every at, found in result {
+    if found is some(index) { is_at(text, secrets, index, at) }
+  }
+
+  claim every index in 0..secrets.size {
+    every at in 0..text.size {
+      if is_at(text, secrets, index, at) { reaches(result, secrets, at, secrets[index].size) }
+    }
+  }
+
+  var longest = List<Size?>.filled(text.size, none)
+  for index in 0..secrets.size {
+    invariant longest.size == text.size
+    invariant every at, found in longest {
+      if found is some(i) { is_at(text, secrets, i, at) }
+    }
+
+    invariant every i in 0..index {
+      every at in 0..text.size {
+        if is_at(text, secrets, i, at) { reaches(longest, secrets, at, secrets[i].size) }
+      }
+    }
+
+    note_occurrences(edit longest, text, secrets, index)
+  }
+
+  longest
+}
+
+// Puts `index` wherever that secret starts, unless a longer one does. Occurrences may overlap.
+fn note_occurrences(edit longest: [Size?], text: [u8], secrets: [SecretText], index: Size) {
+  require longest.size == text.size and index < secrets.size
+  claim every at in 0..text.size {
+    longest[at]
+      == if is_at(text, secrets, index, at)
+          and not reaches(old longest, secrets, at, secrets[index].size) {
+            some(index)
+          } else {
+            (old longest)[at]
+          }
+  }
+
+  secret = secrets[index].bytes
+  var from: Size = 0
+  while text[from..].find_bytes(secret) is some(offset) {
+    invariant from <= text.size
+    invariant every at in 0..text.size {
+      longest[at]
+        == if at < from
+            and is_at(text, secrets, index, at)
+            and not reaches(old longest, secrets, at, secret.size) {
+              some(index)
+            } else {
+              (old longest)[at]
+            }
+    }
+
+    at = from + offset
+    from = at + 1
+    if longest[at] is some(other) and secrets[other].size >= secret.size { continue }
+    longest[at] = index
+  }
+}

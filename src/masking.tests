@@ -1,0 +1,64 @@
+fn mask(text: Str, secrets: List<SecretText>) -> Text { Masked(text, secrets).shown() }
+
+test "each secret gets its own placeholder, wherever it is" {
+  expect mask("a=tiger b=zebra c=tiger", ["tiger", "zebra"])
+    == "a=[hidden-1] b=[hidden-2] c=[hidden-1]"
+  expect mask("tigertiger, Tiger", ["tiger"]) == "[hidden-1][hidden-1], Tiger"
+  expect mask("é\r\n\tpäß€ ✓", ["päß€"]) == "é\r\n\t[hidden-1] ✓"
+  expect mask("", ["tiger"]) == ""
+}
+
+test "a secret inside a longer one gives nothing of it away" {
+  expect mask("tiger2000 tiger", ["tiger", "tiger2000"]) == "[hidden-2] [hidden-1]"
+  expect mask("my-tiger-2", ["my-tiger-2", "tiger"]) == "[hidden-1]"
+}
+
+test "secrets that overlap are both hidden whole" {
+  expect mask("<abcdef>", ["cdef", "abcd"]) == "<[hidden-2][hidden-1]>"
+  expect mask("ababa", ["aba"]) == "[hidden-1][hidden-1]"
+}
+
+test "a secret isn't looked for in a placeholder" {
+  expect mask("tiger hidden", ["tiger", "hidden"]) == "[hidden-1] [hidden-2]"
+}
+
+// With so few letters, generated secrets often repeat and overlap.
+table Letter | spelling: Str {
+  x          | "x"
+  y          | "y"
+  accent     | "é"
+}
+
+fn spell(letters: [Letter]) -> Text { letters.map(letter => letter.spelling).join("") }
+
+type Word = List<Letter> where 3 <= it.size <= 5
+
+// The bytes that are in no occurrence of any secret, found the slow way.
+fn ordinary_bytes(text: [u8], secrets: [SecretText]) -> List<u8> {
+  var is_secret = List.filled(text.size, false), ordinary = List<u8>()
+  for at in 0..text.size {
+    for secret in secrets {
+      if text[at..].starts_with(secret) { is_secret[at..at + secret.size].fill(true) }
+    }
+
+    if not is_secret[at] { ordinary.push(text[at]) }
+  }
+
+  ordinary
+}
+
+test "exactly the secrets' bytes are hidden, whenever they were added" (
+  letters: List<Letter>,
+  words: List<Word>,
+) {
+  text = spell(letters)
+  var secrets = List<SecretText>(), masked = Masked(text, [])
+  for known, word in words {
+    secrets.push(spell(word))
+    if masked.with_new_secrets(secrets, known) is some(again) { masked = again }
+  }
+
+  expect masked.shown() == mask(text, secrets)
+  expect masked.shown().bytes.filter(byte => not "[hidden-0123456789]".has(byte))
+    == ordinary_bytes(text.bytes, secrets)
+}
