@@ -1,25 +1,68 @@
-// Opening a case.
+// Opening a case, and reading its details.
 import error
 import json { Json }
 import server/http { Created, Reply, Request, Response, SignedIn }
 import server/verbs { Verbs }
+import ./access { Access, Part }
 import ./accounts
-import ./state { Case, database }
+import ./messages { MessageText }
+import ./state { Case, database, State }
+import ./threads { subject_number }
 
 const max_cases_per_customer = 1_000
 
-pub fn add_routes(edit router: http.Router<Text>) { router.write("POST /cases", open) }
+type Subject = Text where not it.is_blank() and it.size <= 500, "must have 1 to 500 bytes"
 
+pub fn add_routes(edit router: http.Router<Text>) {
+  router.write("POST /cases", open)
+  router.read("GET /cases/:id", show)
+}
+
+data NewCase is Json { subject: Subject, text: MessageText }
 data Opened is Json { id: Text }
 
-fn open(caller: SignedIn<Text>, request: Request) -> Response {
+fn open(caller: SignedIn<Text>, request: Request, new: NewCase) -> Response {
   database.write(request, caller, (state, tx) => {
     if state.cases.count_by(it => it.customer, tx.user_id) >= max_cases_per_customer {
       fail error.conflict("You have too many cases.", code: "too_many_cases")
     }
 
     id = tx.new_id()
-    state.cases.insert(id, Case { customer: accounts.acting_person(tx), opened_at: tx.now })
+    state.cases.insert(id, Case {
+      customer: accounts.acting_person(tx),
+      opened_at: tx.now,
+      size: new.subject.size,
+    })
+
+    writer = access.to_change(state, tx, id)
+    state.threads.add_text(id, subject_number, new.subject)
+    _ = messages.append(edit state, tx, writer, new.text)
     Created(Opened { id }).respond()
   })
+}
+
+pub data CaseView {
+  id: Text,
+  subject: Text,
+  your_part: Part,
+  customer: Text,
+  opened_at: Moment,
+  message_count: Int,
+}
+
+pub CaseView is Json
+
+pub fn view(state: State, reader: Access) -> CaseView {
+  CaseView {
+    id: reader.id,
+    subject: state.threads.text(reader.id, subject_number).shown(),
+    your_part: reader.part,
+    customer: reader.case.customer.name,
+    opened_at: reader.case.opened_at,
+    message_count: state.messages.count_under(reader.id),
+  }
+}
+
+fn show(caller: SignedIn<Text>, request: Request, id: Str) -> CaseView {
+  database.read(request, state => view(state, access.to_read(state, caller, id)))
 }

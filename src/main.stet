@@ -10,11 +10,13 @@ import server/members
 import server/saved_state
 import ./accounts
 import ./cases
+import ./messages
 import ./state { database }
 
 fn add_routes(edit router: http.Router<Text>) {
   accounts.add_routes(edit router)
   cases.add_routes(edit router)
+  messages.add_routes(edit router)
   router.health("/healthz", () => true)
 }
 
@@ -22,11 +24,13 @@ fn sign_in(request: http.SignInRequest) -> auth.SignIn<Text> {
   members.identify_caller(request, database.members())
 }
 
-fn main() {
+pub fn main() {
   system.private_file_modes()  // The saved data holds the secrets.
   host = settings.host("HOST") else "127.0.0.1"
   port = settings.port("PORT") else 8080
-  http_config = http.Config { max_body: 65_536, logged_params: ["id"] }
+
+  // JSON can take six bytes for each byte of a message.
+  http_config = http.Config { max_body: 512 << 10, logged_params: ["id"] }
 
   // Check the settings first, since opening the data may upgrade it, and that can't be undone.
   http_config.validate(host)

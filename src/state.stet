@@ -1,11 +1,13 @@
 // The stored data, and the rules that every change to it follows.
 import server/saved_state { Tx }
 import server/store
+import ./threads { Threads }
 
 // A member's name never changes, so rows keep it beside the id.
 pub data Person { id: Text, name: Text }
 
-pub data Case { customer: Person, opened_at: Moment }
+// `size` counts the bytes of all the text that's kept for the case.
+pub data Case { customer: Person, opened_at: Moment, size: Size = 0 }
 
 pub data CaseIndexes { customer: store.Index<Text> }
 
@@ -13,8 +15,20 @@ pub CaseIndexes is store.Indexes<Text, Case> {
   fn add_keys(edit self, _id: Text, case: Case) { @customer.add(case.customer.id) }
 }
 
-pub type State { pub cases: store.Table<Text, Case, store.InMemory, CaseIndexes> = store.Table() }
+// Its text is in `State.threads`, under the same key.
+pub data Message { author: Person, sent_at: Moment }
+
+pub type State {
+  pub cases: store.Table<Text, Case, store.InMemory, CaseIndexes> = store.Table(),
+  pub messages: store.Table<(Text, Int), Message> = store.Table(),  // by case and number, from 1
+  pub threads: Threads = Threads(),
+}
+
 pub State is store.Tables
+
+pub fn State.update_case(edit self, id: Str, change: fn(edit Case)) {
+  if not @cases.update(id, change) { panic("cases are never removed") }
+}
 
 pub const database = saved_state.Database<State>.new()
 
@@ -23,12 +37,15 @@ pub State is saved_state.Stored {
 
   // This runs after every change, whichever route made it. If a rule is broken, nothing is saved.
   fn rules(before: State, after: State, edit tx: Tx) {
-    State { cases } = after
+    State { cases, messages, threads: _ } = after
 
     keeps_customer = cases.all_changes(before.cases, (_, was, now) => {
       now is some(case) and case.customer.id == (was?.customer.id else tx.user_id)
     })
 
     tx.guard_rule("a case stays with the customer who opened it", keeps_customer)
+
+    messages_are_final = messages.all_old_rows(before.messages, _ => false)
+    tx.guard_rule("a message is never changed or removed", messages_are_final)
   }
 }

@@ -1,0 +1,72 @@
+// Writing in a thread, and reading it.
+import error
+import json { Json }
+import server/http { Created, Reply, Request, Response, SignedIn }
+import server/saved_state { Tx }
+import server/verbs { Verbs }
+import ./access { Access }
+import ./accounts
+import ./paging { Page, Wanted }
+import ./state { database, Message, State }
+
+pub type MessageText = Text
+  where not it.is_blank() and it.size <= 65_536, "must have 1 to 65,536 bytes"
+
+// A new secret is masked in the whole thread in one change, so these bound how long that takes.
+const max_messages = 1_000
+const max_case_size = 2 << 20
+
+pub fn add_routes(edit router: http.Router<Text>) {
+  router.write("POST /cases/:id/messages", post)
+  router.read("GET /cases/:id/messages", list)
+}
+
+// Adds a message to the end of the thread, and returns its number.
+pub fn append(edit state: State, tx: Tx, to: Access, text: MessageText) -> Int {
+  number = state.messages.count_under(to.id) + 1
+  if number > max_messages or to.case.size + text.size > max_case_size {
+    fail error.conflict("This case is full. Open another.", code: "case_full")
+  }
+
+  state.threads.add_text(to.id, number, text)
+  state.messages.insert((to.id, number), Message {
+    author: accounts.acting_person(tx),
+    sent_at: tx.now,
+  })
+
+  state.update_case(to.id, case => case.size += text.size)
+  number
+}
+
+data NewMessage is Json { text: MessageText }
+
+// A write's reply is stored for repeats, and a secret that's marked later wouldn't be masked there.
+// So no write replies with any of the thread's text.
+data Posted is Json { number: Int }
+
+fn post(caller: SignedIn<Text>, request: Request, id: Str, new: NewMessage) -> Response {
+  database.write(request, caller, (state, tx) => {
+    writer = access.to_change(state, tx, id)
+    Created(Posted { number: append(edit state, tx, writer, new.text) }).respond()
+  })
+}
+
+data MessageView is Json { number: Int, author: Text, sent_at: Moment, text: Text }
+
+fn list(caller: SignedIn<Text>, request: Request, id: Str, wanted: Wanted) -> Page<MessageView> {
+  database.read(request, state => {
+    reader = access.to_read(state, caller, id)
+    Page.of(
+      state.messages.all()
+        .under(reader.id)
+        .page(wanted.from, wanted.limit, ((_, number), message) => {
+          MessageView {
+            number,
+            author: message.author.name,
+            sent_at: message.sent_at,
+            text: state.threads.text(reader.id, number).shown(),
+          }
+        })
+    )
+  })
+}

@@ -1,0 +1,31 @@
+// Helpers for the tests that run the real server on a simulated network, disk and clock.
+import json
+import server/scenarios { Reply, TestClient, anonymous, as_user }
+import ./main
+
+pub fn with_server(scene: fn()) { scenarios.run(main.main, scene) }
+
+pub fn sign_up(name: Str) -> TestClient {
+  as_user(name).with_login(anonymous().post("/join", "name={name}&password={name}+password", :form))
+}
+
+pub fn log_in(name: Str) -> TestClient {
+  as_user(name)
+    .with_login(anonymous().post("/login", "name={name}&password={name}+password", :form))
+}
+
+// Returns the new case's path.
+pub fn open_case(customer: TestClient, subject: Str, text: Str) -> Text {
+  body = json.object().put("subject", subject).put("text", text).finish()
+  "/cases/{customer.post("/cases", body).text_at("id")}"
+}
+
+pub fn say(writer: TestClient, case: Str, text: Str) -> Reply {
+  writer.post("{case}/messages", json.object().put("text", text).finish())
+}
+
+// The texts of a case's messages, as this reader sees them.
+pub fn thread(reader: TestClient, case: Str) -> List<Text> {
+  page = reader.get("{case}/messages")
+  List.filled_by(page.int_at("items.size"), i => page.text_at("items.{i}.text"))
+}
