@@ -11,12 +11,14 @@ import server/saved_state
 import ./accounts
 import ./cases
 import ./messages
+import ./secrets
 import ./state { database }
 
 fn add_routes(edit router: http.Router<Text>) {
   accounts.add_routes(edit router)
   cases.add_routes(edit router)
   messages.add_routes(edit router)
+  secrets.add_routes(edit router)
   router.health("/healthz", () => true)
 }
 

@@ -24,6 +24,10 @@ pub fn say(writer: TestClient, case: Str, text: Str) -> Reply {
   writer.post("{case}/messages", json.object().put("text", text).finish())
 }
 
+pub fn mark(marker: TestClient, case: Str, text: Str) -> Reply {
+  marker.post("{case}/secrets", json.object().put("text", text).finish())
+}
+
 // The texts of a case's messages, as this reader sees them.
 pub fn thread(reader: TestClient, case: Str) -> List<Text> {
   page = reader.get("{case}/messages")

@@ -6,7 +6,7 @@ import ./threads { Threads }
 // A member's name never changes, so rows keep it beside the id.
 pub data Person { id: Text, name: Text }
 
-// `size` counts the bytes of all the text that's kept for the case.
+// `size` counts the bytes of the subject and the messages.
 pub data Case { customer: Person, opened_at: Moment, size: Size = 0 }
 
 pub data CaseIndexes { customer: store.Index<Text> }
@@ -37,7 +37,7 @@ pub State is saved_state.Stored {
 
   // This runs after every change, whichever route made it. If a rule is broken, nothing is saved.
   fn rules(before: State, after: State, edit tx: Tx) {
-    State { cases, messages, threads: _ } = after
+    State { cases, messages, threads } = after
 
     keeps_customer = cases.all_changes(before.cases, (_, was, now) => {
       now is some(case) and case.customer.id == (was?.customer.id else tx.user_id)
@@ -47,5 +47,10 @@ pub State is saved_state.Stored {
 
     messages_are_final = messages.all_old_rows(before.messages, _ => false)
     tx.guard_rule("a message is never changed or removed", messages_are_final)
+
+    tx.guard_rule(
+      "a secret stays secret, and keeps its number",
+      threads.keeps_secrets_of(before.threads),
+    )
   }
 }

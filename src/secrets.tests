@@ -1,0 +1,58 @@
+import tasks
+import server/scenarios
+import ./scene { mark, open_case, say, sign_up, thread, with_server }
+
+test "a marked secret is masked in the subject, and in earlier and later messages" with scenarios {
+  with_server(() => {
+    ann = sign_up("ann")
+    case = open_case(ann, "tiger fails", "I tried tiger, then zebra")
+    other = open_case(ann, "Zoo", "A tiger")
+    expect mark(ann, case, "tiger").text_at("placeholder") == "[hidden-1]"
+    expect mark(ann, case, " zebra\n").text_at("placeholder") == "[hidden-2]"
+    _ = say(ann, case, "> zebra\ntiger again")
+
+    expect thread(ann, case)
+      == ["I tried [hidden-1], then [hidden-2]", "> [hidden-2]\n[hidden-1] again"]
+    expect ann.get(case).text_at("subject") == "[hidden-1] fails"
+    expect thread(ann, other) == ["A tiger"]
+  })
+}
+
+test "marking a secret again gives the same placeholder" with scenarios {
+  with_server(() => {
+    ann = sign_up("ann")
+    case = open_case(ann, "Help", "tiger")
+    (first, second) = (mark(ann, case, "tiger"), mark(ann, case, "tiger"))
+    expect first.status() == 201 and second.status() == 200 and first.body == second.body
+  })
+}
+
+test "a mark that can't work is refused" with scenarios {
+  with_server(() => {
+    ann = sign_up("ann")
+    case = open_case(ann, "Help", "tiger")
+    for text in ["", " ab ", "[hidden-1] rest", "x".repeat(8_193)] {
+      expect mark(ann, case, text).status() == 400
+    }
+
+    expect mark(sign_up("bo"), case, "tiger").status() == 404
+    for i in 0..200 { expect mark(ann, case, "word {i}").status() == 201 }
+    expect mark(ann, case, "tiger").status() == 409
+  })
+}
+
+test "marks and messages that arrive together leave nothing showing" with scenarios {
+  with_server(() => {
+    ann = sign_up("ann")
+    case = open_case(ann, "Help", "tiger zebra")
+    _ = simulate(only: [], () => tasks.map_index(4, i => match i {
+      0 | 1 => mark(ann, case, "tiger")
+      2 => mark(ann, case, "zebra")
+      else => say(ann, case, "tiger zebra")
+    }))
+
+    texts = thread(ann, case)
+    expect texts.size == 2 and texts[0] == texts[1]
+    expect texts[0] == "[hidden-1] [hidden-2]" or texts[0] == "[hidden-2] [hidden-1]"
+  })
+}
