@@ -6,6 +6,7 @@ import server/verbs { Verbs }
 import ./access { Access, Part }
 import ./accounts
 import ./messages { MessageText }
+import ./secrets
 import ./state { Case, database, State }
 import ./threads { subject_number }
 
@@ -35,6 +36,8 @@ fn open(caller: SignedIn<Text>, request: Request, new: NewCase) -> Response {
     })
 
     writer = access.to_change(state, tx, id)
+    secrets.learn_from(edit state, tx, writer, new.subject)
+    secrets.learn_from(edit state, tx, writer, new.text)
     state.threads.add_text(id, subject_number, new.subject)
     _ = messages.append(edit state, tx, writer, new.text)
     Created(Opened { id }).respond()

@@ -78,6 +78,11 @@ pub fn Masked.with_new_secrets(self, secrets: [SecretText], known: Size) -> Mask
   Masked(@original, secrets)
 }
 
+// Whether one placeholder stands for all of these bytes.
+pub fn Masked.hides(self, start: Int, end: Int) -> Bool {
+  @spans.any(span => span.start <= start and end <= span.end)
+}
+
 // The text with a placeholder for each secret.
 pub fn Masked.shown(self) -> Text {
   claim result.bytes == rendered(@original.bytes, @spans) + @original.bytes[end_of(@spans)..]

@@ -7,6 +7,7 @@ import server/verbs { Verbs }
 import ./access { Access }
 import ./accounts
 import ./paging { Page, Wanted }
+import ./secrets
 import ./state { database, Message, State }
 
 pub type MessageText = Text
@@ -47,6 +48,7 @@ data Posted is Json { number: Int }
 fn post(caller: SignedIn<Text>, request: Request, id: Str, new: NewMessage) -> Response {
   database.write(request, caller, (state, tx) => {
     writer = access.to_change(state, tx, id)
+    secrets.learn_from(edit state, tx, writer, new.text)
     Created(Posted { number: append(edit state, tx, writer, new.text) }).respond()
   })
 }

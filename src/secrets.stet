@@ -1,18 +1,64 @@
-// Marking a secret that was missed.
+// Adding to a case's secrets, by detecting them or by marking one that was missed.
 import error
 import json { Json }
 import server/http { Request, Response, SignedIn }
+import server/saved_state { Tx }
 import server/verbs { Verbs }
-import ./access
+import ./access { Access }
+import ./detect/detect
 import ./accounts
 import ./masking { SecretText }
-import ./state { database }
-import ./threads { Origin, Secret }
+import ./state { database, State }
+import ./threads { Kind, Origin, Secret }
 
-const max_marks = 200
+// Marks are counted apart, so that a log full of hashes can't use up the room for them.
+const max_detected = 1_000
+const max_marked = 200
 
 pub fn add_routes(edit router: http.Router<Text>) {
   router.write("POST /cases/:id/secrets", create)
+}
+
+// Adds the likely secrets in a text that's about to be saved.
+pub fn learn_from(edit state: State, tx: Tx, writer: Access, text: Str) {
+  findings = detect.find_secrets(text)
+  if findings.is_empty() { return }
+
+  // A known secret isn't added again, and nor is a piece of one.
+  draft = state.threads.draft(writer.id, text)
+  var kinds = Map<Text, Kind>()
+  for detect.Finding { span, kind } in findings {
+    if not draft.hides(span.start, span.end) {
+      _ = kinds.get_or_insert(text[span.start..span.end], kind)
+    }
+  }
+
+  add(
+    edit state,
+    tx,
+    writer,
+    kinds.map(
+      (found, kind) => (SecretText.of(found) else panic("short findings are left out"), kind)
+    ),
+  )
+}
+
+fn add(edit state: State, tx: Tx, writer: Access, added: [(SecretText, Kind)]) {
+  kinds =
+    state.threads.origins(writer.id).map(origin => origin.kind) + added.map(((_, kind)) => kind)
+  marked_count = kinds.count(kind => kind is :marked)
+  if marked_count > max_marked or kinds.size - marked_count > max_detected {
+    fail error.conflict("This case has too many secrets.", code: "too_many_secrets")
+  }
+
+  added_by = accounts.acting_person(tx).name
+  texts_before = state.threads.text_count(writer.id)
+  secrets = added.map(((text, kind)) => Secret {
+    text,
+    origin: Origin { kind, added_by, added_at: tx.now, texts_before },
+  })
+
+  state.threads.add_secrets(writer.id, secrets)
 }
 
 type MarkedText = Text where it.size <= 8_192, "must have at most 8,192 bytes"
@@ -31,20 +77,8 @@ fn create(caller: SignedIn<Text>, request: Request, id: Str, sent: Mark) -> Resp
     marker = access.to_change(state, tx, id)
     if state.threads.secret_number(marker.id, text) is some(number) { return reply(200, number) }
 
-    origins = state.threads.origins(marker.id)
-    if origins.count(origin => origin.kind is :marked) >= max_marks {
-      fail error.conflict("This case has too many marked secrets.", code: "too_many_secrets")
-    }
-
-    origin = Origin {
-      kind: :marked,
-      added_by: accounts.acting_person(tx).name,
-      added_at: tx.now,
-      texts_before: state.threads.text_count(marker.id),
-    }
-
-    state.threads.add_secrets(marker.id, [Secret { text, origin }])
-    reply(201, origins.size + 1)
+    add(edit state, tx, marker, [(text, :marked)])
+    reply(201, state.threads.origins(marker.id).size)
   })
 }
 

@@ -56,3 +56,28 @@ test "marks and messages that arrive together leave nothing showing" with scenar
     expect texts[0] == "[hidden-1] [hidden-2]" or texts[0] == "[hidden-2] [hidden-1]"
   })
 }
+
+test "a detected secret is masked wherever it appears, with or without its label" with scenarios {
+  with_server(() => {
+    ann = sign_up("ann")
+    case = open_case(ann, "tiger fails", "I tried zebra\nDB_PASSWORD=tiger\nFTP_PASS=tiger")
+    _ = say(ann, case, "MAIL_PASSWORD=zebra\nDB_PASSWORD=tiger\nAPI_KEY=llama")
+
+    expect ann.get(case).text_at("subject") == "[hidden-1] fails"
+    expect thread(ann, case) == [
+      "I tried [hidden-2]\nDB_PASSWORD=[hidden-1]\nFTP_PASS=[hidden-1]",
+      "MAIL_PASSWORD=[hidden-2]\nDB_PASSWORD=[hidden-1]\nAPI_KEY=[hidden-3]",
+    ]
+  })
+}
+
+test "a message with too many secrets is refused whole, and marking still works" with scenarios {
+  with_server(() => {
+    ann = sign_up("ann")
+    case = open_case(ann, "Help", List.filled_by(1_000, i => "pw=p{i}q").join("\n"))
+    expect say(ann, case, "pw=tiger").status() == 409
+    expect say(ann, case, "pw=p0q tiger").status() == 201
+    expect mark(ann, case, "tiger").status() == 201
+    expect thread(ann, case)[1] == "pw=[hidden-1] [hidden-1001]"
+  })
+}

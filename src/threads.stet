@@ -7,7 +7,7 @@ import ./masking { Masked, SecretText }
 pub const subject_number = 0
 
 // How a secret was recognized.
-pub type Kind = marked
+pub type Kind = labeled | marked
 
 // All that's known of a secret but its text. `texts_before` counts the texts that had already been
 // saved, and so could be read, by then.
@@ -46,8 +46,13 @@ pub fn Threads.text(self, case_id: Str, number: Int) -> Masked {
   @texts.get((case_id, number)) else panic("every subject and message has its text")
 }
 
+// A text that isn't saved, masked with the secrets that the case has so far.
+pub fn Threads.draft(self, case_id: Str, text: Str) -> Masked {
+  Masked(text, @secret_texts(case_id))
+}
+
 pub fn Threads.add_text(edit self, case_id: Str, number: Int, text: Str) {
-  @texts.insert((case_id, number), Masked(text, @secret_texts(case_id)))
+  @texts.insert((case_id, number), @draft(case_id, text))
 }
 
 // Gives each of these the next number, and masks it in all that has been written so far.

@@ -1,0 +1,78 @@
+// Each sample has «» around the secrets that should be found in it, and nothing else may be.
+fn check(samples: [Str]) {
+  for sample in samples {
+    text = sample.replace("«", "").replace("»", "")
+    var marked = "", done = 0
+    for Finding { span, .. } in find_secrets(text) {
+      marked.add("{text[done..span.start]}«{text[span.start..span.end]}»")
+      done = span.end
+    }
+
+    expect marked + text[done..] == sample
+  }
+}
+
+test "labels in configuration files" {
+  check([
+    "DB_HOST=localhost\r\nDB_PASSWORD=«hunter2»\r\nDB_PORT=3306",
+    "export MYSQL_PWD=«a;b&c#d.»",
+    "PGPASSWORD=«swordfish» psql -h db",
+    "[client]\npassword = «correct horse battery»  # the old one",
+    "db:\n  password: «two words»\n  user: app",
+    "Password: «hunter2» (please keep it safe)",
+    "> smtp.password=«pässwörd»",
+    `define( 'DB_PASSWORD', '«it\'s a secret»' );`,
+    `$cfg['db']['password'] = "[REDACTED]";`,
+    `'secret' => '«it''s»',`,
+    `{"user":"app","apiKey":"«abc def»","clientSecret": "«zebra»"}`,
+    `"{\"password\":\"[REDACTED]\"}"`,
+    "<user>app</user><password>«a b c»</password>",
+    "requirepass «foobared»",
+    "SECRET_KEY_BASE=«abc»\nSTRIPE_KEY=«def»\nauth_token: «ghi»\nPASSWORD_2=«$ecret»",
+    "password = \"«never closed»\nuser = app",
+    "password: “«curly»”",
+  ])
+}
+
+test "labels in commands and lists of pairs" {
+  check([
+    "mysqldump --user=root --password=[REDACTED] shop",
+    "cli login --token [REDACTED] --verbose",
+    `docker run -e "DB_PASS=[REDACTED]" app`,
+    "ALTER ROLE app WITH PASSWORD '[REDACTED]';",
+    `"Server=db;User Id=sa;Password=«a b»;Encrypt=true"`,
+    "https://example.com/?user=a&access_token=[REDACTED]&page=2",
+    "(user=app, password=[REDACTED]).",
+  ])
+}
+
+test "settings that hold no secret" {
+  check([
+    "DB_PASSWORD=\nDB_HOST=localhost",
+    "password = ''\npassword: null\nuse_password = 1",
+    "Access denied for user 'app'@'localhost' (using password: YES)",
+    `password: ${DB_PASSWORD}`,
+    `PASSWORD="$DB_PASSWORD"`,
+    "'password' => env('DB_PASSWORD'),",
+    "password = <your password>\npassword: ********",
+    "password=[hidden-12]",
+    "password_min_length = 100\nPasswordAuthentication yes\npassword_file=secrets.txt",
+    "PWD=/home/ann\nproxy_pass http://backend;\nPUBLIC_KEY=abcdef\nmeta_key = 'color'",
+    "mysql --password --verbose",
+  ])
+}
+
+// Pieces that the detectors look for, to be put together in any order.
+const pieces: List<Text> = [
+  "password", "--token", "=", ":", "=>", ",", ";", "(", "<", ">", "\"", "'", "\\", "“", "”", " ",
+  "\n", "\r\n", " #", "é", "abc", "7",
+]
+
+test "findings are whole characters, in order and apart" (choices: List<u8>, tail: Text) {
+  text = choices.map(choice => pieces[choice % pieces.size]).join("") + tail
+  var done = 0
+  for Finding { span, .. } in find_secrets(text) {
+    expect span.start >= done and text.slice(span.start, span.end) is not none
+    done = span.end
+  }
+}
