@@ -62,10 +62,38 @@ test "settings that hold no secret" {
   ])
 }
 
+test "passwords in sentences" {
+  check([
+    "My password is «hunter2», and it fails.",
+    "The password is «swordfish».",
+    "the root password was '«open sesame»' until today",
+    "The password for the old FTP user is «Tr0ub4dor&3».",
+    "I changed the password to «s3cond!» yesterday",
+    "The password is now «n3wer».",
+    "My new password is: «swordfish»",
+    "I log in with password «hunter2».",
+    "Here's my password: «swordfish» if you need it",
+    "Password:\r\n\r\n«hunter2»\r\nThanks",
+  ])
+}
+
+test "sentences that only talk about passwords" {
+  check([
+    "My password is wrong. The password was rejected, and the token is missing.",
+    "My password is being refused since 2026.",
+    "I forgot my password. Is 2FA the cause?",
+    "Send the password to ann@example.com or the password to Robert.",
+    "The password for this site is stored in a manager",
+    "Password: I don't know\nEnter password: please try again",
+    "password reset\npassword expired",
+    "password:\n  min: 12\nsecret:\nThanks",
+  ])
+}
+
 // Pieces that the detectors look for, to be put together in any order.
 const pieces: List<Text> = [
   "password", "--token", "=", ":", "=>", ",", ";", "(", "<", ">", "\"", "'", "\\", "“", "”", " ",
-  "\n", "\r\n", " #", "é", "abc", "7",
+  "\n", "\r\n", " #", "é", "abc", " is ", "7",
 ]
 
 test "findings are whole characters, in order and apart" (choices: List<u8>, tail: Text) {

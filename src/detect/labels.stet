@@ -1,4 +1,5 @@
-// Finds the values that a configuration file, a command or a query string labels as secret.
+// Finds the values that a configuration file, a command or a sentence labels as secret.
+import ./sentences
 import ./spans { blanks, Span }
 import ./words
 
@@ -11,7 +12,6 @@ const after_name = ascii_set("\"'`]\\*")
 const before_name = ascii_set(" \t>#$-*\"'")
 
 const ends_of_setting = ascii_set(",;\"'`")
-const ends_of_clause = ascii_set(",;\"'`.)}")
 
 pub fn find(text: [u8]) -> List<Span> {
   var found = List<Span>(), at: Size = 0
@@ -58,12 +58,32 @@ fn assigned_value(text: [u8], name: Span, sign_end: Size) -> Span? {
   start = text.skip(sign_end, blanks)
   if spans.quoted_at(text, start) is some(quoted) { return quoted }
   if words.starts_reference(text[start..]) { return none }
-  if not starts_line(text, name) { return inline_value(text, name, start) }
+  has_colon = text[sign_end - 1] == ':'
+  if has_colon and text.get(start) is some('\r' | '\n') { return value_on_next_line(text, start) }
+
+  value = if starts_line(text, name) {
+    line_value(text, sign_end, has_colon)
+  } else {
+    inline_value(text, name, start)
+  }
+
+  if has_colon and words.is_ordinary(value.of(text)) { none } else { value }
+}
+
+// A line with a `:` or an `=` is the next setting, and not this one's value.
+fn value_on_next_line(text: [u8], line_end: Size) -> Span? {
+  line = spans.rest_of_line(text, text.skip(line_end, spans.spaces))
+  is_one_word = line.of(text).find_in(ascii_set(" \t:=")) is none
+  if is_one_word and sentences.looks_like_password(line.of(text)) { line } else { none }
+}
+
+fn line_value(text: [u8], sign_end: Size, has_colon: Bool) -> Span {
+  start = text.skip(sign_end, blanks)
 
   // A setting that has a line to itself may have spaces in its value. After a colon, though, what
   // follows a likely password is more often a remark.
   word = spans.word_at(text, start).trim_end(text, ends_of_setting)
-  is_remarked_on = text[sign_end - 1] == ':' and word.of(text).any(byte => byte.is_digit())
+  is_remarked_on = has_colon and sentences.looks_like_password(word.of(text))
   if start == sign_end or is_remarked_on { word } else { setting_at(text, start) }
 }
 
@@ -85,10 +105,10 @@ fn inline_value(text: [u8], name: Span, start: Size) -> Span {
     else => ascii_set("\" \t\r\n")
   }
 
-  spans.until(text, start, stops).trim_end(text, ends_of_clause)
+  spans.until(text, start, stops).trim_end(text, sentences.punctuation)
 }
 
-// As in `PASSWORD 'x'`, `--password x`, or `requirepass x` on a line of its own.
+// As in `PASSWORD 'x'`, `--password x`, `requirepass x` on a line of its own, or a sentence.
 fn value_after_space(text: [u8], name: Span, start: Size) -> Span? {
   if spans.quoted_at(text, start) is some(quoted) and text[name.end] == ' ' { return quoted }
   word = spans.word_at(text, start)
@@ -101,5 +121,14 @@ fn value_after_space(text: [u8], name: Span, start: Size) -> Span? {
     and name.of(text).all(byte => byte is 'a'..='z' | '_')
     and not word.of(text).ends_with(";")
     and setting_at(text, start) == word
-  if is_directive { word } else { none }
+  if is_directive and not words.is_ordinary(word.of(text)) { return word }
+  if sentences.value_after(text, start) is some(value) { return value }
+
+  // As in "I log in with password hunter2".
+  value = word.trim_end(text, sentences.punctuation)
+  if words.is_password_word(name.of(text)) and sentences.looks_like_password(value.of(text)) {
+    value
+  } else {
+    none
+  }
 }

@@ -33,6 +33,10 @@ fn words_in(name: [u8]) -> List<Text> {
   spaced.words().map(word => copy word)
 }
 
+pub fn is_password_word(name: [u8]) -> Bool {
+  password_words.any(word => name.equals_no_case_ascii(word))
+}
+
 pub fn is_secret_label(name: [u8]) -> Bool {
   words = words_in(name)
   if words.find_last_where(word => password_words.any(end => word.ends_with(end))) is some(at) {
@@ -91,4 +95,24 @@ pub fn is_stand_in(value: [u8]) -> Bool {
 
 fn is_placeholder(value: [u8]) -> Bool {
   value.strip_prefix(masking.placeholder_start)?.strip_suffix("]")?.to_u64() is not none
+}
+
+// What people say about a password, rather than choose as one.
+const ordinary_words = word_set(
+  "a above accepted again also an and attached authentication bad being below blank broken "
+    + "can can't cannot case changed compromised correct could default denied did didn't "
+    + "different disabled do does doesn't don't empty enabled error expired exposed failed "
+    + "failing field fine for forgot forgotten gone good has have here hidden i i'll i'm i've "
+    + "if ignored in incorrect invalid is isn't it it's know leaked locked long lost me missing "
+    + "my needed new no none not now of ok okay old on one or our please private redacted "
+    + "refused rejected remember removed required reset revoked right rotated safe same saved "
+    + "secure see sent set short should simple sorry still strong sudo sure thanks that the "
+    + "there this to try unchanged unknown updated valid was we weak what when which will with "
+    + "won't work working works wrong you your"
+)
+
+// Whether these are only everyday words, as in "not sure", "expired" or "wrong!".
+pub fn is_ordinary(phrase: [u8]) -> Bool {
+  lower = phrase.utf8_lossy().lower_ascii()
+  lower.words().all(word => ordinary_words.has(word.trim_end_chars(ascii_set(".,!?:"))))
 }
