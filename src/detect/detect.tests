@@ -90,17 +90,46 @@ test "sentences that only talk about passwords" {
   ])
 }
 
+test "connection strings" {
+  check([
+    "DATABASE_URL=postgres://app:[REDACTED]@db.example.com:5432/shop?x=a@b",
+    "redis://:«p@ss/w»@cache and ftp://ann@example.com:«zebra»@example.com/",
+    `"mysql://app:«p/ss%40»@db","amqp://guest:«guest»@mq"`,
+    "mongodb://a:«one»@h1,mongodb://b:«two»@h2",
+    "https://x-access-token:[REDACTED]@git.example.com/shop.git",
+    "https://example.com:8443/users/@ann ssh://git@example.com:22 http://[::1]:80/",
+    `postgres://app:${PASSWORD}@db`,
+  ])
+}
+
+test "commands and headers" {
+  check([
+    "mysql -u root -p«tiger» shop\nmkdir -pv logs",
+    "mysqldump \\\n  -p'«a b c»' shop; mysql -p shop",
+    "curl -u ann:[REDACTED] https://example.com",
+    `curl -H "Authorization: Bearer «abc.def»" example.com`,
+    "Authorization: Basic «YTpi»",
+    "CREATE USER app IDENTIFIED WITH caching_sha2_password BY '[REDACTED]';",
+    "It was identified by Ann. Basic plans have no authorization.",
+  ])
+}
+
 // Pieces that the detectors look for, to be put together in any order.
 const pieces: List<Text> = [
   "password", "--token", "=", ":", "=>", ",", ";", "(", "<", ">", "\"", "'", "\\", "“", "”", " ",
-  "\n", "\r\n", " #", "é", "abc", " is ", "7",
+  "\n", "\r\n", " #", "é", "abc", "://", "@", "mysql -p", "curl -u ", " is ", "7",
 ]
 
-test "findings are whole characters, in order and apart" (choices: List<u8>, tail: Text) {
+test "findings are whole characters, in order, and not inside each other" (
+  choices: List<u8>,
+  tail: Text,
+) {
   text = choices.map(choice => pieces[choice % pieces.size]).join("") + tail
-  var done = 0
+  var last_start = -1, last_end = 0
   for Finding { span, .. } in find_secrets(text) {
-    expect span.start >= done and text.slice(span.start, span.end) is not none
-    done = span.end
+    expect span.start > last_start and span.end > last_end
+    expect text.slice(span.start, span.end) is not none
+    last_start = span.start
+    last_end = span.end
   }
 }

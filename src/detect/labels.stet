@@ -29,7 +29,8 @@ pub fn find(text: [u8]) -> List<Span> {
 fn value_of(text: [u8], name: Span) -> Span? {
   sign = text.skip(text.skip(name.end, after_name), blanks)
   rest = text[sign..]
-  if rest.starts_with("://") or rest.starts_with("::") { return none }
+  is_in_url = rest.starts_with("://") or text[..name.start].ends_with("://")
+  if is_in_url or rest.starts_with("::") { return none }
   if ["=>", ":=", "=="].any(long_sign => rest.starts_with(long_sign)) {
     return assigned_value(text, name, sign + 2)
   }

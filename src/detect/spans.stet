@@ -50,6 +50,8 @@ pub fn quoted_at(text: [u8], at: Size) -> Span? {
       // SQL and YAML escape a quote by doubling it.
       if not text[end + closer.size..].starts_with(closer) { break }
       end += 2 * closer.size
+    } else if text[end..].starts_with(opener) {
+      break
     } else if text[end] == '\\' and text.get(end + 1) is some('\\' | '"' | '\'') {
       end += 2
     } else {

@@ -1,0 +1,85 @@
+// Finds the credentials that a connection is made with: in a URL, an HTTP header or a command.
+import ./spans { Span }
+
+const ends_of_url = ascii_set(" \t\r\n\"'`<>")
+
+// The password in `scheme://user:password@host`.
+pub fn find_in_urls(text: [u8]) -> List<Span> {
+  var found = List<Span>()
+  marks = text.find_all_bytes("://")
+  for i, mark in marks {
+    next_url = marks.get(i + 1) else text.size
+    if url_password(text[..next_url], mark + 3) is some(password) { found.push(password) }
+  }
+
+  found
+}
+
+// People paste passwords without escaping them, so one may have a `/` or an `@`.
+fn url_password(text: [u8], authority: Size) -> Span? {
+  user = spans.until(text, authority, ascii_set(":/? \t\r\n"))
+  if text.get(user.end) != some(':') { return none }
+
+  start = user.end + 1
+  rest = spans.until(text, start, ends_of_url).of(text)
+  is_port = rest.cut('/') is (digits, some(_)) and digits.to_u64() is not none
+  if is_port { return none }
+
+  // A later `@` is in the path only if what comes before that path is plainly a host.
+  first_at = try rest.find('@')
+  host_end = first_at + rest[first_at..].find_in_or_end(ascii_set("/?"))
+  is_host = rest[first_at..host_end].find_in(ascii_set(".:")) is not none
+  Span { start, end: start + (try (if is_host { rest[..host_end] } else { rest }).find_last('@')) }
+}
+
+// What follows `Authorization: Basic`, `IDENTIFIED BY`, `mysql -p` and the like.
+pub fn find_in_commands(text: [u8]) -> List<Span> {
+  var found = List<Span>(), at: Size = 0, previous = text[..0], command: Command? = none
+  while at < text.size {
+    start = text.skip(at, spans.spaces)
+    if text[at..start].has('\n') and previous != "\\".bytes { command = none }
+    word = spans.word_at(text, start)
+    at = word.end
+    if credential(text, word, previous, command) is some(value) {
+      found.push(value)
+      at = max(at, value.end)
+    }
+
+    previous = word.of(text)
+    command = command_named(previous) else command
+  }
+
+  found
+}
+
+type Command = mysql | curl | grant | authorization
+
+fn command_named(word: [u8]) -> Command? {
+  name = word.trim_chars(ascii_set("\"'`:"))
+  if name.starts_with("mysql") or name.starts_with("mariadb") { return :mysql }
+  if name == "curl".bytes { return :curl }
+  if name.equals_no_case_ascii("identified") { return :grant }
+  if name.ends_with_no_case_ascii("authorization") { :authorization } else { none }
+}
+
+fn credential(text: [u8], word: Span, previous: [u8], command: Command?) -> Span? {
+  match try command {
+    :mysql if word.of(text).starts_with("-p") => argument_at(text, word.start + 2)
+    :curl if previous == "-u".bytes or previous == "--user".bytes => {
+      login = argument_at(text, word.start)
+      Span { start: login.start + (try login.of(text).find(':')) + 1, end: login.end }
+    }
+    :grant if previous.equals_no_case_ascii("by") => spans.quoted_at(text, word.start)
+    :authorization if is_scheme(previous) => spans.until(text, word.start, ends_of_url)
+    else => none
+  }
+}
+
+fn is_scheme(word: [u8]) -> Bool {
+  name = word.trim_chars(ascii_set("\"'"))
+  name == "Basic".bytes or name == "Bearer".bytes
+}
+
+fn argument_at(text: [u8], start: Size) -> Span {
+  spans.quoted_at(text, start) else spans.word_at(text, start)
+}
