@@ -7,7 +7,7 @@ import ./masking { Masked, SecretText }
 pub const subject_number = 0
 
 // How a secret was recognized.
-pub type Kind = labeled | connection | marked
+pub type Kind = labeled | connection | private_key | random | marked
 
 // All that's known of a secret but its text. `texts_before` counts the texts that had already been
 // saved, and so could be read, by then.

@@ -3,7 +3,9 @@
 import ../masking { min_secret_size }
 import ../threads { Kind }
 import ./connections
+import ./keys
 import ./labels
+import ./random_text
 import ./spans { Span }
 import ./words
 
@@ -12,9 +14,21 @@ pub data Finding { span: Span, kind: Kind }
 // In the order of the text. Two findings may overlap, but neither is inside the other.
 pub fn find_secrets(text: Str) -> List<Finding> {
   bytes = text.bytes
-  var all = findings(bytes, connections.find_in_urls(bytes), :connection)
+  blocks = keys.find_blocks(bytes)
+  var all = findings(bytes, blocks.filter(key => key.is_private).map(key => key.body), :private_key)
+  all.append(findings(bytes, connections.find_in_urls(bytes), :connection))
   all.append(findings(bytes, connections.find_in_commands(bytes), :connection))
-  all.append(findings(bytes, labels.find(bytes), :labeled))
+
+  // The key is the secret, and not the title that a label comes before.
+  labeled = labels.find(bytes).filter(span => not span.of(bytes).starts_with("-----BEGIN"))
+  all.append(findings(bytes, labeled, :labeled))
+
+  // Looks are the weakest sign, so they only count where nothing else says what a text is.
+  explained = all.map(finding => finding.span) + blocks.map(key => key.body)
+  random = (random_text.find_tokens(bytes) + random_text.find_passwords(bytes)).filter(
+    span => not explained.any(other => other.start < span.end and span.start < other.end)
+  )
+  all.append(findings(bytes, random, :random))
 
   // The sort is stable, so of two that are the same, the earlier detector's is kept.
   all.sort_by(finding => (finding.span.start, -finding.span.end))

@@ -1,3 +1,6 @@
+import codec
+import random
+
 // Each sample has «» around the secrets that should be found in it, and nothing else may be.
 fn check(samples: [Str]) {
   for sample in samples {
@@ -114,10 +117,88 @@ test "commands and headers" {
   ])
 }
 
+const key_lines = "b3BlbnNzaC1rZXktdjEAAAAABG5vbmUAAAAEbm9uZQAAAAAAAAABAAAAMwAAAAtz\nQyNTUxOQ=="
+
+test "a private key is one secret, and a public one is none" {
+  (begin, end) = ("-----BEGIN RSA PRIVATE KEY-----", "-----END RSA PRIVATE KEY-----")
+  check([
+    "{begin}\n«{key_lines}»\n{end}\nThanks",
+    "{begin}\n«Proc-Type: 4,ENCRYPTED\n\n{key_lines}»\n{end}",
+    "{begin}\n«{key_lines}»\nand so on",
+    "private_key = \"{begin}\n«{key_lines}»\n{end}\"",
+    "It starts with {begin} and then stops",
+    "-----BEGIN CERTIFICATE-----\n{key_lines}\n-----END CERTIFICATE-----",
+    "ssh-ed25519 AAAAC3NzaC1lZDI1NTE5AAAAIJ7kq2Zx9vB4mT1pW8nR5sY3uD6hF0gL ann@laptop",
+  ])
+}
+
+test "random-looking text" {
+  check([
+    "Use «k9Xp2mQ7vL4nR8sT1wZ5» or «wJalrXUtnFEMI/K7MDENG/bPxRfiCY3x9Qz8LmKe==».",
+    "id «AKIAIOSFODNN7EXAMPLE», hash «5f4dcc3b5aa765d61d8327deb882cf99»",
+    "«[REDACTED]».",
+    "https://hooks.example.com/services/T01/«k9Xp2mQ7vL4nR8sT1wZ5aB3c»",
+    "Try «x7#Kp!2vQ9$mLz» next.",
+    "API_KEY=«k9Xp2mQ7vL4nR8sT1wZ5»",
+  ])
+}
+
+test "long text that isn't random" {
+  check([
+    "/var/www/html/wp-content/plugins/woocommerce/includes/class-wc-order.php",
+    "getElementsByTagName AbstractSingletonProxyFactoryBean ERR_SSL_VERSION_OR_CIPHER_MISMATCH",
+    "backup-2027-01-08T10-00-00.tar.gz mysql80-community-release-el7-3.noarch.rpm",
+    "request 550e8400-e29b-41d4-a716-446655440000 order 12345678901234567890123456789012",
+    "ECDHE-ECDSA-AES256-GCM-SHA384 x86_64-linux-gnu/libssl3 ========================",
+    "Ann.Smith2@Example.com WordPress! Q&A?Thanks $myVariableName /a?q=Caf%C3%A9s%20Menu",
+  ])
+}
+
+test "nearly every generated key is found whole" {
+  var rng = random.new(1), found_count = 0
+  for _ in 0..1_000 {
+    key = codec.base64(List.filled_by(24, _ => u8(rng.below(256))))
+    if find_secrets(key).any(found => found.span.of(key.bytes) == key.bytes) { found_count += 1 }
+  }
+
+  expect found_count >= 990
+}
+
 // Pieces that the detectors look for, to be put together in any order.
 const pieces: List<Text> = [
-  "password", "--token", "=", ":", "=>", ",", ";", "(", "<", ">", "\"", "'", "\\", "“", "”", " ",
-  "\n", "\r\n", " #", "é", "abc", "://", "@", "mysql -p", "curl -u ", " is ", "7",
+  "password",
+  "--token",
+  "=",
+  ":",
+  "=>",
+  ",",
+  ";",
+  "(",
+  "<",
+  ">",
+  "\"",
+  "'",
+  "\\",
+  "“",
+  "”",
+  " ",
+  "\n",
+  "\r\n",
+  " #",
+  "é",
+  "abc",
+  "://",
+  "-----BEGIN PRIVATE KEY-----",
+  "-----END ",
+  "k9Xp2mQ7vL4n",
+  "eyJ",
+  "/",
+  ".",
+  "@",
+  "mysql -p",
+  "curl -u ",
+  " is ",
+  "7",
 ]
 
 test "findings are whole characters, in order, and not inside each other" (
