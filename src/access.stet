@@ -2,27 +2,61 @@
 import error
 import server/http { SignedIn }
 import server/saved_state { Tx }
-import ./state { Case, State }
+import ./state { admin_role, Case, staff_role, State }
 
-// Someone's part in one case.
-pub type Part = customer
+// Someone's part in one case. `staff` is any of the staff but the case's engineer.
+pub type Part = customer | engineer | staff
 
-fn part_in(case: Case, member_id: Str) -> Part? {
-  if case.customer.id == member_id { :customer } else { none }
+pub type Action = read | write | mark | assign
+
+// Other staff can't write or mark, since a right guess at a secret would come back masked.
+table may(part: Part, action: Action) -> Bool {
+  _         | :read                      => true
+  :customer | :write or :mark            => true
+  :engineer | :write or :mark or :assign => true
+  :staff    | :assign                    => true
+  _         | _                          => false
+}
+
+// The role is today's, so an engineer who leaves the staff loses their cases at once.
+fn part_in(case: Case, member_id: Str, role: Int) -> Part? {
+  if case.customer.id == member_id { return :customer }
+  if role < staff_role { return none }
+  if case.engineer is some(engineer) and engineer.id == member_id { :engineer } else { :staff }
 }
 
 // A case, and the caller's part in it.
 pub check Access { pub readonly id: Text, pub readonly case: Case, pub readonly part: Part }
 
 // A case that the member has no part in gets 404, as if it didn't exist.
-fn admit(state: State, member_id: Str, id: Str) -> Access {
+fn admit(state: State, member_id: Str, role: Int, id: Str, action: Action) -> Access {
   case = error.found(state.cases.get(id))
-  part = error.found(part_in(case, member_id))
+  part = error.found(part_in(case, member_id, role))
+  if not may(part, action) { fail not_allowed() }
   Access { id, case, part }
 }
 
-pub fn to_read(state: State, caller: SignedIn<Text>, id: Str) -> Access {
-  admit(state, caller.id, id)
+fn not_allowed() -> error.Error {
+  error.forbidden("You aren't allowed to do that.", code: "not_allowed")
 }
 
-pub fn to_change(state: State, tx: Tx, id: Str) -> Access { admit(state, tx.user_id, id) }
+pub fn to_read(state: State, caller: SignedIn<Text>, id: Str, action: Action) -> Access {
+  admit(state, caller.id, caller.role, id, action)
+}
+
+pub fn to_change(state: State, tx: Tx, id: Str, action: Action) -> Access {
+  admit(state, tx.user_id, tx.role, id, action)
+}
+
+// Any of the staff may assign a case that has no engineer. After that it takes its engineer or an
+// admin, or everyone on the staff could get at its secrets.
+pub fn to_assign(state: State, tx: Tx, id: Str) -> Access {
+  assigner = to_change(state, tx, id, :assign)
+  may_take_over = assigner.part is :engineer or tx.role >= admin_role
+  if assigner.case.engineer is not none and not may_take_over { fail not_allowed() }
+  assigner
+}
+
+pub fn permit_managing_staff(caller: http.Staff<Text>) {
+  if caller.role < admin_role { fail not_allowed() }
+}

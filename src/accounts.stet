@@ -1,12 +1,16 @@
-// Signing up and logging in.
-import server/http { Anyone, NoLimit, Request, Response, SignedIn }
+// Signing up, logging in, and who is on the staff.
+import error
+import server/http { Anyone, NoLimit, Request, Response, SignedIn, Staff }
 import server/members
 import server/saved_state { Tx }
 import server/verbs { Verbs }
-import ./state { database, Person }
+import ./access
+import ./state { database, Person, staff_role }
 
 pub fn add_routes(edit router: http.Router<Text>) {
   router.write("POST /logout", log_out)
+  router.write("PUT /staff/:name", add_to_staff)
+  router.write("DELETE /staff/:name", remove_from_staff)
 
   // These hash a password, so they get a longer time limit.
   router.with(members.slow, group => {
@@ -32,4 +36,21 @@ fn log_in(_: Anyone<NoLimit>, request: Request) -> Response {
 
 fn log_out(caller: SignedIn<Text>, request: Request) -> Response {
   members.log_out(request, caller, database)
+}
+
+fn add_to_staff(caller: Staff<Text>, request: Request, name: Str) -> Response {
+  set_role(caller, request, name, staff_role)
+}
+
+fn remove_from_staff(caller: Staff<Text>, request: Request, name: Str) -> Response {
+  set_role(caller, request, name, 0)
+}
+
+fn set_role(caller: Staff<Text>, request: Request, name: Str, role: Int) -> Response {
+  access.permit_managing_staff(caller)
+  database.write(request, caller, (_, tx) => {
+    member = error.found(tx.members.by_name(name))
+    members.set_role(edit tx, member.id, role, members.as_staff(caller), database)
+    http.empty(204)
+  })
 }

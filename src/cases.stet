@@ -35,7 +35,7 @@ fn open(caller: SignedIn<Text>, request: Request, new: NewCase) -> Response {
       size: new.subject.size,
     })
 
-    writer = access.to_change(state, tx, id)
+    writer = access.to_change(state, tx, id, :write)
     secrets.learn_from(edit state, tx, writer, new.subject)
     secrets.learn_from(edit state, tx, writer, new.text)
     state.threads.add_text(id, subject_number, new.subject)
@@ -49,11 +49,12 @@ pub data CaseView {
   subject: Text,
   your_part: Part,
   customer: Text,
+  engineer: Text?,
   opened_at: Moment,
   message_count: Int,
 }
 
-pub CaseView is Json
+pub CaseView is Json { writes_null = true }
 
 pub fn view(state: State, reader: Access) -> CaseView {
   CaseView {
@@ -61,11 +62,12 @@ pub fn view(state: State, reader: Access) -> CaseView {
     subject: state.threads.text(reader.id, subject_number).shown(),
     your_part: reader.part,
     customer: reader.case.customer.name,
+    engineer: reader.case.engineer?.name,
     opened_at: reader.case.opened_at,
     message_count: state.messages.count_under(reader.id),
   }
 }
 
 fn show(caller: SignedIn<Text>, request: Request, id: Str) -> CaseView {
-  database.read(request, state => view(state, access.to_read(state, caller, id)))
+  database.read(request, state => view(state, access.to_read(state, caller, id, :read)))
 }

@@ -12,13 +12,15 @@ import ./accounts
 import ./cases
 import ./messages
 import ./secrets
-import ./state { database }
+import ./people
+import ./state { admin_role, database, staff_role }
 
 fn add_routes(edit router: http.Router<Text>) {
   accounts.add_routes(edit router)
   cases.add_routes(edit router)
   messages.add_routes(edit router)
   secrets.add_routes(edit router)
+  people.add_routes(edit router)
   router.health("/healthz", () => true)
 }
 
@@ -32,11 +34,16 @@ pub fn main() {
   port = settings.port("PORT") else 8080
 
   // JSON can take six bytes for each byte of a message.
-  http_config = http.Config { max_body: 512 << 10, logged_params: ["id"] }
+  http_config = http.Config {
+    max_body: 512 << 10,
+    staff_role: staff_role,
+    logged_params: ["id", "name", "number"],
+  }
 
   // Check the settings first, since opening the data may upgrade it, and that can't be undone.
   http_config.validate(host)
   with saved_state.Store = database.open() {
+    members.add_admin_from_env("ADMIN_NAME", "ADMIN_PASSWORD", database, role: admin_role)
     cores.each(config.core_count(port), _ => {
       http.serve(
         host,

@@ -2,12 +2,19 @@
 import server/access_test { Customer }
 import server/request_search
 import server/scenarios
-import ./scene { log_in, open_case, sign_up, with_server }
+import ./scene { assign, hire, log_in, open_case, sign_up, with_server }
 
 fn set_up_customer(name: Str) -> Customer {
   (owner, spare) = (sign_up(name), log_in(name))
-  _ = open_case(owner, "The site of {name}", "{name} needs help")
-  Customer { people: [owner], leavers: [(spare, spare.new_request("POST", "/logout", ""))] }
+  case = open_case(owner, "The site of {name}", "{name} needs help\npassword=tiger")
+  engineer = hire("{name}eng")
+  _ = assign(engineer, case, "{name}eng")
+  Customer {
+    people: [owner],
+    staff: [log_in("boss"), engineer],
+    staff_only: ["/staff/*", "/cases/:id/engineer"],
+    leavers: [(spare, spare.new_request("POST", "/logout", ""))],
+  }
 }
 
 test "each route keeps customers apart" with scenarios {

@@ -47,7 +47,7 @@ data Posted is Json { number: Int }
 
 fn post(caller: SignedIn<Text>, request: Request, id: Str, new: NewMessage) -> Response {
   database.write(request, caller, (state, tx) => {
-    writer = access.to_change(state, tx, id)
+    writer = access.to_change(state, tx, id, :write)
     secrets.learn_from(edit state, tx, writer, new.text)
     Created(Posted { number: append(edit state, tx, writer, new.text) }).respond()
   })
@@ -57,7 +57,7 @@ data MessageView is Json { number: Int, author: Text, sent_at: Moment, text: Tex
 
 fn list(caller: SignedIn<Text>, request: Request, id: Str, wanted: Wanted) -> Page<MessageView> {
   database.read(request, state => {
-    reader = access.to_read(state, caller, id)
+    reader = access.to_read(state, caller, id, :read)
     Page.of(
       state.messages.all()
         .under(reader.id)

@@ -3,7 +3,9 @@ import json
 import server/scenarios { Reply, TestClient, anonymous, as_user }
 import ./main
 
-pub fn with_server(scene: fn()) { scenarios.run(main.main, scene) }
+pub fn with_server(scene: fn()) {
+  scenarios.run(main.main, settings: ["ADMIN_NAME=boss", "ADMIN_PASSWORD=boss password"], scene)
+}
 
 pub fn sign_up(name: Str) -> TestClient {
   as_user(name).with_login(anonymous().post("/join", "name={name}&password={name}+password", :form))
@@ -12,6 +14,16 @@ pub fn sign_up(name: Str) -> TestClient {
 pub fn log_in(name: Str) -> TestClient {
   as_user(name)
     .with_login(anonymous().post("/login", "name={name}&password={name}+password", :form))
+}
+
+pub fn hire(name: Str) -> TestClient {
+  member = sign_up(name)
+  expect log_in("boss").put("/staff/{name}", "").status() == 204
+  member
+}
+
+pub fn assign(assigner: TestClient, case: Str, name: Str) -> Reply {
+  assigner.put("{case}/engineer", json.object().put("name", name).finish())
 }
 
 // Returns the new case's path.

@@ -74,7 +74,7 @@ fn create(caller: SignedIn<Text>, request: Request, id: Str, sent: Mark) -> Resp
   }
 
   database.write(request, caller, (state, tx) => {
-    marker = access.to_change(state, tx, id)
+    marker = access.to_change(state, tx, id, :mark)
     if state.threads.secret_number(marker.id, text) is some(number) { return reply(200, number) }
 
     add(edit state, tx, marker, [(text, :marked)])

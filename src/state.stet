@@ -3,11 +3,15 @@ import server/saved_state { Tx }
 import server/store
 import ./threads { Threads }
 
+// Everyone joins at role 0, and a higher role includes the lower ones.
+pub const staff_role = 1
+pub const admin_role = 2
+
 // A member's name never changes, so rows keep it beside the id.
 pub data Person { id: Text, name: Text }
 
 // `size` counts the bytes of the subject and the messages.
-pub data Case { customer: Person, opened_at: Moment, size: Size = 0 }
+pub data Case { customer: Person, engineer: Person? = none, opened_at: Moment, size: Size = 0 }
 
 pub data CaseIndexes { customer: store.Index<Text> }
 
@@ -44,6 +48,12 @@ pub State is saved_state.Stored {
     })
 
     tx.guard_rule("a case stays with the customer who opened it", keeps_customer)
+
+    staff_assign = cases.all_changes(before.cases, (_, was, now) => {
+      was?.engineer == now?.engineer or tx.role >= staff_role
+    })
+
+    tx.guard_rule("only staff choose a case's engineer", staff_assign)
 
     messages_are_final = messages.all_old_rows(before.messages, _ => false)
     tx.guard_rule("a message is never changed or removed", messages_are_final)

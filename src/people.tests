@@ -1,0 +1,59 @@
+import tasks
+import server/scenarios
+import ./scene { hire, log_in, mark, open_case, say, sign_up, thread, with_server }
+
+test "only an admin changes who is on the staff" with scenarios {
+  with_server(() => {
+    (ann, eve) = (sign_up("ann"), hire("eve"))
+    expect ann.put("/staff/ann", "").status() == 403 and eve.put("/staff/ann", "").status() == 403
+    expect log_in("boss").put("/staff/nobody", "").status() == 404
+    expect log_in("boss").delete("/staff/boss").status() == 403
+  })
+}
+
+test "staff read the masked thread, and only its engineer can add to it" with scenarios {
+  with_server(() => {
+    (ann, eve, sam) = (sign_up("ann"), hire("eve"), hire("sam"))
+    case = open_case(ann, "Help", "password=tiger zebra")
+    expect scene.assign(eve, case, "eve").status() == 204
+    expect [ann, eve, sam].map(reader => reader.get(case).text_at("your_part")).join(" ")
+      == "customer engineer staff"
+
+    expect say(sam, case, "tiger?").status() == 403 and mark(sam, case, "tiger").status() == 403
+    expect say(eve, case, "Try tiger").status() == 201 and mark(eve, case, "zebra").status() == 201
+    for reader in [ann, eve, sam] {
+      expect thread(reader, case) == ["password=[hidden-1] [hidden-2]", "Try [hidden-1]"]
+    }
+
+    expect log_in("boss").delete("/staff/eve").status() == 204
+    expect eve.get(case).status() == 404
+  })
+}
+
+test "an assigned case is moved only by its engineer or an admin" with scenarios {
+  with_server(() => {
+    (ann, eve, sam) = (sign_up("ann"), hire("eve"), hire("sam"))
+    case = open_case(ann, "Help", "Please")
+    expect scene.assign(ann, case, "eve").status() == 403
+    expect scene.assign(eve, case, "ann").status() == 409
+    expect scene.assign(eve, case, "eve").status() == 204
+    expect scene.assign(sam, case, "sam").status() == 403
+    expect scene.assign(eve, case, "sam").status() == 204
+    expect scene.assign(log_in("boss"), case, "eve").status() == 204
+    expect ann.get(case).text_at("engineer") == "eve"
+
+    own_case = open_case(sam, "Help", "Please")
+    expect scene.assign(eve, own_case, "sam").status() == 409
+  })
+}
+
+test "when two of the staff take a case at once, one gets it" with scenarios {
+  with_server(() => {
+    (case, staff) = (open_case(sign_up("ann"), "Help", "Please"), [hire("eve"), hire("sam")])
+    statuses = simulate(
+      only: [],
+      () => tasks.map_index(2, i => scene.assign(staff[i], case, staff[i].name).status()),
+    )
+    expect statuses.has(204) and statuses.has(403)
+  })
+}
