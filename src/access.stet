@@ -5,14 +5,15 @@ import server/saved_state { Tx }
 import ./state { admin_role, Case, staff_role, State }
 
 // Someone's part in one case. `staff` is any of the staff but the case's engineer.
-pub type Part = customer | engineer | staff
+pub type Part = customer | engineer | staff | guest
 
-pub type Action = read | write | mark | assign
+pub type Action = read | write | mark | assign | invite
 
-// Other staff can't write or mark, since a right guess at a secret would come back masked.
+// Other staff and guests can't write or mark, since a right guess at a secret would come back
+// masked.
 table may(part: Part, action: Action) -> Bool {
   _         | :read                      => true
-  :customer | :write or :mark            => true
+  :customer | :write or :mark or :invite => true
   :engineer | :write or :mark or :assign => true
   :staff    | :assign                    => true
   _         | _                          => false
@@ -21,7 +22,10 @@ table may(part: Part, action: Action) -> Bool {
 // The role is today's, so an engineer who leaves the staff loses their cases at once.
 fn part_in(case: Case, member_id: Str, role: Int) -> Part? {
   if case.customer.id == member_id { return :customer }
-  if role < staff_role { return none }
+  if role < staff_role {
+    return if case.guests.any(guest => guest.id == member_id) { :guest } else { none }
+  }
+
   if case.engineer is some(engineer) and engineer.id == member_id { :engineer } else { :staff }
 }
 
@@ -55,6 +59,11 @@ pub fn to_assign(state: State, tx: Tx, id: Str) -> Access {
   may_take_over = assigner.part is :engineer or tx.role >= admin_role
   if assigner.case.engineer is not none and not may_take_over { fail not_allowed() }
   assigner
+}
+
+// The customer may remove any guest, and a guest may leave.
+pub fn to_remove_guest(state: State, tx: Tx, id: Str, guest_id: Str) -> Access {
+  to_change(state, tx, id, if guest_id == tx.user_id { :read } else { :invite })
 }
 
 pub fn permit_managing_staff(caller: http.Staff<Text>) {

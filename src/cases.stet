@@ -50,6 +50,7 @@ pub data CaseView {
   your_part: Part,
   customer: Text,
   engineer: Text?,
+  guests: List<Text>,
   opened_at: Moment,
   message_count: Int,
 }
@@ -63,6 +64,7 @@ pub fn view(state: State, reader: Access) -> CaseView {
     your_part: reader.part,
     customer: reader.case.customer.name,
     engineer: reader.case.engineer?.name,
+    guests: reader.case.guests.map(guest => guest.name),
     opened_at: reader.case.opened_at,
     message_count: state.messages.count_under(reader.id),
   }

@@ -57,3 +57,35 @@ test "when two of the staff take a case at once, one gets it" with scenarios {
     expect statuses.has(204) and statuses.has(403)
   })
 }
+
+test "a guest reads the masked thread of one case, until they're removed" with scenarios {
+  with_server(() => {
+    (ann, gil) = (sign_up("ann"), sign_up("gil"))
+    (case, other) = (open_case(ann, "Help", "password=tiger"), open_case(ann, "More", "Please"))
+    expect scene.invite(ann, case, "nobody").status() == 404
+    for _ in 0..2 { expect scene.invite(ann, case, "Gil").status() == 204 }
+    expect ann.get(case).json_at("guests") == `["gil"]`
+
+    expect thread(gil, case) == ["password=[hidden-1]"] and gil.get(other).status() == 404
+    expect say(gil, case, "tiger?").status() == 403 and mark(gil, case, "tiger").status() == 403
+    expect ann.delete("{case}/guests/gil").status() == 204
+    expect gil.get("{case}/messages").status() == 404
+  })
+}
+
+test "only the customer chooses the guests, but a guest may leave" with scenarios {
+  with_server(() => {
+    (ann, gil, eve) = (sign_up("ann"), sign_up("gil"), hire("eve"))
+    _ = sign_up("hal")
+    case = open_case(ann, "Help", "Please")
+    _ = scene.assign(eve, case, "eve")
+    for name in ["gil", "hal"] { _ = scene.invite(ann, case, name) }
+    for other in [gil, eve] {
+      expect scene.invite(other, case, "boss").status() == 403
+      expect other.delete("{case}/guests/hal").status() == 403
+    }
+
+    expect gil.delete("{case}/guests/gil").status() == 204
+    expect ann.get(case).json_at("guests") == `["hal"]`
+  })
+}

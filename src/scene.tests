@@ -26,6 +26,10 @@ pub fn assign(assigner: TestClient, case: Str, name: Str) -> Reply {
   assigner.put("{case}/engineer", json.object().put("name", name).finish())
 }
 
+pub fn invite(customer: TestClient, case: Str, name: Str) -> Reply {
+  customer.post("{case}/guests", json.object().put("name", name).finish())
+}
+
 // Returns the new case's path.
 pub fn open_case(customer: TestClient, subject: Str, text: Str) -> Text {
   body = json.object().put("subject", subject).put("text", text).finish()

@@ -11,7 +11,13 @@ pub const admin_role = 2
 pub data Person { id: Text, name: Text }
 
 // `size` counts the bytes of the subject and the messages.
-pub data Case { customer: Person, engineer: Person? = none, opened_at: Moment, size: Size = 0 }
+pub data Case {
+  customer: Person,
+  engineer: Person? = none,
+  guests: List<Person> = [],
+  opened_at: Moment,
+  size: Size = 0,
+}
 
 pub data CaseIndexes { customer: store.Index<Text> }
 
@@ -54,6 +60,14 @@ pub State is saved_state.Stored {
     })
 
     tx.guard_rule("only staff choose a case's engineer", staff_assign)
+
+    customer_invites = cases.all_changes(before.cases, (_, was, now) => {
+      invited = was?.guests else []
+      now is some(case)
+        and (case.customer.id == tx.user_id or case.guests.all(guest => invited.has(guest)))
+    })
+
+    tx.guard_rule("only the customer invites a guest", customer_invites)
 
     messages_are_final = messages.all_old_rows(before.messages, _ => false)
     tx.guard_rule("a message is never changed or removed", messages_are_final)
