@@ -7,16 +7,16 @@ import ./state { admin_role, Case, staff_role, State }
 // Someone's part in one case. `staff` is any of the staff but the case's engineer.
 pub type Part = customer | engineer | staff | guest
 
-pub type Action = read | write | mark | assign | invite
+pub type Action = read | write | mark | assign | invite | unmask | list_reveals
 
 // Other staff and guests can't write or mark, since a right guess at a secret would come back
 // masked.
 table may(part: Part, action: Action) -> Bool {
-  _         | :read                      => true
-  :customer | :write or :mark or :invite => true
-  :engineer | :write or :mark or :assign => true
-  :staff    | :assign                    => true
-  _         | _                          => false
+  _         | :read   => true
+  :customer | :write or :mark or :invite or :list_reveals => true
+  :engineer | :write or :mark or :assign or :unmask or :list_reveals => true
+  :staff    | :assign => true
+  _         | _       => false
 }
 
 // The role is today's, so an engineer who leaves the staff loses their cases at once.
@@ -64,6 +64,27 @@ pub fn to_assign(state: State, tx: Tx, id: Str) -> Access {
 // The customer may remove any guest, and a guest may leave.
 pub fn to_remove_guest(state: State, tx: Tx, id: Str, guest_id: Str) -> Access {
   to_change(state, tx, id, if guest_id == tx.user_id { :read } else { :invite })
+}
+
+pub const reveal_duration = 60s
+
+// The text of the secret that a saved reveal is for. It's shown only to the engineer who made the
+// reveal, while that lasts and the case is still theirs.
+pub fn revealed_secret(
+  state: State,
+  caller: SignedIn<Text>,
+  id: Str,
+  number: Int,
+  now: Moment,
+) -> Text {
+  viewer = to_read(state, caller, id, :unmask)
+  listed = error.found(state.reveals.get((viewer.id, number)))
+  if listed.engineer.id != caller.id { fail not_allowed() }
+  if now >= listed.revealed_at + reveal_duration {
+    fail error.new(410, "That reveal has ended.", code: "reveal_ended")
+  }
+
+  state.threads.unmasked_secret(viewer.id, listed.secret) else panic("secrets are never removed")
 }
 
 pub fn permit_managing_staff(caller: http.Staff<Text>) {

@@ -8,12 +8,18 @@ import server/config
 import server/http
 import server/members
 import server/saved_state
+import ./access
 import ./accounts
 import ./cases
 import ./messages
 import ./secrets
 import ./people
+import ./reveals
+import ./threads
 import ./state { admin_role, database, staff_role }
+
+// No route can get at a secret's text, except by a reveal that's on the customer's list.
+claim never uses threads.Threads.unmasked_secret except [access.revealed_secret]
 
 fn add_routes(edit router: http.Router<Text>) {
   accounts.add_routes(edit router)
@@ -21,6 +27,7 @@ fn add_routes(edit router: http.Router<Text>) {
   messages.add_routes(edit router)
   secrets.add_routes(edit router)
   people.add_routes(edit router)
+  reveals.add_routes(edit router)
   router.health("/healthz", () => true)
 }
 

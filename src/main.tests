@@ -2,19 +2,25 @@
 import server/access_test { Customer }
 import server/request_search
 import server/scenarios
-import ./scene { assign, hire, invite, log_in, open_case, sign_up, with_server }
+import ./scene { assign, hire, invite, log_in, open_case, sign_up, start_reveal, with_server }
 
 fn set_up_customer(name: Str) -> Customer {
   (owner, spare) = (sign_up(name), log_in(name))
   case = open_case(owner, "The site of {name}", "{name} needs help\npassword=tiger")
   engineer = hire("{name}eng")
   _ = assign(engineer, case, "{name}eng")
+  _ = engineer.get(start_reveal(engineer, case, 1).text_at("path"))
   (guest, former_guest) = (sign_up("{name}guest"), sign_up("{name}former"))
   for each_guest in [guest, former_guest] { _ = invite(owner, case, each_guest.name) }
   Customer {
     people: [owner, guest],
     staff: [log_in("boss"), engineer],
-    staff_only: ["/staff/*", "/cases/:id/engineer"],
+    staff_only: [
+      "/staff/*",
+      "/cases/:id/engineer",
+      "POST /cases/:id/reveals",
+      "/cases/:id/reveals/:number",
+    ],
     leavers: [
       (spare, spare.new_request("POST", "/logout", "")),
       (former_guest, owner.new_request("DELETE", "{case}/guests/{name}former", "")),

@@ -44,6 +44,10 @@ pub fn mark(marker: TestClient, case: Str, text: Str) -> Reply {
   marker.post("{case}/secrets", json.object().put("text", text).finish())
 }
 
+pub fn start_reveal(engineer: TestClient, case: Str, secret: Int) -> Reply {
+  engineer.post("{case}/reveals", json.object().put("secret", secret).finish())
+}
+
 // The texts of a case's messages, as this reader sees them.
 pub fn thread(reader: TestClient, case: Str) -> List<Text> {
   page = reader.get("{case}/messages")

@@ -28,9 +28,13 @@ pub CaseIndexes is store.Indexes<Text, Case> {
 // Its text is in `State.threads`, under the same key.
 pub data Message { author: Person, sent_at: Moment }
 
+// `secret` is the secret's number.
+pub data Reveal { secret: Int, engineer: Person, revealed_at: Moment }
+
 pub type State {
   pub cases: store.Table<Text, Case, store.InMemory, CaseIndexes> = store.Table(),
   pub messages: store.Table<(Text, Int), Message> = store.Table(),  // by case and number, from 1
+  pub reveals: store.Table<(Text, Int), Reveal> = store.Table(),    // likewise
   pub threads: Threads = Threads(),
 }
 
@@ -47,7 +51,7 @@ pub State is saved_state.Stored {
 
   // This runs after every change, whichever route made it. If a rule is broken, nothing is saved.
   fn rules(before: State, after: State, edit tx: Tx) {
-    State { cases, messages, threads } = after
+    State { cases, messages, reveals, threads } = after
 
     keeps_customer = cases.all_changes(before.cases, (_, was, now) => {
       now is some(case) and case.customer.id == (was?.customer.id else tx.user_id)
@@ -71,6 +75,20 @@ pub State is saved_state.Stored {
 
     messages_are_final = messages.all_old_rows(before.messages, _ => false)
     tx.guard_rule("a message is never changed or removed", messages_are_final)
+
+    reveals_are_final = reveals.all_old_rows(before.reveals, _ => false)
+    tx.guard_rule("a reveal is never changed or removed", reveals_are_final)
+
+    engineer_reveals = reveals.all_changes(before.reveals, ((case_id, _), _, now) => {
+      now is some(row)
+        and row.engineer.id == tx.user_id
+        and tx.role >= staff_role
+        and before.cases.get(case_id) is some(case)
+        and case.engineer is some(engineer)
+        and engineer.id == tx.user_id
+    })
+
+    tx.guard_rule("only a case's engineer reveals its secrets, in their own name", engineer_reveals)
 
     tx.guard_rule(
       "a secret stays secret, and keeps its number",

@@ -40,6 +40,11 @@ pub fn Threads.secret_number(self, case_id: Str, text: Str) -> Int? {
   index + 1
 }
 
+// The only way to a secret's text. A claim in main.stet says who may call it.
+pub fn Threads.unmasked_secret(self, case_id: Str, number: Int) -> Text? {
+  @secrets_of(case_id).get(number - 1)?.text
+}
+
 pub fn Threads.text_count(self, case_id: Str) -> Int { @texts.count_under(case_id) }
 
 pub fn Threads.text(self, case_id: Str, number: Int) -> Masked {

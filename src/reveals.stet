@@ -1,0 +1,65 @@
+// Revealing a secret takes two requests. The first puts a reveal on the customer's list, and the
+// second reads the secret through that saved row, so nothing can be seen that isn't listed.
+import error
+import json { Json }
+import server/http { Created, Reply, Request, Response, SignedIn, Staff }
+import server/verbs { Verbs }
+import ./access { reveal_duration }
+import ./accounts
+import ./masking
+import ./paging { Page, Wanted }
+import ./state { database, Reveal }
+
+pub fn add_routes(edit router: http.Router<Text>) {
+  router.write("POST /cases/:id/reveals", start)
+  router.read("GET /cases/:id/reveals/:number", show_secret)
+  router.read("GET /cases/:id/reveals", list)
+}
+
+data NewReveal is Json { secret: Int }
+data Started is Json { number: Int, path: Text, ends_at: Moment }
+
+fn start(caller: Staff<Text>, request: Request, id: Str, new: NewReveal) -> Response {
+  database.write(request, caller, (state, tx) => {
+    engineer = access.to_change(state, tx, id, :unmask)
+    if not 1 <= new.secret <= state.threads.origins(engineer.id).size {
+      fail error.new(404, "The case has no secret with that number.", code: "no_such_secret")
+    }
+
+    number = state.reveals.count_under(engineer.id) + 1
+    row = Reveal { secret: new.secret, engineer: accounts.acting_person(tx), revealed_at: tx.now }
+    state.reveals.insert((engineer.id, number), row)
+    path = "/cases/{engineer.id}/reveals/{number}"
+    Created(Started { number, path, ends_at: tx.now + reveal_duration }).respond()
+  })
+}
+
+data Unmasked is Json { text: Text }
+
+fn show_secret(caller: SignedIn<Text>, request: Request, id: Str, number: Int) -> Response {
+  now = Clock.now()
+  text = database.read(request, state => access.revealed_secret(state, caller, id, number, now))
+  http.json_of(200, Unmasked { text }).header("cache-control", "no-store")
+}
+
+data RevealView is Json {
+  number: Int,
+  placeholder: Text,
+  engineer: Text,
+  revealed_at: Moment,
+  ends_at: Moment,
+}
+
+fn list(caller: SignedIn<Text>, request: Request, id: Str, wanted: Wanted) -> Page<RevealView> {
+  database.read(request, state => {
+    reader = access.to_read(state, caller, id, :list_reveals)
+    rows = state.reveals.all().under(reader.id)
+    Page.of(rows.page(wanted.from, wanted.limit, ((_, number), row) => RevealView {
+      number,
+      placeholder: masking.placeholder(row.secret),
+      engineer: row.engineer.name,
+      revealed_at: row.revealed_at,
+      ends_at: row.revealed_at + reveal_duration,
+    }))
+  })
+}

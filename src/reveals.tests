@@ -1,0 +1,81 @@
+import tasks
+import server/scenarios { TestClient, wait }
+import ./scene {
+  assign, hire, invite, log_in, open_case, sign_up, start_reveal, thread, with_server,
+}
+
+// Ann's case has two secrets, and Eve is its engineer.
+fn assigned_case() -> (Text, TestClient, TestClient) {
+  (ann, eve) = (sign_up("ann"), hire("eve"))
+  case = open_case(ann, "Help", "password=tiger token=zebra")
+  _ = assign(eve, case, "eve")
+  (case, ann, eve)
+}
+
+test "the engineer sees one secret for a minute, and the customer is told" with scenarios {
+  with_server(() => {
+    (case, ann, eve) = assigned_case()
+    expect eve.get("{case}/reveals/1").status() == 404
+    for unknown in [0, 3] { expect start_reveal(eve, case, unknown).status() == 404 }
+
+    path = start_reveal(eve, case, 2).text_at("path")
+    wait(59s)
+    expect eve.get(path).body == `{"text":"zebra"}`
+    expect eve.get(path).header("cache-control") == "no-store"
+    expect thread(eve, case) == ["password=[hidden-1] token=[hidden-2]"]
+    wait(1s)
+    expect eve.get(path).status() == 410
+
+    listed = ann.get("{case}/reveals")
+    expect listed.int_at("items.size") == 1 and not listed.contains("zebra")
+    expect listed.text_at("items.0.placeholder") == "[hidden-2]"
+    expect listed.text_at("items.0.engineer") == "eve"
+  })
+}
+
+test "nobody else can start a reveal or use the engineer's" with scenarios {
+  with_server(() => {
+    (case, ann, eve) = assigned_case()
+    (gil, sam) = (sign_up("gil"), hire("sam"))
+    _ = invite(ann, case, "gil")
+    path = start_reveal(eve, case, 1).text_at("path")
+    for other in [ann, gil, sam, log_in("boss")] {
+      expect start_reveal(other, case, 1).status() == 403 and other.get(path).status() == 403
+    }
+
+    for other in [gil, sam] { expect other.get("{case}/reveals").status() == 403 }
+  })
+}
+
+test "a reveal ends when its engineer hands over or leaves the staff" with scenarios {
+  with_server(() => {
+    (case, ann, eve) = assigned_case()
+    sam = hire("sam")
+    path = start_reveal(eve, case, 1).text_at("path")
+    _ = assign(eve, case, "sam")
+    expect eve.get(path).status() == 403 and sam.get(path).status() == 403
+
+    sams_path = start_reveal(sam, case, 1).text_at("path")
+    _ = log_in("boss").delete("/staff/sam")
+    expect sam.get(sams_path).status() == 404
+    expect ann.get("{case}/reveals").int_at("items.size") == 2
+  })
+}
+
+test "whatever fails, a secret that was seen is on the customer's list" with scenarios {
+  with_server(() => {
+    (case, ann, eve) = assigned_case()
+    seen = simulate(() => tasks.map_index(2, i => {
+      _ = start_reveal(eve, case, i + 1)
+      eve.get("{case}/reveals/{i + 1}")
+    }))
+
+    listed = ann.get("{case}/reveals")
+    for reply in seen {
+      if reply.end is not :status(200) { continue }
+      expect listed.contains(
+        if reply.text_at("text") == "tiger" { "[hidden-1]" } else { "[hidden-2]" }
+      )
+    }
+  })
+}
