@@ -7,14 +7,15 @@ import ./state { admin_role, Case, staff_role, State }
 // Someone's part in one case. `staff` is any of the staff but the case's engineer.
 pub type Part = customer | engineer | staff | guest
 
-pub type Action = read | write | mark | assign | invite | unmask | list_reveals
+// `list_secrets` covers the lists of a case's secrets and of its reveals.
+pub type Action = read | write | mark | assign | invite | unmask | list_secrets
 
 // Other staff and guests can't write or mark, since a right guess at a secret would come back
 // masked.
 table may(part: Part, action: Action) -> Bool {
   _         | :read   => true
-  :customer | :write or :mark or :invite or :list_reveals => true
-  :engineer | :write or :mark or :assign or :unmask or :list_reveals => true
+  :customer | :write or :mark or :invite or :list_secrets => true
+  :engineer | :write or :mark or :assign or :unmask or :list_secrets => true
   :staff    | :assign => true
   _         | _       => false
 }

@@ -16,6 +16,7 @@ import ./secrets
 import ./people
 import ./reveals
 import ./threads
+import ./inventory
 import ./state { admin_role, database, staff_role }
 
 // No route can get at a secret's text, except by a reveal that's on the customer's list.
@@ -28,6 +29,7 @@ fn add_routes(edit router: http.Router<Text>) {
   secrets.add_routes(edit router)
   people.add_routes(edit router)
   reveals.add_routes(edit router)
+  inventory.add_routes(edit router)
   router.health("/healthz", () => true)
 }
 

@@ -11,8 +11,8 @@ pub const placeholder_start = "[hidden-"
 
 pub fn placeholder(number: Int) -> Text { "{placeholder_start}{number}]" }
 
-// The bytes that one placeholder stands for.
-data Span { start: Size, end: Size, number: Size }
+// Where one secret is in a text.
+pub data Span { start: Size, end: Size, number: Size }
 
 // What someone wrote, and where its secrets are. No function gives the original back, so other
 // modules can only show it masked.
@@ -98,6 +98,19 @@ pub fn Masked.shown(self) -> Text {
 
   shown.add(@original[done..])
   shown
+}
+
+// Where each placeholder is in the text that `shown` returns.
+pub fn Masked.placeholders(self) -> List<Span> {
+  var placed = List<Span>(), done: Size = 0, end: Size = 0
+  for span in @spans {
+    start = end + max(span.start - done, 0)
+    end = start + placeholder(span.number).size
+    placed.push(Span { start, end, number: span.number })
+    done = span.end
+  }
+
+  placed
 }
 
 spec fn end_of(spans: [Span]) -> Int { spans.last()?.end else 0 }

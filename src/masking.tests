@@ -59,6 +59,10 @@ test "exactly the secrets' bytes are hidden, whenever they were added" (
   }
 
   expect masked.shown() == mask(text, secrets)
+  for placed in masked.placeholders() {
+    expect masked.shown()[placed.start..placed.end] == placeholder(placed.number)
+  }
+
   expect masked.shown().bytes.filter(byte => not "[hidden-0123456789]".has(byte))
     == ordinary_bytes(text.bytes, secrets)
 }

@@ -52,7 +52,7 @@ data RevealView is Json {
 
 fn list(caller: SignedIn<Text>, request: Request, id: Str, wanted: Wanted) -> Page<RevealView> {
   database.read(request, state => {
-    reader = access.to_read(state, caller, id, :list_reveals)
+    reader = access.to_read(state, caller, id, :list_secrets)
     rows = state.reveals.all().under(reader.id)
     Page.of(rows.page(wanted.from, wanted.limit, ((_, number), row) => RevealView {
       number,

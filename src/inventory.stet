@@ -1,0 +1,77 @@
+// The list of a case's secrets, which says where each one is but never what it is.
+import json { Json }
+import server/http { Request, SignedIn }
+import server/verbs { Verbs }
+import ./access { Access }
+import ./excerpts
+import ./masking
+import ./state { database, State }
+import ./threads { Kind }
+
+pub fn add_routes(edit router: http.Router<Text>) { router.read("GET /cases/:id/secrets", list) }
+
+// Message 0 is the subject. The line's label tells the customer which password this is. It's cut
+// from the thread each time, since a stored copy could hold a secret that's marked later.
+pub data Place { message: Int, line: Int, excerpt: Text }
+
+// `first_place` is none for a secret that's only inside a longer one, or was never written.
+// `was_visible` says that the thread showed it for a while before it was recognized.
+pub data Entry {
+  number: Int,
+  placeholder: Text,
+  kind: Kind,
+  added_by: Text,
+  added_at: Moment,
+  first_place: Place?,
+  was_visible: Bool,
+  times_revealed: Int,
+}
+
+pub Entry is Json { writes_null = true }
+
+pub fn entries(state: State, reader: Access) -> List<Entry> {
+  places = first_places(state, reader)
+  var times_revealed = Map<Int, Int>()
+  for row in state.reveals.all().under(reader.id) { times_revealed.increment(row.value().secret) }
+
+  var listed = List<Entry>()
+  for index, origin in state.threads.origins(reader.id) {
+    number = index + 1
+    listed.push(Entry {
+      number,
+      placeholder: masking.placeholder(number),
+      kind: origin.kind,
+      added_by: origin.added_by,
+      added_at: origin.added_at,
+      first_place: places.get(number),
+      was_visible: places.get(number) is some(place) and place.message < origin.texts_before,
+      times_revealed: times_revealed.get(number) else 0,
+    })
+  }
+
+  listed
+}
+
+// By the secret's number.
+fn first_places(state: State, reader: Access) -> Map<Int, Place> {
+  var places = Map<Int, Place>()
+  for message in 0..state.threads.text_count(reader.id) {
+    text = state.threads.text(reader.id, message)
+    shown = text.shown()
+    for masking.Span { start, end, number } in text.placeholders() {
+      if places.has(number) { continue }
+      line = shown[..start].count("\n") + 1
+      places[number] = Place { message, line, excerpt: excerpts.around(shown, start, end) }
+    }
+  }
+
+  places
+}
+
+data Listed is Json { items: List<Entry> }
+
+fn list(caller: SignedIn<Text>, request: Request, id: Str) -> Listed {
+  database.read(request, state => {
+    Listed { items: entries(state, access.to_read(state, caller, id, :list_secrets)) }
+  })
+}
