@@ -8,16 +8,22 @@ import ./state { admin_role, Case, staff_role, State }
 pub type Part = customer | engineer | staff | guest
 
 // `list_secrets` covers the lists of a case's secrets and of its reveals.
-pub type Action = read | write | mark | assign | invite | unmask | list_secrets
+pub type Action = read | write | mark | assign | invite | unmask | list_secrets | close
 
 // Other staff and guests can't write or mark, since a right guess at a secret would come back
 // masked.
 table may(part: Part, action: Action) -> Bool {
   _         | :read   => true
-  :customer | :write or :mark or :invite or :list_secrets => true
-  :engineer | :write or :mark or :assign or :unmask or :list_secrets => true
+  :customer | :write or :mark or :invite or :list_secrets or :close => true
+  :engineer | :write or :mark or :assign or :unmask or :list_secrets or :close => true
   :staff    | :assign => true
   _         | _       => false
+}
+
+// A missed secret can still be marked once the case is closed.
+table needs_open_case(action: Action) -> Bool {
+  :write or :assign or :unmask or :close     => true
+  :read or :mark or :invite or :list_secrets => false
 }
 
 // The role is today's, so an engineer who leaves the staff loses their cases at once.
@@ -38,6 +44,10 @@ fn admit(state: State, member_id: Str, role: Int, id: Str, action: Action) -> Ac
   case = error.found(state.cases.get(id))
   part = error.found(part_in(case, member_id, role))
   if not may(part, action) { fail not_allowed() }
+  if case.closed_at is not none and needs_open_case(action) {
+    fail error.conflict("The case is closed.", code: "case_closed")
+  }
+
   Access { id, case, part }
 }
 
@@ -70,7 +80,7 @@ pub fn to_remove_guest(state: State, tx: Tx, id: Str, guest_id: Str) -> Access {
 pub const reveal_duration = 60s
 
 // The text of the secret that a saved reveal is for. It's shown only to the engineer who made the
-// reveal, while that lasts and the case is still theirs.
+// reveal, while that lasts and the case is still theirs and open.
 pub fn revealed_secret(
   state: State,
   caller: SignedIn<Text>,

@@ -52,6 +52,7 @@ pub data CaseView {
   engineer: Text?,
   guests: List<Text>,
   opened_at: Moment,
+  closed_at: Moment?,
   message_count: Int,
 }
 
@@ -66,6 +67,7 @@ pub fn view(state: State, reader: Access) -> CaseView {
     engineer: reader.case.engineer?.name,
     guests: reader.case.guests.map(guest => guest.name),
     opened_at: reader.case.opened_at,
+    closed_at: reader.case.closed_at,
     message_count: state.messages.count_under(reader.id),
   }
 }

@@ -17,6 +17,7 @@ import ./people
 import ./reveals
 import ./threads
 import ./inventory
+import ./closing
 import ./state { admin_role, database, staff_role }
 
 // No route can get at a secret's text, except by a reveal that's on the customer's list.
@@ -30,6 +31,7 @@ fn add_routes(edit router: http.Router<Text>) {
   people.add_routes(edit router)
   reveals.add_routes(edit router)
   inventory.add_routes(edit router)
+  closing.add_routes(edit router)
   router.health("/healthz", () => true)
 }
 

@@ -16,6 +16,7 @@ pub data Case {
   engineer: Person? = none,
   guests: List<Person> = [],
   opened_at: Moment,
+  closed_at: Moment? = none,
   size: Size = 0,
 }
 
@@ -73,6 +74,12 @@ pub State is saved_state.Stored {
 
     tx.guard_rule("only the customer invites a guest", customer_invites)
 
+    stays_closed = cases.all_changes(before.cases, (_, was, now) => {
+      was?.closed_at is none or was?.closed_at == now?.closed_at
+    })
+
+    tx.guard_rule("a closed case stays closed", stays_closed)
+
     messages_are_final = messages.all_old_rows(before.messages, _ => false)
     tx.guard_rule("a message is never changed or removed", messages_are_final)
 
@@ -84,11 +91,15 @@ pub State is saved_state.Stored {
         and row.engineer.id == tx.user_id
         and tx.role >= staff_role
         and before.cases.get(case_id) is some(case)
+        and case.closed_at is none
         and case.engineer is some(engineer)
         and engineer.id == tx.user_id
     })
 
-    tx.guard_rule("only a case's engineer reveals its secrets, in their own name", engineer_reveals)
+    tx.guard_rule(
+      "only an open case's engineer reveals its secrets, in their own name",
+      engineer_reveals,
+    )
 
     tx.guard_rule(
       "a secret stays secret, and keeps its number",

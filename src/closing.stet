@@ -1,0 +1,52 @@
+// Closing a case, and the list of what to change that it leaves the customer with.
+import error
+import json { Json }
+import server/http { Request, Response, SignedIn }
+import server/verbs { Verbs }
+import ./access { Access }
+import ./inventory { Entry }
+import ./state { database, State }
+import ./threads { Kind }
+
+pub fn add_routes(edit router: http.Router<Text>) {
+  router.write("POST /cases/:id/close", close)
+  router.read("GET /cases/:id/changes", show)
+}
+
+table advice_for(kind: Kind) -> Str {
+  :labeled     => "Change this password or key, and update every file that has it."
+  :connection  => "Change this account's password, and update what connects with it."
+  :private_key => "Make a new key pair, and revoke this one wherever it's trusted."
+  :random      => "If this is a key, token or password, revoke it and make a new one."
+  :marked      => "This was marked secret by hand. Change it wherever it's used."
+}
+
+data Change { secret: Entry, advice: Text }
+data Changes is Json { closed_at: Moment, changes: List<Change> }
+
+// Every secret is listed, revealed or not, since each has left the customer's hands.
+fn changes_for(state: State, reader: Access, closed_at: Moment) -> Changes {
+  changes = inventory.entries(state, reader)
+    .map(secret => Change { secret, advice: advice_for(secret.kind) })
+  Changes { closed_at, changes }
+}
+
+fn close(caller: SignedIn<Text>, request: Request, id: Str) -> Response {
+  database.write(request, caller, (state, tx) => {
+    closer = access.to_change(state, tx, id, :close)
+    state.update_case(closer.id, case => case.closed_at = tx.now)
+
+    // A stored reply's excerpts could show a secret that's marked later.
+    tx.mark_response_secret()
+    http.json_of(200, changes_for(state, closer, tx.now))
+  })
+}
+
+fn show(caller: SignedIn<Text>, request: Request, id: Str) -> Changes {
+  database.read(request, state => {
+    reader = access.to_read(state, caller, id, :list_secrets)
+    closed_at =
+      reader.case.closed_at else fail error.conflict("The case is still open.", code: "case_open")
+    changes_for(state, reader, closed_at)
+  })
+}

@@ -1,0 +1,69 @@
+import tasks
+import server/scenarios
+import ./scene {
+  assign, hire, invite, mark, open_case, say, sign_up, start_reveal, thread, with_server,
+}
+
+test "closing a case gives the customer each secret to change" with scenarios {
+  with_server(() => {
+    (ann, eve, gil) = (sign_up("ann"), hire("eve"), sign_up("gil"))
+    case = open_case(ann, "Help", "DB_PASSWORD=tiger\nFTP_PASS=tiger\nredis://:zebra@cache")
+    _ = (assign(eve, case, "eve"), invite(ann, case, "gil"))
+    expect ann.get("{case}/changes").status() == 409
+    for other in [gil, hire("sam")] { expect other.post("{case}/close", "").status() == 403 }
+
+    closed = eve.post("{case}/close", "")
+    listed = ann.get("{case}/changes")
+    expect listed.body == closed.body and listed.int_at("changes.size") == 2
+    expect listed.text_at("changes.0.secret.first_place.excerpt") == "DB_PASSWORD=[hidden-1]"
+    expect listed.text_at("changes.1.advice") == advice_for(:connection)
+    expect not listed.contains("tiger") and not listed.contains("zebra")
+    expect gil.get("{case}/changes").status() == 403
+  })
+}
+
+test "a closed case takes no messages or reveals, and a running reveal ends" with scenarios {
+  with_server(() => {
+    (ann, eve) = (sign_up("ann"), hire("eve"))
+    case = open_case(ann, "Help", "password=tiger")
+    _ = assign(eve, case, "eve")
+    path = start_reveal(eve, case, 1).text_at("path")
+    expect ann.post("{case}/close", "").status() == 200
+
+    refused = [
+      say(ann, case, "More"),
+      start_reveal(eve, case, 1),
+      eve.get(path),
+      assign(eve, case, "boss"),
+      ann.post("{case}/close", ""),
+    ]
+    expect refused.all(reply => reply.status() == 409)
+    expect ann.get("{case}/reveals").int_at("items.size") == 1
+  })
+}
+
+test "a secret that's marked after the close is masked and listed too" with scenarios {
+  with_server(() => {
+    ann = sign_up("ann")
+    case = open_case(ann, "Help", "password=tiger or zebra")
+    closer = ann.with_header("idempotency-key", "close")
+    expect closer.post("{case}/close", "").contains("zebra")
+    expect mark(ann, case, "zebra").status() == 201
+
+    expect thread(ann, case) == ["password=[hidden-1] or [hidden-2]"]
+    expect ann.get("{case}/changes").int_at("changes.size") == 2
+    expect not closer.post("{case}/close", "").contains("zebra")
+  })
+}
+
+test "a message that races the close is either refused or on the list" with scenarios {
+  with_server(() => {
+    ann = sign_up("ann")
+    case = open_case(ann, "Help", "Hello")
+    replies = simulate(only: [], () => tasks.map_index(2, i => {
+      if i == 0 { say(ann, case, "password=tiger") } else { ann.post("{case}/close", "") }
+    }))
+
+    expect (replies[0].status(), replies[1].int_at("changes.size")) is (201, 1) | (409, 0)
+  })
+}
