@@ -39,7 +39,7 @@ fn open(caller: SignedIn<Text>, request: Request, new: NewCase) -> Response {
     secrets.learn_from(edit state, tx, writer, new.subject)
     secrets.learn_from(edit state, tx, writer, new.text)
     state.threads.add_text(id, subject_number, new.subject)
-    _ = messages.append(edit state, tx, writer, new.text)
+    _ = messages.append(edit state, tx, writer, new.text, quote: none)
     Created(Opened { id }).respond()
   })
 }

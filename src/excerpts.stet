@@ -1,9 +1,18 @@
 // Short pieces of a text. They're always cut from the masked text: cutting the original first could
 // leave half of a secret, which would no longer be recognized.
-import ./masking { placeholder_start }
+import ./masking { Masked, placeholder_start }
 
+const preview_size = 200
 const margin = 80
 const max_placeholder_size = 16
+
+// The start of a text, with "…" if there's more.
+pub fn preview(text: Masked) -> Text {
+  shown = text.shown()
+  var end = min(preview_size, shown.size)
+  while not is_clean_cut(shown, end) { end += 1 }
+  if end == shown.size { shown } else { "{shown[..end]}…" }
+}
 
 // The line around `shown[start..end]`, with "…" where it has been shortened.
 pub fn around(shown: Str, start: Size, end: Size) -> Text {

@@ -9,6 +9,7 @@ import ./accounts
 import ./paging { Page, Wanted }
 import ./secrets
 import ./state { database, Message, State }
+import ./excerpts
 
 pub type MessageText = Text
   where not it.is_blank() and it.size <= 65_536, "must have 1 to 65,536 bytes"
@@ -23,52 +24,69 @@ pub fn add_routes(edit router: http.Router<Text>) {
 }
 
 // Adds a message to the end of the thread, and returns its number.
-pub fn append(edit state: State, tx: Tx, to: Access, text: MessageText) -> Int {
+pub fn append(edit state: State, tx: Tx, to: Access, text: MessageText, quote: Int?) -> Int {
   number = state.messages.count_under(to.id) + 1
   if number > max_messages or to.case.size + text.size > max_case_size {
     fail error.conflict("This case is full. Open another.", code: "case_full")
+  }
+
+  if quote is some(quoted) and not 1 <= quoted < number {
+    fail error.bad_request("The case has no such message to quote.", code: "no_such_message")
   }
 
   state.threads.add_text(to.id, number, text)
   state.messages.insert((to.id, number), Message {
     author: accounts.acting_person(tx),
     sent_at: tx.now,
+    quote,
   })
 
   state.update_case(to.id, case => case.size += text.size)
   number
 }
 
-data NewMessage is Json { text: MessageText }
+data NewMessage is Json { text: MessageText, quote: Int? }
 
 // A write's reply is stored for repeats, and a secret that's marked later wouldn't be masked there.
-// So no write replies with any of the thread's text.
+// So this has none of the thread's text.
 data Posted is Json { number: Int }
 
 fn post(caller: SignedIn<Text>, request: Request, id: Str, new: NewMessage) -> Response {
   database.write(request, caller, (state, tx) => {
     writer = access.to_change(state, tx, id, :write)
     secrets.learn_from(edit state, tx, writer, new.text)
-    Created(Posted { number: append(edit state, tx, writer, new.text) }).respond()
+    Created(Posted { number: append(edit state, tx, writer, new.text, new.quote) }).respond()
   })
 }
 
-data MessageView is Json { number: Int, author: Text, sent_at: Moment, text: Text }
+// The start of a message, as a quote or a list shows it.
+pub data Preview { number: Int, author: Text, sent_at: Moment, text: Text }
+
+pub fn preview(state: State, reader: Access, number: Int) -> Preview {
+  message = state.messages.get((reader.id, number)) else panic("messages are never removed")
+  text = excerpts.preview(state.threads.text(reader.id, number))
+  Preview { number, author: message.author.name, sent_at: message.sent_at, text }
+}
+
+data MessageView { number: Int, author: Text, sent_at: Moment, quote: Preview?, text: Text }
+MessageView is Json { writes_null = true }
+
+fn view(state: State, reader: Access, number: Int, message: Message) -> MessageView {
+  MessageView {
+    number,
+    author: message.author.name,
+    sent_at: message.sent_at,
+    quote: message.quote.map(quoted => preview(state, reader, quoted)),
+    text: state.threads.text(reader.id, number).shown(),
+  }
+}
 
 fn list(caller: SignedIn<Text>, request: Request, id: Str, wanted: Wanted) -> Page<MessageView> {
   database.read(request, state => {
     reader = access.to_read(state, caller, id, :read)
-    Page.of(
-      state.messages.all()
-        .under(reader.id)
-        .page(wanted.from, wanted.limit, ((_, number), message) => {
-          MessageView {
-            number,
-            author: message.author.name,
-            sent_at: message.sent_at,
-            text: state.threads.text(reader.id, number).shown(),
-          }
-        })
-    )
+    rows = state.messages.all().under(reader.id)
+    page =
+      rows.page(wanted.from, wanted.limit, ((_, number), row) => view(state, reader, number, row))
+    Page.of(page)
   })
 }

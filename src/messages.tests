@@ -1,5 +1,5 @@
 import server/scenarios { anonymous }
-import ./scene { open_case, say, sign_up, thread, with_server }
+import ./scene { mark, open_case, say, sign_up, thread, with_server }
 
 test "a thread is read in order, a page at a time, exactly as it was written" with scenarios {
   with_server(() => {
@@ -31,5 +31,21 @@ test "a blank or oversized message is refused, and so is one for a full case" wi
     for _ in 1..31 { expect say(ann, case, largest).status() == 201 }
     expect say(ann, case, largest).status() == 409
     expect say(ann, case, "There's room for this").status() == 201
+  })
+}
+
+test "a quote is masked with the message that it's from" with scenarios {
+  with_server(() => {
+    ann = sign_up("ann")
+    case = open_case(ann, "Help", "I tried tiger")
+    for number in [0, 2] {
+      body = json.object().put("text", "That failed").put("quote", number).finish()
+      expect ann.post("{case}/messages", body).status() == 400
+    }
+
+    expect ann.post("{case}/messages", `{"text":"That failed","quote":1}`).status() == 201
+    expect ann.get("{case}/messages").text_at("items.1.quote.text") == "I tried tiger"
+    _ = mark(ann, case, "tiger")
+    expect ann.get("{case}/messages").text_at("items.1.quote.text") == "I tried [hidden-1]"
   })
 }

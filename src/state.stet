@@ -26,8 +26,8 @@ pub CaseIndexes is store.Indexes<Text, Case> {
   fn add_keys(edit self, _id: Text, case: Case) { @customer.add(case.customer.id) }
 }
 
-// Its text is in `State.threads`, under the same key.
-pub data Message { author: Person, sent_at: Moment }
+// Its text is in `State.threads`, under the same key. `quote` is the number of an earlier message.
+pub data Message { author: Person, sent_at: Moment, quote: Int? }
 
 // `secret` is the secret's number.
 pub data Reveal { secret: Int, engineer: Person, revealed_at: Moment }
