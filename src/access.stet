@@ -2,7 +2,7 @@
 import error
 import server/http { SignedIn }
 import server/saved_state { Tx }
-import ./state { admin_role, Case, staff_role, State }
+import ./state { admin_role, all_staff, Case, staff_role, State }
 
 // Someone's part in one case. `staff` is any of the staff but the case's engineer.
 pub type Part = customer | engineer | staff | guest
@@ -39,6 +39,8 @@ fn part_in(case: Case, member_id: Str, role: Int) -> Part? {
 // A case, and the caller's part in it.
 pub check Access { pub readonly id: Text, pub readonly case: Case, pub readonly part: Part }
 
+pub fn Access.may(self, action: Action) -> Bool { may(@part, action) }
+
 // A case that the member has no part in gets 404, as if it didn't exist.
 fn admit(state: State, member_id: Str, role: Int, id: Str, action: Action) -> Access {
   case = error.found(state.cases.get(id))
@@ -57,6 +59,18 @@ fn not_allowed() -> error.Error {
 
 pub fn to_read(state: State, caller: SignedIn<Text>, id: Str, action: Action) -> Access {
   admit(state, caller.id, caller.role, id, action)
+}
+
+// Returns none for a case that the caller may not read.
+pub fn to_list(state: State, caller: SignedIn<Text>, id: Str) -> Access? {
+  case = try state.cases.get(id)
+  part = try part_in(case, caller.id, caller.role)
+  Access { id, case, part }
+}
+
+// The key in the cases' indexes that the caller's cases are under. Each still needs `to_list`.
+pub fn reader_key(caller: SignedIn<Text>, only_own: Bool) -> Text {
+  if caller.role >= staff_role and not only_own { all_staff } else { caller.id }
 }
 
 pub fn to_change(state: State, tx: Tx, id: Str, action: Action) -> Access {

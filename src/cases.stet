@@ -32,6 +32,7 @@ fn open(caller: SignedIn<Text>, request: Request, new: NewCase) -> Response {
     state.cases.insert(id, Case {
       customer: accounts.acting_person(tx),
       opened_at: tx.now,
+      active_at: tx.now,
       size: new.subject.size,
     })
 

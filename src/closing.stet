@@ -34,7 +34,10 @@ fn changes_for(state: State, reader: Access, closed_at: Moment) -> Changes {
 fn close(caller: SignedIn<Text>, request: Request, id: Str) -> Response {
   database.write(request, caller, (state, tx) => {
     closer = access.to_change(state, tx, id, :close)
-    state.update_case(closer.id, case => case.closed_at = tx.now)
+    state.update_case(closer.id, case => {
+      case.closed_at = tx.now
+      case.active_at = tx.now
+    })
 
     // A stored reply's excerpts could show a secret that's marked later.
     tx.mark_response_secret()

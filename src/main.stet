@@ -18,6 +18,7 @@ import ./reveals
 import ./threads
 import ./inventory
 import ./closing
+import ./overview
 import ./state { admin_role, database, staff_role }
 
 // No route can get at a secret's text, except by a reveal that's on the customer's list.
@@ -32,6 +33,7 @@ fn add_routes(edit router: http.Router<Text>) {
   reveals.add_routes(edit router)
   inventory.add_routes(edit router)
   closing.add_routes(edit router)
+  overview.add_routes(edit router)
   router.health("/healthz", () => true)
 }
 

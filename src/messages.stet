@@ -41,7 +41,11 @@ pub fn append(edit state: State, tx: Tx, to: Access, text: MessageText, quote: I
     quote,
   })
 
-  state.update_case(to.id, case => case.size += text.size)
+  state.update_case(to.id, case => {
+    case.size += text.size
+    case.active_at = tx.now
+  })
+
   number
 }
 

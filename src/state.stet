@@ -16,14 +16,25 @@ pub data Case {
   engineer: Person? = none,
   guests: List<Person> = [],
   opened_at: Moment,
+  active_at: Moment,  // the time of its last message or reveal, or of its close
   closed_at: Moment? = none,
   size: Size = 0,
 }
 
-pub data CaseIndexes { customer: store.Index<Text> }
+// The reader under whom every case is indexed. No member has this id.
+pub const all_staff = ""
+
+// `activity` is by reader and time.
+pub data CaseIndexes { customer: store.Index<Text>, activity: store.Index<(Text, Moment)> }
 
 pub CaseIndexes is store.Indexes<Text, Case> {
-  fn add_keys(edit self, _id: Text, case: Case) { @customer.add(case.customer.id) }
+  fn add_keys(edit self, _id: Text, case: Case) {
+    @customer.add(case.customer.id)
+    var readers: List<Text> = [all_staff, case.customer.id]
+    if case.engineer is some(engineer) { readers.push(engineer.id) }
+    for guest in case.guests { readers.push_unique(guest.id) }
+    for reader in readers { @activity.add((reader, case.active_at)) }
+  }
 }
 
 // Its text is in `State.threads`, under the same key. `quote` is the number of an earlier message.

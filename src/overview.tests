@@ -1,0 +1,58 @@
+import server/scenarios { TestClient, wait }
+import ./scene {
+  assign, hire, invite, log_in, mark, open_case, say, sign_up, start_reveal, with_server,
+}
+
+fn subjects(reader: TestClient, path: Str) -> Text {
+  page = reader.get(path)
+  List.filled_by(page.int_at("items.size"), i => page.text_at("items.{i}.case.subject")).join(" ")
+}
+
+test "each reader's list has their own cases, the most recent first" with scenarios {
+  with_server(() => {
+    (ann, bo, eve) = (sign_up("ann"), sign_up("bo"), hire("eve"))
+    (first, second) = (open_case(ann, "one", "Hello"), open_case(ann, "two", "Hello"))
+    _ = open_case(bo, "three", "Hello")
+    _ = (invite(ann, second, "bo"), assign(eve, first, "eve"), say(eve, first, "Hi"))
+
+    expect subjects(ann, "/cases") == "one two" and subjects(bo, "/cases") == "three two"
+    expect subjects(eve, "/cases") == "one three two" and subjects(eve, "/cases?mine=true") == "one"
+    expect subjects(eve, "/cases?from={eve.get("/cases?limit=2").text_at("next")}") == "two"
+
+    _ = (ann.delete("{second}/guests/bo"), log_in("boss").delete("/staff/eve"))
+    expect subjects(bo, "/cases") == "three" and subjects(eve, "/cases") == ""
+  })
+}
+
+test "previews and digests are masked by a later mark" with scenarios {
+  with_server(() => {
+    ann = sign_up("ann")
+    case = open_case(ann, "tiger fails", "I tried tiger")
+    _ = mark(ann, case, "tiger")
+    expect ann.get("/cases").text_at("items.0.last_message.text") == "I tried [hidden-1]"
+    expect ann.get("/digest").text_at("items.0.latest_messages.0.text") == "I tried [hidden-1]"
+    for path in ["/cases", "/digest"] { expect subjects(ann, path) == "[hidden-1] fails" }
+  })
+}
+
+test "a digest has the last day's news, as far as the reader may know it" with scenarios {
+  with_server(() => {
+    (ann, gil, eve) = (sign_up("ann"), sign_up("gil"), hire("eve"))
+    case = open_case(ann, "Help", "password=tiger")
+    _ = (invite(ann, case, "gil"), assign(eve, case, "eve"))
+    wait(25h)
+    expect subjects(ann, "/digest") == ""
+    expect subjects(ann, "/digest?since=2027-01-01T00:00:00Z") == "Help"
+
+    _ = start_reveal(eve, case, 1)
+    expect ann.get("/digest").int_at("items.0.new_reveal_count") == 1
+    expect subjects(gil, "/digest") == ""
+
+    for i in 0..4 { _ = say(eve, case, "Step {i}") }
+    _ = eve.post("{case}/close", "")
+    expect gil.get("/digest").int_at("items.0.new_message_count") == 4
+    expect gil.get("/digest").text_at("items.0.latest_messages.0.text") == "Step 1"
+    expect gil.get("/digest").json_at("items.0.secrets_to_change") == "null"
+    expect ann.get("/digest").int_at("items.0.secrets_to_change") == 1
+  })
+}
