@@ -19,6 +19,7 @@ import ./threads
 import ./inventory
 import ./closing
 import ./overview
+import ./search
 import ./state { admin_role, database, staff_role }
 
 // No route can get at a secret's text, except by a reveal that's on the customer's list.
@@ -34,6 +35,7 @@ fn add_routes(edit router: http.Router<Text>) {
   inventory.add_routes(edit router)
   closing.add_routes(edit router)
   overview.add_routes(edit router)
+  search.add_routes(edit router)
   router.health("/healthz", () => true)
 }
 

@@ -25,7 +25,11 @@ pub data Case {
 pub const all_staff = ""
 
 // `activity` is by reader and time.
-pub data CaseIndexes { customer: store.Index<Text>, activity: store.Index<(Text, Moment)> }
+pub data CaseIndexes {
+  customer: store.Index<Text>,
+  reader: store.Index<Text>,
+  activity: store.Index<(Text, Moment)>,
+}
 
 pub CaseIndexes is store.Indexes<Text, Case> {
   fn add_keys(edit self, _id: Text, case: Case) {
@@ -33,7 +37,10 @@ pub CaseIndexes is store.Indexes<Text, Case> {
     var readers: List<Text> = [all_staff, case.customer.id]
     if case.engineer is some(engineer) { readers.push(engineer.id) }
     for guest in case.guests { readers.push_unique(guest.id) }
-    for reader in readers { @activity.add((reader, case.active_at)) }
+    for reader in readers {
+      @reader.add(reader)
+      @activity.add((reader, case.active_at))
+    }
   }
 }
 
