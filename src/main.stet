@@ -51,6 +51,7 @@ pub fn main() {
   // JSON can take six bytes for each byte of a message.
   http_config = http.Config {
     max_body: 512 << 10,
+    calls_per_tenant: 16,
     staff_role: staff_role,
     logged_params: ["id", "name", "number"],
   }

@@ -1,0 +1,122 @@
+#!/usr/bin/env python3
+"""Runs the built server on the largest case that its limits allow, and kills it partway.
+
+PROGRAM is the server, and PORT is a free port. It runs in an empty folder.
+"""
+import http.client
+import json
+import os
+import random
+import string
+import subprocess
+import time
+
+MESSAGE_SIZE = 65_536
+CONFIG_LINE = "server_name shop.example.com; access_log /var/log/nginx/shop.log combined;\n"
+rng = random.Random(1)
+
+
+def start():
+    env = dict(os.environ, ADMIN_NAME="boss", ADMIN_PASSWORD="a long password")
+    with open("server.log", "ab") as log:
+        server = subprocess.Popen([env["PROGRAM"]], env=env, stdout=subprocess.PIPE, stderr=log)
+    assert server.stdout.readline().startswith(b"ready")
+    return server
+
+
+def call(token, method, path, body=None, status=200):
+    headers = {"content-type": "application/json"}
+    if token:
+        headers["authorization"] = f"Bearer {token}"
+    connection = http.client.HTTPConnection("127.0.0.1", int(os.environ["PORT"]), timeout=60)
+    began = time.monotonic()
+    connection.request(method, path, body and json.dumps(body), headers)
+    response = connection.getresponse()
+    data = response.read()
+    connection.close()
+    seconds = time.monotonic() - began
+    if seconds > 0.1:
+        print(f"{seconds:.2f} s: {method} {path} {str(body)[:40]}")
+    assert response.status == status, (method, path, str(body)[:60], response.status, data[:200])
+    return json.loads(data) if data else None
+
+
+def all_items(token, path):
+    items, cursor = [], ""
+    while cursor is not None:
+        page = call(token, "GET", f"{path}&from={cursor}")
+        items += page["items"]
+        cursor = page["next"]
+    return items
+
+
+def open_case(token, text):
+    return "/cases/" + call(token, "POST", "/cases", {"subject": "Help", "text": text}, 201)["id"]
+
+
+def filled(start, filler, size=MESSAGE_SIZE):
+    return (start + filler * size).encode()[:size].decode(errors="ignore")
+
+
+def fill_case(ann):
+    """2 MiB in 1,000 messages, which all have secrets that only the last one gives away."""
+    secrets = ["".join(rng.choices(string.ascii_lowercase, k=16)) for _ in range(1_200)]
+    texts = [filled(f"{secrets[i]} {secrets[1_000 + i % 200]}\n", CONFIG_LINE, 2_070) for i in range(999)]
+    texts.append("".join(f"password={secret}\n" for secret in secrets[:1_000]))
+    case = open_case(ann, texts[0])
+    for text in texts[1:]:
+        call(ann, "POST", f"{case}/messages", {"text": text}, 201)
+    call(ann, "POST", f"{case}/messages", {"text": "One too many"}, 409)
+    for secret in secrets[1_000:]:
+        call(ann, "POST", f"{case}/secrets", {"text": secret}, 201)
+    return case, texts, secrets
+
+
+def check_case(ann, boss, case, texts, secrets):
+    for text, message in zip(texts, all_items(boss, f"{case}/messages?limit=200"), strict=True):
+        for number, secret in enumerate(secrets, 1):
+            text = text.replace(secret, f"[hidden-{number}]")
+        assert message["text"] == text
+
+    call(boss, "PUT", f"{case}/engineer", {"name": "boss"}, 204)
+    path = call(boss, "POST", f"{case}/reveals", {"secret": 1_200}, 201)["path"]
+    assert call(boss, "GET", path)["text"] == secrets[-1]
+
+    assert len(all_items(boss, "/search?q=hidden-&limit=200")) == 1_000
+    assert all_items(boss, f"/search?q={secrets[0]}") == []
+    replies = [call(ann, "POST", f"{case}/close"), call(ann, "GET", "/digest"), call(ann, "GET", "/cases")]
+    assert len(replies[0]["changes"]) == 1_200
+    with open("server.log") as log:
+        shown = json.dumps(replies) + log.read()
+    assert not any(secret in shown for secret in secrets)
+
+
+def post_awkward_texts(ann):
+    """Texts that would take a careless detector quadratic time, or have the most placeholders."""
+    for filler in ["pw=${", "pw=“", "pw is ", "a://b:", "curl -u “a ", "-----BEGIN ", "aA1/", "\x01"]:
+        open_case(ann, filled("", filler))
+
+    case = open_case(ann, "a" * MESSAGE_SIZE)
+    for _ in range(30):
+        call(ann, "POST", f"{case}/messages", {"text": "a" * MESSAGE_SIZE}, 201)
+    for text in ["aaa", "a" * 8_191 + "b"]:
+        call(ann, "POST", f"{case}/secrets", {"text": text}, 201)
+    assert len(all_items(ann, f"{case}/messages?limit=200")) == 31
+    assert len(call(ann, "GET", f"{case}/secrets")["items"]) == 2
+    assert all_items(ann, "/search?q=zebra") == []
+
+
+server = start()
+try:
+    ann = call(None, "POST", "/join", {"name": "ann", "password": "a long password"})["token"]
+    boss = call(None, "POST", "/login", {"name": "boss", "password": "a long password"})["token"]
+    largest = fill_case(ann)
+    server.kill()
+    server.wait()
+    server = start()
+    check_case(ann, boss, *largest)
+    post_awkward_texts(ann)
+    server.terminate()
+    assert server.wait(20) == 0
+finally:
+    server.kill()
