@@ -12,7 +12,7 @@ fn set_up_customer(name: Str) -> Customer {
   _ = engineer.get(start_reveal(engineer, case, 1).text_at("path"))
   closed = open_case(owner, "An old case of {name}", "token=zebra")
   _ = (owner.post("{closed}/close", ""), owner.get("{closed}/changes"))
-  _ = owner.get("/search?q=help")
+  _ = owner.get("/search?q={name}&from={owner.get("/search?q={name}&limit=1").text_at("next")}")
   (guest, former_guest) = (sign_up("{name}guest"), sign_up("{name}former"))
   for each_guest in [guest, former_guest] { _ = invite(owner, case, each_guest.name) }
   Customer {

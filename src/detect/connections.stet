@@ -43,6 +43,7 @@ pub fn find_in_commands(text: [u8]) -> List<Span> {
     if credential(text, word, previous, command) is some(value) {
       found.push(value)
       at = max(at, value.end)
+      command = none  // A later `-p` is more likely a port.
     }
 
     previous = word.of(text)
@@ -52,11 +53,12 @@ pub fn find_in_commands(text: [u8]) -> List<Span> {
   found
 }
 
-type Command = mysql | curl | grant | authorization
+type Command = mysql | sshpass | curl | grant | authorization
 
 fn command_named(word: [u8]) -> Command? {
   name = word.trim_chars(ascii_set("\"'`:"))
   if name.starts_with("mysql") or name.starts_with("mariadb") { return :mysql }
+  if name == "sshpass".bytes { return :sshpass }
   if name == "curl".bytes { return :curl }
   if name.equals_no_case_ascii("identified") { return :grant }
   if name.ends_with_no_case_ascii("authorization") { :authorization } else { none }
@@ -65,6 +67,7 @@ fn command_named(word: [u8]) -> Command? {
 fn credential(text: [u8], word: Span, previous: [u8], command: Command?) -> Span? {
   match try command {
     :mysql if word.of(text).starts_with("-p") => argument_at(text, word.start + 2)
+    :sshpass if previous == "-p".bytes => argument_at(text, word.start)
     :curl if previous == "-u".bytes or previous == "--user".bytes => {
       login = argument_at(text, word.start)
       Span { start: login.start + (try login.of(text).find(':')) + 1, end: login.end }

@@ -34,6 +34,10 @@ test "labels in configuration files" {
     "SECRET_KEY_BASE=«abc»\nSTRIPE_KEY=«def»\nauth_token: «ghi»\nPASSWORD_2=«$ecret»",
     "password = \"«never closed»\nuser = app",
     "password: “«curly»”",
+    `<add key="DbPassword" value="«tigerlily»" />`,
+    "- name: DB_PASSWORD\n  value: «koala»\n- name: API_TOKEN\n  valueFrom: vault",
+    `PASSWORD: ${DB_PASSWORD:-«fallback»}`,
+    "password: |\n  «multiline9»",
   ])
 }
 
@@ -74,6 +78,7 @@ test "passwords in sentences" {
     "I changed the password to «s3cond!» yesterday",
     "The password is now «n3wer».",
     "My new password is: «swordfish»",
+    "FTP password - «Xy12345z»",
     "I log in with password «hunter2».",
     "Here's my password: «swordfish» if you need it",
     "Password:\r\n\r\n«hunter2»\r\nThanks",
@@ -88,6 +93,7 @@ test "sentences that only talk about passwords" {
     "Send the password to ann@example.com or the password to Robert.",
     "The password for this site is stored in a manager",
     "Password: I don't know\nEnter password: please try again",
+    "Can you pass it to 3rd line? SyntaxError: Unexpected token: punc",
     "password reset\npassword expired",
     "password:\n  min: 12\nsecret:\nThanks",
   ])
@@ -111,6 +117,7 @@ test "commands and headers" {
     "mysqldump \\\n  -p'«a b c»' shop; mysql -p shop",
     "curl -u ann:[REDACTED] https://example.com",
     `curl -H "Authorization: Bearer «abc.def»" example.com`,
+    "sshpass -p '«lionking»' ssh -p 2222 ann@example.com",
     "Authorization: Basic «YTpi»",
     "CREATE USER app IDENTIFIED WITH caching_sha2_password BY '[REDACTED]';",
     "It was identified by Ann. Basic plans have no authorization.",

@@ -31,6 +31,11 @@ fn value_of(text: [u8], name: Span) -> Span? {
   rest = text[sign..]
   is_in_url = rest.starts_with("://") or text[..name.start].ends_with("://")
   if is_in_url or rest.starts_with("::") { return none }
+  if rest.starts_with(":-") and text[..name.start].ends_with("$\{") {
+    return spans.until(text, sign + 2, ascii_set("}\r\n"))  // a shell variable's default
+  }
+
+  if paired_value(text, sign) is some(value) { return value }
   if ["=>", ":=", "=="].any(long_sign => rest.starts_with(long_sign)) {
     return assigned_value(text, name, sign + 2)
   }
@@ -41,6 +46,17 @@ fn value_of(text: [u8], name: Span) -> Span? {
     ',' if is_first_argument(text, name) => spans.quoted_at(text, text.skip(sign + 1, blanks))
     else => if sign > name.end { value_after_space(text, name, sign) } else { none }
   }
+}
+
+// As in `key="DbPassword" value="…"`, or `name: DB_PASSWORD` above `value: …`.
+fn paired_value(text: [u8], from: Size) -> Span? {
+  field = text.skip(from, spans.spaces)
+  if not text[field..].starts_with("value") or text.get(field + 5) is not some('=' | ':') {
+    return none
+  }
+
+  start = text.skip(field + 6, blanks)
+  spans.quoted_at(text, start) else spans.word_at(text, start)
 }
 
 fn starts_line(text: [u8], name: Span) -> Bool {
@@ -60,7 +76,10 @@ fn assigned_value(text: [u8], name: Span, sign_end: Size) -> Span? {
   if spans.quoted_at(text, start) is some(quoted) { return quoted }
   if words.starts_reference(text[start..]) { return none }
   has_colon = text[sign_end - 1] == ':'
-  if has_colon and text.get(start) is some('\r' | '\n') { return value_on_next_line(text, start) }
+  line_end = text.skip(start, ascii_set("|>-"))  // These begin a block in YAML.
+  if has_colon and text.get(line_end) is some('\r' | '\n') {
+    return value_on_next_line(text, line_end)
+  }
 
   value = if starts_line(text, name) {
     line_value(text, sign_end, has_colon)
@@ -68,7 +87,8 @@ fn assigned_value(text: [u8], name: Span, sign_end: Size) -> Span? {
     inline_value(text, name, start)
   }
 
-  if has_colon and words.is_ordinary(value.of(text)) { none } else { value }
+  is_parser_error = text[..name.end].ends_with_no_case_ascii("unexpected token")
+  if has_colon and (is_parser_error or words.is_ordinary(value.of(text))) { none } else { value }
 }
 
 // A line with a `:` or an `=` is the next setting, and not this one's value.

@@ -7,6 +7,8 @@ pub const punctuation = ascii_set(",;\"'`.)}")
 // How far past its label a password is looked for, as in "password for the old FTP user is …".
 const max_words_between = 6
 
+const links: List<Text> = ["is", "was", "to", "now", "-"]
+
 // The secret that a sentence gives for the label that ends at `from`.
 pub fn value_after(text: [u8], from: Size) -> Span? {
   var at = from
@@ -18,22 +20,20 @@ pub fn value_after(text: [u8], from: Size) -> Span? {
     }
 
     at = word.end
-    if word.of(text).ends_with(":") or ["is", "was", "to", "now"].any(verb => link == verb.bytes) {
-      if value_at(text, text.skip(at, blanks), is_adjacent: between == 0 and link != "to".bytes)
-          is some(value) {
-        return value
-      }
-    }
+    if not word.of(text).ends_with(":") and not links.any(known => link == known.bytes) { continue }
+    is_adjacent = between == 0 and (link == "is".bytes or link == "was".bytes)
+    if value_at(text, text.skip(at, blanks), is_adjacent) is some(value) { return value }
   }
 
   none
 }
 
-// A word of plain letters only counts straight after "password is", and where the clause ends.
+// A short word or one of plain letters only counts straight after "password is", and the second
+// only where the clause ends.
 fn value_at(text: [u8], start: Size, is_adjacent: Bool) -> Span? {
   if spans.quoted_at(text, start) is some(quoted) { return quoted }
   word = spans.word_at(text, start).trim_end(text, punctuation)
-  if looks_like_password(word.of(text)) { return word }
+  if looks_like_password(word.of(text)) and (is_adjacent or word.of(text).size >= 5) { return word }
 
   ends_clause = text.get(word.end) is none | some('\r' | '\n' | '.' | ',' | ')')
   is_plain = word.of(text).all(byte => byte.is_letter())
