@@ -54,6 +54,8 @@ spec fn hides_only(text: [u8], spans: [Span], secrets: [SecretText]) -> Bool {
   }
 }
 
+pub spec fn Masked.written(self) -> [u8] { @original.bytes }
+
 pub spec fn Masked.is_masked_with(self, secrets: [SecretText]) -> Bool {
   hides_all(@original.bytes, @spans, secrets) and hides_only(@original.bytes, @spans, secrets)
 }

@@ -63,6 +63,8 @@ pub fn State.update_case(edit self, id: Str, change: fn(edit Case)) {
   if not @cases.update(id, change) { panic("cases are never removed") }
 }
 
+pub proof fn new_state_is_masked() { claim State {}.threads.is_masked() }
+
 pub const database = saved_state.Database<State>.new()
 
 pub State is saved_state.Stored {
@@ -123,5 +125,10 @@ pub State is saved_state.Stored {
       "a secret stays secret, and keeps its number",
       threads.keeps_secrets_of(before.threads),
     )
+
+    // This is proved of every route, since checking it would read the whole thread each time.
+    if not tx.skips_proof {
+      proved require if before.threads.is_masked() { threads.is_masked() }
+    }
   }
 }

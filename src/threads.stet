@@ -22,16 +22,36 @@ pub type Threads {
 
 pub Threads is store.Tables
 
-pub fn Threads.new() -> Threads { Threads {} }
+// Every text is masked with all of its case's secrets, whichever of them came first.
+pub spec fn Threads.is_masked(self) -> Bool {
+  every case_id: Text, number: Int {
+    if @texts.row((case_id, number)) is some(text) { text.is_masked_with(@all_secrets(case_id)) }
+  }
+}
+
+// The text of each of the case's secrets, in the order of their numbers.
+pub spec fn Threads.all_secrets(self, case_id: Str) -> [SecretText] {
+  if @secrets.row(case_id) is some(secrets) { secrets.map(secret => secret.text) } else { [] }
+}
+
+pub fn Threads.new() -> Threads {
+  claim result.is_masked()
+
+  Threads {}
+}
 
 fn Threads.secrets_of(self, case_id: Str) -> List<Secret> { @secrets.get(case_id) else [] }
 
 fn Threads.secret_texts(self, case_id: Str) -> List<SecretText> {
+  claim result == @all_secrets(case_id)
+
   @secrets_of(case_id).map(secret => secret.text)
 }
 
 // One for each of the case's secrets, in the order of their numbers.
 pub fn Threads.origins(self, case_id: Str) -> List<Origin> {
+  claim result.size == @all_secrets(case_id).size
+
   @secrets_of(case_id).map(secret => secret.origin)
 }
 
@@ -42,6 +62,8 @@ pub fn Threads.secret_number(self, case_id: Str, text: Str) -> Int? {
 
 // The only way to a secret's text. A claim in main.stet says who may call it.
 pub fn Threads.unmasked_secret(self, case_id: Str, number: Int) -> Text? {
+  claim result == @all_secrets(case_id).get(number - 1)
+
   @secrets_of(case_id).get(number - 1)?.text
 }
 
@@ -57,20 +79,45 @@ pub fn Threads.draft(self, case_id: Str, text: Str) -> Masked {
 }
 
 pub fn Threads.add_text(edit self, case_id: Str, number: Int, text: Str) {
+  claim if (old self).is_masked() { @is_masked() }
+  claim @texts.row((case_id, number)) is some(saved) and saved.written() == text.bytes
+
   @texts.insert((case_id, number), @draft(case_id, text))
 }
 
 // Gives each of these the next number, and masks it in all that has been written so far.
 pub fn Threads.add_secrets(edit self, case_id: Str, added: [Secret]) {
+  claim if (old self).is_masked() { @is_masked() }
+  claim @all_secrets(case_id) == (old self).all_secrets(case_id) + added.map(secret => secret.text)
+  claim every key: (Text, Int) {
+    if (old @texts).row(key) is some(was) {
+      @texts.row(key) is some(now) and now.written() == was.written()
+    }
+  }
+
   if added.is_empty() { return }
   known = @secrets_of(case_id)
-  @secrets.put(case_id, known + added)
-  secrets = @secret_texts(case_id)
-  for key in @texts.keys_in(:under(case_id)) {
+  all = known + added
+  secrets = all.map(secret => secret.text)
+  keys = @texts.keys_in(:under(case_id))
+  for done, key in keys {
+    invariant every other: (Text, Int) {
+      if keys[..done].has(other) {
+        (old @texts).row(other) is some(was)
+          and @texts.row(other) is some(now)
+          and now.written() == was.written()
+          and if was.is_masked_with(secrets[..known.size]) { now.is_masked_with(secrets) }
+      } else {
+        identical(@texts.row(other), (old @texts).row(other))
+      }
+    }
+
     if @texts.get(key)?.with_new_secrets(secrets, known.size) is some(masked) {
       @texts.put(key, masked)
     }
   }
+
+  @secrets.put(case_id, all)
 }
 
 // Whether a change has left every secret in place, with its number.
