@@ -41,8 +41,27 @@ pub check Access { pub readonly id: Text, pub readonly case: Case, pub readonly 
 
 pub fn Access.may(self, action: Action) -> Bool { may(@part, action) }
 
+spec fn is_insider(state: State, member_id: Str, role: Int, id: Str) -> Bool {
+  state.cases.row(id) is some(case)
+    and (case.customer.id == member_id
+      or role >= staff_role
+      or any guest in case.guests { guest.id == member_id })
+}
+
+spec fn is_engineer(state: State, member_id: Str, role: Int, id: Str) -> Bool {
+  role >= staff_role
+    and state.cases.row(id)?.engineer is some(engineer)
+    and engineer.id == member_id
+}
+
 // A case that the member has no part in gets 404, as if it didn't exist.
 fn admit(state: State, member_id: Str, role: Int, id: Str, action: Action) -> Access {
+  claim if succeeds { result.id == id and is_insider(state, member_id, role, id) }
+  claim if action == :read and is_insider(state, member_id, role, id) { succeeds }
+  claim if succeeds and (action == :write or action == :mark) {
+    result.case.customer.id == member_id or is_engineer(state, member_id, role, id)
+  }
+
   case = error.found(state.cases.get(id))
   part = error.found(part_in(case, member_id, role))
   if not may(part, action) { fail not_allowed() }
@@ -63,6 +82,8 @@ pub fn to_read(state: State, caller: SignedIn<Text>, id: Str, action: Action) ->
 
 // Returns none for a case that the caller may not read.
 pub fn to_list(state: State, caller: SignedIn<Text>, id: Str) -> Access? {
+  claim (result is not none) == is_insider(state, caller.id, caller.role, id)
+
   case = try state.cases.get(id)
   part = try part_in(case, caller.id, caller.role)
   Access { id, case, part }
@@ -102,6 +123,18 @@ pub fn revealed_secret(
   number: Int,
   now: Moment,
 ) -> Text {
+  claim if succeeds {
+    is_engineer(state, caller.id, caller.role, id) and state.cases.row(id)?.closed_at is none
+  }
+
+  claim if succeeds {
+    state.reveals.row((id, number)) is some(row)
+      and row.engineer.id == caller.id
+      and now - row.revealed_at < 60s
+      and state.threads.all_secrets(id).get(row.secret - 1) is some(secret)
+      and result == secret
+  }
+
   viewer = to_read(state, caller, id, :unmask)
   listed = error.found(state.reveals.get((viewer.id, number)))
   if listed.engineer.id != caller.id { fail not_allowed() }

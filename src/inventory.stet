@@ -30,6 +30,9 @@ pub data Entry {
 pub Entry is Json { writes_null = true }
 
 pub fn entries(state: State, reader: Access) -> List<Entry> {
+  claim result.size == state.threads.all_secrets(reader.id).size
+  claim every index, entry in result { entry.number == index + 1 }
+
   places = first_places(state, reader)
   var times_revealed = Map<Int, Int>()
   for row in state.reveals.all().under(reader.id) { times_revealed.increment(row.value().secret) }

@@ -78,13 +78,16 @@ pub State is saved_state.Stored {
       now is some(case) and case.customer.id == (was?.customer.id else tx.user_id)
     })
 
-    tx.guard_rule("a case stays with the customer who opened it", keeps_customer)
+    kept_keeps_customer =
+      tx.keeps_rule("a case stays with the customer who opened it", keeps_customer)
+    proved require kept_keeps_customer
 
     staff_assign = cases.all_changes(before.cases, (_, was, now) => {
       was?.engineer == now?.engineer or tx.role >= staff_role
     })
 
-    tx.guard_rule("only staff choose a case's engineer", staff_assign)
+    kept_staff_assign = tx.keeps_rule("only staff choose a case's engineer", staff_assign)
+    proved require kept_staff_assign
 
     customer_invites = cases.all_changes(before.cases, (_, was, now) => {
       invited = was?.guests else []
@@ -92,19 +95,25 @@ pub State is saved_state.Stored {
         and (case.customer.id == tx.user_id or case.guests.all(guest => invited.has(guest)))
     })
 
-    tx.guard_rule("only the customer invites a guest", customer_invites)
+    kept_customer_invites = tx.keeps_rule("only the customer invites a guest", customer_invites)
+    proved require kept_customer_invites
 
     stays_closed = cases.all_changes(before.cases, (_, was, now) => {
       was?.closed_at is none or was?.closed_at == now?.closed_at
     })
 
-    tx.guard_rule("a closed case stays closed", stays_closed)
+    kept_stays_closed = tx.keeps_rule("a closed case stays closed", stays_closed)
+    proved require kept_stays_closed
 
     messages_are_final = messages.all_old_rows(before.messages, _ => false)
-    tx.guard_rule("a message is never changed or removed", messages_are_final)
+    kept_messages_are_final =
+      tx.keeps_rule("a message is never changed or removed", messages_are_final)
+    proved require kept_messages_are_final
 
     reveals_are_final = reveals.all_old_rows(before.reveals, _ => false)
-    tx.guard_rule("a reveal is never changed or removed", reveals_are_final)
+    kept_reveals_are_final =
+      tx.keeps_rule("a reveal is never changed or removed", reveals_are_final)
+    proved require kept_reveals_are_final
 
     engineer_reveals = reveals.all_changes(before.reveals, ((case_id, _), _, now) => {
       now is some(row)
@@ -116,15 +125,16 @@ pub State is saved_state.Stored {
         and engineer.id == tx.user_id
     })
 
-    tx.guard_rule(
+    kept_engineer_reveals = tx.keeps_rule(
       "only an open case's engineer reveals its secrets, in their own name",
       engineer_reveals,
     )
+    proved require kept_engineer_reveals
 
-    tx.guard_rule(
-      "a secret stays secret, and keeps its number",
-      threads.keeps_secrets_of(before.threads),
-    )
+    secrets_are_final = threads.keeps_secrets_of(before.threads)
+    kept_secrets_are_final =
+      tx.keeps_rule("a secret stays secret, and keeps its number", secrets_are_final)
+    proved require kept_secrets_are_final
 
     // This is proved of every route, since checking it would read the whole thread each time.
     if not tx.skips_proof {

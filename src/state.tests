@@ -1,0 +1,94 @@
+// These tests break each rule in `State.rules` on purpose. The routes never do, so nothing else
+// would notice if one were weakened.
+import ./threads { Origin, Secret }
+
+const now = Moment.epoch()
+
+fn person(name: Str) -> Person { Person { id: name, name } }
+
+fn reveal_by(name: Str) -> Reveal {
+  Reveal { secret: 1, engineer: person(name), revealed_at: now }
+}
+
+fn add_secret(edit state: State, text: Str) {
+  origin = Origin { kind: :marked, added_by: "ann", added_at: now, texts_before: 0 }
+  state.threads.add_secrets("open", [Secret { text, origin }])
+}
+
+// Ann has an open case and a closed one, and Eve is the engineer of both.
+fn sample_state() -> State {
+  var state = State {}
+  case = Case {
+    customer: person("ann"),
+    engineer: person("eve"),
+    guests: [person("gil")],
+    opened_at: now,
+    active_at: now,
+  }
+
+  state.cases.insert("open", case)
+  state.cases.insert("closed", Case { ..case, closed_at: now })
+  state.messages.insert(("open", 1), Message { author: person("ann"), sent_at: now, quote: none })
+  state.reveals.insert(("open", 1), reveal_by("eve"))
+  add_secret(edit state, "tiger")
+  state
+}
+
+fn is_allowed(user_id: Str, role: Int, make_edit: fn(edit State)) -> Bool {
+  before = sample_state()
+  var after = copy before, tx = saved_state.fake_tx(user_id, now, role: role)
+  make_edit(edit after)
+  saved_state.run_rules(before, after, edit tx)
+  tx.broken_rule is none
+}
+
+test "a case keeps its customer, and stays closed" {
+  expect not is_allowed(
+    "bo",
+    2,
+    state => state.update_case("open", case => case.customer = person("bo")),
+  )
+  expect not is_allowed("ann", 0, state => state.cases.remove("open"))
+  expect is_allowed("ann", 0, state => state.update_case("open", case => case.closed_at = now))
+  expect not is_allowed(
+    "ann",
+    0,
+    state => state.update_case("closed", case => case.closed_at = none),
+  )
+}
+
+test "staff choose the engineer, and the customer the guests" {
+  for (user_id, role) in [("ann", 0), ("eve", 1)] {
+    may_assign = is_allowed(
+      user_id,
+      role,
+      state => state.update_case("open", case => case.engineer = person("sam")),
+    )
+    may_invite = is_allowed(
+      user_id,
+      role,
+      state => state.update_case("open", case => case.guests.push(person("hal"))),
+    )
+    expect may_assign == (user_id == "eve") and may_invite == (user_id == "ann")
+  }
+}
+
+test "messages, reveals and secrets are final" {
+  expect not is_allowed("ann", 0, state => state.messages.remove(("open", 1)))
+  expect not is_allowed("eve", 1, state => state.reveals.remove(("open", 1)))
+  expect not is_allowed("eve", 1, state => state.reveals.put(("open", 1), Reveal {
+    ..reveal_by("eve"),
+    secret: 2,
+  }))
+
+  expect is_allowed("ann", 0, state => add_secret(edit state, "zebra"))
+  expect not is_allowed("ann", 0, state => state.threads = Threads())
+}
+
+test "only an open case's engineer adds a reveal, in their own name" {
+  expect is_allowed("eve", 1, state => state.reveals.insert(("open", 2), reveal_by("eve")))
+  expect not is_allowed("eve", 0, state => state.reveals.insert(("open", 2), reveal_by("eve")))
+  expect not is_allowed("eve", 1, state => state.reveals.insert(("open", 2), reveal_by("sam")))
+  expect not is_allowed("sam", 2, state => state.reveals.insert(("open", 2), reveal_by("sam")))
+  expect not is_allowed("eve", 1, state => state.reveals.insert(("closed", 1), reveal_by("eve")))
+}
