@@ -1,8 +1,12 @@
 // Tests of the whole server, which find each route by themselves.
+import tasks
 import server/access_test { Customer }
 import server/request_search
-import server/scenarios
-import ./scene { assign, hire, invite, log_in, open_case, sign_up, start_reveal, with_server }
+import server/scenarios { Reply, TestClient }
+import server/two_worlds
+import ./scene {
+  assign, hire, invite, log_in, mark, open_case, say, sign_up, start_reveal, thread, with_server,
+}
 
 fn set_up_customer(name: Str) -> Customer {
   (owner, spare) = (sign_up(name), log_in(name))
@@ -45,4 +49,63 @@ test "each route keeps customers apart" with scenarios {
 
 test "no sequence of requests breaks a rule" (seed: request_search.Seed) with scenarios {
   request_search.run(with_server, seed, set_up_customer)
+}
+
+// Pastes a password where it's detected, and another where it's missed and then marked. Returns the
+// engineer's reveal of the first.
+fn paste_secrets(
+  customer: TestClient,
+  engineer: TestClient,
+  case: Str,
+  detected: Str,
+  missed: Str,
+) -> Reply {
+  _ = say(customer, case, "I tried {missed} and {detected}")
+  _ = say(customer, case, "DB_PASSWORD={detected}")
+  _ = customer.post("{case}/messages", `{"text":"As I said","quote":2}`)
+  _ = mark(customer, case, missed)
+  engineer.get(start_reveal(engineer, case, 1).text_at("path"))
+}
+
+// The scene runs in two worlds whose secrets differ, even in length. Then a guest, a colleague and
+// a stranger try every route, and the test fails if they're sent anything different.
+test "guests and other staff can tell nothing about a secret" with scenarios {
+  set_time_limit(5m)
+  two_worlds.run(with_server, worlds => {
+    (ann, gil, eve, sam) = (sign_up("ann"), sign_up("gil"), hire("eve"), hire("sam"))
+    case = open_case(ann, "Help", "Hello")
+    _ = (assign(eve, case, "eve"), invite(ann, case, "gil"))
+    _ = worlds.secretly_either(
+      owner: eve,
+      outsiders: [gil, sam, sign_up("bo")],
+      () => paste_secrets(ann, eve, case, "tiger", "zebra"),
+      () => paste_secrets(ann, eve, case, "hippopotamus", "yak"),
+    )
+
+    worlds.also_get(["/search?q=tig", "/search?q=zebra", "/search?q=tried"])
+  })
+}
+
+fn write_once(customer: TestClient, case: Str, step: Int) -> Reply {
+  client = customer.with_header("idempotency-key", "key-{step}")
+  if step == 0 { say(client, case, "password=tiger") } else { mark(client, case, "zebra") }
+}
+
+test "whatever fails, an acknowledged secret stays masked, and a retry adds nothing"
+    with scenarios {
+  with_server(() => {
+    ann = sign_up("ann")
+    case = open_case(ann, "Help", "tiger zebra")
+    replies = simulate(() => tasks.map_index(2, step => write_once(ann, case, step)))
+
+    // Each change is saved whole or not at all.
+    saved = thread(ann, case)
+    expect (saved.size == 2) == not saved[0].contains("tiger")
+    for step, secret in ["tiger", "zebra"] {
+      if replies[step].end is :status(201) { expect not saved[0].contains(secret) }
+    }
+
+    for step in 0..2 { expect write_once(ann, case, step).status() == 201 }
+    expect thread(ann, case).size == 2 and ann.get("{case}/secrets").int_at("items.size") == 2
+  })
 }
