@@ -13,11 +13,12 @@ pub type Action = read | write | mark | assign | invite | unmask | list_secrets 
 // Other staff and guests can't write or mark, since a right guess at a secret would come back
 // masked.
 table may(part: Part, action: Action) -> Bool {
-  _         | :read   => true
-  :customer | :write or :mark or :invite or :list_secrets or :close => true
-  :engineer | :write or :mark or :assign or :unmask or :list_secrets or :close => true
-  :staff    | :assign => true
-  _         | _       => false
+  _                      | :read   => true
+  :customer or :engineer | :write or :mark or :list_secrets or :close => true
+  :customer              | :invite => true
+  :engineer              | :unmask => true
+  :engineer or :staff    | :assign => true
+  _                      | _       => false
 }
 
 // A missed secret can still be marked once the case is closed.

@@ -11,16 +11,16 @@ import server/saved_state
 import ./access
 import ./accounts
 import ./cases
+import ./closing
+import ./inventory
 import ./messages
-import ./secrets
+import ./overview
 import ./people
 import ./reveals
-import ./threads
-import ./inventory
-import ./closing
-import ./overview
 import ./search
+import ./secrets
 import ./state { admin_role, database, staff_role }
+import ./threads
 
 // No route can get at a secret's text, except by a reveal that's on the customer's list.
 claim never uses threads.Threads.unmasked_secret except [access.revealed_secret]

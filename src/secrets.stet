@@ -5,8 +5,8 @@ import server/http { Request, Response, SignedIn }
 import server/saved_state { Tx }
 import server/verbs { Verbs }
 import ./access { Access }
-import ./detect/detect
 import ./accounts
+import ./detect/detect
 import ./masking { SecretText }
 import ./state { database, State }
 import ./threads { Kind, Origin, Secret }
@@ -33,14 +33,11 @@ pub fn learn_from(edit state: State, tx: Tx, writer: Access, text: Str) {
     }
   }
 
-  add(
-    edit state,
-    tx,
-    writer,
-    kinds.map(
-      (found, kind) => (SecretText.of(found) else panic("short findings are left out"), kind)
-    ),
-  )
+  added = kinds.map((found, kind) => {
+    (SecretText.of(found) else panic("short findings are left out"), kind)
+  })
+
+  add(edit state, tx, writer, added)
 }
 
 fn add(edit state: State, tx: Tx, writer: Access, added: [(SecretText, Kind)]) {
