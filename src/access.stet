@@ -60,7 +60,8 @@ fn admit(state: State, member_id: Str, role: Int, id: Str, action: Action) -> Ac
   claim if succeeds { result.id == id and is_insider(state, member_id, role, id) }
   claim if action == :read and is_insider(state, member_id, role, id) { succeeds }
   claim if succeeds and (action == :write or action == :mark) {
-    result.case.customer.id == member_id or is_engineer(state, member_id, role, id)
+    (state.cases.row(id) is some(stored) and stored.customer.id == member_id)
+      or is_engineer(state, member_id, role, id)
   }
 
   case = error.found(state.cases.get(id))
