@@ -6,6 +6,12 @@
   placeholder. Only the customer and the assigned engineer write.
 - **Does the customer see their own secrets?** The spec gives revealing to the engineer alone, so
   the customer sees placeholders too, with the line that each one is on.
+- **Is it acceptable that the engineer can guess?** One placeholder for one secret means that a
+  writer sees whether a guess matches a secret, or overlaps one, and with hundreds of guesses could
+  work one out without a reveal. Each wrong guess stays in the thread or in the customer's list of
+  secrets, under the engineer's name.
+- **Should a closed case's secrets be erased?** The spec doesn't say, so they're kept, though nobody
+  can reveal them any more. Nothing deletes a case or an account either.
 - **Can a false alarm be undone?** No: "once text is marked secret", it stays so.
 
 ## What must always hold
@@ -16,3 +22,25 @@
 4. Every reveal is listed for the customer, for good.
 5. Nobody but the customer, their guests and staff can see a case.
 6. The list that the customer gets at the close has every secret of the case.
+
+## Other rules
+- A secret is its exact bytes, in one case. Another spelling, or its URL-encoded form, is another
+  secret. It's masked inside longer words too, so a secret such as `admin` can be guessed from
+  "[hidden-1]istrator".
+- A secret has at least 3 bytes. A shorter value isn't detected, and can't be marked.
+- Where one secret is inside another, only the longer one's placeholder shows. Where two overlap,
+  both show, side by side.
+- A mark is trimmed of spaces, can't contain a placeholder, and needn't be in the thread yet.
+- A placeholder that someone types is ordinary text.
+- A closed case can't be reopened or reassigned, and takes no messages or reveals. Marks still work,
+  and add to the list of what to change.
+- A reveal ends early if the case is closed or reassigned, or its engineer leaves the staff.
+- Staff can't be the engineer of a case that they opened. An admin has to be assigned to reveal.
+- A quote or a preview is about the first 200 bytes of the masked message.
+- A digest is fetched, not mailed. It previews each case's last three new messages.
+- Sizes: a subject or a search has up to 500 bytes, a message 65,536 and a mark 8,192. A case has up
+  to 1,000 messages, 2 MiB of text, 1,000 detected secrets, 200 marked ones and 50 guests, and a
+  customer up to 1,000 cases. Past those, a write is refused whole.
+- A write that takes over a second to mask is refused with 422. That takes contrived text, such as
+  megabytes of one letter and several long secrets of the same letter.
+- A member may have 16 requests open at once.
