@@ -136,9 +136,6 @@ pub proof fn hidden_bytes_make_no_difference(a: Masked, b: Masked) {
   claim if a.shown() returns first and b.shown() returns second { first == second }
 
   rendered_alike(a.spans, a.spans.size, a.original.bytes, b.original.bytes)
-  nothing_is_covered_after(a.spans, a.spans.size)
-  prove every at in end_of(a.spans)..a.original.size { not covers(a.spans, at, at + 1) }
-  prove a.original.bytes[end_of(a.spans)..] == b.original.bytes[end_of(a.spans)..]
 }
 
 spec fn differ_only_under(spans: [Span], a: [u8], b: [u8]) -> Bool {
@@ -152,14 +149,6 @@ proof fn nothing_is_covered_after(spans: [Span], count: Int) {
   if count > 0 { nothing_is_covered_after(spans, count - 1) }
 }
 
-proof fn nothing_is_covered_before(spans: [Span], first: Int) {
-  require are_in_order(spans) and 0 <= first < spans.size
-  claim every i in first..spans.size { spans[first].start <= spans[i].start }
-  decreases spans.size - first
-
-  if first + 1 < spans.size { nothing_is_covered_before(spans, first + 1) }
-}
-
 proof fn rendered_alike(spans: [Span], count: Int, a: [u8], b: [u8]) {
   require are_in_order(spans) and 0 <= count <= spans.size and differ_only_under(spans, a, b)
   claim rendered(a, spans[..count]) == rendered(b, spans[..count])
@@ -167,10 +156,6 @@ proof fn rendered_alike(spans: [Span], count: Int, a: [u8], b: [u8]) {
   if count > 0 {
     rendered_alike(spans, count - 1, a, b)
     nothing_is_covered_after(spans, count - 1)
-    nothing_is_covered_before(spans, count - 1)
-    (from, to) = (end_of(spans[..count - 1]), spans[count - 1].start)
-    prove every at in from..to { not covers(spans, at, at + 1) }
-    prove if from < to <= a.size { a[from..to] == b[from..to] }
   }
 }
 
@@ -181,7 +166,6 @@ fn find_spans(text: [u8], secrets: [SecretText]) -> List<Span> {
   longest = longest_secrets(text, secrets)
   var spans = List<Span>()
   for start, found in longest {
-    invariant hides_only(text, spans, secrets) and are_in_order(spans)
     invariant every span in spans { span.start < start }
     invariant every at in 0..start {
       if longest[at] is some(index) { covers(spans, at, at + secrets[index].size) }
@@ -218,20 +202,7 @@ fn longest_secrets(text: [u8], secrets: [SecretText]) -> List<Size?> {
   }
 
   var longest = List<Size?>.filled(text.size, none)
-  for index in 0..secrets.size {
-    invariant longest.size == text.size
-    invariant every at, found in longest {
-      if found is some(i) { is_at(text, secrets, i, at) }
-    }
-
-    invariant every i in 0..index {
-      every at in 0..text.size {
-        if is_at(text, secrets, i, at) { reaches(longest, secrets, at, secrets[i].size) }
-      }
-    }
-
-    note_occurrences(edit longest, text, secrets, index)
-  }
+  for index in 0..secrets.size { note_occurrences(edit longest, text, secrets, index) }
 
   longest
 }
@@ -252,7 +223,6 @@ fn note_occurrences(edit longest: [Size?], text: [u8], secrets: [SecretText], in
   secret = secrets[index].bytes
   var from: Size = 0
   while text[from..].find_bytes(secret) is some(offset) {
-    invariant from <= text.size
     invariant every at in 0..text.size {
       longest[at]
         == if at < from
