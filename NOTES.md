@@ -22,6 +22,7 @@
 4. Every reveal is listed for the customer, for good.
 5. Nobody but the customer, their guests and staff can see a case.
 6. The list that the customer gets at the close has every secret of the case.
+7. A refused write saves nothing, and tells its writer nothing about a secret.
 
 ## Other rules
 - A secret is its exact bytes, in one case. Another spelling, or its URL-encoded form, is another
@@ -41,6 +42,9 @@
 - Sizes: a subject or a search has up to 500 bytes, a message 65,536 and a mark 8,192. A case has up
   to 1,000 messages, 2 MiB of text, 1,000 detected secrets, 200 marked ones and 50 guests, and a
   customer up to 1,000 cases. Past those, a write is refused whole.
+- A write needs room for each different secret in it, even one that the case has already. So a case
+  with 1,000 detected secrets takes no message in which one is detected, and a case with 200 marked
+  ones takes no mark.
 - A write that takes over a second to mask is refused with 422. That takes contrived text, such as
   megabytes of one letter and several long secrets of the same letter.
 - A member may have 16 requests open at once.

@@ -26,14 +26,6 @@ pub fn add_routes(edit router: http.Router<Text>) {
 // Adds a message to the end of the thread, and returns its number.
 pub fn append(edit state: State, tx: Tx, to: Access, text: MessageText, quote: Int?) -> Int {
   number = state.messages.count_under(to.id) + 1
-  if number > max_messages or to.case.size + text.size > max_case_size {
-    fail error.conflict("This case is full. Open another.", code: "case_full")
-  }
-
-  if quote is some(quoted) and not 1 <= quoted < number {
-    fail error.bad_request("The case has no such message to quote.", code: "no_such_message")
-  }
-
   state.threads.add_text(to.id, number, text)
   state.messages.insert((to.id, number), Message {
     author: accounts.acting_person(tx),
@@ -51,6 +43,17 @@ pub fn append(edit state: State, tx: Tx, to: Access, text: MessageText, quote: I
 
 data NewMessage is Json { text: MessageText, quote: Int? }
 
+fn check_message(state: State, to: Access, new: NewMessage) {
+  count = state.messages.count_under(to.id)
+  if count >= max_messages or to.case.size + new.text.size > max_case_size {
+    fail error.conflict("This case is full. Open another.", code: "case_full")
+  }
+
+  if new.quote is some(quoted) and not 1 <= quoted <= count {
+    fail error.bad_request("The case has no such message to quote.", code: "no_such_message")
+  }
+}
+
 // A write's reply is stored for repeats, and a secret that's marked later wouldn't be masked there.
 // So this has none of the thread's text.
 data Posted is Json { number: Int }
@@ -58,6 +61,7 @@ data Posted is Json { number: Int }
 fn post(caller: SignedIn<Text>, request: Request, id: Str, new: NewMessage) -> Response {
   database.write(request, caller, (state, tx) => {
     writer = access.to_change(state, tx, id, :write)
+    check_message(state, writer, new)
     secrets.learn_from(edit state, tx, writer, new.text)
     Created(Posted { number: append(edit state, tx, writer, new.text, new.quote) }).respond()
   })

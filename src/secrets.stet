@@ -23,6 +23,8 @@ pub fn add_routes(edit router: http.Router<Text>) {
 pub fn learn_from(edit state: State, tx: Tx, writer: Access, text: Str) {
   findings = detect.find_secrets(text)
   if findings.is_empty() { return }
+  distinct = Set.of(findings.map(finding => copy text[finding.span.start..finding.span.end]))
+  check_room(state.threads.origins(writer.id), detected: distinct.size, marked: 0)
 
   // A known secret isn't added again, and nor is a piece of one.
   draft = state.threads.draft(writer.id, text)
@@ -40,14 +42,16 @@ pub fn learn_from(edit state: State, tx: Tx, writer: Access, text: Str) {
   add(edit state, tx, writer, added)
 }
 
-fn add(edit state: State, tx: Tx, writer: Access, added: [(SecretText, Kind)]) {
-  kinds =
-    state.threads.origins(writer.id).map(origin => origin.kind) + added.map(((_, kind)) => kind)
-  marked_count = kinds.count(kind => kind is :marked)
-  if marked_count > max_marked or kinds.size - marked_count > max_detected {
+// A write needs room for all of its secrets, even those that the case has already. A refusal saves
+// nothing, so one that depended on which are new would let a writer test guesses unseen.
+fn check_room(known: [Origin], detected: Size, marked: Size) {
+  marked_count = known.count(origin => origin.kind is :marked)
+  if marked_count + marked > max_marked or known.size - marked_count + detected > max_detected {
     fail error.conflict("This case has too many secrets.", code: "too_many_secrets")
   }
+}
 
+fn add(edit state: State, tx: Tx, writer: Access, added: [(SecretText, Kind)]) {
   added_by = accounts.acting_person(tx).name
   texts_before = state.threads.text_count(writer.id)
   secrets = added.map(((text, kind)) => Secret {
@@ -72,6 +76,7 @@ fn create(caller: SignedIn<Text>, request: Request, id: Str, sent: Mark) -> Resp
 
   database.write(request, caller, (state, tx) => {
     marker = access.to_change(state, tx, id, :mark)
+    check_room(state.threads.origins(marker.id), detected: 0, marked: 1)
     if state.threads.secret_number(marker.id, text) is some(number) { return reply(200, number) }
 
     add(edit state, tx, marker, [(text, :marked)])

@@ -76,8 +76,9 @@ test "a message with too many secrets is refused whole, and marking still works"
     ann = sign_up("ann")
     case = open_case(ann, "Help", List.filled_by(1_000, i => "pw=p{i}q").join("\n"))
     expect say(ann, case, "pw=tiger").status() == 409
-    expect say(ann, case, "pw=p0q tiger").status() == 201
+    expect say(ann, case, "pw=p0q tiger").status() == 409
+    expect say(ann, case, "p0q tiger").status() == 201
     expect mark(ann, case, "tiger").status() == 201
-    expect thread(ann, case)[1] == "pw=[hidden-1] [hidden-1001]"
+    expect thread(ann, case)[1] == "[hidden-1] [hidden-1001]"
   })
 }
