@@ -30,7 +30,7 @@
   "[hidden-1]istrator".
 - A secret has at least 3 bytes. A shorter value isn't detected, and can't be marked.
 - Where one secret is inside another, only the longer one's placeholder shows. Where two overlap,
-  both show, side by side.
+  both show, side by side. A detected piece of a known secret is a secret of its own.
 - A mark is trimmed of spaces, can't contain a placeholder, and needn't be in the thread yet.
 - A placeholder that someone types is ordinary text.
 - A closed case can't be reopened or reassigned, and takes no messages or reveals. Marks still work,

@@ -80,11 +80,6 @@ pub fn Masked.with_new_secrets(self, secrets: [SecretText], known: Size) -> Mask
   Masked(@original, secrets)
 }
 
-// Whether one placeholder stands for all of these bytes.
-pub fn Masked.hides(self, start: Int, end: Int) -> Bool {
-  @spans.any(span => span.start <= start and end <= span.end)
-}
-
 // The text with a placeholder for each secret.
 pub fn Masked.shown(self) -> Text {
   claim result.bytes == rendered(@original.bytes, @spans) + @original.bytes[end_of(@spans)..]
@@ -136,6 +131,18 @@ pub proof fn hidden_bytes_make_no_difference(a: Masked, b: Masked) {
   claim if a.shown() returns first and b.shown() returns second { first == second }
 
   rendered_alike(a.spans, a.spans.size, a.original.bytes, b.original.bytes)
+}
+
+// If no secret is listed twice, the same hidden text has the same placeholder in any two texts.
+pub proof fn same_secret_same_placeholder(a: Masked, b: Masked, secrets: [SecretText]) {
+  require a.is_masked_with(secrets) and b.is_masked_with(secrets)
+  require secrets.all_distinct(secret => secret)
+  claim every x in a.spans {
+    every y in b.spans {
+      (a.original.bytes[x.start..x.end] == b.original.bytes[y.start..y.end])
+        == (x.number == y.number)
+    }
+  }
 }
 
 spec fn differ_only_under(spans: [Span], a: [u8], b: [u8]) -> Bool {

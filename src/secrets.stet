@@ -6,10 +6,10 @@ import server/saved_state { Tx }
 import server/verbs { Verbs }
 import ./access { Access }
 import ./accounts
-import ./detect/detect
+import ./detect/detect { Finding }
 import ./masking { SecretText }
 import ./state { database, State }
-import ./threads { Kind, Origin, Secret }
+import ./threads { Candidate, Origin }
 
 // Marks are counted apart, so that a log full of hashes can't use up the room for them.
 const max_detected = 1_000
@@ -21,25 +21,17 @@ pub fn add_routes(edit router: http.Router<Text>) {
 
 // Adds the likely secrets in a text that's about to be saved.
 pub fn learn_from(edit state: State, tx: Tx, writer: Access, text: Str) {
-  findings = detect.find_secrets(text)
-  if findings.is_empty() { return }
-  distinct = Set.of(findings.map(finding => copy text[finding.span.start..finding.span.end]))
+  found = detect.find_secrets(text).map(finding => candidate_at(text, finding))
+  if found.is_empty() { return }
+
+  distinct = Set.of(found.map(candidate => candidate.text))
   check_room(state.threads.origins(writer.id), detected: distinct.size, marked: 0)
+  state.threads.add_secrets(writer.id, found, accounts.acting_person(tx).name, tx.now)
+}
 
-  // A known secret isn't added again, and nor is a piece of one.
-  draft = state.threads.draft(writer.id, text)
-  var kinds = Map<Text, Kind>()
-  for detect.Finding { span, kind } in findings {
-    if not draft.hides(span.start, span.end) {
-      _ = kinds.get_or_insert(text[span.start..span.end], kind)
-    }
-  }
-
-  added = kinds.map((found, kind) => {
-    (SecretText.of(found) else panic("short findings are left out"), kind)
-  })
-
-  add(edit state, tx, writer, added)
+fn candidate_at(text: Str, finding: Finding) -> Candidate {
+  found = SecretText.of(text[finding.span.start..finding.span.end])
+  Candidate { text: found else panic("short findings are left out"), kind: finding.kind }
 }
 
 // A write needs room for all of its secrets, even those that the case has already. A refusal saves
@@ -49,17 +41,6 @@ fn check_room(known: [Origin], detected: Size, marked: Size) {
   if marked_count + marked > max_marked or known.size - marked_count + detected > max_detected {
     fail error.conflict("This case has too many secrets.", code: "too_many_secrets")
   }
-}
-
-fn add(edit state: State, tx: Tx, writer: Access, added: [(SecretText, Kind)]) {
-  added_by = accounts.acting_person(tx).name
-  texts_before = state.threads.text_count(writer.id)
-  secrets = added.map(((text, kind)) => Secret {
-    text,
-    origin: Origin { kind, added_by, added_at: tx.now, texts_before },
-  })
-
-  state.threads.add_secrets(writer.id, secrets)
 }
 
 type MarkedText = Text where it.size <= 8_192, "must have at most 8,192 bytes"
@@ -79,7 +60,8 @@ fn create(caller: SignedIn<Text>, request: Request, id: Str, sent: Mark) -> Resp
     check_room(state.threads.origins(marker.id), detected: 0, marked: 1)
     if state.threads.secret_number(marker.id, text) is some(number) { return reply(200, number) }
 
-    add(edit state, tx, marker, [(text, :marked)])
+    marked = Candidate { text, kind: :marked }
+    state.threads.add_secrets(marker.id, [marked], accounts.acting_person(tx).name, tx.now)
     reply(201, state.threads.origins(marker.id).size)
   })
 }

@@ -82,3 +82,12 @@ test "a message with too many secrets is refused whole, and marking still works"
     expect thread(ann, case)[1] == "[hidden-1] [hidden-1001]"
   })
 }
+
+test "a detected secret is masked on its own, even if it's a piece of a known one" with scenarios {
+  with_server(() => {
+    ann = sign_up("ann")
+    case = open_case(ann, "Help", "SECRET=redis://:zebra@cache")
+    _ = say(ann, case, "redis://:zebra@cache fails. Is zebra right?")
+    expect thread(ann, case) == ["SECRET=[hidden-1]", "[hidden-1] fails. Is [hidden-2] right?"]
+  })
+}

@@ -63,7 +63,9 @@ pub fn State.update_case(edit self, id: Str, change: fn(edit Case)) {
   if not @cases.update(id, change) { panic("cases are never removed") }
 }
 
-pub proof fn new_state_is_masked() { claim State {}.threads.is_masked() }
+pub proof fn new_state_is_valid() {
+  claim State {}.threads.is_masked() and State {}.threads.has_no_repeats()
+}
 
 pub const database = saved_state.Database<State>.new()
 
@@ -136,9 +138,10 @@ pub State is saved_state.Stored {
       tx.keeps_rule("a secret stays secret, and keeps its number", secrets_are_final)
     proved require kept_secrets_are_final
 
-    // This is proved of every route, since checking it would read the whole thread each time.
+    // These are proved of every route, since checking them would read the whole thread each time.
     if not tx.skips_proof {
       proved require if before.threads.is_masked() { threads.is_masked() }
+      proved require if before.threads.has_no_repeats() { threads.has_no_repeats() }
     }
   }
 }

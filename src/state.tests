@@ -1,6 +1,6 @@
 // These tests break each rule in `State.rules` on purpose. The routes never do, so nothing else
 // would notice if one were weakened.
-import ./threads { Origin, Secret }
+import ./threads { Candidate }
 
 const now = Moment.epoch()
 
@@ -11,8 +11,7 @@ fn reveal_by(name: Str) -> Reveal {
 }
 
 fn add_secret(edit state: State, text: Str) {
-  origin = Origin { kind: :marked, added_by: "ann", added_at: now, texts_before: 0 }
-  state.threads.add_secrets("open", [Secret { text, origin }])
+  state.threads.add_secrets("open", [Candidate { text, kind: :marked }], "ann", now)
 }
 
 // Ann has an open case and a closed one, and Eve is the engineer of both.

@@ -15,6 +15,9 @@ pub data Origin { kind: Kind, added_by: Text, added_at: Moment, texts_before: In
 
 pub data Secret { text: SecretText, origin: Origin }
 
+// Text that has been detected or marked, which may be one of the case's secrets already.
+pub data Candidate { text: SecretText, kind: Kind }
+
 pub type Threads {
   texts: store.Table<(Text, Int), Masked> = store.Table(),   // by case and number
   secrets: store.Table<Text, List<Secret>> = store.Table(),  // by case
@@ -29,13 +32,18 @@ pub spec fn Threads.is_masked(self) -> Bool {
   }
 }
 
+// No secret has two numbers.
+pub spec fn Threads.has_no_repeats(self) -> Bool {
+  every case_id: Text { @all_secrets(case_id).all_distinct(secret => secret) }
+}
+
 // The text of each of the case's secrets, in the order of their numbers.
 pub spec fn Threads.all_secrets(self, case_id: Str) -> [SecretText] {
   if @secrets.row(case_id) is some(secrets) { secrets.map(secret => secret.text) } else { [] }
 }
 
 pub fn Threads.new() -> Threads {
-  claim result.is_masked()
+  claim result.is_masked() and result.has_no_repeats()
 
   Threads {}
 }
@@ -73,20 +81,66 @@ pub fn Threads.text(self, case_id: Str, number: Int) -> Masked {
   @texts.get((case_id, number)) else panic("every subject and message has its text")
 }
 
-// A text that isn't saved, masked with the secrets that the case has so far.
-pub fn Threads.draft(self, case_id: Str, text: Str) -> Masked {
-  Masked(text, @secret_texts(case_id))
-}
-
 pub fn Threads.add_text(edit self, case_id: Str, number: Int, text: Str) {
   claim if (old self).is_masked() { @is_masked() }
   claim @texts.row((case_id, number)) is some(saved) and saved.written() == text.bytes
 
-  @texts.insert((case_id, number), @draft(case_id, text))
+  @texts.insert((case_id, number), Masked(text, @secret_texts(case_id)))
+}
+
+// Makes each candidate one of the case's secrets, unless it's one already.
+pub fn Threads.add_secrets(
+  edit self,
+  case_id: Str,
+  candidates: [Candidate],
+  added_by: Str,
+  added_at: Moment,
+) {
+  claim if (old self).is_masked() { @is_masked() }
+  claim if (old self).has_no_repeats() { @has_no_repeats() }
+  claim every candidate in candidates { @all_secrets(case_id).has(candidate.text) }
+
+  // Nothing else becomes secret.
+  claim every secret in @all_secrets(case_id) {
+    (old self).all_secrets(case_id).has(secret)
+      or any candidate in candidates { candidate.text == secret }
+  }
+
+  texts_before = @text_count(case_id)
+  added = new_among(candidates, @secret_texts(case_id)).map(candidate => Secret {
+    text: candidate.text,
+    origin: Origin { kind: candidate.kind, added_by, added_at, texts_before },
+  })
+
+  @append_secrets(case_id, added)
+}
+
+// The first candidate with each text that isn't known.
+fn new_among(candidates: [Candidate], known: [SecretText]) -> List<Candidate> {
+  claim result.all_distinct(candidate => candidate.text)
+  claim every new in result { candidates.has(new) and not known.has(new.text) }
+  claim every candidate in candidates {
+    known.has(candidate.text) or any new in result { new.text == candidate.text }
+  }
+
+  var seen = Set.of(known), kept = List<Candidate>()
+  for done, candidate in candidates {
+    invariant every text: SecretText {
+      seen.has(text) == (known.has(text) or any new in kept { new.text == text })
+    }
+
+    invariant kept.all_distinct(new => new.text)
+    invariant every new in kept { candidates.has(new) and not known.has(new.text) }
+    invariant every i in 0..done { seen.has(candidates[i].text) }
+
+    if seen.add(candidate.text) { kept.push(candidate) }
+  }
+
+  kept
 }
 
 // Gives each of these the next number, and masks it in all that has been written so far.
-pub fn Threads.add_secrets(edit self, case_id: Str, added: [Secret]) {
+fn Threads.append_secrets(edit self, case_id: Str, added: [Secret]) {
   claim if (old self).is_masked() { @is_masked() }
   claim @all_secrets(case_id) == (old self).all_secrets(case_id) + added.map(secret => secret.text)
   claim every key: (Text, Int) {
