@@ -7,3 +7,9 @@ limits src/main.stet
   // `including` lets an operator link a subfolder to another disk, which they name in MORE_DATA.
   may edit ($DATA or data) including $MORE_DATA
   nobody may use saved_state.Tx.skip_proof
+
+  // Whatever depends on a secret's text is closed to other modules, even if it's added later. The
+  // first four exceptions give only the masked text, and what's known of a secret besides its text.
+  // Claims in src/main.stet say who may call the other four.
+  only src/state may use src/threads.stet except src/threads.Threads.shown, src/threads.Threads.placeholders, src/threads.Threads.origins, src/threads.Threads.text_count, src/threads.Threads.unmasked_secret, src/threads.Threads.secret_number, src/threads.Threads.add_secrets, src/threads.Threads.add_text
+  only src/threads may use src/masking.stet except src/masking.placeholder

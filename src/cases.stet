@@ -62,7 +62,7 @@ pub CaseView is Json { writes_null = true }
 pub fn view(state: State, reader: Access) -> CaseView {
   CaseView {
     id: reader.id,
-    subject: state.threads.text(reader.id, subject_number).shown(),
+    subject: state.threads.shown(reader.id, subject_number),
     your_part: reader.part,
     customer: reader.case.customer.name,
     engineer: reader.case.engineer?.name,

@@ -1,14 +1,13 @@
 // Short pieces of a text. They're always cut from the masked text: cutting the original first could
 // leave half of a secret, which would no longer be recognized.
-import ./masking { Masked, placeholder_start }
+import ./masking { placeholder_start }
 
 const preview_size = 200
 const margin = 80
 const max_placeholder_size = 16
 
-// The start of a text, with "…" if there's more.
-pub fn preview(text: Masked) -> Text {
-  shown = text.shown()
+// The start of a masked text, with "…" if there's more.
+pub fn preview(shown: Str) -> Text {
   var end = min(preview_size, shown.size)
   while not is_clean_cut(shown, end) { end += 1 }
   if end == shown.size { shown } else { "{shown[..end]}…" }

@@ -1,3 +1,5 @@
+import ./masking { Masked }
+
 test "an excerpt is one line, and a long line is shortened" {
   expect around("one\r\ntwo words\r\nthree", 5, 8) == "two words"
   (long, kept) = ("x".repeat(200), "x".repeat(80))
@@ -20,7 +22,7 @@ test "an excerpt never cuts a character or a placeholder" {
 test "a preview that ends in a secret shows none of it" {
   before = "x".repeat(each(185..=200))
   text = Masked("{before}tiger-tiger-tiger-tiger and a good deal more", ["tiger-tiger-tiger-tiger"])
-  rest = preview(text).strip_prefix(before) else panic("the start is unchanged")
+  rest = preview(text.shown()).strip_prefix(before) else panic("the start is unchanged")
   expect rest == "…" or rest.starts_with("[hidden-1]")
-  expect rest.ends_with("…") and preview(Masked("Short", [])) == "Short"
+  expect rest.ends_with("…") and preview("Short") == "Short"
 }

@@ -59,9 +59,8 @@ pub fn entries(state: State, reader: Access) -> List<Entry> {
 fn first_places(state: State, reader: Access) -> Map<Int, Place> {
   var places = Map<Int, Place>()
   for message in 0..state.threads.text_count(reader.id) {
-    text = state.threads.text(reader.id, message)
-    shown = text.shown()
-    for masking.Span { start, end, number } in text.placeholders() {
+    shown = state.threads.shown(reader.id, message)
+    for masking.Span { start, end, number } in state.threads.placeholders(reader.id, message) {
       if places.has(number) { continue }
       line = shown[..start].count("\n") + 1
       places[number] = Place { message, line, excerpt: excerpts.around(shown, start, end) }

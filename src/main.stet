@@ -25,6 +25,11 @@ import ./threads
 // No route can get at a secret's text, except by a reveal that's on the customer's list.
 claim never uses threads.Threads.unmasked_secret except [access.revealed_secret]
 
+// These compare text with the secrets, so a route that called one could be used to test guesses.
+claim never uses threads.Threads.secret_number except [secrets.create]
+claim never uses threads.Threads.add_secrets except [cases.open, messages.post, secrets.create]
+claim never uses threads.Threads.add_text except [cases.open, messages.post]
+
 fn add_routes(edit router: http.Router<Text>) {
   accounts.add_routes(edit router)
   cases.add_routes(edit router)

@@ -129,6 +129,7 @@ spec fn rendered(text: [u8], spans: [Span]) -> [u8] {
 pub proof fn hidden_bytes_make_no_difference(a: Masked, b: Masked) {
   require a.spans == b.spans and differ_only_under(a.spans, a.original.bytes, b.original.bytes)
   claim if a.shown() returns first and b.shown() returns second { first == second }
+  claim if a.placeholders() returns first and b.placeholders() returns second { first == second }
 
   rendered_alike(a.spans, a.spans.size, a.original.bytes, b.original.bytes)
 }

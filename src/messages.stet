@@ -72,7 +72,7 @@ pub data Preview { number: Int, author: Text, sent_at: Moment, text: Text }
 
 pub fn preview(state: State, reader: Access, number: Int) -> Preview {
   message = state.messages.get((reader.id, number)) else panic("messages are never removed")
-  text = excerpts.preview(state.threads.text(reader.id, number))
+  text = excerpts.preview(state.threads.shown(reader.id, number))
   Preview { number, author: message.author.name, sent_at: message.sent_at, text }
 }
 
@@ -85,7 +85,7 @@ fn view(state: State, reader: Access, number: Int, message: Message) -> MessageV
     author: message.author.name,
     sent_at: message.sent_at,
     quote: message.quote.map(quoted => preview(state, reader, quoted)),
-    text: state.threads.text(reader.id, number).shown(),
+    text: state.threads.shown(reader.id, number),
   }
 }
 

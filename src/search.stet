@@ -56,13 +56,13 @@ fn find(
         return Page { items: hits, next: "{reader.id}.{message}" }
       }
 
-      shown = state.threads.text(reader.id, message).shown()
+      shown = state.threads.shown(reader.id, message)
       bytes_read += shown.size
       matches = text_search.find_all(shown, query.q)
       found = matches.first() else continue
       hits.push(Hit {
         case_id: reader.id,
-        subject: state.threads.text(reader.id, subject_number).shown(),
+        subject: state.threads.shown(reader.id, subject_number),
         message,
         excerpt: excerpts.around(shown, found.start, found.end),
       })

@@ -1,7 +1,7 @@
 // Everything that people write, and each case's secrets. The tables are private, so text can only
 // come in by being masked with all of its case's secrets.
 import server/store
-import ./masking { Masked, SecretText }
+import ./masking { Masked, SecretText, Span }
 
 // A case's subject is its first text, so a message's text has the message's number.
 pub const subject_number = 0
@@ -77,7 +77,17 @@ pub fn Threads.unmasked_secret(self, case_id: Str, number: Int) -> Text? {
 
 pub fn Threads.text_count(self, case_id: Str) -> Int { @texts.count_under(case_id) }
 
-pub fn Threads.text(self, case_id: Str, number: Int) -> Masked {
+// The text with a placeholder for each secret. Every view is built from this.
+pub fn Threads.shown(self, case_id: Str, number: Int) -> Text { @text(case_id, number).shown() }
+
+// Where each placeholder is in the text that `shown` returns.
+pub fn Threads.placeholders(self, case_id: Str, number: Int) -> List<Span> {
+  @text(case_id, number).placeholders()
+}
+
+// This stays private: whoever held a Masked could compare it with a guess, or mask it again with
+// fewer secrets.
+fn Threads.text(self, case_id: Str, number: Int) -> Masked {
   @texts.get((case_id, number)) else panic("every subject and message has its text")
 }
 
