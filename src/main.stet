@@ -16,6 +16,7 @@ import ./inventory
 import ./messages
 import ./overview
 import ./people
+import ./privacy
 import ./reveals
 import ./search
 import ./secrets
@@ -26,9 +27,15 @@ import ./threads
 claim never uses threads.Threads.unmasked_secret except [access.revealed_secret]
 
 // These compare text with the secrets, so a route that called one could be used to test guesses.
-claim never uses threads.Threads.secret_number except [secrets.create]
-claim never uses threads.Threads.add_secrets except [cases.open, messages.post, secrets.create]
-claim never uses threads.Threads.add_text except [cases.open, messages.post]
+// A new case has no secrets to guess, and privacy.stet covers the other two callers.
+claim never uses threads.Threads.secret_number except [secrets.add_mark]
+claim never uses threads.Threads.add_text except [cases.open, messages.add_message]
+
+claim never uses threads.Threads.add_secrets except [
+  cases.open,
+  messages.add_message,
+  secrets.add_mark,
+]
 
 fn add_routes(edit router: http.Router<Text>) {
   accounts.add_routes(edit router)

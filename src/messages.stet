@@ -9,6 +9,7 @@ import ./accounts
 import ./paging { Page, Wanted }
 import ./secrets
 import ./state { database, Message, State }
+import ./threads { Threads }
 import ./excerpts
 
 pub type MessageText = Text
@@ -41,7 +42,7 @@ pub fn append(edit state: State, tx: Tx, to: Access, text: MessageText, quote: I
   number
 }
 
-data NewMessage is Json { text: MessageText, quote: Int? }
+pub data NewMessage is Json { text: MessageText, quote: Int? }
 
 fn check_message(state: State, to: Access, new: NewMessage) {
   count = state.messages.count_under(to.id)
@@ -59,12 +60,20 @@ fn check_message(state: State, to: Access, new: NewMessage) {
 data Posted is Json { number: Int }
 
 fn post(caller: SignedIn<Text>, request: Request, id: Str, new: NewMessage) -> Response {
-  database.write(request, caller, (state, tx) => {
-    writer = access.to_change(state, tx, id, :write)
-    check_message(state, writer, new)
-    secrets.learn_from(edit state, tx, writer, new.text)
-    Created(Posted { number: append(edit state, tx, writer, new.text, new.quote) }).respond()
-  })
+  database.write(request, caller, (state, tx) => add_message(edit state, tx, id, new))
+}
+
+// All of the write belongs here, since this is what privacy.stet's proof covers.
+pub fn add_message(edit state: State, tx: Tx, id: Str, new: NewMessage) -> Response {
+  // A refusal comes before any comparison with the secrets, so it doesn't take longer for a guess.
+  claim if fails {
+    Threads.add_secrets never called and Threads.add_text never called
+  }
+
+  writer = access.to_change(state, tx, id, :write)
+  check_message(state, writer, new)
+  secrets.learn_from(edit state, tx, writer, new.text)
+  Created(Posted { number: append(edit state, tx, writer, new.text, new.quote) }).respond()
 }
 
 // The start of a message, as a quote or a list shows it.

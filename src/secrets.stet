@@ -9,7 +9,7 @@ import ./accounts
 import ./detect/detect { Finding }
 import ./masking { SecretText }
 import ./state { database, State }
-import ./threads { Candidate, Origin }
+import ./threads { Candidate, Origin, Threads }
 
 // Marks are counted apart, so that a log full of hashes can't use up the room for them.
 const max_detected = 1_000
@@ -43,27 +43,35 @@ fn check_room(known: [Origin], detected: Size, marked: Size) {
   }
 }
 
-type MarkedText = Text where it.size <= 8_192, "must have at most 8,192 bytes"
-data Mark is Json { text: MarkedText }
+pub type MarkedText = Text where it.size <= 8_192, "must have at most 8,192 bytes"
+pub data Mark is Json { text: MarkedText }
 data Marked is Json { number: Int, placeholder: Text }
 
+fn create(caller: SignedIn<Text>, request: Request, id: Str, sent: Mark) -> Response {
+  database.write(request, caller, (state, tx) => add_mark(edit state, tx, id, sent))
+}
+
+// All of the write belongs here, since this is what privacy.stet's proof covers.
+//
 // The text needn't be in the thread yet. Refusing one that isn't would let the caller test, for
 // free and unseen, whether it's part of another secret.
-fn create(caller: SignedIn<Text>, request: Request, id: Str, sent: Mark) -> Response {
+pub fn add_mark(edit state: State, tx: Tx, id: Str, sent: Mark) -> Response {
+  claim if fails {
+    Threads.secret_number never called and Threads.add_secrets never called
+  }
+
   text = error.check_field("text", SecretText.of(sent.text.trim()), "must have at least 3 bytes")
   if text.contains(masking.placeholder_start) {
     fail error.bad_request("Leave out the placeholder, and mark the rest.", code: "has_placeholder")
   }
 
-  database.write(request, caller, (state, tx) => {
-    marker = access.to_change(state, tx, id, :mark)
-    check_room(state.threads.origins(marker.id), detected: 0, marked: 1)
-    if state.threads.secret_number(marker.id, text) is some(number) { return reply(200, number) }
+  marker = access.to_change(state, tx, id, :mark)
+  check_room(state.threads.origins(marker.id), detected: 0, marked: 1)
+  if state.threads.secret_number(marker.id, text) is some(number) { return reply(200, number) }
 
-    marked = Candidate { text, kind: :marked }
-    state.threads.add_secrets(marker.id, [marked], accounts.acting_person(tx).name, tx.now)
-    reply(201, state.threads.origins(marker.id).size)
-  })
+  marked = Candidate { text, kind: :marked }
+  state.threads.add_secrets(marker.id, [marked], accounts.acting_person(tx).name, tx.now)
+  reply(201, state.threads.origins(marker.id).size)
 }
 
 fn reply(status: u16, number: Int) -> Response {
