@@ -6,6 +6,7 @@ import server/saved_state { Tx }
 import server/verbs { Verbs }
 import ./access { Access }
 import ./accounts
+import ./detect/detect
 import ./paging { Page, Wanted }
 import ./secrets
 import ./state { database, Message, State }
@@ -26,6 +27,8 @@ pub fn add_routes(edit router: http.Router<Text>) {
 
 // Adds a message to the end of the thread, and returns its number.
 pub fn append(edit state: State, tx: Tx, to: Access, text: MessageText, quote: Int?) -> Int {
+  proved require state.threads.has_secrets_of(to.id, text)
+
   number = state.messages.count_under(to.id) + 1
   state.threads.add_text(to.id, number, text)
   state.messages.insert((to.id, number), Message {
@@ -68,6 +71,18 @@ pub fn add_message(edit state: State, tx: Tx, id: Str, new: NewMessage) -> Respo
   // A refusal comes before any comparison with the secrets, so it doesn't take longer for a guess.
   claim if fails {
     Threads.add_secrets never called and Threads.add_text never called
+  }
+
+  // A message that's allowed is accepted, if it fits.
+  claim if access.to_change(old state, tx, id, :write) returns writer
+      and detect.find_secrets(new.text) returns findings
+      and (old state).messages.count_under(id) < 1_000
+      and writer.case.size + new.text.size <= 2 << 20
+      and (new.quote is none or 1 <= (new.quote else 0) <= (old state).messages.count_under(id))
+      and (old state).threads.origins(id).count(origin => origin.kind is not :marked)
+          + findings.size
+        <= 1_000 {
+    succeeds and result.status == 201
   }
 
   writer = access.to_change(state, tx, id, :write)

@@ -21,11 +21,18 @@ pub fn add_routes(edit router: http.Router<Text>) {
 
 // Adds the likely secrets in a text that's about to be saved.
 pub fn learn_from(edit state: State, tx: Tx, writer: Access, text: Str) {
+  claim if succeeds { state.threads.has_secrets_of(writer.id, text) }
+  claim every other: Text {
+    if (old state).threads.has_secrets_of(writer.id, other) {
+      state.threads.has_secrets_of(writer.id, other)
+    }
+  }
+
   found = detect.find_secrets(text).map(finding => candidate_at(text, finding))
   if found.is_empty() { return }
 
   distinct = Set.of(found.map(candidate => candidate.text))
-  check_room(state.threads.origins(writer.id), detected: distinct.size, marked: 0)
+  check_room(state.threads.origins(writer.id), are_marked: false, count: distinct.size)
   state.threads.add_secrets(writer.id, found, accounts.acting_person(tx).name, tx.now)
 }
 
@@ -36,9 +43,9 @@ fn candidate_at(text: Str, finding: Finding) -> Candidate {
 
 // A write needs room for all of its secrets, even those that the case has already. A refusal saves
 // nothing, so one that depended on which are new would let a writer test guesses unseen.
-fn check_room(known: [Origin], detected: Size, marked: Size) {
-  marked_count = known.count(origin => origin.kind is :marked)
-  if marked_count + marked > max_marked or known.size - marked_count + detected > max_detected {
+fn check_room(known: [Origin], are_marked: Bool, count: Size) {
+  used = known.count(origin => (origin.kind is :marked) == are_marked)
+  if used + count > (if are_marked { max_marked } else { max_detected }) {
     fail error.conflict("This case has too many secrets.", code: "too_many_secrets")
   }
 }
@@ -60,13 +67,30 @@ pub fn add_mark(edit state: State, tx: Tx, id: Str, sent: Mark) -> Response {
     Threads.secret_number never called and Threads.add_secrets never called
   }
 
+  // The text is now a secret, and the reply has its number.
+  claim if succeeds {
+    any reply(_, number) returned response {
+      identical(response, result)
+        and state.threads.all_secrets(id).get(number - 1) is some(secret)
+        and secret == sent.text.trim()
+    }
+  }
+
+  // A mark that's allowed is accepted, until there are 200.
+  claim if sent.text.trim().size >= 3
+      and not sent.text.trim().contains("[hidden-")
+      and access.to_change(old state, tx, id, :mark) succeeds
+      and (old state).threads.origins(id).count(origin => origin.kind is :marked) < 200 {
+    succeeds and result.status is 200 | 201
+  }
+
   text = error.check_field("text", SecretText.of(sent.text.trim()), "must have at least 3 bytes")
   if text.contains(masking.placeholder_start) {
     fail error.bad_request("Leave out the placeholder, and mark the rest.", code: "has_placeholder")
   }
 
   marker = access.to_change(state, tx, id, :mark)
-  check_room(state.threads.origins(marker.id), detected: 0, marked: 1)
+  check_room(state.threads.origins(marker.id), are_marked: true, count: 1)
   if state.threads.secret_number(marker.id, text) is some(number) { return reply(200, number) }
 
   marked = Candidate { text, kind: :marked }

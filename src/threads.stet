@@ -1,6 +1,7 @@
 // Everything that people write, and each case's secrets. The tables are private, so text can only
 // come in by being masked with all of its case's secrets.
 import server/store
+import ./detect/detect
 import ./masking { Masked, SecretText, Span }
 
 // A case's subject is its first text, so a message's text has the message's number.
@@ -42,6 +43,17 @@ pub spec fn Threads.all_secrets(self, case_id: Str) -> [SecretText] {
   if @secrets.row(case_id) is some(secrets) { secrets.map(secret => secret.text) } else { [] }
 }
 
+// Everything that's detected in the text is one of the case's secrets.
+pub spec fn Threads.has_secrets_of(self, case_id: Str, text: Str) -> Bool {
+  if detect.find_secrets(text) returns findings {
+    every finding in findings {
+      finding.span.end <= text.size and any secret in @all_secrets(case_id) {
+        secret.bytes == text.bytes[finding.span.start..finding.span.end]
+      }
+    }
+  }
+}
+
 pub fn Threads.new() -> Threads {
   claim result.is_masked() and result.has_no_repeats()
 
@@ -64,6 +76,10 @@ pub fn Threads.origins(self, case_id: Str) -> List<Origin> {
 }
 
 pub fn Threads.secret_number(self, case_id: Str, text: Str) -> Int? {
+  claim if result is some(number) {
+    @all_secrets(case_id).get(number - 1) is some(it) and it == text
+  }
+
   index = try @secrets_of(case_id).find_where(secret => secret.text == text)
   index + 1
 }
@@ -92,6 +108,7 @@ fn Threads.text(self, case_id: Str, number: Int) -> Masked {
 }
 
 pub fn Threads.add_text(edit self, case_id: Str, number: Int, text: Str) {
+  proved require @has_secrets_of(case_id, text)
   claim if (old self).is_masked() { @is_masked() }
   claim @texts.row((case_id, number)) is some(saved) and saved.written() == text.bytes
 
@@ -109,6 +126,7 @@ pub fn Threads.add_secrets(
   claim if (old self).is_masked() { @is_masked() }
   claim if (old self).has_no_repeats() { @has_no_repeats() }
   claim every candidate in candidates { @all_secrets(case_id).has(candidate.text) }
+  claim (old self).all_secrets(case_id).is_prefix_of(@all_secrets(case_id))
 
   // Nothing else becomes secret.
   claim every secret in @all_secrets(case_id) {
