@@ -55,14 +55,35 @@ spec fn is_engineer(state: State, member_id: Str, role: Int, id: Str) -> Bool {
     and engineer.id == member_id
 }
 
+spec fn is_customer(state: State, member_id: Str, id: Str) -> Bool {
+  state.cases.row(id) is some(case) and case.customer.id == member_id
+}
+
+// Who may do what, as README.md has it. This doesn't use the tables above, since it checks them.
+spec fn is_allowed(state: State, member_id: Str, role: Int, id: Str, action: Action) -> Bool {
+  stored = state.cases.row(id) else return false
+  is_open = stored.closed_at is none
+  customer = is_customer(state, member_id, id)
+  engineer = is_engineer(state, member_id, role, id)
+  match action {
+    :read => is_insider(state, member_id, role, id)
+    :write | :close => is_open and (customer or engineer)
+    :mark | :list_secrets => customer or engineer
+    :invite => customer
+    :assign => is_open and role >= staff_role and not customer
+    :unmask => is_open and engineer and not customer
+  }
+}
+
 // A case that the member has no part in gets 404, as if it didn't exist.
 fn admit(state: State, member_id: Str, role: Int, id: Str, action: Action) -> Access {
+  claim succeeds == is_allowed(state, member_id, role, id, action)
   claim if succeeds { result.id == id and is_insider(state, member_id, role, id) }
-  claim if action == :read and is_insider(state, member_id, role, id) { succeeds }
-  claim if succeeds and (action == :write or action == :mark) {
-    (state.cases.row(id) is some(stored) and stored.customer.id == member_id)
-      or is_engineer(state, member_id, role, id)
+  claim if succeeds and result.may(:list_secrets) {
+    is_allowed(state, member_id, role, id, :list_secrets)
   }
+
+  claim if not is_insider(state, member_id, role, id) { fails refusal and refusal.status == 404 }
 
   case = error.found(state.cases.get(id))
   part = error.found(part_in(case, member_id, role))
@@ -79,12 +100,17 @@ fn not_allowed() -> error.Error {
 }
 
 pub fn to_read(state: State, caller: SignedIn<Text>, id: Str, action: Action) -> Access {
+  claim succeeds == is_allowed(state, caller.id, caller.role, id, action)
+
   admit(state, caller.id, caller.role, id, action)
 }
 
 // Returns none for a case that the caller may not read.
 pub fn to_list(state: State, caller: SignedIn<Text>, id: Str) -> Access? {
   claim (result is not none) == is_insider(state, caller.id, caller.role, id)
+  claim if result is some(reader) and reader.may(:list_secrets) {
+    is_allowed(state, caller.id, caller.role, id, :list_secrets)
+  }
 
   case = try state.cases.get(id)
   part = try part_in(case, caller.id, caller.role)
@@ -97,12 +123,20 @@ pub fn reader_key(caller: SignedIn<Text>, only_own: Bool) -> Text {
 }
 
 pub fn to_change(state: State, tx: Tx, id: Str, action: Action) -> Access {
+  claim succeeds == is_allowed(state, tx.user_id, tx.role, id, action)
+
   admit(state, tx.user_id, tx.role, id, action)
 }
 
 // Any of the staff may assign a case that has no engineer. After that it takes its engineer or an
 // admin, or everyone on the staff could get at its secrets.
 pub fn to_assign(state: State, tx: Tx, id: Str) -> Access {
+  claim succeeds
+    == (is_allowed(state, tx.user_id, tx.role, id, :assign)
+      and (state.cases.row(id)?.engineer is none
+        or is_engineer(state, tx.user_id, tx.role, id)
+        or tx.role >= admin_role))
+
   assigner = to_change(state, tx, id, :assign)
   may_take_over = assigner.part is :engineer or tx.role >= admin_role
   if assigner.case.engineer is not none and not may_take_over { fail not_allowed() }
@@ -111,6 +145,10 @@ pub fn to_assign(state: State, tx: Tx, id: Str) -> Access {
 
 // The customer may remove any guest, and a guest may leave.
 pub fn to_remove_guest(state: State, tx: Tx, id: Str, guest_id: Str) -> Access {
+  claim succeeds
+    == (is_customer(state, tx.user_id, id)
+      or (guest_id == tx.user_id and is_insider(state, tx.user_id, tx.role, id)))
+
   to_change(state, tx, id, if guest_id == tx.user_id { :read } else { :invite })
 }
 
@@ -137,10 +175,18 @@ pub fn revealed_secret(
       and result == secret
   }
 
+  // And for that long, it does answer.
+  claim if is_allowed(state, caller.id, caller.role, id, :unmask)
+      and state.reveals.row((id, number)) is some(row)
+      and row.engineer.id == caller.id
+      and now - row.revealed_at < 60s {
+    succeeds
+  }
+
   viewer = to_read(state, caller, id, :unmask)
   listed = error.found(state.reveals.get((viewer.id, number)))
   if listed.engineer.id != caller.id { fail not_allowed() }
-  if now >= listed.revealed_at + reveal_duration {
+  if now - listed.revealed_at >= reveal_duration {
     fail error.new(410, "That reveal has ended.", code: "reveal_ended")
   }
 
@@ -148,5 +194,7 @@ pub fn revealed_secret(
 }
 
 pub fn permit_managing_staff(caller: http.Staff<Text>) {
+  claim succeeds == (caller.role >= admin_role)
+
   if caller.role < admin_role { fail not_allowed() }
 }

@@ -26,6 +26,7 @@ data Changes is Json { closed_at: Moment, changes: List<Change> }
 
 // Every secret is listed, revealed or not, since each has left the customer's hands.
 fn changes_for(state: State, reader: Access, closed_at: Moment) -> Changes {
+  proved require reader.may(:list_secrets)
   claim result.changes.size == state.threads.all_secrets(reader.id).size
   claim every index, change in result.changes { change.secret.number == index + 1 }
 

@@ -30,6 +30,7 @@ pub data Entry {
 pub Entry is Json { writes_null = true }
 
 pub fn entries(state: State, reader: Access) -> List<Entry> {
+  proved require reader.may(:list_secrets)
   claim result.size == state.threads.all_secrets(reader.id).size
   claim every index, entry in result { entry.number == index + 1 }
 

@@ -4,11 +4,11 @@ import error
 import json { Json }
 import server/http { Created, Reply, Request, Response, SignedIn, Staff }
 import server/verbs { Verbs }
-import ./access { reveal_duration }
+import ./access { Access, reveal_duration }
 import ./accounts
 import ./masking
 import ./paging { Page, Wanted }
-import ./state { database, Reveal }
+import ./state { database, Reveal, State }
 
 pub fn add_routes(edit router: http.Router<Text>) {
   router.write("POST /cases/:id/reveals", start)
@@ -52,15 +52,21 @@ data RevealView is Json {
 }
 
 fn list(caller: SignedIn<Text>, request: Request, id: Str, wanted: Wanted) -> Page<RevealView> {
-  database.read(request, state => {
-    reader = access.to_read(state, caller, id, :list_secrets)
-    rows = state.reveals.all().under(reader.id)
-    Page.of(rows.page(wanted.from, wanted.limit, ((_, number), row) => RevealView {
-      number,
-      placeholder: masking.placeholder(row.secret),
-      engineer: row.engineer.name,
-      revealed_at: row.revealed_at,
-      ends_at: row.revealed_at + reveal_duration,
-    }))
-  })
+  database.read(
+    request,
+    state => page_of(state, access.to_read(state, caller, id, :list_secrets), wanted),
+  )
+}
+
+fn page_of(state: State, reader: Access, wanted: Wanted) -> Page<RevealView> {
+  proved require reader.may(:list_secrets)
+
+  rows = state.reveals.all().under(reader.id)
+  Page.of(rows.page(wanted.from, wanted.limit, ((_, number), row) => RevealView {
+    number,
+    placeholder: masking.placeholder(row.secret),
+    engineer: row.engineer.name,
+    revealed_at: row.revealed_at,
+    ends_at: row.revealed_at + reveal_duration,
+  }))
 }
