@@ -63,6 +63,13 @@ pub fn State.update_case(edit self, id: Str, change: fn(edit Case)) {
   if not @cases.update(id, change) { panic("cases are never removed") }
 }
 
+// Whether the change is made by the case's customer or its engineer.
+fn is_writer(case: Case, tx: Tx) -> Bool { case.customer.id == tx.user_id or is_engineer(case, tx) }
+
+fn is_engineer(case: Case, tx: Tx) -> Bool {
+  tx.role >= staff_role and case.engineer is some(engineer) and engineer.id == tx.user_id
+}
+
 pub proof fn new_state_is_valid() {
   claim State {}.threads.is_masked() and State {}.threads.has_no_repeats()
 }
@@ -91,6 +98,19 @@ pub State is saved_state.Stored {
     kept_staff_assign = tx.keeps_rule("only staff choose a case's engineer", staff_assign)
     proved require kept_staff_assign
 
+    engineer_hands_over = cases.all_changes(before.cases, (_, was, now) => {
+      earlier = was else return true
+      earlier.engineer == now?.engineer
+        or (earlier.closed_at is none
+          and (earlier.engineer is none or is_engineer(earlier, tx) or tx.role >= admin_role))
+    })
+
+    kept_engineer_hands_over = tx.keeps_rule(
+      "only its engineer or an admin takes a case from its engineer, and only while it's open",
+      engineer_hands_over,
+    )
+    proved require kept_engineer_hands_over
+
     customer_invites = cases.all_changes(before.cases, (_, was, now) => {
       invited = was?.guests else []
       now is some(case)
@@ -107,6 +127,35 @@ pub State is saved_state.Stored {
     kept_stays_closed = tx.keeps_rule("a closed case stays closed", stays_closed)
     proved require kept_stays_closed
 
+    writer_closes = cases.all_changes(before.cases, (_, was, now) => {
+      earlier = was else return true
+      earlier.closed_at == now?.closed_at or is_writer(earlier, tx)
+    })
+
+    kept_writer_closes = tx.keeps_rule("only its customer or engineer closes a case", writer_closes)
+    proved require kept_writer_closes
+
+    writer_posts = messages.all_changes(before.messages, ((case_id, _), _, now) => {
+      now?.author.id == tx.user_id
+        and cases.get(case_id) is some(case)
+        and case.closed_at is none
+        and is_writer(case, tx)
+    })
+
+    kept_writer_posts = tx.keeps_rule(
+      "only an open case's customer or engineer adds a message, in their own name",
+      writer_posts,
+    )
+    proved require kept_writer_posts
+
+    writer_adds_secrets = threads.only_changes_secrets_of(before.threads, case_id => {
+      cases.get(case_id) is some(case) and is_writer(case, tx)
+    })
+
+    kept_writer_adds_secrets =
+      tx.keeps_rule("only its customer or engineer adds to a case's secrets", writer_adds_secrets)
+    proved require kept_writer_adds_secrets
+
     messages_are_final = messages.all_old_rows(before.messages, _ => false)
     kept_messages_are_final =
       tx.keeps_rule("a message is never changed or removed", messages_are_final)
@@ -120,11 +169,9 @@ pub State is saved_state.Stored {
     engineer_reveals = reveals.all_changes(before.reveals, ((case_id, _), _, now) => {
       now is some(row)
         and row.engineer.id == tx.user_id
-        and tx.role >= staff_role
         and before.cases.get(case_id) is some(case)
         and case.closed_at is none
-        and case.engineer is some(engineer)
-        and engineer.id == tx.user_id
+        and is_engineer(case, tx)
     })
 
     kept_engineer_reveals = tx.keeps_rule(

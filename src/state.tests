@@ -10,6 +10,8 @@ fn reveal_by(name: Str) -> Reveal {
   Reveal { secret: 1, engineer: person(name), revealed_at: now }
 }
 
+fn message_by(name: Str) -> Message { Message { author: person(name), sent_at: now, quote: none } }
+
 fn add_secret(edit state: State, text: Str) {
   state.threads.add_secrets("open", [Candidate { text, kind: :marked }], "ann", now)
 }
@@ -27,7 +29,7 @@ fn sample_state() -> State {
 
   state.cases.insert("open", case)
   state.cases.insert("closed", Case { ..case, closed_at: now })
-  state.messages.insert(("open", 1), Message { author: person("ann"), sent_at: now, quote: none })
+  state.messages.insert(("open", 1), message_by("ann"))
   state.reveals.insert(("open", 1), reveal_by("eve"))
   add_secret(edit state, "tiger")
   state
@@ -74,6 +76,7 @@ test "staff choose the engineer, and the customer the guests" {
 
 test "messages, reveals and secrets are final" {
   expect not is_allowed("ann", 0, state => state.messages.remove(("open", 1)))
+  expect not is_allowed("eve", 1, state => state.messages.put(("open", 1), message_by("eve")))
   expect not is_allowed("eve", 1, state => state.reveals.remove(("open", 1)))
   expect not is_allowed("eve", 1, state => state.reveals.put(("open", 1), Reveal {
     ..reveal_by("eve"),
@@ -90,4 +93,26 @@ test "only an open case's engineer adds a reveal, in their own name" {
   expect not is_allowed("eve", 1, state => state.reveals.insert(("open", 2), reveal_by("sam")))
   expect not is_allowed("sam", 2, state => state.reveals.insert(("open", 2), reveal_by("sam")))
   expect not is_allowed("eve", 1, state => state.reveals.insert(("closed", 1), reveal_by("eve")))
+}
+
+test "a case is taken from its engineer only by them or an admin, while it's open" {
+  (user_id, role, id) = (each("eve", "sam"), each(0..=2), each("open", "closed"))
+  may_move =
+    is_allowed(user_id, role, state => state.update_case(id, case => case.engineer = person("kim")))
+  expect may_move == (id == "open" and (role == 2 or (user_id == "eve" and role == 1)))
+}
+
+test "only the customer and the engineer close a case, write in it or add a secret" {
+  (user_id, role) = (each("ann", "eve", "gil", "sam"), each(0..=2))
+  expected = user_id == "ann" or (user_id == "eve" and role > 0)
+  expect is_allowed(user_id, role, state => state.update_case("open", case => case.closed_at = now))
+    == expected
+  expect is_allowed(user_id, role, state => state.messages.insert(("open", 2), message_by(user_id)))
+    == expected
+  expect is_allowed(user_id, role, state => add_secret(edit state, "zebra")) == expected
+}
+
+test "a message can't be added in another's name, or to a closed case" {
+  expect not is_allowed("eve", 1, state => state.messages.insert(("open", 2), message_by("ann")))
+  expect not is_allowed("ann", 0, state => state.messages.insert(("closed", 1), message_by("ann")))
 }

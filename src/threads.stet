@@ -209,3 +209,12 @@ pub fn Threads.keeps_secrets_of(self, before: Threads) -> Bool {
       and (if was is some(earlier) { secrets.starts_with(earlier) } else { true })
   })
 }
+
+// Whether a change has touched the secrets of only those cases that pass the test.
+pub fn Threads.only_changes_secrets_of(
+  self,
+  before: Threads,
+  may_change: fn(Text) -> Bool,
+) -> Bool {
+  @secrets.all_changes(before.secrets, (case_id, _, _) => may_change(case_id))
+}
