@@ -63,7 +63,8 @@ pub spec fn Masked.is_masked_with(self, secrets: [SecretText]) -> Bool {
 pub fn Masked.new(text: Str, secrets: [SecretText]) -> Masked {
   claim result.original == text and result.is_masked_with(secrets)
 
-  Masked { original: text, spans: find_spans(text.bytes, secrets) }
+  present = secrets_in(text.bytes, secrets, 0, secrets.size)
+  Masked { original: text, spans: find_spans(text.bytes, secrets, present) }
 }
 
 // Masks the text again, now that the case has `secrets`, of which the first `known` were masked
@@ -76,8 +77,11 @@ pub fn Masked.with_new_secrets(self, secrets: [SecretText], known: Size) -> Mask
 
   claim if result is none and @is_masked_with(secrets[..known]) { @is_masked_with(secrets) }
 
-  if not secrets[known..].any(secret => @original.bytes.contains(secret.bytes)) { return none }
-  Masked(@original, secrets)
+  text = @original.bytes
+  added = secrets_in(text, secrets, known, secrets.size)
+  if added.is_empty() { return none }
+  present = secrets_in(text, secrets, 0, known) + added
+  Masked { original: @original, spans: find_spans(text, secrets, present) }
 }
 
 // The text with a placeholder for each secret.
@@ -167,11 +171,38 @@ proof fn rendered_alike(spans: [Span], count: Int, a: [u8], b: [u8]) {
   }
 }
 
-fn find_spans(text: [u8], secrets: [SecretText]) -> List<Span> {
+// `present` has the index of each secret in `from..to` that's in the text.
+spec fn lists_all(present: [Size], text: [u8], secrets: [SecretText], from: Int, to: Int) -> Bool {
+  every index in from..to {
+    every at in 0..text.size {
+      if is_at(text, secrets, index, at) {
+        any listed in present { listed == index }
+      }
+    }
+  }
+}
+
+fn secrets_in(text: [u8], secrets: [SecretText], from: Size, to: Size) -> List<Size> {
+  require from <= to <= secrets.size
+  claim lists_all(result, text, secrets, from, to) and every index in result { index < to }
+
+  var present = List<Size>()
+  for index in from..to {
+    invariant lists_all(present, text, secrets, from, index)
+    invariant every listed in present { listed < to }
+
+    if text.contains(secrets[index].bytes) { present.push(index) }
+  }
+
+  present
+}
+
+fn find_spans(text: [u8], secrets: [SecretText], present: [Size]) -> List<Span> {
+  proved require lists_all(present, text, secrets, 0, secrets.size)
   claim hides_all(text, result, secrets) and hides_only(text, result, secrets)
   claim are_in_order(result)
 
-  longest = longest_secrets(text, secrets)
+  longest = longest_secrets(text, secrets, present)
   var spans = List<Span>()
   for start, found in longest {
     invariant every span in spans { span.start < start }
@@ -197,7 +228,8 @@ spec fn reaches(longest: [Size?], secrets: [SecretText], at: Int, size: Int) -> 
 }
 
 // For each byte of the text, the index of the longest secret that starts there.
-fn longest_secrets(text: [u8], secrets: [SecretText]) -> List<Size?> {
+fn longest_secrets(text: [u8], secrets: [SecretText], present: [Size]) -> List<Size?> {
+  proved require lists_all(present, text, secrets, 0, secrets.size)
   claim result.size == text.size
   claim every at, found in result {
     if found is some(index) { is_at(text, secrets, index, at) }
@@ -210,7 +242,17 @@ fn longest_secrets(text: [u8], secrets: [SecretText]) -> List<Size?> {
   }
 
   var longest = List<Size?>.filled(text.size, none)
-  for index in 0..secrets.size { note_occurrences(edit longest, text, secrets, index) }
+  for done, index in present {
+    invariant every i in 0..done {
+      every at in 0..text.size {
+        if is_at(text, secrets, present[i], at) {
+          reaches(longest, secrets, at, secrets[present[i]].size)
+        }
+      }
+    }
+
+    note_occurrences(edit longest, text, secrets, index)
+  }
 
   longest
 }
