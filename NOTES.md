@@ -10,6 +10,9 @@
   writer sees whether a guess matches a secret, or overlaps one, and with hundreds of guesses could
   work one out without a reveal. Each wrong guess stays in the thread or in the customer's list of
   secrets, under the engineer's name.
+- **Was a piece of an earlier secret visible?** Mark `zebra99` and then `zebra`, and only the first
+  is listed as `was_visible`, since the thread no longer showed the second. Saying that it once had
+  would tell a writer which guesses are pieces of a secret.
 - **Should a closed case's secrets be erased?** The spec doesn't say, so they're kept, though nobody
   can reveal them any more. Nothing deletes a case or an account either.
 - **Can a false alarm be undone?** No: "once text is marked secret", it stays so.
@@ -31,6 +34,9 @@
 - A secret has at least 3 bytes. A shorter value isn't detected, and can't be marked.
 - Where one secret is inside another, only the longer one's placeholder shows. Where two overlap,
   both show, side by side. A detected piece of a known secret is a secret of its own.
+- A secret `was_visible` if the thread was showing it, outside any one placeholder, when it was
+  detected or marked. That never changes. For a secret that was saved before this was recorded, it
+  means that its own placeholder is in an earlier message.
 - A mark is trimmed of spaces, can't contain a placeholder, and needn't be in the thread yet.
 - A placeholder that someone types is ordinary text.
 - A closed case can't be reopened or reassigned, and takes no messages or reveals. Marks still work,

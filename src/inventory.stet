@@ -6,7 +6,7 @@ import ./access { Access }
 import ./excerpts
 import ./masking
 import ./state { database, State }
-import ./threads { Kind }
+import ./threads { Kind, Origin }
 
 pub fn add_routes(edit router: http.Router<Text>) { router.read("GET /cases/:id/secrets", list) }
 
@@ -15,7 +15,7 @@ pub fn add_routes(edit router: http.Router<Text>) { router.read("GET /cases/:id/
 pub data Place { message: Int, line: Int, excerpt: Text }
 
 // `first_place` is none for a secret that's only inside a longer one, or was never written.
-// `was_visible` says that the thread showed it for a while before it was recognized.
+// `was_visible` says that the thread was showing it, or part of it, until it was recognized.
 pub data Entry {
   number: Int,
   placeholder: Text,
@@ -48,12 +48,17 @@ pub fn entries(state: State, reader: Access) -> List<Entry> {
       added_by: origin.added_by,
       added_at: origin.added_at,
       first_place: places.get(number),
-      was_visible: places.get(number) is some(place) and place.message < origin.texts_before,
+      was_visible: origin.was_visible else was_placed_earlier(origin, places.get(number)),
       times_revealed: times_revealed.get(number) else 0,
     })
   }
 
   listed
+}
+
+// The best that can be said of a secret whose origin doesn't say if it was visible.
+fn was_placed_earlier(origin: Origin, first_place: Place?) -> Bool {
+  first_place is some(place) and place.message < origin.texts_before
 }
 
 // By the secret's number.

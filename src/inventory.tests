@@ -25,6 +25,38 @@ test "the list says where each secret is, and who may have seen it" with scenari
   })
 }
 
+test "a secret that was visible is still said to be, once a longer one covers it" with scenarios {
+  with_server(() => {
+    ann = sign_up("ann")
+    (marked, detected) =
+      (open_case(ann, "Help", "try zebra99 now"), open_case(ann, "Help", "try zebra99 now"))
+    for text in ["zebra", "zebra99"] { _ = mark(ann, marked, text) }
+    _ = say(ann, detected, "pw=zebra99\npw=zebra")
+    for case in [marked, detected] {
+      expect column_of(ann.get("{case}/secrets"), "was_visible") == "true true"
+    }
+  })
+}
+
+// Otherwise the list would tell the engineer which guesses are pieces of a secret.
+test "a piece of what's already hidden looks like text that was never written" with scenarios {
+  with_server(() => {
+    ann = sign_up("ann")
+    case = open_case(ann, "Help", "try zebra99 now")
+    for text in ["zebra99", "ebr", "xyz"] { _ = mark(ann, case, text) }
+    listed = ann.get("{case}/secrets")
+    expect column_of(listed, "was_visible") == "true false false"
+    for i in 1..=2 { expect listed.json_at("items.{i}.first_place") == "null" }
+  })
+}
+
+test "a secret from before visibility was recorded goes by its first place" {
+  origin = Origin { kind: :marked, added_by: "ann", added_at: Moment.epoch(), texts_before: 2 }
+  expect was_placed_earlier(origin, Place { message: 1, line: 1, excerpt: "" })
+  expect not was_placed_earlier(origin, Place { message: 2, line: 1, excerpt: "" })
+  expect not was_placed_earlier(origin, none)
+}
+
 fn column_of(listed: scenarios.Reply, name: Str) -> Text {
   List.filled_by(listed.int_at("items.size"), i => listed.json_at("items.{i}.{name}")).join(" ")
 }

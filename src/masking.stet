@@ -84,6 +84,51 @@ pub fn Masked.with_new_secrets(self, secrets: [SecretText], known: Size) -> Mask
   Masked { original: @original, spans: find_spans(text, secrets, present) }
 }
 
+// Some occurrence of `part` isn't wholly under one placeholder.
+pub spec fn Masked.leaves_readable(self, part: [u8]) -> Bool {
+  any at in 0..@original.size {
+    appears_at(@original.bytes, part, at) and not covers(@spans, at, at + part.size)
+  }
+}
+
+pub fn Masked.shows(self, secret: SecretText) -> Bool {
+  claim result == @leaves_readable(secret.bytes)
+
+  text = @original.bytes
+  var from: Size = 0, next: Size = 0  // Spans before `next` end too soon to cover what's to come.
+  while text[from..].find_bytes(secret.bytes) is some(offset) {
+    invariant next <= @spans.size and every i in 0..next { @spans[i].end < from + secret.size }
+    invariant every at in 0..from {
+      if appears_at(text, secret.bytes, at) { covers(@spans, at, at + secret.size) }
+    }
+
+    at = from + offset
+    while next < @spans.size and @spans[next].end < at + secret.size {
+      invariant next <= @spans.size and every i in 0..next { @spans[i].end < at + secret.size }
+
+      next += 1
+    }
+
+    if next == @spans.size or @spans[next].start > at {
+      proof later_spans_start_later(@spans, next)
+      prove appears_at(text, secret.bytes, at) and not covers(@spans, at, at + secret.size)
+      return true
+    }
+
+    from = @spans[next].end - secret.size + 1
+  }
+
+  false
+}
+
+proof fn later_spans_start_later(spans: [Span], first: Int) {
+  require are_in_order(spans) and 0 <= first <= spans.size
+  claim every i in first..spans.size { spans[first].start <= spans[i].start }
+  decreases spans.size - first
+
+  if first < spans.size { later_spans_start_later(spans, first + 1) }
+}
+
 // The text with a placeholder for each secret.
 pub fn Masked.shown(self) -> Text {
   claim result.bytes == rendered(@original.bytes, @spans) + @original.bytes[end_of(@spans)..]

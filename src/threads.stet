@@ -11,8 +11,15 @@ pub const subject_number = 0
 pub type Kind = labeled | connection | private_key | random | marked
 
 // All that's known of a secret but its text. `texts_before` counts the texts that had already been
-// saved, and so could be read, by then.
-pub data Origin { kind: Kind, added_by: Text, added_at: Moment, texts_before: Int }
+// saved by then, and `was_visible` says whether one of them was showing it. That's none for a
+// secret from before it was recorded.
+pub data Origin {
+  kind: Kind,
+  added_by: Text,
+  added_at: Moment,
+  texts_before: Int,
+  was_visible: Bool? = none,
+}
 
 pub data Secret { text: SecretText, origin: Origin }
 
@@ -54,6 +61,21 @@ pub spec fn Threads.has_secrets_of(self, case_id: Str, text: Str) -> Bool {
   }
 }
 
+// The origin of each of the case's secrets, in the same order.
+pub spec fn Threads.all_origins(self, case_id: Str) -> [Origin] {
+  if @secrets.row(case_id) is some(secrets) { secrets.map(secret => secret.origin) } else { [] }
+}
+
+spec fn Threads.is_showing(self, case_id: Str, secret: SecretText) -> Bool {
+  any number: Int {
+    @texts.row((case_id, number)) is some(text) and text.leaves_readable(secret.bytes)
+  }
+}
+
+spec fn Threads.says_if_showing(self, case_id: Str, origin: Origin, secret: SecretText) -> Bool {
+  origin.was_visible is some(was_visible) and was_visible == @is_showing(case_id, secret)
+}
+
 pub fn Threads.new() -> Threads {
   claim result.is_masked() and result.has_no_repeats()
 
@@ -70,7 +92,7 @@ fn Threads.secret_texts(self, case_id: Str) -> List<SecretText> {
 
 // One for each of the case's secrets, in the order of their numbers.
 pub fn Threads.origins(self, case_id: Str) -> List<Origin> {
-  claim result.size == @all_secrets(case_id).size
+  claim result == @all_origins(case_id) and result.size == @all_secrets(case_id).size
 
   @secrets_of(case_id).map(secret => secret.origin)
 }
@@ -134,13 +156,57 @@ pub fn Threads.add_secrets(
       or any candidate in candidates { candidate.text == secret }
   }
 
-  texts_before = @text_count(case_id)
-  added = new_among(candidates, @secret_texts(case_id)).map(candidate => Secret {
-    text: candidate.text,
-    origin: Origin { kind: candidate.kind, added_by, added_at, texts_before },
-  })
+  // Each new secret's origin says who added it, when, and whether the thread was showing it.
+  claim every index in (old self).all_secrets(case_id).size..@all_secrets(case_id).size {
+    @all_origins(case_id).get(index) is some(origin)
+      and origin.added_by == added_by
+      and origin.added_at == added_at
+      and (old self).says_if_showing(case_id, origin, @all_secrets(case_id)[index])
+  }
 
-  @append_secrets(case_id, added)
+  new = new_among(candidates, @secret_texts(case_id))
+  if new.is_empty() { return }
+  @append_secrets(case_id, @with_origins(case_id, new, added_by, added_at))
+}
+
+fn Threads.with_origins(
+  self,
+  case_id: Str,
+  new: [Candidate],
+  added_by: Str,
+  added_at: Moment,
+) -> List<Secret> {
+  claim result.size == new.size
+  claim every i, secret in result {
+    secret.text == new[i].text
+      and secret.origin.added_by == added_by
+      and secret.origin.added_at == added_at
+      and @says_if_showing(case_id, secret.origin, secret.text)
+  }
+
+  texts = @texts_of(case_id)
+  new.map(candidate => Secret {
+    text: candidate.text,
+    origin: Origin {
+      kind: candidate.kind,
+      added_by,
+      added_at,
+      texts_before: texts.size,
+      was_visible: texts.any(text => text.shows(candidate.text)),
+    },
+  })
+}
+
+fn Threads.texts_of(self, case_id: Str) -> List<Masked> {
+  claim every text in result {
+    any number: Int { @texts.row((case_id, number)) is some(row) and row == text }
+  }
+
+  claim every number: Int {
+    if @texts.row((case_id, number)) is some(row) { result.has(row) }
+  }
+
+  @texts.keys_in(:under(case_id)).map(((_, number)) => @text(case_id, number))
 }
 
 // The first candidate with each text that isn't known.
@@ -169,18 +235,40 @@ fn new_among(candidates: [Candidate], known: [SecretText]) -> List<Candidate> {
 
 // Gives each of these the next number, and masks it in all that has been written so far.
 fn Threads.append_secrets(edit self, case_id: Str, added: [Secret]) {
+  proved require every secret in added { @says_if_showing(case_id, secret.origin, secret.text) }
   claim if (old self).is_masked() { @is_masked() }
   claim @all_secrets(case_id) == (old self).all_secrets(case_id) + added.map(secret => secret.text)
+  claim @all_origins(case_id)
+    == (old self).all_origins(case_id) + added.map(secret => secret.origin)
   claim every key: (Text, Int) {
     if (old @texts).row(key) is some(was) {
       @texts.row(key) is some(now) and now.written() == was.written()
     }
   }
 
-  if added.is_empty() { return }
   known = @secrets_of(case_id)
   all = known + added
-  secrets = all.map(secret => secret.text)
+  if added.any(secret => secret.origin.was_visible == true) {
+    @mask_again(case_id, all.map(secret => secret.text), known.size)
+  }
+
+  @secrets.put(case_id, all)
+}
+
+// Masks the case's texts with `secrets`, of which the first `known` were masked already.
+fn Threads.mask_again(edit self, case_id: Str, secrets: [SecretText], known: Size) {
+  require known <= secrets.size
+  claim identical(@secrets, old @secrets)
+  claim every key: (Text, Int) {
+    if key.0 == case_id and (old @texts).row(key) is some(was) {
+      @texts.row(key) is some(now)
+        and now.written() == was.written()
+        and if was.is_masked_with(secrets[..known]) { now.is_masked_with(secrets) }
+    } else {
+      identical(@texts.row(key), (old @texts).row(key))
+    }
+  }
+
   keys = @texts.keys_in(:under(case_id))
   for done, key in keys {
     invariant every other: (Text, Int) {
@@ -188,18 +276,14 @@ fn Threads.append_secrets(edit self, case_id: Str, added: [Secret]) {
         (old @texts).row(other) is some(was)
           and @texts.row(other) is some(now)
           and now.written() == was.written()
-          and if was.is_masked_with(secrets[..known.size]) { now.is_masked_with(secrets) }
+          and if was.is_masked_with(secrets[..known]) { now.is_masked_with(secrets) }
       } else {
         identical(@texts.row(other), (old @texts).row(other))
       }
     }
 
-    if @texts.get(key)?.with_new_secrets(secrets, known.size) is some(masked) {
-      @texts.put(key, masked)
-    }
+    if @texts.get(key)?.with_new_secrets(secrets, known) is some(masked) { @texts.put(key, masked) }
   }
-
-  @secrets.put(case_id, all)
 }
 
 // Whether a change has left every secret in place, with its number.
