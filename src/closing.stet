@@ -28,7 +28,10 @@ data Changes is Json { closed_at: Moment, changes: List<Change> }
 fn changes_for(state: State, reader: Access, closed_at: Moment) -> Changes {
   proved require reader.may(:list_secrets)
   claim result.changes.size == state.threads.all_secrets(reader.id).size
-  claim every index, change in result.changes { change.secret.number == index + 1 }
+  claim every index, change in result.changes {
+    change.secret.describes(state, reader.id, index)
+      and change.advice == advice_for(change.secret.kind)
+  }
 
   changes = inventory.entries(state, reader)
     .map(secret => Change { secret, advice: advice_for(secret.kind) })

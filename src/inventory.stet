@@ -29,17 +29,36 @@ pub data Entry {
 
 pub Entry is Json { writes_null = true }
 
+// The entry is true of the secret with this index. Nothing is claimed of its `first_place`.
+pub spec fn Entry.describes(self, state: State, case_id: Str, index: Int) -> Bool {
+  state.threads.all_origins(case_id).get(index) is some(origin)
+    and @number == index + 1
+    and @placeholder.bytes == "[hidden-".bytes + signed_decimal(index + 1) + "]".bytes
+    and @kind == origin.kind
+    and @added_by == origin.added_by
+    and @added_at == origin.added_at
+    and (if origin.was_visible is some(recorded) { @was_visible == recorded })
+    and (@times_revealed > 0) == was_revealed(state, case_id, index + 1)
+}
+
+spec fn was_revealed(state: State, case_id: Str, secret: Int) -> Bool {
+  any number: Int {
+    state.reveals.row((case_id, number)) is some(row) and row.secret == secret
+  }
+}
+
 pub fn entries(state: State, reader: Access) -> List<Entry> {
   proved require reader.may(:list_secrets)
   claim result.size == state.threads.all_secrets(reader.id).size
-  claim every index, entry in result { entry.number == index + 1 }
+  claim every index, entry in result { entry.describes(state, reader.id, index) }
 
   places = first_places(state, reader)
-  var times_revealed = Map<Int, Int>()
-  for row in state.reveals.all().under(reader.id) { times_revealed.increment(row.value().secret) }
-
+  times_revealed = tally(revealed_numbers(state, reader))
   var listed = List<Entry>()
   for index, origin in state.threads.origins(reader.id) {
+    invariant listed.size == index
+    invariant every i, entry in listed { entry.describes(state, reader.id, i) }
+
     number = index + 1
     listed.push(Entry {
       number,
@@ -54,6 +73,33 @@ pub fn entries(state: State, reader: Access) -> List<Entry> {
   }
 
   listed
+}
+
+// The secret's number in each of the case's reveals.
+fn revealed_numbers(state: State, reader: Access) -> List<Int> {
+  claim every secret in result { was_revealed(state, reader.id, secret) }
+  claim every number: Int {
+    if state.reveals.row((reader.id, number)) is some(row) { result.has(row.secret) }
+  }
+
+  state.reveals.keys_in(:under(reader.id)).map(((_, number)) => {
+    (state.reveals.get((reader.id, number)) else panic("the key is in use")).secret
+  })
+}
+
+fn tally(numbers: [Int]) -> Map<Int, Int> {
+  claim every number: Int { (result.get(number) else 0) == numbers.count_of(number) }
+
+  var counts = Map<Int, Int>()
+  for done, number in numbers {
+    invariant every other: Int {
+      (counts.get(other) else 0) == numbers[..done].count_of(other)
+    }
+
+    counts.increment(number)
+  }
+
+  counts
 }
 
 // The best that can be said of a secret whose origin doesn't say if it was visible.
