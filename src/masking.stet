@@ -67,21 +67,31 @@ pub fn Masked.new(text: Str, secrets: [SecretText]) -> Masked {
   Masked { original: text, spans: find_spans(text.bytes, secrets, present) }
 }
 
+// A text that has been masked again, and the index of each new secret that it had been showing.
+pub data Remasked { masked: Masked, were_showing: List<Size> }
+
 // Masks the text again, now that the case has `secrets`, of which the first `known` were masked
 // already. Returns none if the new ones aren't in it.
-pub fn Masked.with_new_secrets(self, secrets: [SecretText], known: Size) -> Masked? {
+pub fn Masked.with_new_secrets(self, secrets: [SecretText], known: Size) -> Remasked? {
   require known <= secrets.size
-  claim if result is some(masked) {
-    masked.original == @original and masked.is_masked_with(secrets)
+  claim if result is some(again) {
+    again.masked.original == @original and again.masked.is_masked_with(secrets)
   }
 
   claim if result is none and @is_masked_with(secrets[..known]) { @is_masked_with(secrets) }
+  claim every index in known..secrets.size {
+    @leaves_readable(secrets[index].bytes)
+      == (result is some(again) and any listed in again.were_showing { listed == index })
+  }
 
   text = @original.bytes
   added = secrets_in(text, secrets, known, secrets.size)
   if added.is_empty() { return none }
   present = secrets_in(text, secrets, 0, known) + added
-  Masked { original: @original, spans: find_spans(text, secrets, present) }
+  Remasked {
+    masked: Masked { original: @original, spans: find_spans(text, secrets, present) },
+    were_showing: added.filter(index => @shows(secrets[index])),
+  }
 }
 
 // Some occurrence of `part` isn't wholly under one placeholder.
@@ -91,7 +101,7 @@ pub spec fn Masked.leaves_readable(self, part: [u8]) -> Bool {
   }
 }
 
-pub fn Masked.shows(self, secret: SecretText) -> Bool {
+fn Masked.shows(self, secret: SecretText) -> Bool {
   claim result == @leaves_readable(secret.bytes)
 
   text = @original.bytes

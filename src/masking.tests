@@ -55,7 +55,7 @@ test "exactly the secrets' bytes are hidden, whenever they were added" (
   var secrets = List<SecretText>(), masked = Masked(text, [])
   for known, word in words {
     secrets.push(spell(word))
-    if masked.with_new_secrets(secrets, known) is some(again) { masked = again }
+    if masked.with_new_secrets(secrets, known) is some(again) { masked = again.masked }
   }
 
   expect masked.shown() == mask(text, secrets)

@@ -166,47 +166,7 @@ pub fn Threads.add_secrets(
 
   new = new_among(candidates, @secret_texts(case_id))
   if new.is_empty() { return }
-  @append_secrets(case_id, @with_origins(case_id, new, added_by, added_at))
-}
-
-fn Threads.with_origins(
-  self,
-  case_id: Str,
-  new: [Candidate],
-  added_by: Str,
-  added_at: Moment,
-) -> List<Secret> {
-  claim result.size == new.size
-  claim every i, secret in result {
-    secret.text == new[i].text
-      and secret.origin.added_by == added_by
-      and secret.origin.added_at == added_at
-      and @says_if_showing(case_id, secret.origin, secret.text)
-  }
-
-  texts = @texts_of(case_id)
-  new.map(candidate => Secret {
-    text: candidate.text,
-    origin: Origin {
-      kind: candidate.kind,
-      added_by,
-      added_at,
-      texts_before: texts.size,
-      was_visible: texts.any(text => text.shows(candidate.text)),
-    },
-  })
-}
-
-fn Threads.texts_of(self, case_id: Str) -> List<Masked> {
-  claim every text in result {
-    any number: Int { @texts.row((case_id, number)) is some(row) and row == text }
-  }
-
-  claim every number: Int {
-    if @texts.row((case_id, number)) is some(row) { result.has(row) }
-  }
-
-  @texts.keys_in(:under(case_id)).map(((_, number)) => @text(case_id, number))
+  @append_secrets(case_id, new, added_by, added_at)
 }
 
 // The first candidate with each text that isn't known.
@@ -234,12 +194,22 @@ fn new_among(candidates: [Candidate], known: [SecretText]) -> List<Candidate> {
 }
 
 // Gives each of these the next number, and masks it in all that has been written so far.
-fn Threads.append_secrets(edit self, case_id: Str, added: [Secret]) {
-  proved require every secret in added { @says_if_showing(case_id, secret.origin, secret.text) }
+fn Threads.append_secrets(
+  edit self,
+  case_id: Str,
+  new: [Candidate],
+  added_by: Str,
+  added_at: Moment,
+) {
   claim if (old self).is_masked() { @is_masked() }
-  claim @all_secrets(case_id) == (old self).all_secrets(case_id) + added.map(secret => secret.text)
-  claim @all_origins(case_id)
-    == (old self).all_origins(case_id) + added.map(secret => secret.origin)
+  claim @all_secrets(case_id) == (old self).all_secrets(case_id) + new.map(each => each.text)
+  claim every i, candidate in new {
+    @all_origins(case_id).get((old self).all_secrets(case_id).size + i) is some(origin)
+      and origin.added_by == added_by
+      and origin.added_at == added_at
+      and (old self).says_if_showing(case_id, origin, candidate.text)
+  }
+
   claim every key: (Text, Int) {
     if (old @texts).row(key) is some(was) {
       @texts.row(key) is some(now) and now.written() == was.written()
@@ -247,16 +217,26 @@ fn Threads.append_secrets(edit self, case_id: Str, added: [Secret]) {
   }
 
   known = @secrets_of(case_id)
-  all = known + added
-  if added.any(secret => secret.origin.was_visible == true) {
-    @mask_again(case_id, all.map(secret => secret.text), known.size)
-  }
+  texts_before = @text_count(case_id)
+  secrets = @secret_texts(case_id) + new.map(candidate => candidate.text)
+  were_showing = @mask_again(case_id, secrets, known.size)
+  added = List.filled_by(new.size, i => Secret {
+    text: new[i].text,
+    origin: Origin {
+      kind: new[i].kind,
+      added_by,
+      added_at,
+      texts_before,
+      was_visible: were_showing.has(known.size + i),
+    },
+  })
 
-  @secrets.put(case_id, all)
+  @secrets.put(case_id, known + added)
 }
 
-// Masks the case's texts with `secrets`, of which the first `known` were masked already.
-fn Threads.mask_again(edit self, case_id: Str, secrets: [SecretText], known: Size) {
+// Masks the case's texts with `secrets`, of which the first `known` were masked already. Returns
+// the index of each new one that they had been showing.
+fn Threads.mask_again(edit self, case_id: Str, secrets: [SecretText], known: Size) -> Set<Size> {
   require known <= secrets.size
   claim identical(@secrets, old @secrets)
   claim every key: (Text, Int) {
@@ -269,7 +249,12 @@ fn Threads.mask_again(edit self, case_id: Str, secrets: [SecretText], known: Siz
     }
   }
 
+  claim every index in known..secrets.size {
+    result.has(index) == (old self).is_showing(case_id, secrets[index])
+  }
+
   keys = @texts.keys_in(:under(case_id))
+  var were_showing = Set<Size>()
   for done, key in keys {
     invariant every other: (Text, Int) {
       if keys[..done].has(other) {
@@ -282,8 +267,26 @@ fn Threads.mask_again(edit self, case_id: Str, secrets: [SecretText], known: Siz
       }
     }
 
-    if @texts.get(key)?.with_new_secrets(secrets, known) is some(masked) { @texts.put(key, masked) }
+    invariant every index in known..secrets.size {
+      if were_showing.has(index) { (old self).is_showing(case_id, secrets[index]) }
+    }
+
+    invariant every index in known..secrets.size {
+      every i in 0..done {
+        if (old @texts).row(keys[i]) is some(was) and was.leaves_readable(secrets[index].bytes) {
+          were_showing.has(index)
+        }
+      }
+    }
+
+    text = @text(case_id, key.1)
+    prove (old @texts).row((case_id, key.1)) is some(was) and identical(was, text)
+    again = text.with_new_secrets(secrets, known) else continue
+    were_showing.extend(again.were_showing)
+    @texts.put(key, again.masked)
   }
+
+  were_showing
 }
 
 // Whether a change has left every secret in place, with its number.
