@@ -91,6 +91,31 @@ def check_case(ann, boss, case, texts, secrets):
     assert not any(secret in shown for secret in secrets)
 
 
+def snapshot(ann, case):
+    lists = [all_items(ann, f"{case}/messages?limit=200"), call(ann, "GET", f"{case}/secrets")]
+    return [call(ann, "GET", case), *lists]
+
+
+def post_too_slowly(ann):
+    """A write that would take many seconds to mask is refused, and changes nothing."""
+    case = open_case(ann, "I tried zebra")
+    for _ in range(31):
+        call(ann, "POST", f"{case}/messages", {"text": "a" * MESSAGE_SIZE}, 201)
+    before = snapshot(ann, case)
+
+    # The first message is masked again before the slow ones are reached.
+    text = "pw=zebra\n" + "".join(f"pw={'a' * size}\n" for size in range(50, 350))
+    call(ann, "POST", f"{case}/messages", {"text": text}, 422)
+    assert snapshot(ann, case) == before
+    return case, before
+
+
+def check_still_usable(ann, case, before):
+    assert snapshot(ann, case) == before
+    assert call(ann, "POST", f"{case}/messages", {"text": "pw=zebra"}, 201)["number"] == 33
+    assert call(ann, "GET", f"{case}/messages?limit=1")["items"][0]["text"] == "I tried [hidden-1]"
+
+
 def post_awkward_texts(ann):
     """Texts that would take a careless detector quadratic time, or have the most placeholders."""
     for filler in ["pw=${", "pw=“", "pw is ", "a://b:", "curl -u “a ", "-----BEGIN ", "aA1/", "\x01"]:
@@ -111,10 +136,12 @@ try:
     ann = call(None, "POST", "/join", {"name": "ann", "password": "a long password"})["token"]
     boss = call(None, "POST", "/login", {"name": "boss", "password": "a long password"})["token"]
     largest = fill_case(ann)
+    refused = post_too_slowly(ann)
     server.kill()
     server.wait()
     server = start()
     check_case(ann, boss, *largest)
+    check_still_usable(ann, *refused)
     post_awkward_texts(ann)
     server.terminate()
     assert server.wait(20) == 0
