@@ -1,0 +1,169 @@
+// Runs generated requests on the server and on a plain model of one case, and compares what each
+// reader is sent. The model uses none of the server's code.
+import server/scenarios { TestClient, kill, start }
+import ./scene {
+  assign, hire, invite, mark, open_case, say, sign_up, start_reveal, thread, with_server,
+}
+
+// These are inside one another, and overlap.
+table Word | spelling: Str {
+  short    | "zebra"
+  long     | "zebra99"
+  tail     | "ra99x"
+  whole    | "zebra99x"
+}
+
+type Person = customer | engineer | staff | guest
+type Step = mention(Word) | label(Word, Word) | mark(Word) | show(Word) | close | crash
+type Steps = List<(Person, Step)> where it.size <= 16
+
+data KnownSecret { text: Text, was_visible: Bool, times_revealed: Int = 0 }
+data Model { texts: List<Text>, secrets: List<KnownSecret> = [], is_closed: Bool = false }
+
+fn is_at(text: Str, part: Str, at: Int) -> Bool { text.bytes[at..].starts_with(part) }
+
+// Whether one occurrence of a secret of at least `min_size` bytes has all of `start..end`.
+fn Model.covers(self, text: Str, start: Int, end: Int, min_size: Int) -> Bool {
+  for at in 0..=start {
+    for secret in @secrets {
+      size = secret.text.size
+      if size >= min_size and at + size >= end and is_at(text, secret.text, at) { return true }
+    }
+  }
+
+  false
+}
+
+fn Model.shown(self, text: Str) -> Text {
+  var shown = ""
+  for at in 0..text.size {
+    for index, secret in @secrets {
+      size = secret.text.size
+      if is_at(text, secret.text, at) and not @covers(text, at, at + size, size + 1) {
+        shown.add("[hidden-{index + 1}]")
+      }
+    }
+
+    if not @covers(text, at, at + 1, 0) { shown.add(text[at..at + 1]) }
+  }
+
+  shown
+}
+
+fn Model.is_showing(self, part: Str) -> Bool {
+  for text in @texts {
+    for at in 0..text.size {
+      if is_at(text, part, at) and not @covers(text, at, at + part.size, 0) { return true }
+    }
+  }
+
+  false
+}
+
+fn Model.index_of(self, word: Word) -> Int? {
+  @secrets.find_where(secret => secret.text == word.spelling)
+}
+
+fn Model.learn(edit self, words: [Word]) {
+  before = copy self
+  for word in words {
+    if @index_of(word) is not none { continue }
+    @secrets.push(KnownSecret {
+      text: word.spelling,
+      was_visible: before.is_showing(word.spelling),
+    })
+  }
+}
+
+// Takes the step in both, and checks the server's answer.
+fn take_step(edit model: Model, client: TestClient, case: Str, person: Person, step: Step) {
+  is_writer = person is :customer | :engineer
+  refusal: Int? = if not is_writer { 403 } else if model.is_closed { 409 } else { none }
+  match step {
+    :mention(word) => {
+      text = "I tried {word.spelling} today"
+      expect say(client, case, text).status() == (refusal else 201)
+      if refusal is none { model.texts.push(text) }
+    }
+    :label(first, second) => {
+      text = "pw={first.spelling}\npw={second.spelling}"
+      expect say(client, case, text).status() == (refusal else 201)
+      if refusal is not none { return }
+      model.learn([first, second])
+      model.texts.push(text)
+    }
+    :mark(word) => {
+      reply = mark(client, case, word.spelling)
+      if not is_writer {
+        expect reply.status() == 403
+        return
+      }
+
+      expect reply.status() == if model.index_of(word) is none { 201 } else { 200 }
+      model.learn([word])
+      expect model.index_of(word) == reply.int_at("number") - 1
+    }
+    :show(word) => {
+      index = model.index_of(word) else model.secrets.size
+      reply = start_reveal(client, case, index + 1)
+      if person is not :engineer {
+        expect reply.status() == 403
+        return
+      }
+
+      expect reply.status() == (refusal else if index < model.secrets.size { 201 } else { 404 })
+      if reply.status() != 201 { return }
+      expect client.get(reply.text_at("path")).text_at("text") == word.spelling
+      model.secrets[index].times_revealed += 1
+    }
+    :close => {
+      expect client.post("{case}/close", "").status() == (refusal else 200)
+      if refusal is none { model.is_closed = true }
+    }
+    :crash => {
+      kill()
+      start([])
+    }
+  }
+}
+
+fn compare_lists(model: Model, customer: TestClient, case: Str) {
+  listed = customer.get("{case}/secrets")
+  expect listed.int_at("items.size") == model.secrets.size
+  for i, secret in model.secrets {
+    expect listed.json_at("items.{i}.was_visible") == "{secret.was_visible}"
+    expect listed.int_at("items.{i}.times_revealed") == secret.times_revealed
+    if model.texts.find_where(text => model.shown(text).contains("[hidden-{i + 1}]")) is some(at) {
+      expect listed.int_at("items.{i}.first_place.message") == at + 1
+    } else {
+      expect listed.json_at("items.{i}.first_place") == "null"
+    }
+  }
+
+  reveal_count = model.secrets.sum(secret => secret.times_revealed)
+  expect customer.get("{case}/reveals").int_at("items.size") == reveal_count
+  if not model.is_closed { return }
+  changes = customer.get("{case}/changes")
+  expect changes.int_at("changes.size") == model.secrets.size
+  for i in 0..model.secrets.size {
+    expect changes.json_at("changes.{i}.secret") == listed.json_at("items.{i}")
+  }
+}
+
+test "the server agrees with a plain model of a case" (steps: Steps) with scenarios {
+  set_time_limit(120s)
+  with_server(() => {
+    clients = [sign_up("ann"), hire("eve"), hire("sam"), sign_up("gil")]
+    var model = Model { texts: ["Is it zebra99x?"] }
+    case = open_case(clients[0], "Help", model.texts[0])
+    _ = (assign(clients[1], case, "eve"), invite(clients[0], case, "gil"))
+    for (person, step) in steps {
+      client = clients[Int(person)]
+      take_step(edit model, client, case, person, step)
+      shown = model.texts.map(text => model.shown(text))
+      expect thread(client, case) == shown
+      expect client.get("/cases").text_at("items.0.last_message.text") == shown[shown.size - 1]
+      compare_lists(model, clients[0], case)
+    }
+  })
+}
