@@ -75,12 +75,18 @@ test "guests and other staff can tell nothing about a secret" with scenarios {
     (ann, gil, eve, sam) = (sign_up("ann"), sign_up("gil"), hire("eve"), hire("sam"))
     case = open_case(ann, "Help", "Hello")
     _ = (assign(eve, case, "eve"), invite(ann, case, "gil"))
+    _ = (sign_up("hal"), invite(ann, case, "hal"))
+    outsiders = [gil, sam, sign_up("bo")]
     _ = worlds.secretly_either(
       owner: eve,
-      outsiders: [gil, sam, sign_up("bo")],
+      outsiders: outsiders,
       () => paste_secrets(ann, eve, case, "tiger", "zebra"),
       () => paste_secrets(ann, eve, case, "hippopotamus", "yak"),
     )
+
+    for outsider in outsiders {
+      _ = (outsider.delete("{case}/guests/hal"), outsider.delete("/staff/eve"))
+    }
 
     worlds.also_get(["/search?q=tig", "/search?q=zebra", "/search?q=tried"])
   })

@@ -33,6 +33,27 @@ test "the engineer sees one secret for a minute, and the customer is told" with 
   })
 }
 
+test "every reveal is listed in order, over several pages and after the close" with scenarios {
+  with_server(() => {
+    (case, ann, eve) = assigned_case()
+    for i in 0..12 { expect start_reveal(eve, case, i % 2 + 1).status() == 201 }
+    _ = ann.post("{case}/close", "")
+
+    var listed = List<Text>(), from = ""
+    loop {
+      page = ann.get("{case}/reveals?limit=5&from={from}")
+      for i in 0..page.int_at("items.size") {
+        listed.push("{page.int_at("items.{i}.number")} {page.text_at("items.{i}.placeholder")}")
+      }
+
+      if page.json_at("next") == "null" { break }
+      from = page.text_at("next")
+    }
+
+    expect listed == List.filled_by(12, i => "{i + 1} [hidden-{i % 2 + 1}]")
+  })
+}
+
 test "nobody else can start a reveal or use the engineer's" with scenarios {
   with_server(() => {
     (case, ann, eve) = assigned_case()
