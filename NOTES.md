@@ -9,7 +9,10 @@
 - **Is it acceptable that the engineer can guess?** One placeholder for one secret means that a
   writer sees whether a guess matches a secret, or overlaps one, and with hundreds of guesses could
   work one out without a reveal. Each wrong guess stays in the thread or in the customer's list of
-  secrets, under the engineer's name.
+  secrets, under the engineer's name. A right guess by a mark leaves nothing, since it adds nothing.
+- **Does it matter that a write's time depends on the secrets?** A known secret is quicker to mask
+  than a new one, and a write that takes over a second is refused and leaves no trace. So a writer
+  who tuned contrived text to just that limit might learn something from which writes get 422.
 - **Was a piece of an earlier secret visible?** Mark `zebra99` and then `zebra`, and only the first
   is listed as `was_visible`, since the thread no longer showed the second. Saying that it once had
   would tell a writer which guesses are pieces of a secret.
@@ -25,7 +28,8 @@
 4. Every reveal is listed for the customer, for good.
 5. Nobody but the customer, their guests and staff can see a case.
 6. The list that the customer gets at the close has every secret of the case.
-7. A refused write saves nothing, and tells its writer nothing about a secret.
+7. A refused write saves nothing, and tells its writer nothing about a secret. The limit on its time
+   is the one exception (see above).
 
 ## Other rules
 - A secret is its exact bytes, in one case. Another spelling, or its URL-encoded form, is another

@@ -72,23 +72,54 @@ These are guesses, so some secrets will be missed and have to be marked.
 
 Assuming that the store and sign-in work as their library says:
 
+**Masking**
 - After any request, every subject and message has each occurrence of each of its case's secrets
   wholly under a placeholder, whether it was written before or after the secret was found.
-- A placeholder stands for exactly the secret that has its number, and a secret never loses its
-  number. The rest of the text is shown unchanged. Once the placeholders are placed, the bytes
-  under them make no difference to what's shown.
-- Routes can get a secret's text from only one function. It answers only the current engineer
-  of an open case, for a saved reveal of their own that's less than 60 seconds old.
-- Reveals are never changed or removed, and each is in the name of the engineer who made it.
-- The access check lets the customer, their guests and staff read a case, and nobody else, and lets
-  only the customer and the engineer write or mark.
-- The closing list has an entry for each of the case's secrets.
+- No route saves a subject or a message until all that's detected in it is among the case's secrets.
+  A mark that succeeds leaves its text among them, and answers with that secret's number.
+- A placeholder stands for exactly the secret that has its number. A secret has one number, and
+  never loses it. The rest of the text is shown unchanged. Once the placeholders are placed, the
+  bytes under them make no difference to what's shown.
 
-The compiler also keeps a message's original text private to src/masking.stet, so quotes, previews,
-digests and searches can only be built from the masked text.
+**Seeing and guessing**
+- Routes can get a secret's text from only one function. It answers only the current engineer
+  of an open case, for a saved reveal of their own that's less than 60 seconds old by the server's
+  clock.
+- Reveals are never changed or removed, and each is in the name of the engineer who made it.
+- Whether the service refuses a message or a mark, and what it then says, doesn't depend on the text
+  of any secret. This leaves out how long a request takes, and the store's own refusals, such as the
+  422 for a write that takes over a second. A write that's accepted does show whether a guess was
+  right (see NOTES.md).
+- A valid message or mark from someone who may write is accepted if it's within the limits, unless
+  the store refuses it.
+
+**Who may do what**
+- The access checks allow exactly those that the table above lists to read, write, mark, invite,
+  remove a guest, assign or take over, reveal, close, list secrets and reveals, or change the staff.
+- No route can save a message, a secret, a close, a reveal, a new guest or a change of engineer for
+  anyone else. The lists of secrets, changes and reveals are built only for the customer and the
+  engineer.
+
+**The closing list**
+- It has one entry for each of the case's secrets, with its placeholder, the kind, author and time
+  that were saved with it, and the advice for that kind. `times_revealed` is above 0 exactly if the
+  secret has been revealed.
+- `was_visible` is true exactly if the thread was showing the secret, outside any one placeholder,
+  when it was detected or marked. This leaves out secrets that were saved before that was recorded.
+
+The compiler also checks that quotes, previews, digests and searches can only be built from the
+masked text, and that only opening a case, posting and marking can compare text with a secret
+(package.stet and src/main.stet). The rules in `State.rules` about who may change what are checked
+again at every write.
 
 ## What's only tested
 
-Detection; that a secret isn't added twice; that each route makes the right access check and sends
-what those functions return; the contents of previews, digests, searches, the reveal list and the
-closing list; simultaneous requests, crashes and retries; and the largest case (test/largest.py).
+- Detection itself, and that the kind and author saved with a secret are the right ones.
+- That a route which only reads makes the right access check, and that each route sends what the
+  functions above return.
+- The contents of previews, digests, searches and the reveal list, and an entry's `first_place` and
+  exact `times_revealed`. src/cases.tests compares the thread and the lists with a plain model.
+- That guests, other staff and strangers get the same replies whatever the secrets are.
+- That writes past the limits are refused, and simultaneous requests, crashes and retries.
+- The largest case, and that a write which takes too long gets 422 and changes nothing
+  (test/largest.py).
