@@ -57,7 +57,6 @@ pub fn entries(state: State, reader: Access) -> List<Entry> {
   var listed = List<Entry>()
   for index, origin in state.threads.origins(reader.id) {
     invariant listed.size == index
-    invariant every i, entry in listed { entry.describes(state, reader.id, i) }
 
     number = index + 1
     listed.push(Entry {
@@ -91,13 +90,7 @@ fn tally(numbers: [Int]) -> Map<Int, Int> {
   claim every number: Int { (result.get(number) else 0) == numbers.count_of(number) }
 
   var counts = Map<Int, Int>()
-  for done, number in numbers {
-    invariant every other: Int {
-      (counts.get(other) else 0) == numbers[..done].count_of(other)
-    }
-
-    counts.increment(number)
-  }
+  for number in numbers { counts.increment(number) }
 
   counts
 }

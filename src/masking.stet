@@ -119,24 +119,12 @@ fn Masked.shows(self, secret: SecretText) -> Bool {
       next += 1
     }
 
-    if next == @spans.size or @spans[next].start > at {
-      proof later_spans_start_later(@spans, next)
-      prove appears_at(text, secret.bytes, at) and not covers(@spans, at, at + secret.size)
-      return true
-    }
+    if next == @spans.size or @spans[next].start > at { return true }
 
     from = @spans[next].end - secret.size + 1
   }
 
   false
-}
-
-proof fn later_spans_start_later(spans: [Span], first: Int) {
-  require are_in_order(spans) and 0 <= first <= spans.size
-  claim every i in first..spans.size { spans[first].start <= spans[i].start }
-  decreases spans.size - first
-
-  if first < spans.size { later_spans_start_later(spans, first + 1) }
 }
 
 // The text with a placeholder for each secret.
@@ -243,9 +231,6 @@ fn secrets_in(text: [u8], secrets: [SecretText], from: Size, to: Size) -> List<S
 
   var present = List<Size>()
   for index in from..to {
-    invariant lists_all(present, text, secrets, from, index)
-    invariant every listed in present { listed < to }
-
     if text.contains(secrets[index].bytes) { present.push(index) }
   }
 
@@ -297,17 +282,7 @@ fn longest_secrets(text: [u8], secrets: [SecretText], present: [Size]) -> List<S
   }
 
   var longest = List<Size?>.filled(text.size, none)
-  for done, index in present {
-    invariant every i in 0..done {
-      every at in 0..text.size {
-        if is_at(text, secrets, present[i], at) {
-          reaches(longest, secrets, at, secrets[present[i]].size)
-        }
-      }
-    }
-
-    note_occurrences(edit longest, text, secrets, index)
-  }
+  for index in present { note_occurrences(edit longest, text, secrets, index) }
 
   longest
 }

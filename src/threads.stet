@@ -178,14 +178,10 @@ fn new_among(candidates: [Candidate], known: [SecretText]) -> List<Candidate> {
   }
 
   var seen = Set.of(known), kept = List<Candidate>()
-  for done, candidate in candidates {
+  for candidate in candidates {
     invariant every text: SecretText {
       seen.has(text) == (known.has(text) or any new in kept { new.text == text })
     }
-
-    invariant kept.all_distinct(new => new.text)
-    invariant every new in kept { candidates.has(new) and not known.has(new.text) }
-    invariant every i in 0..done { seen.has(candidates[i].text) }
 
     if seen.add(candidate.text) { kept.push(candidate) }
   }
