@@ -91,7 +91,7 @@ Assuming that the store and sign-in work as their library says:
   422 for a write that takes over a second. A write that's accepted does show whether a guess was
   right (see NOTES.md).
 - A valid message or mark from someone who may write is accepted if it's within the limits, unless
-  the store refuses it.
+  the store refuses it. The proof counts a secret each time that it's detected in the message.
 
 **Who may do what**
 - The access checks allow exactly those that the table above lists to read, write, mark, invite,

@@ -116,10 +116,16 @@ pub fn Threads.unmasked_secret(self, case_id: Str, number: Int) -> Text? {
 pub fn Threads.text_count(self, case_id: Str) -> Int { @texts.count_under(case_id) }
 
 // The text with a placeholder for each secret. Every view is built from this.
-pub fn Threads.shown(self, case_id: Str, number: Int) -> Text { @text(case_id, number).shown() }
+pub fn Threads.shown(self, case_id: Str, number: Int) -> Text {
+  claim @texts.row((case_id, number)) is some(text) and result == text.shown()
+
+  @text(case_id, number).shown()
+}
 
 // Where each placeholder is in the text that `shown` returns.
 pub fn Threads.placeholders(self, case_id: Str, number: Int) -> List<Span> {
+  claim @texts.row((case_id, number)) is some(text) and result == text.placeholders()
+
   @text(case_id, number).placeholders()
 }
 
