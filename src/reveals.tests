@@ -1,5 +1,5 @@
 import tasks
-import server/scenarios { TestClient, wait }
+import server/scenarios { TestClient, move_clock, wait }
 import ./scene {
   assign, hire, invite, log_in, open_case, sign_up, start_reveal, thread, with_server,
 }
@@ -80,6 +80,25 @@ test "a reveal ends when its engineer hands over or leaves the staff" with scena
     _ = log_in("boss").delete("/staff/sam")
     expect sam.get(sams_path).status() == 404
     expect ann.get("{case}/reveals").int_at("items.size") == 2
+  })
+}
+
+test "a reveal stays ended when the case is handed back" with scenarios {
+  with_server(() => {
+    (case, _, eve) = assigned_case()
+    path = start_reveal(eve, case, 1).text_at("path")
+    _ = (assign(eve, case, "boss"), assign(log_in("boss"), case, "eve"))
+    expect eve.get(path).status() == 410
+  })
+}
+
+test "setting the clock back an hour doesn't give a reveal another hour" with scenarios {
+  with_server(() => {
+    (case, _, eve) = assigned_case()
+    path = start_reveal(eve, case, 1).text_at("path")
+    wait(2m)
+    move_clock(-1h)
+    expect eve.get(path).status() == 410
   })
 }
 
