@@ -170,7 +170,7 @@ pub fn revealed_secret(
   claim if succeeds {
     state.reveals.row((id, number)) is some(row)
       and row.engineer.id == caller.id
-      and now - row.revealed_at < 60s
+      and 0s <= now - row.revealed_at < 60s
       and state.threads.all_secrets(id).get(row.secret - 1) is some(secret)
       and result == secret
   }

@@ -1,5 +1,5 @@
 import tasks
-import server/scenarios { TestClient, move_clock, wait }
+import server/scenarios { TestClient, kill, move_clock, wait }
 import ./scene {
   assign, hire, invite, log_in, open_case, sign_up, start_reveal, thread, with_server,
 }
@@ -99,6 +99,44 @@ test "setting the clock back an hour doesn't give a reveal another hour" with sc
     wait(2m)
     move_clock(-1h)
     expect eve.get(path).status() == 410
+  })
+}
+
+type Event = new_reveal | half_minute | restart | assigned_again | handed_back | rehired
+type Events = List<Event> where it.size <= 8
+
+test "a reveal lasts until something ends it, and then never works again" (events: Events)
+    with scenarios {
+  set_time_limit(120s)
+  with_server(() => {
+    (case, _, eve) = assigned_case()
+    boss = log_in("boss")
+    _ = start_reveal(eve, case, 1)
+    var times_left: List<Duration> = [60s]
+    for event in events {
+      match event {
+        :new_reveal => {
+          _ = start_reveal(eve, case, 1)
+          times_left.push(60s)
+        }
+        :half_minute => {
+          wait(30s)
+          times_left = times_left.map(left => left - 30s)
+        }
+        :restart => {
+          kill()
+          scenarios.start([])
+        }
+        :assigned_again => _ = assign(boss, case, "eve")
+        :handed_back => _ = (assign(eve, case, "boss"), assign(boss, case, "eve"))
+        :rehired => _ = (boss.delete("/staff/eve"), boss.put("/staff/eve", ""))
+      }
+
+      if event is :handed_back | :rehired { times_left.fill(0s) }
+      for i, left in times_left {
+        expect eve.get("{case}/reveals/{i + 1}").status() == if left > 0s { 200 } else { 410 }
+      }
+    }
   })
 }
 
