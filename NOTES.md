@@ -45,7 +45,8 @@
 - A placeholder that someone types is ordinary text.
 - A closed case can't be reopened or reassigned, and takes no messages or reveals. Marks still work,
   and add to the list of what to change.
-- A reveal ends early if the case is closed or reassigned, or its engineer leaves the staff.
+- A reveal ends early, and for good, if the case is closed or reassigned, or its engineer leaves the
+  staff. Its 60 seconds go by the server's clock, so if that's set back, they come round again.
 - Staff can't be the engineer of a case that they opened. An admin has to be assigned to reveal.
 - A quote or a preview is about the first 200 bytes of the masked message.
 - A digest is fetched, not mailed. It previews each case's last three new messages.

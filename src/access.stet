@@ -155,7 +155,7 @@ pub fn to_remove_guest(state: State, tx: Tx, id: Str, guest_id: Str) -> Access {
 pub const reveal_duration = 60s
 
 // The text of the secret that a saved reveal is for. It's shown only to the engineer who made the
-// reveal, while that lasts and the case is still theirs and open.
+// reveal, while that lasts and the case has stayed theirs and open.
 pub fn revealed_secret(
   state: State,
   caller: SignedIn<Text>,
@@ -170,6 +170,7 @@ pub fn revealed_secret(
   claim if succeeds {
     state.reveals.row((id, number)) is some(row)
       and row.engineer.id == caller.id
+      and state.cases.row(id)?.shift == row.shift
       and 0s <= now - row.revealed_at < 60s
       and state.threads.all_secrets(id).get(row.secret - 1) is some(secret)
       and result == secret
@@ -179,14 +180,17 @@ pub fn revealed_secret(
   claim if is_allowed(state, caller.id, caller.role, id, :unmask)
       and state.reveals.row((id, number)) is some(row)
       and row.engineer.id == caller.id
-      and now - row.revealed_at < 60s {
+      and state.cases.row(id)?.shift == row.shift
+      and 0s <= now - row.revealed_at < 60s {
     succeeds
   }
 
   viewer = to_read(state, caller, id, :unmask)
   listed = error.found(state.reveals.get((viewer.id, number)))
   if listed.engineer.id != caller.id { fail not_allowed() }
-  if now - listed.revealed_at >= reveal_duration {
+
+  age = now - listed.revealed_at  // It's negative if the clock has been set back.
+  if listed.shift != viewer.case.shift or not 0s <= age < reveal_duration {
     fail error.new(410, "That reveal has ended.", code: "reveal_ended")
   }
 

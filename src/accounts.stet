@@ -5,7 +5,7 @@ import server/members
 import server/saved_state { Tx }
 import server/verbs { Verbs }
 import ./access
-import ./state { database, Person, staff_role }
+import ./state { database, Person, staff_role, State }
 
 pub fn add_routes(edit router: http.Router<Text>) {
   router.write("POST /logout", log_out)
@@ -48,9 +48,20 @@ fn remove_from_staff(caller: Staff<Text>, request: Request, name: Str) -> Respon
 
 fn set_role(caller: Staff<Text>, request: Request, name: Str, role: Int) -> Response {
   access.permit_managing_staff(caller)
-  database.write(request, caller, (_, tx) => {
+  database.write(request, caller, (state, tx) => {
     member = error.found(tx.members.by_name(name))
     members.set_role(edit tx, member.id, role, members.as_staff(caller), database)
+    if role < staff_role { end_shifts(edit state, member.id) }
     http.empty(204)
   })
+}
+
+// Without this, hiring an engineer again would bring their last reveals back.
+fn end_shifts(edit state: State, engineer_id: Str) {
+  for id in state.cases.all_with_key(it => it.reader, engineer_id).keys() {
+    case = state.cases.get(id) else panic("the key is in use")
+    if case.closed_at is none and case.engineer?.id == engineer_id {
+      state.update_case(id, theirs => theirs.shift += 1)
+    }
+  }
 }

@@ -27,9 +27,10 @@ fn assign(caller: Staff<Text>, request: Request, id: Str, named: Named) -> Respo
       )
     }
 
-    state.update_case(assigner.id, case => case.engineer = Person {
-      id: member.id,
-      name: member.name,
+    engineer = Person { id: member.id, name: member.name }
+    state.update_case(assigner.id, case => {
+      if case.engineer != engineer { case.shift += 1 }
+      case.engineer = engineer
     })
 
     http.empty(204)

@@ -27,8 +27,13 @@ fn start(caller: Staff<Text>, request: Request, id: Str, new: NewReveal) -> Resp
     }
 
     number = state.reveals.count_under(engineer.id) + 1
-    row = Reveal { secret: new.secret, engineer: accounts.acting_person(tx), revealed_at: tx.now }
-    state.reveals.insert((engineer.id, number), row)
+    state.reveals.insert((engineer.id, number), Reveal {
+      secret: new.secret,
+      engineer: accounts.acting_person(tx),
+      revealed_at: tx.now,
+      shift: engineer.case.shift,
+    })
+
     state.update_case(engineer.id, case => case.active_at = tx.now)
     path = "/cases/{engineer.id}/reveals/{number}"
     Created(Started { number, path, ends_at: tx.now + reveal_duration }).respond()

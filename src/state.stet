@@ -10,7 +10,8 @@ pub const admin_role = 2
 // A member's name never changes, so rows keep it beside the id.
 pub data Person { id: Text, name: Text }
 
-// `size` counts the bytes of the subject and the messages.
+// `size` counts the bytes of the subject and the messages. `shift` goes up whenever the engineer is
+// replaced or leaves the staff.
 pub data Case {
   customer: Person,
   engineer: Person? = none,
@@ -19,6 +20,7 @@ pub data Case {
   active_at: Moment,  // the time of its last message or reveal, or of its close
   closed_at: Moment? = none,
   size: Size = 0,
+  shift: Int = 0,
 }
 
 // The reader under whom every case is indexed. No member has this id.
@@ -47,8 +49,8 @@ pub CaseIndexes is store.Indexes<Text, Case> {
 // Its text is in `State.threads`, under the same key. `quote` is the number of an earlier message.
 pub data Message { author: Person, sent_at: Moment, quote: Int? }
 
-// `secret` is the secret's number.
-pub data Reveal { secret: Int, engineer: Person, revealed_at: Moment }
+// `secret` is the secret's number. A reveal works only in the case's `shift` that it was made in.
+pub data Reveal { secret: Int, engineer: Person, revealed_at: Moment, shift: Int = 0 }
 
 pub type State {
   pub cases: store.Table<Text, Case, store.InMemory, CaseIndexes> = store.Table(),
@@ -110,6 +112,16 @@ pub State is saved_state.Stored {
       engineer_hands_over,
     )
     proved require kept_engineer_hands_over
+
+    shifts_end = cases.all_changes(before.cases, (_, was, now) => {
+      earlier = was else return true
+      now is some(case)
+        and (case.shift > earlier.shift
+          or (case.shift == earlier.shift and case.engineer == earlier.engineer))
+    })
+
+    kept_shifts_end = tx.keeps_rule("a change of engineer ends a shift, for good", shifts_end)
+    proved require kept_shifts_end
 
     customer_invites = cases.all_changes(before.cases, (_, was, now) => {
       invited = was?.guests else []

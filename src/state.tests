@@ -16,6 +16,11 @@ fn add_secret(edit state: State, text: Str) {
   state.threads.add_secrets("open", [Candidate { text, kind: :marked }], "ann", now)
 }
 
+fn hand_over(edit case: Case, name: Str) {
+  case.engineer = person(name)
+  case.shift += 1
+}
+
 // Ann has an open case and a closed one, and Eve is the engineer of both.
 fn sample_state() -> State {
   var state = State {}
@@ -63,7 +68,7 @@ test "staff choose the engineer, and the customer the guests" {
     may_assign = is_allowed(
       user_id,
       role,
-      state => state.update_case("open", case => case.engineer = person("sam")),
+      state => state.update_case("open", case => hand_over(edit case, "sam")),
     )
     may_invite = is_allowed(
       user_id,
@@ -98,8 +103,17 @@ test "only an open case's engineer adds a reveal, in their own name" {
 test "a case is taken from its engineer only by them or an admin, while it's open" {
   (user_id, role, id) = (each("eve", "sam"), each(0..=2), each("open", "closed"))
   may_move =
-    is_allowed(user_id, role, state => state.update_case(id, case => case.engineer = person("kim")))
+    is_allowed(user_id, role, state => state.update_case(id, case => hand_over(edit case, "kim")))
   expect may_move == (id == "open" and (role == 2 or (user_id == "eve" and role == 1)))
+}
+
+test "a new engineer has a new shift, and an old shift never comes back" {
+  expect not is_allowed(
+    "eve",
+    1,
+    state => state.update_case("open", case => case.engineer = person("kim")),
+  )
+  expect not is_allowed("eve", 1, state => state.update_case("open", case => case.shift -= 1))
 }
 
 test "only the customer and the engineer close a case, write in it or add a secret" {
