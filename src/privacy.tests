@@ -1,7 +1,7 @@
 // A refused write leaves no trace for the customer, so it mustn't tell the engineer whether a guess
 // at a secret is right. Each test tries two cases, and the guess is right in only one of them.
 import json
-import server/scenarios { Reply, TestClient }
+import server/scenarios { Reply, TestClient, set_disk_fault }
 import ./scene { assign, hire, mark, open_case, say, sign_up, with_server }
 
 const guess = "Daisy2019"
@@ -58,5 +58,15 @@ test "a case that has no room for a message refuses it alike, whatever the guess
   expect_refusal("case_full", (eve, case) => {
     for _ in 0..31 { expect say(eve, case, "x".repeat(65_536)).status() == 201 }
     say(eve, case, "{guesses(1_000)}\n".pad_end(65_536))
+  })
+}
+
+test "a full disk refuses a right guess too" with scenarios {
+  expect_refusal("full", (eve, case) => {
+    set_disk_fault(:full)
+    reply = mark(eve, case, guess)
+    set_disk_fault(:ok)
+    scenarios.wait(1m)
+    reply
   })
 }
