@@ -70,3 +70,19 @@ test "a full disk refuses a right guess too" with scenarios {
     reply
   })
 }
+
+// However the store treats the wrong guesses, the right one can't be confirmed unseen.
+test "any write that confirms a guess puts the engineer's name before the customer" with scenarios {
+  is_marked = each(false, true)
+  (route, text) = each(("secrets", guess), ("messages", guess), ("messages", "pw=Daisy2019"))
+  with_server(() => {
+    (ann, eve) = (sign_up("ann"), hire("eve"))
+    case = open_case(ann, "Help", if is_marked { "I tried {guess}" } else { "pw={guess}" })
+    if is_marked { _ = mark(ann, case, guess) }
+    _ = assign(eve, case, "eve")
+
+    reply = eve.post("{case}/{route}", json.object().put("text", text).finish())
+    expect reply.status() == if route == "secrets" { 200 } else { 201 }
+    expect ann.get("{case}/{route}").body.contains(`"eve"`)
+  })
+}
