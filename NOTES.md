@@ -9,7 +9,7 @@
 - **Is it acceptable that the engineer can guess?** One placeholder for one secret means that a
   writer sees whether a guess matches a secret, or overlaps one, and with hundreds of guesses could
   work one out without a reveal. Each wrong guess stays in the thread or in the customer's list of
-  secrets, under the engineer's name. A right guess by a mark leaves nothing, since it adds nothing.
+  secrets, under the engineer's name. So does a right one.
 - **Does it matter that a write's time depends on the secrets?** A known secret is quicker to mask
   than a new one, and a write that takes over a second is refused and leaves no trace. So a writer
   who tuned contrived text to just that limit might learn something from which writes get 422.
@@ -28,8 +28,9 @@
 4. Every reveal is listed for the customer, for good.
 5. Nobody but the customer, their guests and staff can see a case.
 6. The list that the customer gets at the close has every secret of the case.
-7. A refused write saves nothing, and tells its writer nothing about a secret. The limit on its time
-   is the one exception (see above).
+7. A refused write saves nothing, and tells its writer nothing about a secret, unless the store
+   refused it for its time or for lack of room (see above).
+8. A write that confirms a guess at a secret leaves its writer's name where the customer sees it.
 
 ## Other rules
 - A secret is its exact bytes, in one case. Another spelling, or its URL-encoded form, is another
@@ -42,6 +43,7 @@
   detected or marked. That never changes. For a secret that was saved before this was recorded, it
   means that its own placeholder is in an earlier message.
 - A mark is trimmed of spaces, can't contain a placeholder, and needn't be in the thread yet.
+- Marking a text that's secret already puts the marker's name in that secret's `marked_again_by`.
 - A placeholder that someone types is ordinary text.
 - A closed case can't be reopened or reassigned, and takes no messages or reveals. Marks still work,
   and add to the list of what to change.

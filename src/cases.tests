@@ -1,5 +1,6 @@
 // Runs generated requests on the server and on a plain model of one case, and compares what each
 // reader is sent. The model uses none of the server's code.
+import json
 import server/scenarios { TestClient, kill, start }
 import ./scene {
   assign, hire, invite, mark, open_case, say, sign_up, start_reveal, thread, with_server,
@@ -17,7 +18,13 @@ type Person = customer | engineer | staff | guest
 type Step = mention(Word) | label(Word, Word) | mark(Word) | show(Word) | close | crash
 type Steps = List<(Person, Step)> where it.size <= 16
 
-data KnownSecret { text: Text, was_visible: Bool, times_revealed: Int = 0 }
+data KnownSecret {
+  text: Text,
+  was_visible: Bool,
+  times_revealed: Int = 0,
+  marked_again_by: List<Text> = [],
+}
+
 data Model { texts: List<Text>, secrets: List<KnownSecret> = [], is_closed: Bool = false }
 
 fn is_at(text: Str, part: Str, at: Int) -> Bool { text.bytes[at..].starts_with(part) }
@@ -100,6 +107,10 @@ fn take_step(edit model: Model, client: TestClient, case: Str, person: Person, s
       }
 
       expect reply.status() == if model.index_of(word) is none { 201 } else { 200 }
+      if model.index_of(word) is some(index) {
+        model.secrets[index].marked_again_by.push_unique(client.name)
+      }
+
       model.learn([word])
       expect model.index_of(word) == reply.int_at("number") - 1
     }
@@ -133,6 +144,7 @@ fn compare_lists(model: Model, customer: TestClient, case: Str) {
   for i, secret in model.secrets {
     expect listed.json_at("items.{i}.was_visible") == "{secret.was_visible}"
     expect listed.int_at("items.{i}.times_revealed") == secret.times_revealed
+    expect listed.json_at("items.{i}.marked_again_by") == json.encode(secret.marked_again_by)
     if model.texts.find_where(text => model.shown(text).contains("[hidden-{i + 1}]")) is some(at) {
       expect listed.int_at("items.{i}.first_place.message") == at + 1
     } else {

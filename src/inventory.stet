@@ -16,6 +16,7 @@ pub data Place { message: Int, line: Int, excerpt: Text }
 
 // `first_place` is none for a secret that's only inside a longer one, or was never written.
 // `was_visible` says that the thread was showing it, or part of it, until it was recognized.
+// Those in `marked_again_by` marked it when it was hidden already, so they knew it or guessed it.
 pub data Entry {
   number: Int,
   placeholder: Text,
@@ -25,6 +26,7 @@ pub data Entry {
   first_place: Place?,
   was_visible: Bool,
   times_revealed: Int,
+  marked_again_by: List<Text>,
 }
 
 pub Entry is Json { writes_null = true }
@@ -39,6 +41,7 @@ pub spec fn Entry.describes(self, state: State, case_id: Str, index: Int) -> Boo
     and @added_at == origin.added_at
     and (if origin.was_visible is some(recorded) { @was_visible == recorded })
     and (@times_revealed > 0) == was_revealed(state, case_id, index + 1)
+    and @marked_again_by == (state.repeat_markers.row((case_id, @number)) else [])
 }
 
 spec fn was_revealed(state: State, case_id: Str, secret: Int) -> Bool {
@@ -68,6 +71,7 @@ pub fn entries(state: State, reader: Access) -> List<Entry> {
       first_place: places.get(number),
       was_visible: origin.was_visible else was_placed_earlier(origin, places.get(number)),
       times_revealed: times_revealed.get(number) else 0,
+      marked_again_by: state.repeat_markers.get((reader.id, number)) else [],
     })
   }
 

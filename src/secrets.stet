@@ -76,6 +76,14 @@ pub fn add_mark(edit state: State, tx: Tx, id: Str, sent: Mark) -> Response {
     }
   }
 
+  // A mark that adds no secret was a right guess, so it leaves the marker's name on that secret.
+  claim if succeeds and state.threads.all_secrets(id) == (old state).threads.all_secrets(id) {
+    any reply(_, number) returned _ {
+      state.repeat_markers.row((id, number)) is some(names)
+        and names.has(accounts.acting_person(tx).name)
+    }
+  }
+
   // A mark that's allowed is accepted, until there are 200.
   claim if sent.text.trim().size >= 3
       and not sent.text.trim().contains("[hidden-")
@@ -91,10 +99,15 @@ pub fn add_mark(edit state: State, tx: Tx, id: Str, sent: Mark) -> Response {
 
   marker = access.to_change(state, tx, id, :mark)
   check_room(state.threads.origins(marker.id), are_marked: true, count: 1)
-  if state.threads.secret_number(marker.id, text) is some(number) { return reply(200, number) }
+  name = accounts.acting_person(tx).name
+  if state.threads.secret_number(marker.id, text) is some(number) {
+    var names = state.repeat_markers.get((marker.id, number)) else []
+    names.push_unique(name)
+    state.repeat_markers.put((marker.id, number), names)
+    return reply(200, number)
+  }
 
-  marked = Candidate { text, kind: :marked }
-  state.threads.add_secrets(marker.id, [marked], accounts.acting_person(tx).name, tx.now)
+  state.threads.add_secrets(marker.id, [Candidate { text, kind: :marked }], name, tx.now)
   reply(201, state.threads.origins(marker.id).size)
 }
 

@@ -57,6 +57,9 @@ pub type State {
   pub messages: store.Table<(Text, Int), Message> = store.Table(),  // by case and number, from 1
   pub reveals: store.Table<(Text, Int), Reveal> = store.Table(),    // likewise
   pub threads: Threads = Threads(),
+
+  // The names of those who marked a text that was secret already, by case and secret's number.
+  pub repeat_markers: store.Table<(Text, Int), List<Text>> = store.Table(),
 }
 
 pub State is store.Tables
@@ -83,7 +86,7 @@ pub State is saved_state.Stored {
 
   // This runs after every change, whichever route made it. If a rule is broken, nothing is saved.
   fn rules(before: State, after: State, edit tx: Tx) {
-    State { cases, messages, reveals, threads } = after
+    State { cases, messages, reveals, threads, repeat_markers } = after
 
     keeps_customer = cases.all_changes(before.cases, (_, was, now) => {
       now is some(case) and case.customer.id == (was?.customer.id else tx.user_id)
@@ -196,6 +199,14 @@ pub State is saved_state.Stored {
     kept_secrets_are_final =
       tx.keeps_rule("a secret stays secret, and keeps its number", secrets_are_final)
     proved require kept_secrets_are_final
+
+    markers_are_final = repeat_markers.all_changes(before.repeat_markers, (_, was, now) => {
+      now is some(names) and names.starts_with(was else [])
+    })
+
+    kept_markers_are_final =
+      tx.keeps_rule("whoever marked a secret again stays on its entry", markers_are_final)
+    proved require kept_markers_are_final
 
     // These are proved of every route, since checking them would read the whole thread each time.
     if not tx.skips_proof {
