@@ -116,6 +116,14 @@ def check_still_usable(ann, case, before):
     assert call(ann, "GET", f"{case}/messages?limit=1")["items"][0]["text"] == "I tried [hidden-1]"
 
 
+def mark_among_slow_secrets(ann):
+    """Secrets that are slow to mask can't keep a later one from being marked."""
+    case = open_case(ann, "".join(f"pw={'a' * size}\n" for size in range(50, 350)))
+    for _ in range(120):
+        call(ann, "POST", f"{case}/messages", {"text": filled("zebra ", "a", 16_384)}, 201)
+    call(ann, "POST", f"{case}/secrets", {"text": "zebra"}, 201)
+
+
 def post_awkward_texts(ann):
     """Texts that would take a careless detector quadratic time, or have the most placeholders."""
     for filler in ["pw=${", "pw=“", "pw is ", "a://b:", "curl -u “a ", "-----BEGIN ", "aA1/", "\x01"]:
@@ -142,6 +150,7 @@ try:
     server = start()
     check_case(ann, boss, *largest)
     check_still_usable(ann, *refused)
+    mark_among_slow_secrets(ann)
     post_awkward_texts(ann)
     server.terminate()
     assert server.wait(20) == 0
