@@ -84,6 +84,10 @@ pub fn Masked.with_new_secrets(self, secrets: [SecretText], known: Size) -> Rema
       == (result is some(again) and any listed in again.were_showing { listed == index })
   }
 
+  // It never looks for a known secret, so slow ones can't make a later mark run out of time.
+  claim before secrets_in(_, _, from, _) { from >= known }
+  claim before note_occurrences(_, _, _, index) { index >= known }
+
   text = @original.bytes
   added = secrets_in(text, secrets, known, secrets.size)
   if added.is_empty() { return none }
