@@ -37,9 +37,9 @@ spec fn covers(spans: [Span], start: Int, end: Int) -> Bool {
   any span in spans { span.start <= start and end <= span.end }
 }
 
-// Every occurrence of every secret is wholly under a placeholder.
-spec fn hides_all(text: [u8], spans: [Span], secrets: [SecretText]) -> Bool {
-  every index in 0..secrets.size {
+// Every occurrence of every secret, from index `from` on, is wholly under a placeholder.
+spec fn hides_all(text: [u8], spans: [Span], secrets: [SecretText], from: Int) -> Bool {
+  every index in from..secrets.size {
     every at in 0..text.size {
       if is_at(text, secrets, index, at) { covers(spans, at, at + secrets[index].size) }
     }
@@ -57,14 +57,13 @@ spec fn hides_only(text: [u8], spans: [Span], secrets: [SecretText]) -> Bool {
 pub spec fn Masked.written(self) -> [u8] { @original.bytes }
 
 pub spec fn Masked.is_masked_with(self, secrets: [SecretText]) -> Bool {
-  hides_all(@original.bytes, @spans, secrets) and hides_only(@original.bytes, @spans, secrets)
+  hides_all(@original.bytes, @spans, secrets, 0) and hides_only(@original.bytes, @spans, secrets)
 }
 
 pub fn Masked.new(text: Str, secrets: [SecretText]) -> Masked {
   claim result.original == text and result.is_masked_with(secrets)
 
-  present = secrets_in(text.bytes, secrets, 0, secrets.size)
-  Masked { original: text, spans: find_spans(text.bytes, secrets, present) }
+  Masked { original: text, spans: find_spans(text.bytes, secrets, 0).spans }
 }
 
 // A text that has been masked again, and the index of each new secret that it had been showing.
@@ -74,8 +73,9 @@ pub data Remasked { masked: Masked, were_showing: List<Size> }
 // already. Returns none if the new ones aren't in it.
 pub fn Masked.with_new_secrets(self, secrets: [SecretText], known: Size) -> Remasked? {
   require known <= secrets.size
-  claim if result is some(again) {
-    again.masked.original == @original and again.masked.is_masked_with(secrets)
+  claim if result is some(again) { again.masked.original == @original }
+  claim if result is some(again) and @is_masked_with(secrets[..known]) {
+    again.masked.is_masked_with(secrets)
   }
 
   claim if result is none and @is_masked_with(secrets[..known]) { @is_masked_with(secrets) }
@@ -85,17 +85,48 @@ pub fn Masked.with_new_secrets(self, secrets: [SecretText], known: Size) -> Rema
   }
 
   // It never looks for a known secret, so slow ones can't make a later mark run out of time.
-  claim before secrets_in(_, _, from, _) { from >= known }
+  claim before secrets_in(_, _, from) { from >= known }
   claim before note_occurrences(_, _, _, index) { index >= known }
 
-  text = @original.bytes
-  added = secrets_in(text, secrets, known, secrets.size)
-  if added.is_empty() { return none }
-  present = secrets_in(text, secrets, 0, known) + added
+  found = find_spans(@original.bytes, secrets, known)
+  if found.spans.is_empty() { return none }
   Remasked {
-    masked: Masked { original: @original, spans: find_spans(text, secrets, present) },
-    were_showing: added.filter(index => @shows(secrets[index])),
+    masked: Masked { original: @original, spans: merged(@spans, found.spans) },
+    were_showing: found.present.filter(index => @shows(secrets[index])),
   }
+}
+
+// The spans of both lists, without those that are inside another.
+fn merged(a: [Span], b: [Span]) -> List<Span> {
+  proved require are_in_order(a) and are_in_order(b)
+  claim are_in_order(result)
+  claim every span in result { a.has(span) or b.has(span) }
+  claim every span in a { covers(result, span.start, span.end) }
+  claim every span in b { covers(result, span.start, span.end) }
+
+  var spans = List<Span>(), i: Size = 0, j: Size = 0
+  while i < a.size or j < b.size {
+    invariant i <= a.size and j <= b.size and are_in_order(spans)
+    invariant every span in spans { a.has(span) or b.has(span) }
+    invariant every done in 0..i { covers(spans, a[done].start, a[done].end) }
+    invariant every done in 0..j { covers(spans, b[done].start, b[done].end) }
+    invariant if spans.last() is some(last) {
+      (i == a.size or last.precedes(a[i])) and (j == b.size or last.precedes(b[j]))
+    }
+
+    is_from_a = j == b.size or (i < a.size and a[i].precedes(b[j]))
+    next = if is_from_a { a[i] } else { b[j] }
+    if is_from_a { i += 1 } else { j += 1 }
+    if spans.last() is some(last) and next.end <= last.end { continue }
+    spans.push(next)
+  }
+
+  spans
+}
+
+// Of two that start together, the longer comes first.
+fn Span.precedes(self, other: Span) -> Bool {
+  @start < other.start or (@start == other.start and @end >= other.end)
 }
 
 // Some occurrence of `part` isn't wholly under one placeholder.
@@ -218,9 +249,9 @@ proof fn rendered_alike(spans: [Span], count: Int, a: [u8], b: [u8]) {
   }
 }
 
-// `present` has the index of each secret in `from..to` that's in the text.
-spec fn lists_all(present: [Size], text: [u8], secrets: [SecretText], from: Int, to: Int) -> Bool {
-  every index in from..to {
+// `present` has the index of each secret that's in the text, from index `from` on.
+spec fn lists_all(present: [Size], text: [u8], secrets: [SecretText], from: Int) -> Bool {
+  every index in from..secrets.size {
     every at in 0..text.size {
       if is_at(text, secrets, index, at) {
         any listed in present { listed == index }
@@ -229,22 +260,28 @@ spec fn lists_all(present: [Size], text: [u8], secrets: [SecretText], from: Int,
   }
 }
 
-fn secrets_in(text: [u8], secrets: [SecretText], from: Size, to: Size) -> List<Size> {
-  require from <= to <= secrets.size
-  claim lists_all(result, text, secrets, from, to) and every index in result { index < to }
+fn secrets_in(text: [u8], secrets: [SecretText], from: Size) -> List<Size> {
+  claim lists_all(result, text, secrets, from)
+  claim every index in result { from <= index < secrets.size }
 
   var present = List<Size>()
-  for index in from..to {
+  for index in from..secrets.size {
     if text.contains(secrets[index].bytes) { present.push(index) }
   }
 
   present
 }
 
-fn find_spans(text: [u8], secrets: [SecretText], present: [Size]) -> List<Span> {
-  proved require lists_all(present, text, secrets, 0, secrets.size)
-  claim hides_all(text, result, secrets) and hides_only(text, result, secrets)
-  claim are_in_order(result)
+// `present` has the index of each secret that was found, even if it's only inside another.
+data Found { spans: List<Span>, present: List<Size> }
+
+// Looks for the secrets from index `from` on.
+fn find_spans(text: [u8], secrets: [SecretText], from: Size) -> Found {
+  claim hides_all(text, result.spans, secrets, from) and hides_only(text, result.spans, secrets)
+  claim are_in_order(result.spans) and lists_all(result.present, text, secrets, from)
+
+  present = secrets_in(text, secrets, from)
+  if present.is_empty() { return Found { spans: [], present } }
 
   longest = longest_secrets(text, secrets, present)
   var spans = List<Span>()
@@ -260,7 +297,7 @@ fn find_spans(text: [u8], secrets: [SecretText], present: [Size]) -> List<Span> 
     spans.push(Span { start, end, number: index + 1 })
   }
 
-  spans
+  Found { spans, present }
 }
 
 // `longest[at]` is a secret that's no shorter than `size`.
@@ -271,15 +308,14 @@ spec fn reaches(longest: [Size?], secrets: [SecretText], at: Int, size: Int) -> 
     and secrets[index].size >= size
 }
 
-// For each byte of the text, the index of the longest secret that starts there.
+// For each byte of the text, the index of the longest of these secrets that starts there.
 fn longest_secrets(text: [u8], secrets: [SecretText], present: [Size]) -> List<Size?> {
-  proved require lists_all(present, text, secrets, 0, secrets.size)
   claim result.size == text.size
   claim every at, found in result {
     if found is some(index) { is_at(text, secrets, index, at) }
   }
 
-  claim every index in 0..secrets.size {
+  claim every index in present {
     every at in 0..text.size {
       if is_at(text, secrets, index, at) { reaches(result, secrets, at, secrets[index].size) }
     }
