@@ -1,5 +1,6 @@
 #!/usr/bin/env python3
 """Runs the built server on the largest case that its limits allow, and kills it partway.
+Then runs one whose memory is full.
 
 PROGRAM is the server, and PORT is a free port. It runs in an empty folder.
 """
@@ -16,15 +17,15 @@ CONFIG_LINE = "server_name shop.example.com; access_log /var/log/nginx/shop.log 
 rng = random.Random(1)
 
 
-def start():
-    env = dict(os.environ, ADMIN_NAME="boss", ADMIN_PASSWORD="a long password")
+def start(**settings):
+    env = dict(os.environ, ADMIN_NAME="boss", ADMIN_PASSWORD="a long password", **settings)
     with open("server.log", "ab") as log:
         server = subprocess.Popen([env["PROGRAM"]], env=env, stdout=subprocess.PIPE, stderr=log)
     assert server.stdout.readline().startswith(b"ready")
     return server
 
 
-def call(token, method, path, body=None, status=200):
+def send(token, method, path, body):
     headers = {"content-type": "application/json"}
     if token:
         headers["authorization"] = f"Bearer {token}"
@@ -37,8 +38,17 @@ def call(token, method, path, body=None, status=200):
     seconds = time.monotonic() - began
     if seconds > 0.1:
         print(f"{seconds:.2f} s: {method} {path} {str(body)[:40]}")
-    assert response.status == status, (method, path, str(body)[:60], response.status, data[:200])
+    return response.status, data
+
+
+def call(token, method, path, body=None, status=200):
+    got, data = send(token, method, path, body)
+    assert got == status, (method, path, str(body)[:60], got, data[:200])
     return json.loads(data) if data else None
+
+
+def sign_in(path, name):
+    return call(None, "POST", path, {"name": name, "password": "a long password"})["token"]
 
 
 def all_items(token, path):
@@ -139,10 +149,27 @@ def post_awkward_texts(ann):
     assert all_items(ann, "/search?q=zebra") == []
 
 
+def fill_memory(token):
+    """Opens smaller and smaller cases, until there's no room for the smallest."""
+    for size in [MESSAGE_SIZE, 4_096, 256, 1]:
+        body = {"subject": "pw=aaa", "text": "a" * size}
+        while (status := send(token, "POST", "/cases", body)[0]) == 201:
+            pass
+        assert status == 507, status
+
+
+def hide_while_full():
+    """Whatever takes a secret out of someone's sight still works."""
+    ann, gil = sign_in("/join", "ann"), sign_in("/join", "gil")
+    case = open_case(ann, "I tried zebra")
+    fill_memory(gil)
+    call(ann, "POST", f"{case}/secrets", {"text": "zebra"}, 201)
+    assert call(ann, "GET", f"{case}/messages")["items"][0]["text"] == "I tried [hidden-1]"
+
+
 server = start()
 try:
-    ann = call(None, "POST", "/join", {"name": "ann", "password": "a long password"})["token"]
-    boss = call(None, "POST", "/login", {"name": "boss", "password": "a long password"})["token"]
+    ann, boss = sign_in("/join", "ann"), sign_in("/login", "boss")
     largest = fill_case(ann)
     refused = post_too_slowly(ann)
     server.kill()
@@ -154,5 +181,8 @@ try:
     post_awkward_texts(ann)
     server.terminate()
     assert server.wait(20) == 0
+
+    server = start(DATA="full", STET_MEMORY="256M")
+    hide_while_full()
 finally:
     server.kill()
