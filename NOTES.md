@@ -60,4 +60,6 @@
   ones takes no mark.
 - A write that takes over a second to mask is refused with 422. That takes contrived text, such as
   megabytes of one letter and several long secrets of the same letter.
+- When the store is full, a write gets 507. A small mark, a close and the removal of a guest may use
+  its reserve, for as long as that lasts.
 - A member may have 16 requests open at once.

@@ -40,6 +40,7 @@ fn changes_for(state: State, reader: Access, closed_at: Moment) -> Changes {
 
 fn close(caller: SignedIn<Text>, request: Request, id: Str) -> Response {
   database.write(request, caller, (state, tx) => {
+    tx.allow_when_full()
     closer = access.to_change(state, tx, id, :close)
     state.update_case(closer.id, case => {
       case.closed_at = tx.now

@@ -54,6 +54,7 @@ fn invite(caller: SignedIn<Text>, request: Request, id: Str, named: Named) -> Re
 
 fn remove_guest(caller: SignedIn<Text>, request: Request, id: Str, name: Str) -> Response {
   database.write(request, caller, (state, tx) => {
+    tx.allow_when_full()
     guest_id = error.found(tx.members.by_name(name)).id
     remover = access.to_remove_guest(state, tx, id, guest_id)
     at = error.found(remover.case.guests.find_where(guest => guest.id == guest_id))

@@ -55,7 +55,10 @@ pub data Mark is Json { text: MarkedText }
 data Marked is Json { number: Int, placeholder: Text }
 
 fn create(caller: SignedIn<Text>, request: Request, id: Str, sent: Mark) -> Response {
-  database.write(request, caller, (state, tx) => add_mark(edit state, tx, id, sent))
+  database.write(request, caller, (state, tx) => {
+    tx.allow_when_full()
+    add_mark(edit state, tx, id, sent)
+  })
 }
 
 // All of the write belongs here, since this is what privacy.stet's proof covers.

@@ -162,9 +162,12 @@ def hide_while_full():
     """Whatever takes a secret out of someone's sight still works."""
     ann, gil = sign_in("/join", "ann"), sign_in("/join", "gil")
     case = open_case(ann, "I tried zebra")
+    call(ann, "POST", f"{case}/guests", {"name": "gil"}, 204)
     fill_memory(gil)
     call(ann, "POST", f"{case}/secrets", {"text": "zebra"}, 201)
     assert call(ann, "GET", f"{case}/messages")["items"][0]["text"] == "I tried [hidden-1]"
+    call(ann, "DELETE", f"{case}/guests/gil", status=204)
+    call(ann, "POST", f"{case}/close")
 
 
 server = start()
