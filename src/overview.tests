@@ -56,3 +56,15 @@ test "a digest has the last day's news, as far as the reader may know it" with s
     expect ann.get("/digest").int_at("items.0.secrets_to_change") == 1
   })
 }
+
+test "a guest's list doesn't show when a secret was revealed" with scenarios {
+  with_server(() => {
+    (ann, gil, eve) = (sign_up("ann"), sign_up("gil"), hire("eve"))
+    case = open_case(ann, "Help", "password=tiger")
+    _ = (invite(ann, case, "gil"), assign(eve, case, "eve"))
+    wait(2h)
+    _ = start_reveal(eve, case, 1)
+    expect subjects(gil, "/cases?since=2027-03-01T10:00:00Z") == ""
+    expect subjects(ann, "/cases?since=2027-03-01T10:00:00Z") == "Help"
+  })
+}
