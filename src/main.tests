@@ -92,6 +92,22 @@ test "guests and other staff can tell nothing about a secret" with scenarios {
   })
 }
 
+test "guests and other staff can't tell that a secret was revealed" with scenarios {
+  set_time_limit(5m)
+  two_worlds.run(with_server, worlds => {
+    (ann, gil, eve, sam) = (sign_up("ann"), sign_up("gil"), hire("eve"), hire("sam"))
+    (case, newer) = (open_case(ann, "Help", "pw=tiger"), open_case(ann, "More", "Hello"))
+    _ = (assign(eve, case, "eve"), invite(ann, case, "gil"), invite(ann, newer, "gil"))
+    scenarios.wait(1m)
+    _ = worlds.secretly(owner: ann, outsiders: [gil, sam], () => start_reveal(eve, case, 1))
+    for outsider in [gil, sam] {
+      _ = (outsider.delete("{case}/guests/ann"), outsider.delete("/staff/eve"))
+    }
+
+    worlds.also_get(["/cases?limit=1", "/digest?limit=1"])
+  })
+}
+
 fn write_once(customer: TestClient, case: Str, step: Int) -> Reply {
   client = customer.with_header("idempotency-key", "key-{step}")
   if step == 0 { say(client, case, "password=tiger") } else { mark(client, case, "zebra") }
