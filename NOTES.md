@@ -52,6 +52,8 @@
 - Staff can't be the engineer of a case that they opened. An admin has to be assigned to reveal.
 - A quote or a preview is about the first 200 bytes of the masked message.
 - A digest is fetched, not mailed. It previews each case's last three new messages.
+- A reveal moves a case up the list, or brings it into the digest, only for its customer and its
+  engineer. If they're on the staff, that takes `mine=true`.
 - Sizes: a subject or a search has up to 500 bytes, a message 65,536 and a mark 8,192. A case has up
   to 1,000 messages, 2 MiB of text, 1,000 detected secrets, 200 marked ones and 50 guests, and a
   customer up to 1,000 cases. Past those, a write is refused whole.

@@ -34,7 +34,7 @@ fn start(caller: Staff<Text>, request: Request, id: Str, new: NewReveal) -> Resp
       shift: engineer.case.shift,
     })
 
-    state.update_case(engineer.id, case => case.active_at = tx.now)
+    state.update_case(engineer.id, case => case.revealed_at = tx.now)
     path = "/cases/{engineer.id}/reveals/{number}"
     Created(Started { number, path, ends_at: tx.now + reveal_duration }).respond()
   })

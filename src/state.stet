@@ -17,7 +17,8 @@ pub data Case {
   engineer: Person? = none,
   guests: List<Person> = [],
   opened_at: Moment,
-  active_at: Moment,  // the time of its last message or reveal, or of its close
+  active_at: Moment,            // the time of its last message, or of its close
+  revealed_at: Moment? = none,  // the time of its last reveal
   closed_at: Moment? = none,
   size: Size = 0,
   shift: Int = 0,
@@ -26,7 +27,7 @@ pub data Case {
 // The reader under whom every case is indexed. No member has this id.
 pub const all_staff = ""
 
-// `activity` is by reader and time.
+// `activity` is by reader and time. A reveal counts only for those who may list it.
 pub data CaseIndexes {
   customer: store.Index<Text>,
   reader: store.Index<Text>,
@@ -41,7 +42,9 @@ pub CaseIndexes is store.Indexes<Text, Case> {
     for guest in case.guests { readers.push_unique(guest.id) }
     for reader in readers {
       @reader.add(reader)
-      @activity.add((reader, case.active_at))
+      sees_reveals = reader == case.customer.id or case.engineer?.id == reader
+      revealed_at = if sees_reveals { case.revealed_at } else { none }
+      @activity.add((reader, max(case.active_at, revealed_at else case.active_at)))
     }
   }
 }
