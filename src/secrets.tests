@@ -91,3 +91,13 @@ test "a detected secret is masked on its own, even if it's a piece of a known on
     expect thread(ann, case) == ["SECRET=[hidden-1]", "[hidden-1] fails. Is [hidden-2] right?"]
   })
 }
+
+test "a question about a placeholder doesn't make a new secret" with scenarios {
+  with_server(() => {
+    ann = sign_up("ann")
+    case = open_case(ann, "Help", "DB_PASSWORD=tiger")
+    _ = say(ann, case, "Is the password [hidden-1]?")
+    expect thread(ann, case)[1] == "Is the password [hidden-1]?"
+    expect ann.get("{case}/secrets").int_at("items.size") == 1
+  })
+}
