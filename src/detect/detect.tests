@@ -2,6 +2,7 @@ import codec
 import random
 
 // Each sample has «» around the secrets that should be found in it, and nothing else may be.
+// Nor may anything be found once it's masked, when someone quotes it or asks about it.
 fn check(samples: [Str]) {
   for sample in samples {
     text = sample.replace("«", "").replace("»", "")
@@ -12,7 +13,18 @@ fn check(samples: [Str]) {
     }
 
     expect marked + text[done..] == sample
+    for stand_in in ["[hidden-1]", "[hidden-1]?", "[hidden-12].", "[hidden-1][hidden-2]"] {
+      expect secrets_in(with_each_secret_as(sample, stand_in)) == []
+    }
   }
+}
+
+fn secrets_in(text: Str) -> List<Text> {
+  find_secrets(text).map(found => copy text[found.span.start..found.span.end])
+}
+
+fn with_each_secret_as(sample: Str, stand_in: Str) -> Text {
+  sample.split_text("«").map(part => copy (part.cut_text("»").1 else part)).join(stand_in)
 }
 
 test "labels in configuration files" {
