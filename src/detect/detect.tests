@@ -81,6 +81,10 @@ test "settings that hold no secret" {
   ])
 }
 
+test "a placeholder with more than a remark beside it is still a secret" {
+  check(["password = [hidden-1] is wrong!", "password=«[hidden-1]99»", "pw=«[hidden-x]»"])
+}
+
 test "passwords in sentences" {
   check([
     "My password is «hunter2», and it fails.",
