@@ -101,3 +101,27 @@ test "a question about a placeholder doesn't make a new secret" with scenarios {
     expect ann.get("{case}/secrets").int_at("items.size") == 1
   })
 }
+
+test "the password in a labeled connection string is masked where it stands alone" with scenarios {
+  with_server(() => {
+    ann = sign_up("ann")
+    case = open_case(ann, "Help", "SECRET=redis://:zebra@cache\nIs zebra right?")
+    expect thread(ann, case) == ["SECRET=[hidden-1]\nIs [hidden-2] right?"]
+  })
+}
+
+test "the password in a quoted command is masked where it stands alone" with scenarios {
+  with_server(() => {
+    ann = sign_up("ann")
+    case = open_case(ann, "Help", "I ran `mysql -ptiger9` and tiger9 fails")
+    expect thread(ann, case) == ["I ran `mysql -p[hidden-1]` and [hidden-1] fails"]
+  })
+}
+
+test "the password in a crontab is masked" with scenarios {
+  with_server(() => {
+    ann = sign_up("ann")
+    case = open_case(ann, "Help", "0 3 * * * /usr/bin/mysqldump -ptiger9 shop")
+    expect thread(ann, case) == ["0 3 * * * /usr/bin/mysqldump -p[hidden-1] shop"]
+  })
+}
