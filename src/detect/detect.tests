@@ -140,6 +140,41 @@ test "commands and headers" {
   ])
 }
 
+test "a password is found exactly, however its command is run or quoted" {
+  command = each(
+    "mysql -u root -ptiger9",
+    "sshpass -p tiger9",
+    "curl -u ann:tiger9",
+    "curl mysql.example.com -u ann:tiger9",
+    "curl -H 'Authorization: Bearer abcdef' -u ann:tiger9",
+    "curl -H 'Authorization: Bearer tiger9'",
+    "cli --password tiger9",
+    "cli --password=tiger9",
+    "psql postgres://app:tiger9@db",
+  )
+  around =
+    each("@", "/usr/bin/@", "N=$(@)", "Run `@` now", `ssh db "@"`, "(@)", "@; ls", "I ran @.")
+  expect secrets_in(around.replace("@", command)).has("tiger9")
+}
+
+test "a password is found exactly, whatever setting it's inside" {
+  value = each(
+    "redis://:tiger9@cache",
+    `${DB_PASSWORD:-tiger9}`,
+    `${HOST};Password=tiger9`,
+    "Authorization: Bearer tiger9",
+  )
+  around = each("@", `URL="@"`, `SECRET="@"`, "password: '@'", "I used @.")
+  expect secrets_in(around.replace("@", value)).has("tiger9")
+}
+
+test "a password is found exactly, however its label is laid out" {
+  label = each("Password:", "**Password:**", "**Password**:", "Here's the password:", `"password":`)
+  gap = each(" ", "\t", "\u{a0}", "\n  ")
+  value = each("tiger9", `"tiger9"`, "`tiger9`", "'tiger9',")
+  expect secrets_in("{label}{gap}{value}") == ["tiger9"]
+}
+
 const key_lines = "b3BlbnNzaC1rZXktdjEAAAAABG5vbmUAAAAEbm9uZQAAAAAAAAABAAAAMwAAAAtz\nQyNTUxOQ=="
 
 test "a private key is one secret, and a public one is none" {
