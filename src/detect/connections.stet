@@ -1,5 +1,5 @@
 // Finds the credentials that a connection is made with: in a URL, an HTTP header or a command.
-import ./spans { Span }
+import ./spans { argument_at, Span }
 
 const ends_of_url = ascii_set(" \t\r\n\"'`<>")
 
@@ -34,20 +34,26 @@ fn url_password(text: [u8], authority: Size) -> Span? {
 
 // What follows `Authorization: Basic`, `IDENTIFIED BY`, `mysql -p` and the like.
 pub fn find_in_commands(text: [u8]) -> List<Span> {
-  var found = List<Span>(), at: Size = 0, previous = text[..0], command: Command? = none
+  var found = List<Span>(), at: Size = 0, previous = text[..0]
+  var commands = List<Command>()  // Those on this line whose credential is yet to come.
   while at < text.size {
     start = text.skip(at, spans.spaces)
-    if text[at..start].has('\n') and previous != "\\".bytes { command = none }
+    if text[at..start].has('\n') and previous != "\\".bytes { commands.clear() }
     word = spans.word_at(text, start)
     at = word.end
-    if credential(text, word, previous, command) is some(value) {
+    for i in reverse 0..commands.size {
+      value = credential(text, word, previous, commands[i]) else continue
       found.push(value)
       at = max(at, value.end)
-      command = none  // A later `-p` is more likely a port.
+      _ = commands.remove(i)  // A later `-p` is more likely a port.
+      break
     }
 
     previous = word.of(text)
-    command = command_named(previous) else command
+    if command_named(previous) is some(command) {
+      commands.retain(other => other != command)
+      commands.push(command)
+    }
   }
 
   found
@@ -55,8 +61,10 @@ pub fn find_in_commands(text: [u8]) -> List<Span> {
 
 type Command = mysql | sshpass | curl | grant | authorization
 
+// Only a path through `bin/` counts, since /var/lib/mysql is no command.
 fn command_named(word: [u8]) -> Command? {
-  name = word.trim_chars(ascii_set("\"'`:"))
+  path = word.cut_last('(').1 else word
+  name = (path.cut_bytes("bin/").1 else path).trim_chars(ascii_set("\"'`:"))
   if name.starts_with("mysql") or name.starts_with("mariadb") { return :mysql }
   if name == "sshpass".bytes { return :sshpass }
   if name == "curl".bytes { return :curl }
@@ -64,8 +72,8 @@ fn command_named(word: [u8]) -> Command? {
   if name.ends_with_no_case_ascii("authorization") { :authorization } else { none }
 }
 
-fn credential(text: [u8], word: Span, previous: [u8], command: Command?) -> Span? {
-  match try command {
+fn credential(text: [u8], word: Span, previous: [u8], command: Command) -> Span? {
+  match command {
     :mysql if word.of(text).starts_with("-p") => argument_at(text, word.start + 2)
     :sshpass if previous == "-p".bytes => argument_at(text, word.start)
     :curl if previous == "-u".bytes or previous == "--user".bytes => {
@@ -73,7 +81,9 @@ fn credential(text: [u8], word: Span, previous: [u8], command: Command?) -> Span
       Span { start: login.start + (try login.of(text).find(':')) + 1, end: login.end }
     }
     :grant if previous.equals_no_case_ascii("by") => spans.quoted_at(text, word.start)
-    :authorization if is_scheme(previous) => spans.until(text, word.start, ends_of_url)
+    :authorization if is_scheme(previous) => {
+      spans.until(text, word.start, ends_of_url).trim_end(text, spans.punctuation)
+    }
     else => none
   }
 }
@@ -81,8 +91,4 @@ fn credential(text: [u8], word: Span, previous: [u8], command: Command?) -> Span
 fn is_scheme(word: [u8]) -> Bool {
   name = word.trim_chars(ascii_set("\"'"))
   name == "Basic".bytes or name == "Bearer".bytes
-}
-
-fn argument_at(text: [u8], start: Size) -> Span {
-  spans.quoted_at(text, start) else spans.word_at(text, start)
 }

@@ -11,9 +11,12 @@ import ./words
 
 pub data Finding { span: Span, kind: Kind }
 
-// In the order of the text. Two findings may overlap, but neither is inside the other.
+// In the order of the text. Two findings may overlap, but only a connection's password can be
+// inside another, as in `SECRET=redis://:tiger@cache`.
 pub fn find_secrets(text: Str) -> List<Finding> {
-  bytes = text.bytes
+  // A no-break space has two bytes, so this keeps every position.
+  spaced = text.replace("\u{a0}", "  ")
+  bytes = spaced.bytes
   blocks = keys.find_blocks(bytes)
   var all = findings(bytes, blocks.filter(key => key.is_private).map(key => key.body), :private_key)
   all.append(findings(bytes, connections.find_in_urls(bytes), :connection))
@@ -32,12 +35,14 @@ pub fn find_secrets(text: Str) -> List<Finding> {
 
   // The sort is stable, so of two that are the same, the earlier detector's is kept.
   all.sort_by(finding => (finding.span.start, -finding.span.end))
-  var outermost = List<Finding>()
+  all.dedup_by(finding => finding.span)
+  var kept = List<Finding>(), end: Size = 0
   for finding in all {
-    if finding.span.end > (outermost.last()?.span.end else 0) { outermost.push(finding) }
+    if finding.span.end > end or finding.kind is :connection { kept.push(finding) }
+    end = max(end, finding.span.end)
   }
 
-  outermost
+  kept
 }
 
 fn findings(text: [u8], candidates: [Span], kind: Kind) -> List<Finding> {

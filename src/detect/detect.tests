@@ -72,6 +72,7 @@ test "settings that hold no secret" {
     "Access denied for user 'app'@'localhost' (using password: YES)",
     `password: ${DB_PASSWORD}`,
     `PASSWORD="$DB_PASSWORD"`,
+    `PASSWORD="${DB_PASSWORD:?required}"`,
     "'password' => env('DB_PASSWORD'),",
     "password = <your password>\npassword: ********",
     "password=[hidden-12]",
@@ -136,6 +137,7 @@ test "commands and headers" {
     "sshpass -p '«lionking»' ssh -p 2222 ann@example.com",
     "Authorization: Basic «YTpi»",
     "CREATE USER app IDENTIFIED WITH caching_sha2_password BY '[REDACTED]';",
+    "find /var/lib/mysql -print",
     "It was identified by Ann. Basic plans have no authorization.",
   ])
 }
@@ -244,6 +246,9 @@ const pieces: List<Text> = [
   "\r\n",
   " #",
   "é",
+  "\u{a0}",
+  "**",
+  "$\{",
   "abc",
   "://",
   "-----BEGIN PRIVATE KEY-----",
@@ -259,16 +264,21 @@ const pieces: List<Text> = [
   "7",
 ]
 
-test "findings are whole characters, in order, and not inside each other" (
+test "findings are whole characters, in order, and only connections are inside others" (
   choices: List<u8>,
   tail: Text,
 ) {
   text = choices.map(choice => pieces[choice % pieces.size]).join("") + tail
   var last_start = -1, last_end = 0
-  for Finding { span, .. } in find_secrets(text) {
-    expect span.start > last_start and span.end > last_end
+  for Finding { span, kind } in find_secrets(text) {
+    if kind is :connection and span.end <= last_end {
+      expect span.start >= last_start
+    } else {
+      expect span.start > last_start and span.end > last_end
+    }
+
     expect text.slice(span.start, span.end) is not none
     last_start = span.start
-    last_end = span.end
+    last_end = max(last_end, span.end)
   }
 }

@@ -31,8 +31,10 @@ fn value_of(text: [u8], name: Span) -> Span? {
   rest = text[sign..]
   is_in_url = rest.starts_with("://") or text[..name.start].ends_with("://")
   if is_in_url or rest.starts_with("::") { return none }
-  if rest.starts_with(":-") and text[..name.start].ends_with("$\{") {
-    return spans.until(text, sign + 2, ascii_set("}\r\n"))  // a shell variable's default
+  if text[..name.start].ends_with("$\{") {
+    // A shell variable may have a default, or a message for when it isn't set.
+    if rest.starts_with(":-") { return spans.until(text, sign + 2, ascii_set("}\r\n")) }
+    if rest.starts_with(":?") { return none }
   }
 
   if paired_value(text, sign) is some(value) { return value }
@@ -72,9 +74,14 @@ fn is_first_argument(text: [u8], name: Span) -> Bool {
 
 // The value after an `=` or a `:` that ends at `sign_end`.
 fn assigned_value(text: [u8], name: Span, sign_end: Size) -> Span? {
-  start = text.skip(sign_end, blanks)
-  if spans.quoted_at(text, start) is some(quoted) { return quoted }
-  if words.starts_reference(text[start..]) { return none }
+  ends_bold = text[sign_end..].starts_with("**") and text.get(sign_end + 2)?.is_space() == true
+  start = text.skip(if ends_bold { sign_end + 2 } else { sign_end }, blanks)
+
+  // A reference is no value, so the search goes on inside it, where there may be a default.
+  quoted = spans.quoted_at(text, start)
+  if words.starts_reference(text[(quoted?.start else start)..]) { return none }
+  if quoted is not none { return quoted }
+
   has_colon = text[sign_end - 1] == ':'
   line_end = text.skip(start, ascii_set("|>-"))  // These begin a block in YAML.
   if has_colon and text.get(line_end) is some('\r' | '\n') {
@@ -82,7 +89,7 @@ fn assigned_value(text: [u8], name: Span, sign_end: Size) -> Span? {
   }
 
   value = if starts_line(text, name) {
-    line_value(text, sign_end, has_colon)
+    line_value(text, sign_end, start, has_colon)
   } else {
     inline_value(text, name, start)
   }
@@ -95,12 +102,11 @@ fn assigned_value(text: [u8], name: Span, sign_end: Size) -> Span? {
 fn value_on_next_line(text: [u8], line_end: Size) -> Span? {
   line = spans.rest_of_line(text, text.skip(line_end, spans.spaces))
   is_one_word = line.of(text).find_in(ascii_set(" \t:=")) is none
-  if is_one_word and sentences.looks_like_password(line.of(text)) { line } else { none }
+  if not is_one_word or not sentences.looks_like_password(line.of(text)) { return none }
+  spans.quoted_at(text, line.start) else line
 }
 
-fn line_value(text: [u8], sign_end: Size, has_colon: Bool) -> Span {
-  start = text.skip(sign_end, blanks)
-
+fn line_value(text: [u8], sign_end: Size, start: Size, has_colon: Bool) -> Span {
   // A setting that has a line to itself may have spaces in its value. After a colon, though, what
   // follows a likely password is more often a remark.
   word = spans.word_at(text, start).trim_end(text, ends_of_setting)
@@ -126,7 +132,7 @@ fn inline_value(text: [u8], name: Span, start: Size) -> Span {
     else => ascii_set("\" \t\r\n")
   }
 
-  spans.until(text, start, stops).trim_end(text, sentences.punctuation)
+  spans.until(text, start, stops).trim_end(text, spans.punctuation)
 }
 
 // As in `PASSWORD 'x'`, `--password x`, `requirepass x` on a line of its own, or a sentence.
@@ -134,7 +140,7 @@ fn value_after_space(text: [u8], name: Span, start: Size) -> Span? {
   if spans.quoted_at(text, start) is some(quoted) and text[name.end] == ' ' { return quoted }
   word = spans.word_at(text, start)
   if name.of(text).starts_with("--") {
-    return if text[start] == '-' { none } else { word }
+    return if text[start] == '-' { none } else { spans.argument_at(text, start) }
   }
 
   // In nginx, a `_pass` is an address and the line ends with a semicolon.
@@ -146,7 +152,7 @@ fn value_after_space(text: [u8], name: Span, start: Size) -> Span? {
   if sentences.value_after(text, start) is some(value) { return value }
 
   // As in "I log in with password hunter2".
-  value = word.trim_end(text, sentences.punctuation)
+  value = word.trim_end(text, spans.punctuation)
   if words.is_password_word(name.of(text)) and sentences.looks_like_password(value.of(text)) {
     value
   } else {

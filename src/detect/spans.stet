@@ -5,6 +5,7 @@ pub data Span { start: Size, end: Size } where start <= end
 
 pub const blanks = ascii_set(" \t")
 pub const spaces = ascii_set(" \t\r\n")
+pub const punctuation = ascii_set(",;\"'`.)}")
 const line_breaks = ascii_set("\r\n")
 
 pub fn Span.of(self, text: [u8]) -> [u8] { text[@start..@end] }
@@ -19,6 +20,11 @@ pub fn until(text: [u8], start: Size, stops: AsciiSet) -> Span {
 }
 
 pub fn word_at(text: [u8], start: Size) -> Span { until(text, start, spaces) }
+
+// A value that's in quotes or is one word, without what ends the sentence or the command around it.
+pub fn argument_at(text: [u8], start: Size) -> Span {
+  quoted_at(text, start) else word_at(text, start).trim_end(text, punctuation)
+}
 
 pub fn rest_of_line(text: [u8], start: Size) -> Span {
   until(text, start, line_breaks).trim_end(text, blanks)
