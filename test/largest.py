@@ -149,6 +149,19 @@ def post_awkward_texts(ann):
     assert all_items(ann, "/search?q=zebra") == []
 
 
+def seconds_to_open(ann, text):
+    began = time.monotonic()
+    open_case(ann, text)
+    return time.monotonic() - began
+
+
+def post_repeated_labels(ann):
+    """Other writers wait while a text is searched, so none may take far longer than a plain one."""
+    plain = min(seconds_to_open(ann, filled("", CONFIG_LINE)) for _ in range(3))
+    for filler in ["secret]"]:
+        assert any(seconds_to_open(ann, filled("x ", filler)) < 60 * plain for _ in range(5)), filler
+
+
 def fill_memory(token):
     """Opens smaller and smaller cases, until there's no room for the smallest."""
     for size in [MESSAGE_SIZE, 4_096, 256, 1]:
@@ -182,6 +195,7 @@ try:
     check_still_usable(ann, *refused)
     mark_among_slow_secrets(ann)
     post_awkward_texts(ann)
+    post_repeated_labels(ann)
     server.terminate()
     assert server.wait(20) == 0
 
