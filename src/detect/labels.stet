@@ -46,8 +46,15 @@ fn value_of(text: [u8], name: Span) -> Span? {
     '=' | ':' => assigned_value(text, name, sign + 1)
     '>' if text[..name.start].ends_with("<") => spans.until(text, sign + 1, ascii_set("<\r\n"))
     ',' if is_first_argument(text, name) => spans.quoted_at(text, text.skip(sign + 1, blanks))
-    else => if sign > name.end { value_after_space(text, name, sign) } else { none }
+    else => if is_gap(text, name.end, sign) { value_after_space(text, name, sign) } else { none }
   }
+}
+
+// Whether `start..end` sets a name apart from the next word. A quote or a bracket alone does so
+// only before a short word, or each label in a long one would have all the rest of it read.
+fn is_gap(text: [u8], start: Size, end: Size) -> Bool {
+  if start == end { return false }
+  blanks.has(text[end - 1]) or text[end..].first_items(256).find_in_or_end(spans.spaces) < 256
 }
 
 // As in `key="DbPassword" value="…"`, or `name: DB_PASSWORD` above `value: …`.
