@@ -13,4 +13,5 @@ limits src/main.stet
   // Claims in src/main.stet say who may call the other four.
   only src/state may use src/threads.stet except src/threads.Threads.shown, src/threads.Threads.placeholders, src/threads.Threads.origins, src/threads.Threads.text_count, src/threads.Threads.unmasked_secret, src/threads.Threads.secret_number, src/threads.Threads.add_secrets, src/threads.Threads.add_text
   only src/threads may use src/masking.stet except src/masking.placeholder
+  only src/accounts may use members.set_role
   only src/privacy may use src/messages.add_message, src/secrets.add_mark

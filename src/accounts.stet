@@ -5,7 +5,7 @@ import server/members
 import server/saved_state { Tx }
 import server/verbs { Verbs }
 import ./access
-import ./state { database, Person, staff_role, State }
+import ./state { admin_role, database, Person, staff_role, State }
 
 pub fn add_routes(edit router: http.Router<Text>) {
   router.write("POST /logout", log_out)
@@ -47,6 +47,8 @@ fn remove_from_staff(caller: Staff<Text>, request: Request, name: Str) -> Respon
 }
 
 fn set_role(caller: Staff<Text>, request: Request, name: Str, role: Int) -> Response {
+  claim before members.set_role(_, _, _, _, _) { caller.role >= admin_role }
+
   access.permit_managing_staff(caller)
   database.write(request, caller, (state, tx) => {
     member = error.found(tx.members.by_name(name))

@@ -73,6 +73,15 @@ pub fn add_message(edit state: State, tx: Tx, id: Str, new: NewMessage) -> Respo
     Threads.add_secrets never called and Threads.add_text never called
   }
 
+  // An accepted message is the thread's next, exactly as it was sent.
+  spec number = (old state).messages.count_under(id) + 1
+  claim if succeeds {
+    state.threads.written(id, number) == some(new.text.bytes)
+      and state.messages.row((id, number)) is some(saved)
+      and saved.quote == new.quote
+      and saved.sent_at == tx.now
+  }
+
   // A message that's allowed is accepted, if it fits.
   claim if access.to_change(old state, tx, id, :write) returns writer
       and detect.find_secrets(new.text) returns findings

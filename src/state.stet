@@ -215,6 +215,7 @@ pub State is saved_state.Stored {
     if not tx.skips_proof {
       proved require if before.threads.is_masked() { threads.is_masked() }
       proved require if before.threads.has_no_repeats() { threads.has_no_repeats() }
+      proved require threads.keeps_texts_of(before.threads)
     }
   }
 }

@@ -50,6 +50,17 @@ pub spec fn Threads.all_secrets(self, case_id: Str) -> [SecretText] {
   if @secrets.row(case_id) is some(secrets) { secrets.map(secret => secret.text) } else { [] }
 }
 
+// What someone wrote, before it was masked.
+pub spec fn Threads.written(self, case_id: Str, number: Int) -> [u8]? {
+  if @texts.row((case_id, number)) is some(text) { some(text.written()) } else { none }
+}
+
+pub spec fn Threads.keeps_texts_of(self, before: Threads) -> Bool {
+  every case_id: Text, number: Int {
+    if before.written(case_id, number) is some(was) { @written(case_id, number) == some(was) }
+  }
+}
+
 // Everything that's detected in the text is one of the case's secrets.
 pub spec fn Threads.has_secrets_of(self, case_id: Str, text: Str) -> Bool {
   if detect.find_secrets(text) returns findings {
@@ -138,7 +149,7 @@ fn Threads.text(self, case_id: Str, number: Int) -> Masked {
 pub fn Threads.add_text(edit self, case_id: Str, number: Int, text: Str) {
   proved require @has_secrets_of(case_id, text)
   claim if (old self).is_masked() { @is_masked() }
-  claim @texts.row((case_id, number)) is some(saved) and saved.written() == text.bytes
+  claim @written(case_id, number) == some(text.bytes) and @keeps_texts_of(old self)
 
   @texts.insert((case_id, number), Masked(text, @secret_texts(case_id)))
 }
@@ -153,6 +164,7 @@ pub fn Threads.add_secrets(
 ) {
   claim if (old self).is_masked() { @is_masked() }
   claim if (old self).has_no_repeats() { @has_no_repeats() }
+  claim @keeps_texts_of(old self)
   claim every candidate in candidates { @all_secrets(case_id).has(candidate.text) }
   claim (old self).all_secrets(case_id).is_prefix_of(@all_secrets(case_id))
 
@@ -212,11 +224,7 @@ fn Threads.append_secrets(
       and (old self).says_if_showing(case_id, origin, candidate.text)
   }
 
-  claim every key: (Text, Int) {
-    if (old @texts).row(key) is some(was) {
-      @texts.row(key) is some(now) and now.written() == was.written()
-    }
-  }
+  claim @keeps_texts_of(old self)
 
   known = @secrets_of(case_id)
   texts_before = @text_count(case_id)
