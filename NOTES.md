@@ -1,18 +1,26 @@
 # Notes
 
 ## Open questions
+- **Is it acceptable that the engineer can work out a secret without a reveal?** A writer sees
+  whether a guess matches a secret, or overlaps one. Nine messages, with 558 guesses in all, give a
+  password of nine characters. Every accepted guess stays in the customer's list of secrets or in the
+  thread, under the engineer's name, but the list of reveals stays empty. The alternative is that an
+  engineer's secrets don't apply to the customer's messages until the customer agrees.
+- **Should anyone be able to sign up?** Today they can, and one account may store 2 GB. Text that's
+  all placeholders takes some 25 times its size, so 14 MB of it fills a server of 512 MB, and
+  nothing frees that. The alternative is accounts for known customers only, each with a quota.
+- **Does it matter that the store's refusals depend on the secrets?** A known secret takes less time
+  and room than a new one. So on a nearly full server, or with contrived text, wrong guesses may be
+  refused unseen where a right one is accepted. The alternative is to record every attempt first.
+- **Should the customer have room of their own for secrets?** The limits are the case's, so an
+  engineer who makes 200 marks leaves the customer none.
+- **Is revealing a secret also a reveal of those inside it?** Only the one that was asked for is
+  listed. So the password in a revealed connection string can have `times_revealed: 0`.
 - **May other staff and guests write?** The spec says that they "see only the masked thread", so
   they can't. A writer can test a guess at a password, since a right guess comes back as its
   placeholder. Only the customer and the assigned engineer write.
 - **Does the customer see their own secrets?** The spec gives revealing to the engineer alone, so
   the customer sees placeholders too, with the line that each one is on.
-- **Is it acceptable that the engineer can guess?** One placeholder for one secret means that a
-  writer sees whether a guess matches a secret, or overlaps one, and with hundreds of guesses could
-  work one out without a reveal. Each wrong guess stays in the thread or in the customer's list of
-  secrets, under the engineer's name. So does a right one.
-- **Does it matter that a write's time depends on the secrets?** A known secret is quicker to mask
-  than a new one, and a write that takes over a second is refused and leaves no trace. So a writer
-  who tuned contrived text to just that limit might learn something from which writes get 422.
 - **Was a piece of an earlier secret visible?** Mark `zebra99` and then `zebra`, and only the first
   is listed as `was_visible`, since the thread no longer showed the second. Saying that it once had
   would tell a writer which guesses are pieces of a secret.

@@ -80,25 +80,29 @@ Assuming that the store and sign-in work as their library says:
 - A placeholder stands for exactly the secret that has its number. A secret has one number, and
   never loses it. The rest of the text is shown unchanged. Once the placeholders are placed, the
   bytes under them make no difference to what's shown.
+- A message that's added to a case is saved exactly as it was sent. No route changes or removes the
+  original of a subject or a message.
 
 **Seeing and guessing**
-- Routes can get a secret's text from only one function. It answers only the current engineer
-  of an open case, for a saved reveal of their own that's less than 60 seconds old by the server's
-  clock.
+- Routes can get a saved secret's text from only one function. It answers only the current engineer
+  of an open case, for a saved reveal of their own, in the 60 seconds after it by the time that it's
+  given. The reveal has to be from the case's current shift, and every handover starts a new one.
 - Reveals are never changed or removed, and each is in the name of the engineer who made it.
 - Whether the service refuses a message or a mark, and what it then says, doesn't depend on the text
   of any secret. This leaves out how long a request takes, and the store's own refusals, such as the
-  422 for a write that takes over a second. A write that's accepted does show whether a guess was
-  right (see NOTES.md).
+  422 for a write that takes over a second and the 507 when it's full. A write that's accepted does
+  show whether a guess was right, so **an engineer can work out a secret without a reveal** (see
+  NOTES.md).
+- A mark of a text that's secret already leaves the marker's name on that secret's entry, for good.
 - A valid message or mark from someone who may write is accepted if it's within the limits, unless
   the store refuses it. The proof counts a secret each time that it's detected in the message.
 
 **Who may do what**
 - The access checks allow exactly those that the table above lists to read, write, mark, invite,
   remove a guest, assign or take over, reveal, close, list secrets and reveals, or change the staff.
-- No route can save a message, a secret, a close, a reveal, a new guest or a change of engineer for
-  anyone else. The lists of secrets, changes and reveals are built only for the customer and the
-  engineer.
+- No route can save a message, a secret, a close, a reveal, a new guest, a change of engineer or a
+  change of role for anyone else. The lists of secrets, changes and reveals are built only for the
+  customer and the engineer.
 
 **The closing list**
 - It has one entry for each of the case's secrets, with its placeholder, the kind, author and time
@@ -107,8 +111,8 @@ Assuming that the store and sign-in work as their library says:
 - `was_visible` is true exactly if the thread was showing the secret, outside any one placeholder,
   when it was detected or marked. This leaves out secrets that were saved before that was recorded.
 
-The compiler also checks that quotes, previews, digests and searches can only be built from the
-masked text, and that only opening a case, posting and marking can compare text with a secret
+The compiler also checks that quotes, previews, digests and searches can only read the saved thread
+masked, and that only opening a case, posting and marking can compare text with a secret
 (package.stet and src/main.stet). The rules in `State.rules` about who may change what are checked
 again at every write.
 
@@ -119,7 +123,11 @@ again at every write.
   functions above return.
 - The contents of previews, digests, searches and the reveal list, and an entry's `first_place` and
   exact `times_revealed`. src/cases.tests compares the thread and the lists with a plain model.
-- That guests, other staff and strangers get the same replies whatever the secrets are.
+- That guests, other staff and strangers get the same replies whatever the secrets are. Nothing else
+  would catch a route that kept a copy of a message as it arrived.
+- That guests and other staff can't tell whether there has been a reveal.
+- That a reveal is timed by the server's clock, is saved with the right shift, and stays ended if
+  its engineer is hired again.
 - That writes past the limits are refused, and simultaneous requests, crashes and retries.
-- The largest case, and that a write which takes too long gets 422 and changes nothing
-  (test/largest.py).
+- The largest case, that a write which takes too long gets 422 and changes nothing, and that a mark
+  works when memory is full (test/largest.py).
