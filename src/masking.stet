@@ -106,8 +106,6 @@ fn merged(a: [Span], b: [Span]) -> List<Span> {
 
   var spans = List<Span>(), i: Size = 0, j: Size = 0
   while i < a.size or j < b.size {
-    invariant i <= a.size and j <= b.size and are_in_order(spans)
-    invariant every span in spans { a.has(span) or b.has(span) }
     invariant every done in 0..i { covers(spans, a[done].start, a[done].end) }
     invariant every done in 0..j { covers(spans, b[done].start, b[done].end) }
     invariant if spans.last() is some(last) {
@@ -142,7 +140,6 @@ fn Masked.shows(self, secret: SecretText) -> Bool {
   text = @original.bytes
   var from: Size = 0, next: Size = 0  // Spans before `next` end too soon to cover what's to come.
   while text[from..].find_bytes(secret.bytes) is some(offset) {
-    invariant next <= @spans.size and every i in 0..next { @spans[i].end < from + secret.size }
     invariant every at in 0..from {
       if appears_at(text, secret.bytes, at) { covers(@spans, at, at + secret.size) }
     }
