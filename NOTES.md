@@ -6,27 +6,10 @@
   password of nine characters. Every accepted guess stays in the customer's list of secrets or in the
   thread, under the engineer's name, but the list of reveals stays empty. The alternative is that an
   engineer's secrets don't apply to the customer's messages until the customer agrees.
-- **Should anyone be able to sign up?** Today they can, and one account may store 2 GB. Text that's
-  all placeholders takes some 25 times its size, so 14 MB of it fills a server of 512 MB, and
-  nothing frees that. The alternative is accounts for known customers only, each with a quota.
-- **Does it matter that the store's refusals depend on the secrets?** A known secret takes less time
-  and room than a new one. So on a nearly full server, or with contrived text, wrong guesses may be
-  refused unseen where a right one is accepted. The alternative is to record every attempt first.
 - **Should the customer have room of their own for secrets?** The limits are the case's, so an
   engineer who makes 200 marks leaves the customer none.
 - **Is revealing a secret also a reveal of those inside it?** Only the one that was asked for is
   listed. So the password in a revealed connection string can have `times_revealed: 0`.
-- **May other staff and guests write?** The spec says that they "see only the masked thread", so
-  they can't. A writer can test a guess at a password, since a right guess comes back as its
-  placeholder. Only the customer and the assigned engineer write.
-- **Does the customer see their own secrets?** The spec gives revealing to the engineer alone, so
-  the customer sees placeholders too, with the line that each one is on.
-- **Was a piece of an earlier secret visible?** Mark `zebra99` and then `zebra`, and only the first
-  is listed as `was_visible`, since the thread no longer showed the second. Saying that it once had
-  would tell a writer which guesses are pieces of a secret.
-- **Should a closed case's secrets be erased?** The spec doesn't say, so they're kept, though nobody
-  can reveal them any more. Nothing deletes a case or an account either.
-- **Can a false alarm be undone?** No: "once text is marked secret", it stays so.
 
 ## What must always hold
 1. Once text is secret, nobody is shown it in a message, subject, quote, preview, digest or search
@@ -37,10 +20,14 @@
 5. Nobody but the customer, their guests and staff can see a case.
 6. The list that the customer gets at the close has every secret of the case.
 7. A refused write saves nothing, and tells its writer nothing about a secret, unless the store
-   refused it for its time or for lack of room (see above).
+   refused it for its time or for lack of room (see below).
 8. A write that confirms a guess at a secret leaves its writer's name where the customer sees it.
 
 ## Other rules
+- Anyone may sign up, and there's no quota but the sizes below. Nothing deletes a case or an account.
+- Only the customer and the assigned engineer write and mark. The customer sees placeholders too.
+- The customer's guesses aren't tracked.
+- A false alarm stays masked, and a closed case keeps its secrets, though nobody can reveal them.
 - A secret is its exact bytes, in one case. Another spelling, or its URL-encoded form, is another
   secret. It's masked inside longer words too, so a secret such as `admin` can be guessed from
   "[hidden-1]istrator".
@@ -49,10 +36,11 @@
   both show, side by side. A detected piece of a known secret is a secret of its own, and so is the
   password in a connection string that's secret as a whole.
 - In a command or a sentence, a closing quote, bracket, comma, semicolon or full stop isn't taken as
-  part of a password that's not in quotes.
+  part of a password that's not in quotes. A "!" is.
 - A secret `was_visible` if the thread was showing it, outside any one placeholder, when it was
-  detected or marked. That never changes. For a secret that was saved before this was recorded, it
-  means that its own placeholder is in an earlier message.
+  detected or marked. That never changes. So if `zebra99` is marked and then `zebra`, only the first
+  was visible. For a secret that was saved before this was recorded, it means that its own
+  placeholder is in an earlier message.
 - A mark is trimmed of spaces, can't contain a placeholder, and needn't be in the thread yet.
 - Marking a text that's secret already puts the marker's name in that secret's `marked_again_by`.
 - A placeholder that someone types is ordinary text.
@@ -75,4 +63,6 @@
   megabytes of one letter and several long secrets of the same letter.
 - When the store is full, a write gets 507. A small mark, a close and the removal of a guest may use
   its reserve, for as long as that lasts.
+- The store's 422 and 507 may depend on the secrets, since a known one takes less time and room than
+  a new one. So wrong guesses may be refused unseen where a right one is accepted.
 - A member may have 16 requests open at once.

@@ -28,6 +28,13 @@ the server behind TLS. In another terminal:
     api $ann /cases/$id/reveals
     api $ann /cases/$id/close -X POST
 
+## Warnings
+
+- **Anyone may sign up, so a stranger can fill the store,** and nothing frees it. Some 14 MB of
+  contrived text fills a server of 512 MB. The service belongs behind the host's own customer sign-in.
+- **Staff: a customer can work out any secret that's pasted into their case,** by guessing at it and
+  seeing what's masked. Their guesses aren't tracked, so paste nothing that they mustn't know.
+
 ## Routes
 
 In a case, you are its *customer*, its *engineer*, one of the other *staff*, or a *guest*. Anyone
@@ -66,7 +73,8 @@ Times are RFC 3339, and message 0 is the subject. A write may have an `Idempoten
 - **Private keys** in PEM form. Certificates and public keys are left alone.
 - **Random-looking text:** long hex and base64, JWTs and generated passwords, but not UUIDs.
 
-These are guesses, so some secrets will be missed and have to be marked.
+These are guesses, so some secrets will be missed and have to be marked. In "my password is
+Daisy2019!", the "!" is part of the password, so `Daisy2019` alone isn't masked until it's marked.
 
 ## What's proved
 

@@ -90,6 +90,7 @@ test "passwords in sentences" {
   check([
     "My password is «hunter2», and it fails.",
     "The password is «swordfish».",
+    "my password is «Daisy2019!»",
     "the root password was '«open sesame»' until today",
     "The password for the old FTP user is «Tr0ub4dor&3».",
     "I changed the password to «s3cond!» yesterday",
