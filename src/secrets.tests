@@ -1,6 +1,6 @@
 import tasks
 import server/scenarios
-import ./scene { mark, open_case, say, sign_up, thread, with_server }
+import ./scene { assign, hire, mark, open_case, say, sign_up, thread, with_server }
 
 test "a marked secret is masked in the subject, and in earlier and later messages" with scenarios {
   with_server(() => {
@@ -38,6 +38,26 @@ test "a mark that can't work is refused" with scenarios {
     expect mark(sign_up("bo"), case, "tiger").status() == 404
     for i in 0..200 { expect mark(ann, case, "word {i}").status() == 201 }
     expect mark(ann, case, "tiger").status() == 409
+  })
+}
+
+test "the customer has 200 marks, however many the engineers have made" with scenarios {
+  with_server(() => {
+    (ann, eve, sam) = (sign_up("ann"), hire("eve"), hire("sam"))
+    case = open_case(ann, "Help", "try zebra99 now")
+    _ = assign(eve, case, "eve")
+    for i in 0..200 {
+      expect mark(eve, case, "mark{i.zero_pad(3)}").status() == 201
+    }
+
+    _ = assign(eve, case, "sam")
+    refused = mark(sam, case, "zebra99")
+    expect refused.status() == 409 and refused.contains("too_many_secrets")
+
+    expect mark(ann, case, "zebra99").status() == 201
+    expect thread(ann, case) == ["try [hidden-201] now"]
+    for i in 0..199 { expect mark(ann, case, "word {i}").status() == 201 }
+    for text in ["one more", "zebra99"] { expect mark(ann, case, text).status() == 409 }
   })
 }
 
