@@ -87,12 +87,24 @@ pub fn add_mark(edit state: State, tx: Tx, id: Str, sent: Mark) -> Response {
     }
   }
 
-  // A mark that's allowed is accepted, until there are 200.
+  // A mark that's allowed is accepted exactly if its side has added fewer than 200. The customer's
+  // count is of their own marks, so nothing that others mark can use it up.
   claim if sent.text.trim().size >= 3
       and not sent.text.trim().contains("[hidden-")
       and access.to_change(old state, tx, id, :mark) succeeds
-      and (old state).threads.origins(id).count(origin => origin.kind is :marked) < 200 {
-    succeeds and result.status is 200 | 201
+      and (old state).cases.row(id)?.customer is some(customer) {
+    marks = (old state).threads.origins(id).filter(origin => origin.kind is :marked)
+    used = if tx.user_id == customer.id {
+      marks.count(origin => origin.added_by == customer.name)
+    } else {
+      marks.count(origin => origin.added_by != customer.name)
+    }
+
+    if used < 200 {
+      succeeds and result.status is 200 | 201
+    } else {
+      fails refusal and refusal.status == 409
+    }
   }
 
   text = error.check_field("text", SecretText.of(sent.text.trim()), "must have at least 3 bytes")
