@@ -6,8 +6,6 @@
   password of nine characters. Every accepted guess stays in the customer's list of secrets or in the
   thread, under the engineer's name, but the list of reveals stays empty. The alternative is that an
   engineer's secrets don't apply to the customer's messages until the customer agrees.
-- **Should the customer have room of their own for secrets?** The limits are the case's, so an
-  engineer who makes 200 marks leaves the customer none.
 - **Is revealing a secret also a reveal of those inside it?** Only the one that was asked for is
   listed. So the password in a revealed connection string can have `times_revealed: 0`.
 
@@ -22,6 +20,7 @@
 7. A refused write saves nothing, and tells its writer nothing about a secret, unless the store
    refused it for its time or for lack of room (see below).
 8. A write that confirms a guess at a secret leaves its writer's name where the customer sees it.
+9. No number of marks by engineers uses up the customer's marks.
 
 ## Other rules
 - Anyone may sign up, and there's no quota but the sizes below. Nothing deletes a case or an account.
@@ -54,11 +53,13 @@
 - A reveal moves a case up the list, or brings it into the digest, only for its customer and its
   engineer. If they're on the staff, that takes `mine=true`.
 - Sizes: a subject or a search has up to 500 bytes, a message 65,536 and a mark 8,192. A case has up
-  to 1,000 messages, 2 MiB of text, 1,000 detected secrets, 200 marked ones and 50 guests, and a
-  customer up to 1,000 cases. Past those, a write is refused whole.
+  to 1,000 messages, 2 MiB of text, 1,000 detected secrets and 50 guests, and a customer up to 1,000
+  cases. Past those, a write is refused whole.
+- The customer may add 200 secrets to a case by marking, and its engineers share another 200. A
+  secret counts for whoever added it, and a detected one counts for neither side.
 - A write needs room for each different secret in it, even one that the case has already. So a case
-  with 1,000 detected secrets takes no message in which one is detected, and a case with 200 marked
-  ones takes no mark.
+  with 1,000 detected secrets takes no message in which one is detected, and a side that has used its
+  200 gets 409 for any mark.
 - A write that takes over a second to mask is refused with 422. That takes contrived text, such as
   megabytes of one letter and several long secrets of the same letter.
 - When the store is full, a write gets 507. A small mark, a close and the removal of a guest may use

@@ -104,6 +104,8 @@ Assuming that the store and sign-in work as their library says:
 - A mark of a text that's secret already leaves the marker's name on that secret's entry, for good.
 - A valid message or mark from someone who may write is accepted if it's within the limits, unless
   the store refuses it. The proof counts a secret each time that it's detected in the message.
+- The customer's mark is refused for lack of room exactly if they have marked 200 of the case's
+  secrets themselves, and an engineer's exactly if its engineers have.
 
 **Who may do what**
 - The access checks allow exactly those that the table above lists to read, write, mark, invite,

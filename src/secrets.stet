@@ -8,12 +8,16 @@ import ./access { Access }
 import ./accounts
 import ./detect/detect { Finding }
 import ./masking { SecretText }
-import ./state { database, State }
+import ./state { database, Person, State }
 import ./threads { Candidate, Origin, Threads }
 
-// Marks are counted apart, so that a log full of hashes can't use up the room for them.
-const max_detected = 1_000
-const max_marked = 200
+// Each has its own room, so that neither a log full of hashes nor an engineer can use up the
+// customer's marks.
+table Allowance  | limit: Int {
+  detected       | 1_000
+  customer_marks | 200
+  engineer_marks | 200
+}
 
 pub fn add_routes(edit router: http.Router<Text>) {
   router.write("POST /cases/:id/secrets", create)
@@ -32,7 +36,7 @@ pub fn learn_from(edit state: State, tx: Tx, writer: Access, text: Str) {
   if found.is_empty() { return }
 
   distinct = Set.of(found.map(candidate => candidate.text))
-  check_room(state.threads.origins(writer.id), are_marked: false, count: distinct.size)
+  check_room(state, writer, :detected, count: distinct.size)
   state.threads.add_secrets(writer.id, found, accounts.acting_person(tx).name, tx.now)
 }
 
@@ -43,11 +47,17 @@ fn candidate_at(text: Str, finding: Finding) -> Candidate {
 
 // A write needs room for all of its secrets, even those that the case has already. A refusal saves
 // nothing, so one that depended on which are new would let a writer test guesses unseen.
-fn check_room(known: [Origin], are_marked: Bool, count: Size) {
-  used = known.count(origin => (origin.kind is :marked) == are_marked)
-  if used + count > (if are_marked { max_marked } else { max_detected }) {
+fn check_room(state: State, writer: Access, allowance: Allowance, count: Size) {
+  known = state.threads.origins(writer.id)
+  used = known.count(origin => allowance_of(origin, writer.case.customer) == allowance)
+  if used + count > allowance.limit {
     fail error.conflict("This case has too many secrets.", code: "too_many_secrets")
   }
+}
+
+fn allowance_of(origin: Origin, customer: Person) -> Allowance {
+  if origin.kind is not :marked { return :detected }
+  if origin.added_by == customer.name { :customer_marks } else { :engineer_marks }
 }
 
 pub type MarkedText = Text where it.size <= 8_192, "must have at most 8,192 bytes"
@@ -113,7 +123,8 @@ pub fn add_mark(edit state: State, tx: Tx, id: Str, sent: Mark) -> Response {
   }
 
   marker = access.to_change(state, tx, id, :mark)
-  check_room(state.threads.origins(marker.id), are_marked: true, count: 1)
+  allowance: Allowance = if marker.part is :customer { :customer_marks } else { :engineer_marks }
+  check_room(state, marker, allowance, count: 1)
   name = accounts.acting_person(tx).name
   if state.threads.secret_number(marker.id, text) is some(number) {
     var names = state.repeat_markers.get((marker.id, number)) else []

@@ -61,6 +61,24 @@ test "the customer has 200 marks, however many the engineers have made" with sce
   })
 }
 
+test "the engineer can still mark once the customer has made 200" with scenarios {
+  with_server(() => {
+    (ann, eve) = (sign_up("ann"), hire("eve"))
+    case = open_case(ann, "Help", "pw=tiger")
+    _ = assign(eve, case, "eve")
+    for i in 0..199 { expect mark(ann, case, "word {i}").status() == 201 }
+
+    // A mark of a known secret adds none, so it isn't counted.
+    for marker in [ann, eve] { expect mark(marker, case, "tiger").status() == 200 }
+    replies = simulate(only: [], () => tasks.map_index(3, i => {
+      mark(if i == 0 { eve } else { ann }, case, "last {i}").status()
+    }))
+
+    expect replies[0] == 201 and replies[1..].sorted() == [201, 409]
+    expect mark(eve, case, "zebra").status() == 201
+  })
+}
+
 test "marks and messages that arrive together leave nothing showing" with scenarios {
   with_server(() => {
     ann = sign_up("ann")
