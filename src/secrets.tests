@@ -163,3 +163,19 @@ test "the password in a crontab is masked" with scenarios {
     expect thread(ann, case) == ["0 3 * * * /usr/bin/mysqldump -p[hidden-1] shop"]
   })
 }
+
+test "passwords after ENV or -u, in a lower-case header and in CDATA are masked" with scenarios {
+  with_server(() => {
+    ann = sign_up("ann")
+    for (shown, password) in [
+      ("ENV DB_PASSWORD [hidden-1]", "walrus77"),
+      ("SetEnv DB_PASSWORD [hidden-1]", "walrus77"),
+      ("fastcgi_param DB_PASSWORD [hidden-1];", "walrus77"),
+      ("curl -uann:[hidden-1] https://example.com/", "otter55"),
+      ("authorization: bearer [hidden-1]", "heron4411"),
+      ("<password><![CDATA[[hidden-1]]]></password>", "badger66"),
+    ] {
+      expect thread(ann, open_case(ann, "Help", shown.replace("[hidden-1]", password))) == [shown]
+    }
+  })
+}

@@ -143,6 +143,20 @@ test "commands and headers" {
   ])
 }
 
+test "a variable's directive, an attached login, a lower-case header and CDATA" {
+  check([
+    "ENV DB_PASSWORD «walrus77»",
+    "SetEnv DB_PASSWORD «walrus77»",
+    "fastcgi_param DB_PASSWORD «walrus77»;",
+    "curl -uann:«otter55» https://example.com/",
+    "authorization: bearer «heron4411»",
+    "<password><![CDATA[«badger66»]]></password>",
+    "ENV DB_HOST localhost",
+    "the bearer token expired",
+    "<username><![CDATA[shop]]></username>",
+  ])
+}
+
 test "a password is found exactly, however its command is run or quoted" {
   command = each(
     "mysql -u root -ptiger9",
