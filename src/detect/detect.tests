@@ -161,10 +161,17 @@ test "a password is found exactly, however its command is run or quoted" {
   command = each(
     "mysql -u root -ptiger9",
     "sshpass -p tiger9",
+    "sshpass -ptiger9",
     "curl -u ann:tiger9",
+    "curl -uann:tiger9",
+    "curl -u'ann:tiger9'",
+    "curl --user ann:tiger9",
+    "curl --user=ann:tiger9",
     "curl mysql.example.com -u ann:tiger9",
     "curl -H 'Authorization: Bearer abcdef' -u ann:tiger9",
     "curl -H 'Authorization: Bearer tiger9'",
+    "curl -H 'authorization: bearer tiger9'",
+    "ENV DB_PASSWORD tiger9",
     "cli --password tiger9",
     "cli --password=tiger9",
     "psql postgres://app:tiger9@db",
@@ -190,6 +197,47 @@ test "a password is found exactly, however its label is laid out" {
   gap = each(" ", "\t", "\u{a0}", "\n  ")
   value = each("tiger9", `"tiger9"`, "`tiger9`", "'tiger9',")
   expect secrets_in("{label}{gap}{value}") == ["tiger9"]
+}
+
+test "a variable's value is found exactly, whichever directive sets it" {
+  directive = each("ENV", "env", "SetEnv", "setenv", "fastcgi_param", "uwsgi_param", "scgi_param")
+  gap = each(" ", "\t  ")
+  value = each("«tiger9»", "«swordfish»", `"«two words»"`, "'«tiger9»'")
+  around = each("@", "Hello\r\n  @\r\nThanks", "@;", "> @  # live")
+  check([around.replace("@", "{directive}{gap}DB_PASSWORD{gap}{value}")])
+}
+
+test "a header's credential is found exactly, in any letter case" {
+  name = each("Authorization", "authorization", "AUTHORIZATION", "proxy-authorization")
+  scheme = each("Bearer", "bearer", "BEARER", "bEaReR", "Basic", "basic", "BASIC")
+  value = each("heron4411", "swordfish")
+  layout = each("@: %", "curl -H '@: %' host", `{"@": "%"}`, "'@' => '%',", `set_header @ "%";`)
+  check([layout.replace("@", name).replace("%", "{scheme} «{value}»")])
+}
+
+test "an element's CDATA is found exactly, whatever is in it or around it" {
+  value = each("badger66", "a<b>&c", "two words", "x]y]", "é'\"é")
+  (outside, inside) = (each("", " ", "\r\n  "), each("", " ", "\n  "))
+  cdata = "<![CDATA[{inside}«{value}»{inside}]]>"
+  check(["<password>{outside}{cdata}{outside}</password><host><![CDATA[localhost]]></host>"])
+}
+
+test "directives, schemes and CDATA beside ordinary text" {
+  check([
+    "ENV DB_PASSWORD «correct horse battery»\nENV APP_ENV production",
+    "ENV DB_PASSWORD «walrus77» is what I have",
+    "ENV DB_PASSWORD is «walrus77»",
+    "location / \{ fastcgi_param DB_PASSWORD «swordfish»; \}",
+    "I have SetEnv DB_PASSWORD «swordfish».",
+    "ENV DB_PASSWORD is not set\nENV DB_PASSWORD\nENV DB_PASSWORD $DB_PASSWORD",
+    "The ENV DB_PASSWORD variable is missing. I changed the env password yesterday.",
+    "Env password seems wrong\nDEVENV DB_PASSWORD rotation",
+    "authorization failed, since the bearer token expired",
+    "The authorization bearer token expired. Is authorization in basic plans?",
+    "sshpass -f file ssh -p2222 host\ncurl --user-agent=a:bcd --url https://example.com",
+    "<password><![CDATA[]]></password><secret><![CDATA[$\{SECRET\}]]></secret>",
+    "<password><![CDATA[«never closed»\n<user>app</user>",
+  ])
 }
 
 const key_lines = "b3BlbnNzaC1rZXktdjEAAAAABG5vbmUAAAAEbm9uZQAAAAAAAAABAAAAMwAAAAtz\nQyNTUxOQ=="
@@ -275,6 +323,11 @@ const pieces: List<Text> = [
   "@",
   "mysql -p",
   "curl -u ",
+  "curl -u",
+  "ENV ",
+  "authorization: bearer ",
+  "<![CDATA[",
+  "]]>",
   " is ",
   "7",
 ]
