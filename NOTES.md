@@ -36,6 +36,7 @@
   password in a connection string that's secret as a whole.
 - In a command or a sentence, a closing quote, bracket, comma, semicolon or full stop isn't taken as
   part of a password that's not in quotes. A "!" is.
+- A message is searched for likely secrets only when it's sent, and not again by a later version.
 - A secret `was_visible` if the thread was showing it, outside any one placeholder, when it was
   detected or marked. That never changes. So if `zebra99` is marked and then `zebra`, only the first
   was visible. For a secret that was saved before this was recorded, it means that its own

@@ -68,8 +68,10 @@ Times are RFC 3339, and message 0 is the subject. A write may have an `Idempoten
 
 ## What it detects
 
-- **Labels:** `DB_PASSWORD=…`, `"apiKey": "…"`, `define('AUTH_KEY', '…')`, `--token …`, "my password is …".
-- **Connections:** `mysql://app:…@db`, `Authorization: Basic …`, `mysql -p…`, `IDENTIFIED BY '…'`.
+- **Labels:** `DB_PASSWORD=…`, `"apiKey": "…"`, `define('AUTH_KEY', '…')`, `--token …`, "my password is …",
+  `ENV DB_PASSWORD …` (or `SetEnv` or `fastcgi_param`), and `<password>…</password>`, also with CDATA.
+- **Connections:** `mysql://app:…@db`, `Authorization: Basic …` or `Bearer …` in any letter case,
+  `mysql -p…`, `curl -uann:…`, `IDENTIFIED BY '…'`.
 - **Private keys** in PEM form. Certificates and public keys are left alone.
 - **Random-looking text:** long hex and base64, JWTs and generated passwords, but not UUIDs.
 

@@ -1,4 +1,5 @@
 // Finds the credentials that a connection is made with: in a URL, an HTTP header or a command.
+import ./sentences
 import ./spans { argument_at, Span }
 
 const ends_of_url = ascii_set(" \t\r\n\"'`<>")
@@ -74,21 +75,49 @@ fn command_named(word: [u8]) -> Command? {
 
 fn credential(text: [u8], word: Span, previous: [u8], command: Command) -> Span? {
   match command {
-    :mysql if word.of(text).starts_with("-p") => argument_at(text, word.start + 2)
+    :mysql => attached(text, word, "-p")
     :sshpass if previous == "-p".bytes => argument_at(text, word.start)
-    :curl if previous == "-u".bytes or previous == "--user".bytes => {
-      login = argument_at(text, word.start)
+    :sshpass if command_named(previous) is some(:sshpass) and word.of(text) != "-p".bytes => {
+      attached(text, word, "-p")
+    }
+    :curl => {
+      login = if previous == "-u".bytes or previous == "--user".bytes {
+        argument_at(text, word.start)
+      } else {
+        try (attached(text, word, "-u") else attached(text, word, "--user="))
+      }
+
       Span { start: login.start + (try login.of(text).find(':')) + 1, end: login.end }
     }
     :grant if previous.equals_no_case_ascii("by") => spans.quoted_at(text, word.start)
-    :authorization if is_scheme(previous) => {
-      spans.until(text, word.start, ends_of_url).trim_end(text, spans.punctuation)
-    }
+    :authorization => header_value(text, word, previous)
     else => none
   }
 }
 
-fn is_scheme(word: [u8]) -> Bool {
-  name = word.trim_chars(ascii_set("\"'"))
-  name == "Basic".bytes or name == "Bearer".bytes
+// The value that's in one word with its option, as in `-ptiger`.
+fn attached(text: [u8], word: Span, option: Str) -> Span? {
+  if word.of(text).starts_with(option) { argument_at(text, word.start + option.size) } else { none }
+}
+
+const schemes: List<Text> = ["Basic", "Bearer"]
+const after_header = ascii_set(" \t\"':=>")
+
+// The credential that starts at `word`, if the word before it is a scheme.
+fn header_value(text: [u8], word: Span, previous: [u8]) -> Span? {
+  scheme = previous.trim_chars(ascii_set("\"'"))
+  spelling = try schemes.first_where(known => scheme.equals_no_case_ascii(known))
+  value = spans.until(text, word.start, ends_of_url).trim_end(text, spans.punctuation)
+  if scheme == spelling.bytes { return value }
+
+  // Spelled another way it's also an everyday word, so it has to come straight after the header's
+  // name, and not as in "the authorization bearer token expired".
+  scheme_end = text[..word.start].trim_end_chars(ascii_set(" \t\r\n\"'")).size
+  before = text[..scheme_end - scheme.size]
+  if not before.trim_end_chars(after_header).ends_with_no_case_ascii("authorization") {
+    return none
+  }
+
+  has_sign = before.trim_end_chars(spans.blanks).last() is some(byte) and after_header.has(byte)
+  if has_sign or sentences.looks_like_password(value.of(text)) { value } else { none }
 }

@@ -44,10 +44,28 @@ fn value_of(text: [u8], name: Span) -> Span? {
 
   match try rest.first() {
     '=' | ':' => assigned_value(text, name, sign + 1)
-    '>' if text[..name.start].ends_with("<") => spans.until(text, sign + 1, ascii_set("<\r\n"))
+    '>' if text[..name.start].ends_with("<") => element_value(text, sign + 1)
     ',' if is_first_argument(text, name) => spans.quoted_at(text, text.skip(sign + 1, blanks))
     else => if is_gap(text, name.end, sign) { value_after_space(text, name, sign) } else { none }
   }
+}
+
+const cdata_start = "<![CDATA["
+
+// The text of the XML element whose opening tag ends at `from`, as far as one line has it.
+fn element_value(text: [u8], from: Size) -> Span {
+  opening = text.skip(from, spans.spaces)
+  if not text[opening..].starts_with(cdata_start) {
+    return spans.until(text, from, ascii_set("<\r\n"))
+  }
+
+  start = text.skip(opening + cdata_start.size, spans.spaces)
+  var end = start
+  while text.get(end) is not (none | some('\r' | '\n')) and not text[end..].starts_with("]]>") {
+    end += 1
+  }
+
+  Span { start, end }.trim_end(text, blanks)
 }
 
 // Whether `start..end` sets a name apart from the next word. A quote or a bracket alone does so
@@ -150,6 +168,8 @@ fn value_after_space(text: [u8], name: Span, start: Size) -> Span? {
     return if text[start] == '-' { none } else { spans.argument_at(text, start) }
   }
 
+  if variable_value(text, name, start) is some(value) { return value }
+
   // In nginx, a `_pass` is an address and the line ends with a semicolon.
   is_directive = starts_line(text, name)
     and name.of(text).all(byte => byte is 'a'..='z' | '_')
@@ -165,4 +185,30 @@ fn value_after_space(text: [u8], name: Span, start: Size) -> Span? {
   } else {
     none
   }
+}
+
+// What sets a variable in a Dockerfile, in Apache and in nginx.
+const setters: List<Text> = ["ENV", "SetEnv", "fastcgi_param", "scgi_param", "uwsgi_param"]
+
+// As in `ENV DB_PASSWORD x`.
+fn variable_value(text: [u8], name: Span, start: Size) -> Span? {
+  before = text[..name.start].trim_end_chars(blanks)
+  setter = Span { start: before.trim_end_chars(name_bytes).size, end: before.size }
+  spelling = try setters.first_where(known => setter.of(text).equals_no_case_ascii(known))
+  value = spans.argument_at(text, start)
+  if words.starts_reference(value.of(text)) { return none }
+  if value.start > start or sentences.looks_like_password(value.of(text)) { return value }
+
+  // A plain word may be part of a sentence, as in "I changed the env password yesterday".
+  is_usual_spelling = setter.of(text) == spelling.bytes
+  next = text.get(text.skip(value.end, blanks))
+  if next is none | some('\r' | '\n' | '#') or next is some(byte) and spans.punctuation.has(byte) {
+    is_setting = is_usual_spelling or starts_line(text, setter)
+    return if is_setting and not words.is_ordinary(value.of(text)) { value } else { none }
+  }
+
+  // In a Dockerfile, the value is all the rest of the line.
+  if setter.of(text) != "ENV".bytes or not starts_line(text, setter) { return none }
+  line = setting_at(text, start)
+  if words.is_ordinary(line.of(text)) { none } else { sentences.value_after(text, start) else line }
 }
