@@ -1,0 +1,81 @@
+import server/scenarios { TestClient, kill, start }
+import ./scene { assign, hire, mark, open_case, say, sign_up, start_reveal, thread, with_server }
+
+fn with_case(text: Str, scene: fn(Text, TestClient, TestClient)) {
+  with_server(() => {
+    (ann, eve) = (sign_up("ann"), hire("eve"))
+    case = open_case(ann, "Help", text)
+    _ = assign(eve, case, "eve")
+    scene(case, ann, eve)
+  })
+}
+
+// The field of each entry in the list of secrets.
+fn listed(reader: TestClient, case: Str, field: Str = "known_to") -> Text {
+  list = reader.get("{case}/secrets")
+  List.filled_by(list.int_at("items.size"), i => list.json_at("items.{i}.{field}")).join(" ")
+}
+
+test "a mark that overlaps a password names its marker, and one inside it doesn't" with scenarios {
+  with_case("DB_PASSWORD=Daisy2019", (case, ann, eve) => {
+    for text in ["aisy", "D=C"] { _ = mark(eve, case, text) }
+    expect listed(ann, case) == `[] ["eve"] ["eve"]`
+
+    _ = mark(eve, case, "D=D")
+    expect listed(ann, case) == `["eve"] ["eve"] ["eve"] ["eve"]`
+    expect listed(ann, case, "times_revealed") == "0 0 0 0"
+    expect listed(eve, case) == "null null null null"
+  })
+}
+
+test "a guess that was covered up is named, after a handover, the close and a restart"
+    with scenarios {
+  with_case("DB_PASSWORD=Daisy2019", (case, ann, eve) => {
+    sam = hire("sam")
+    guesses = "Daisy2018 Daisy2019 Daisy2020"
+    _ = (say(eve, case, guesses), mark(eve, case, guesses))
+    expect thread(eve, case)[1] == "[hidden-2]"
+    _ = assign(eve, case, "sam")
+    expect mark(sam, case, "Daisy2019").status() == 200
+
+    closed = sam.post("{case}/close", "")
+    for _ in 0..2 {
+      changes = ann.get("{case}/changes")
+      for i, names in [`["eve","sam"]`, `["eve"]`] {
+        expect changes.json_at("changes.{i}.secret.known_to") == names
+        expect closed.json_at("changes.{i}.secret.known_to") == "null"
+      }
+
+      kill()
+      start([])
+    }
+  })
+}
+
+test "whoever wrote a text before it was secret is named" with scenarios {
+  with_case("Site down", (case, ann, eve) => {
+    _ = say(eve, case, "Daisy2018 Daisy2019")
+    for text in ["DB_PASSWORD=Daisy2019", "FTP_PASSWORD=Otter55"] { _ = say(ann, case, text) }
+    expect listed(ann, case) == `["eve"] []`
+  })
+}
+
+const connection = "SECRET=redis://:cachecow@db"
+
+test "a reveal names its engineer on every secret inside it, even a later one" with scenarios {
+  with_case(connection, (case, ann, eve) => {
+    _ = start_reveal(eve, case, 1)
+    expect listed(ann, case) == `["eve"] ["eve"]` and listed(ann, case, "times_revealed") == "1 0"
+    expect ann.get("{case}/reveals").int_at("items.size") == 1
+
+    _ = mark(ann, case, "cachecow@db")
+    expect listed(ann, case) == `["eve"] ["eve"] ["eve"]`
+  })
+}
+
+test "a reveal doesn't name its engineer on the secret around it" with scenarios {
+  with_case(connection, (case, ann, eve) => {
+    _ = start_reveal(eve, case, 2)
+    expect listed(ann, case) == `[] ["eve"]`
+  })
+}
