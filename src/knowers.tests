@@ -79,3 +79,36 @@ test "a reveal doesn't name its engineer on the secret around it" with scenarios
     expect listed(ann, case) == `[] ["eve"]`
   })
 }
+
+test "a right guess at a secret names its maker on the secrets inside it" with scenarios {
+  with_case(connection, (case, ann, eve) => {
+    expect mark(eve, case, "redis://:cachecow@db").status() == 200
+    expect listed(ann, case) == `["eve"] ["eve"]`
+  })
+}
+
+test "a right guess at an overlapping secret is named, whoever added that one" with scenarios {
+  is_posted = each(false, true)
+  with_case("DB_PASSWORD=Daisy2019", (case, ann, eve) => {
+    _ = mark(ann, case, "D=D")
+    _ = if is_posted { say(eve, case, "D=D") } else { mark(eve, case, "D=D") }
+    expect listed(ann, case) == `["eve"] ["eve"]`
+  })
+}
+
+test "an overlap counts under a longer secret, and only once it's in the thread" with scenarios {
+  with_case("pw=Daisy2019", (case, ann, eve) => {
+    _ = (mark(eve, case, "2019!"), mark(eve, case, "Daisy2019?"), mark(ann, case, "(Daisy2019!)"))
+    expect listed(ann, case) == `[] ["eve"] ["eve"] []`
+
+    _ = say(ann, case, "(Daisy2019!)")
+    expect listed(ann, case) == `["eve"] ["eve"] ["eve"] []`
+  })
+}
+
+test "a piece of a password counts if it also sticks out of it" with scenarios {
+  with_case("pw=abab9\nIs it ababab9?", (case, ann, eve) => {
+    _ = mark(eve, case, "aba")
+    expect listed(ann, case) == `["eve"] ["eve"]`
+  })
+}
