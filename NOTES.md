@@ -1,13 +1,13 @@
 # Notes
 
 ## Open questions
-- **Is it acceptable that the engineer can work out a secret without a reveal?** A writer sees
-  whether a guess matches a secret, or overlaps one. Nine messages, with 558 guesses in all, give a
-  password of nine characters. Every accepted guess stays in the customer's list of secrets or in the
-  thread, under the engineer's name, but the list of reveals stays empty. The alternative is that an
-  engineer's secrets don't apply to the customer's messages until the customer agrees.
-- **Is revealing a secret also a reveal of those inside it?** Only the one that was asked for is
-  listed. So the password in a revealed connection string can have `times_revealed: 0`.
+- **Should a right guess at someone else's secret count for the secrets that it holds or overlaps?**
+  The ticket's four reasons for `known_to` leave that out, but rule 8 asks for it, so it counts. An
+  engineer who marks `redis://:cachecow@db` when it's secret already is named on `cachecow` too. One
+  who marks or writes `D=D`, which another added, is named on the password that it overlaps.
+- **Should a piece of a secret count?** As the ticket's cases have it, revealing or guessing a secret
+  that lies wholly inside another names nobody on the longer one. Nor does revealing one that only
+  overlaps it. So `known_to` can be empty for a secret of which an engineer has read a part.
 
 ## What must always hold
 1. Once text is secret, nobody is shown it in a message, subject, quote, preview, digest or search
@@ -19,8 +19,10 @@
 6. The list that the customer gets at the close has every secret of the case.
 7. A refused write saves nothing, and tells its writer nothing about a secret, unless the store
    refused it for its time or for lack of room (see below).
-8. A write that confirms a guess at a secret leaves its writer's name where the customer sees it.
+8. If an engineer has read a secret through any reveal, or has seen a guess match all or part of it,
+   the customer finds their name on it, for good.
 9. No number of marks by engineers uses up the customer's marks.
+10. `known_to` tells nobody but the customer anything.
 
 ## Other rules
 - Anyone may sign up, and there's no quota but the sizes below. Nothing deletes a case or an account.
@@ -43,6 +45,10 @@
   placeholder is in an earlier message.
 - A mark is trimmed of spaces, can't contain a placeholder, and needn't be in the thread yet.
 - Marking a text that's secret already puts the marker's name in that secret's `marked_again_by`.
+- For `known_to`, an overlap is judged at each place in the subject and the messages, even under a
+  longer secret's placeholder. So `aba` overlaps `abab9` once the thread has `ababab9`.
+- A close is saved before its list is built. If the reply is then a 5xx, the case may be closed, and
+  `GET /cases/:id/changes` has the list.
 - A placeholder that someone types is ordinary text.
 - A closed case can't be reopened or reassigned, and takes no messages or reveals. Marks still work,
   and add to the list of what to change.

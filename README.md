@@ -2,7 +2,8 @@
 
 An HTTP support service that finds the passwords which customers paste into their messages, and
 replaces each with a placeholder such as `[hidden-1]`. The assigned engineer can reveal one for a
-minute, and the customer sees every reveal. Closing the case lists what to change.
+minute, and the customer sees every reveal, and who may know each secret. Closing the case lists what
+to change.
 
 ## Running it
 
@@ -66,6 +67,24 @@ Cases, digests, searches, messages and reveals come in pages, as `{"items": […
 `next` as `from` until it's null, even after a short page, and set the size with `limit` (up to 200).
 Times are RFC 3339, and message 0 is the subject. A write may have an `Idempotency-Key` header.
 
+## Who may know a secret
+
+An engineer can guess at a secret, and see from the masking whether the guess is right. So each entry
+in the list of secrets and in the closing list has `known_to`. It names, sorted and once each,
+everyone but the customer who has:
+
+- revealed this secret, or one whose text contains it;
+- written a message whose original text contains it;
+- marked it, first or again, or marked again a secret whose text contains it; or
+- marked or written another secret that overlaps it somewhere in the thread, and isn't wholly inside
+  it there.
+
+That may have been before or after the text became secret, and a name never goes. For the engineer
+the field is null. `times_revealed` and the list of reveals count only the secret that was asked for.
+
+The names are worked out each time that the customer asks. For the largest case that takes about
+40 ms, or up to 3 s and 150 MB if it's filled with 9 MB of contrived secrets.
+
 ## What it detects
 
 - **Labels:** `DB_PASSWORD=…`, `"apiKey": "…"`, `define('AUTH_KEY', '…')`, `--token …`, "my password is …",
@@ -101,8 +120,8 @@ Assuming that the store and sign-in work as their library says:
 - Whether the service refuses a message or a mark, and what it then says, doesn't depend on the text
   of any secret. This leaves out how long a request takes, and the store's own refusals, such as the
   422 for a write that takes over a second and the 507 when it's full. A write that's accepted does
-  show whether a guess was right, so **an engineer can work out a secret without a reveal** (see
-  NOTES.md).
+  show whether a guess was right, so **an engineer can work out a secret without a reveal.** That
+  they're then named in `known_to` is only tested.
 - A mark of a text that's secret already leaves the marker's name on that secret's entry, for good.
 - A valid message or mark from someone who may write is accepted if it's within the limits, unless
   the store refuses it. The proof counts a secret each time that it's detected in the message.
@@ -122,9 +141,11 @@ Assuming that the store and sign-in work as their library says:
   secret has been revealed.
 - `was_visible` is true exactly if the thread was showing the secret, outside any one placeholder,
   when it was detected or marked. This leaves out secrets that were saved before that was recorded.
+- In both lists, `known_to` is null exactly if the reader isn't the customer, and it isn't even
+  worked out for anyone else.
 
 The compiler also checks that quotes, previews, digests and searches can only read the saved thread
-masked, and that only opening a case, posting and marking can compare text with a secret
+masked, and that only opening a case, posting, marking and `known_to` can compare text with a secret
 (package.stet and src/main.stet). The rules in `State.rules` about who may change what are checked
 again at every write.
 
@@ -135,11 +156,14 @@ again at every write.
   functions above return.
 - The contents of previews, digests, searches and the reveal list, and an entry's `first_place` and
   exact `times_revealed`. src/cases.tests compares the thread and the lists with a plain model.
+- Which names are in `known_to`. src/guessing.tests compares them with a plain model, and checks
+  that an engineer who can tell two passwords apart is named on one.
 - That guests, other staff and strangers get the same replies whatever the secrets are. Nothing else
   would catch a route that kept a copy of a message as it arrived.
 - That guests and other staff can't tell whether there has been a reveal.
 - That a reveal is timed by the server's clock, is saved with the right shift, and stays ended if
   its engineer is hired again.
 - That writes past the limits are refused, and simultaneous requests, crashes and retries.
-- The largest case, that a write which takes too long gets 422 and changes nothing, and that a mark
-  works when memory is full (test/largest.py).
+- The largest case, that a write which takes too long gets 422 and changes nothing, that contrived
+  secrets don't keep the names from the customer, and that a mark works when memory is full
+  (test/largest.py).

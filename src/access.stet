@@ -79,6 +79,10 @@ spec fn is_allowed(state: State, member_id: Str, role: Int, id: Str, action: Act
 fn admit(state: State, member_id: Str, role: Int, id: Str, action: Action) -> Access {
   claim succeeds == is_allowed(state, member_id, role, id, action)
   claim if succeeds { result.id == id and is_insider(state, member_id, role, id) }
+  claim if succeeds {
+    (result.part is :customer) == is_customer(state, member_id, id)
+  }
+
   claim if succeeds and result.may(:list_secrets) {
     is_allowed(state, member_id, role, id, :list_secrets)
   }
@@ -108,6 +112,10 @@ pub fn to_read(state: State, caller: SignedIn<Text>, id: Str, action: Action) ->
 // Returns none for a case that the caller may not read.
 pub fn to_list(state: State, caller: SignedIn<Text>, id: Str) -> Access? {
   claim (result is not none) == is_insider(state, caller.id, caller.role, id)
+  claim if result is some(reader) {
+    (reader.part is :customer) == is_customer(state, caller.id, id)
+  }
+
   claim if result is some(reader) and reader.may(:list_secrets) {
     is_allowed(state, caller.id, caller.role, id, :list_secrets)
   }

@@ -30,6 +30,7 @@ fn changes_for(state: State, reader: Access, closed_at: Moment) -> Changes {
   claim result.changes.size == state.threads.all_secrets(reader.id).size
   claim every index, change in result.changes {
     change.secret.describes(state, reader.id, index)
+      and (change.secret.known_to is not none) == (reader.part is :customer)
       and change.advice == advice_for(change.secret.kind)
   }
 
@@ -39,7 +40,7 @@ fn changes_for(state: State, reader: Access, closed_at: Moment) -> Changes {
 }
 
 fn close(caller: SignedIn<Text>, request: Request, id: Str) -> Response {
-  database.write(request, caller, (state, tx) => {
+  saved = database.write(request, caller, (state, tx) => {
     tx.allow_when_full()
     closer = access.to_change(state, tx, id, :close)
     state.update_case(closer.id, case => {
@@ -47,10 +48,12 @@ fn close(caller: SignedIn<Text>, request: Request, id: Str) -> Response {
       case.active_at = tx.now
     })
 
-    // A stored reply's excerpts could show a secret that's marked later.
-    tx.mark_response_secret()
-    http.json_of(200, changes_for(state, closer, tx.now))
+    tx.mark_response_secret()  // A repeat gets 409, and not the list.
+    http.empty(204)
   })
+
+  // The list is read afterward, since contrived secrets make `known_to` too slow for a write.
+  if saved.status == 204 { http.json_of(200, show(caller, request, id)) } else { saved }
 }
 
 fn show(caller: SignedIn<Text>, request: Request, id: Str) -> Changes {

@@ -14,7 +14,8 @@ test "closing a case gives the customer each secret to change" with scenarios {
 
     closed = eve.post("{case}/close", "")
     listed = ann.get("{case}/changes")
-    expect listed.body == closed.body and listed.int_at("changes.size") == 2
+    expect listed.body == closed.body.replace(`"known_to":null`, `"known_to":[]`)
+    expect listed.int_at("changes.size") == 2 and eve.get("{case}/changes").body == closed.body
     expect listed.text_at("changes.0.secret.first_place.excerpt") == "DB_PASSWORD=[hidden-1]"
     expect listed.text_at("changes.1.advice") == advice_for(:connection)
     expect not listed.contains("tiger") and not listed.contains("zebra")
@@ -52,7 +53,8 @@ test "a secret that's marked after the close is masked and listed too" with scen
 
     expect thread(ann, case) == ["password=[hidden-1] or [hidden-2]"]
     expect ann.get("{case}/changes").int_at("changes.size") == 2
-    expect not closer.post("{case}/close", "").contains("zebra")
+    repeated = closer.post("{case}/close", "")
+    expect repeated.status() == 409 and not repeated.contains("zebra")
   })
 }
 

@@ -34,6 +34,7 @@ pub fn Finder.new(words: [Text], direction: Direction) -> Finder {
   sorted.sort()
 
   var finder = Finder { direction, shorter: List.filled(words.size, none) }
+  finder.reserve(words.sum(word => word.size) + 1)
   var level: List<Group> = [Group { start: 0, end: words.size }], depth: Size = 0
   while not level.is_empty() {
     var next_level = List<Group>()
@@ -64,6 +65,14 @@ pub fn Finder.new(words: [Text], direction: Direction) -> Finder {
 
 fn as_read(text: [u8], direction: Direction) -> List<u8> {
   if direction is :forward { copy text } else { text.reversed() }
+}
+
+// Lists that doubled as they grew could take all the memory that a request may have.
+fn Finder.reserve(edit self, node_count: Size) {
+  @last_byte.reserve(node_count)
+  @first_child.reserve(node_count + 1)
+  @fallback.reserve(node_count)
+  @longest.reserve(node_count)
 }
 
 fn Finder.add_child(edit self, parent: u32, byte: u8, word: u16?) {

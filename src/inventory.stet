@@ -4,6 +4,7 @@ import server/http { Request, SignedIn }
 import server/verbs { Verbs }
 import ./access { Access }
 import ./excerpts
+import ./knowers
 import ./masking
 import ./state { database, State }
 import ./threads { Kind, Origin }
@@ -17,6 +18,7 @@ pub data Place { message: Int, line: Int, excerpt: Text }
 // `first_place` is none for a secret that's only inside a longer one, or was never written.
 // `was_visible` says that the thread was showing it, or part of it, until it was recognized.
 // Those in `marked_again_by` marked it when it was hidden already, so they knew it or guessed it.
+// `known_to` names all who may know it, and is none for any reader but the customer.
 pub data Entry {
   number: Int,
   placeholder: Text,
@@ -27,11 +29,13 @@ pub data Entry {
   was_visible: Bool,
   times_revealed: Int,
   marked_again_by: List<Text>,
+  known_to: List<Text>?,
 }
 
 pub Entry is Json { writes_null = true }
 
-// The entry is true of the secret with this index. Nothing is claimed of its `first_place`.
+// The entry is true of the secret with this index. Nothing is claimed of its `first_place`, or of
+// the names in its `known_to`.
 pub spec fn Entry.describes(self, state: State, case_id: Str, index: Int) -> Bool {
   state.threads.all_origins(case_id).get(index) is some(origin)
     and @number == index + 1
@@ -54,6 +58,13 @@ pub fn entries(state: State, reader: Access) -> List<Entry> {
   proved require reader.may(:list_secrets)
   claim result.size == state.threads.all_secrets(reader.id).size
   claim every index, entry in result { entry.describes(state, reader.id, index) }
+  claim every entry in result { (entry.known_to is not none) == (reader.part is :customer) }
+
+  known_to = if reader.part is :customer {
+    some(knowers.of_each_secret(state, reader))
+  } else {
+    none
+  }
 
   places = first_places(state, reader)
   times_revealed = tally(revealed_numbers(state, reader))
@@ -72,6 +83,7 @@ pub fn entries(state: State, reader: Access) -> List<Entry> {
       was_visible: origin.was_visible else was_placed_earlier(origin, places.get(number)),
       times_revealed: times_revealed.get(number) else 0,
       marked_again_by: state.repeat_markers.get((reader.id, number)) else [],
+      known_to: known_to.map(names => copy names[index]),
     })
   }
 

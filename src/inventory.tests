@@ -20,7 +20,9 @@ test "the list says where each secret is, and who may have seen it" with scenari
     expect listed.int_at("items.2.first_place.message") == 0
     expect listed.json_at("items.4.first_place") == "null"
 
-    expect eve.get("{case}/secrets").body == listed.body
+    expect column_of(listed, "known_to") == `[] ["eve"] ["eve"] ["eve"] ["eve"]`
+    expect eve.get("{case}/secrets").body
+      == listed.body.replace(`"known_to":[]`, `"known_to":null`).replace(`["eve"]`, "null")
     expect hire("sam").get("{case}/secrets").status() == 403
   })
 }

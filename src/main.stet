@@ -13,6 +13,7 @@ import ./accounts
 import ./cases
 import ./closing
 import ./inventory
+import ./knowers
 import ./messages
 import ./overview
 import ./people
@@ -36,6 +37,9 @@ claim never uses threads.Threads.add_secrets except [
   messages.add_message,
   secrets.add_mark,
 ]
+
+// This says which secrets hold or overlap which, and its one caller answers only the customer.
+claim never uses threads.Threads.exposed_by except [knowers.of_each_secret]
 
 fn add_routes(edit router: http.Router<Text>) {
   accounts.add_routes(edit router)

@@ -1,6 +1,7 @@
 // Replaces known secrets with placeholders. A case's secrets are a list that only grows, and a
 // secret's number is its position there, counting from 1.
 import server/store
+import ./finder { Finder, Match }
 
 // Anything shorter would be masked inside most words.
 pub const min_secret_size = 3
@@ -188,6 +189,9 @@ pub fn Masked.placeholders(self) -> List<Span> {
 
   placed
 }
+
+// Where the finder's words are in the original, even under a placeholder.
+pub fn Masked.matches(self, finder: Finder) -> List<Match> { finder.matches(@original) }
 
 spec fn end_of(spans: [Span]) -> Int { spans.last()?.end else 0 }
 

@@ -1,7 +1,9 @@
 // Everything that people write, and each case's secrets. The tables are private, so text can only
 // come in by being masked with all of its case's secrets.
+import bitset { BitSet }
 import server/store
 import ./detect/detect
+import ./exposure { Trail }
 import ./masking { Masked, SecretText, Span }
 
 // A case's subject is its first text, so a message's text has the message's number.
@@ -138,6 +140,14 @@ pub fn Threads.placeholders(self, case_id: Str, number: Int) -> List<Span> {
   claim @texts.row((case_id, number)) is some(text) and result == text.placeholders()
 
   @text(case_id, number).placeholders()
+}
+
+// The index of each secret that each trail may have given away. A claim in main.stet says who may
+// call it.
+pub fn Threads.exposed_by(self, case_id: Str, trails: [Trail]) -> List<BitSet> {
+  exposure.of_each(trails, @secret_texts(case_id), @text_count(case_id), (finder, number) => {
+    @text(case_id, number).matches(finder)
+  })
 }
 
 // This stays private: whoever held a Masked could compare it with a guess, or mask it again with

@@ -95,7 +95,7 @@ def check_case(ann, boss, case, texts, secrets):
     assert len(all_items(boss, "/search?q=hidden-&limit=200")) == 1_000
     assert all_items(boss, f"/search?q={secrets[0]}") == []
     replies = [call(ann, "POST", f"{case}/close"), call(ann, "GET", "/digest"), call(ann, "GET", "/cases")]
-    assert len(replies[0]["changes"]) == 1_200
+    assert [change["secret"]["known_to"] for change in replies[0]["changes"]] == [[]] * 1_199 + [["boss"]]
     with open("server.log") as log:
         shown = json.dumps(replies) + log.read()
     assert not any(secret in shown for secret in secrets)
@@ -132,6 +132,35 @@ def mark_among_slow_secrets(ann):
     for _ in range(120):
         call(ann, "POST", f"{case}/messages", {"text": filled("zebra ", "a", 16_384)}, 201)
     call(ann, "POST", f"{case}/secrets", {"text": "zebra"}, 201)
+
+
+def guess_amid(ann, boss, texts, marks):
+    """The engineer's guess is named at the close, whatever she has done to slow the list down."""
+    case = open_case(ann, "DB_PASSWORD=Daisy2019\nFTP_PASSWORD=Otter55")
+    call(boss, "PUT", f"{case}/engineer", {"name": "boss"}, 204)
+    call(boss, "POST", f"{case}/secrets", {"text": "D=D"}, 201)
+    for text in texts:
+        call(boss, "POST", f"{case}/messages", {"text": text}, 201)
+    for marker, text in marks:
+        call(marker, "POST", f"{case}/secrets", {"text": text}, 201)
+    count = len(call(boss, "GET", f"{case}/secrets")["items"])
+    for number in range(3, count + 1):
+        call(boss, "POST", f"{case}/reveals", {"secret": number}, 201)
+
+    changes = call(ann, "POST", f"{case}/close")["changes"]
+    assert [change["secret"]["known_to"] for change in changes] == [["boss"], []] + [["boss"]] * (count - 2)
+
+
+def guess_amid_contrived_secrets(ann, boss):
+    """First the most occurrences of secrets, and then the most bytes of them, three to a line."""
+    nested = "".join(f"pw={'a' * size}\n" for size in range(50, 350))
+    guess_amid(ann, boss, [nested] + ["a" * 16_384] * 120, [])
+
+    def noise(size):
+        return "".join(rng.choices(string.ascii_lowercase, k=size))
+
+    texts = ["".join(f'pw="sshpass -p a://b:{noise(6_500)}@c"\n' for _ in range(10)) for _ in range(32)]
+    guess_amid(ann, boss, texts, [(marker, noise(8_192)) for marker in [boss] * 199 + [ann] * 200])
 
 
 def post_awkward_texts(ann):
@@ -196,6 +225,7 @@ try:
     check_case(ann, boss, *largest)
     check_still_usable(ann, *refused)
     mark_among_slow_secrets(ann)
+    guess_amid_contrived_secrets(ann, boss)
     post_awkward_texts(ann)
     post_repeated_labels(ann)
     server.terminate()
