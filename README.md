@@ -156,8 +156,8 @@ again at every write.
   functions above return.
 - The contents of previews, digests, searches and the reveal list, and an entry's `first_place` and
   exact `times_revealed`. src/cases.tests compares the thread and the lists with a plain model.
-- Which names are in `known_to`. src/guessing.tests compares them with a plain model, and checks
-  that an engineer who can tell two passwords apart is named on one.
+- Which names are in `known_to`. src/guessing.tests and src/exposure.tests compare them with plain
+  models, and the first checks that an engineer who can tell two passwords apart is named on one.
 - That guests, other staff and strangers get the same replies whatever the secrets are. Nothing else
   would catch a route that kept a copy of a message as it arrived.
 - That guests and other staff can't tell whether there has been a reveal.
