@@ -83,7 +83,7 @@ That may have been before or after the text became secret, and a name never goes
 the field is null. `times_revealed` and the list of reveals count only the secret that was asked for.
 
 The names are worked out each time that the customer asks. For the largest case that takes about
-40 ms, or up to 3 s and 150 MB if it's filled with 9 MB of contrived secrets.
+40 ms, or some 4 s and 150 MB if it's filled with 9 MB of contrived secrets.
 
 ## What it detects
 

@@ -132,35 +132,39 @@ def mark_among_slow_secrets(ann):
     for _ in range(120):
         call(ann, "POST", f"{case}/messages", {"text": filled("zebra ", "a", 16_384)}, 201)
     call(ann, "POST", f"{case}/secrets", {"text": "zebra"}, 201)
+    return case
 
 
-def guess_amid(ann, boss, texts, marks):
-    """The engineer's guess is named at the close, whatever she has done to slow the list down."""
-    case = open_case(ann, "DB_PASSWORD=Daisy2019\nFTP_PASSWORD=Otter55")
+def names_at_close(ann, case):
+    return [change["secret"]["known_to"] for change in call(ann, "POST", f"{case}/close")["changes"]]
+
+
+def guess_among_slow_secrets(ann, boss, case):
+    """The guess overlaps every secret, and they have 600 million occurrences."""
     call(boss, "PUT", f"{case}/engineer", {"name": "boss"}, 204)
-    call(boss, "POST", f"{case}/secrets", {"text": "D=D"}, 201)
-    for text in texts:
-        call(boss, "POST", f"{case}/messages", {"text": text}, 201)
-    for marker, text in marks:
-        call(marker, "POST", f"{case}/secrets", {"text": text}, 201)
-    count = len(call(boss, "GET", f"{case}/secrets")["items"])
-    for number in range(3, count + 1):
-        call(boss, "POST", f"{case}/reveals", {"secret": number}, 201)
-
-    changes = call(ann, "POST", f"{case}/close")["changes"]
-    assert [change["secret"]["known_to"] for change in changes] == [["boss"], []] + [["boss"]] * (count - 2)
+    call(boss, "POST", f"{case}/secrets", {"text": "a a"}, 201)
+    assert names_at_close(ann, case) == [["boss"]] * 302
 
 
-def guess_amid_contrived_secrets(ann, boss):
-    """First the most occurrences of secrets, and then the most bytes of them, three to a line."""
-    nested = "".join(f"pw={'a' * size}\n" for size in range(50, 350))
-    guess_amid(ann, boss, [nested] + ["a" * 16_384] * 120, [])
-
+def guess_among_long_secrets(ann, boss):
+    """The most bytes of secrets that a case can have: every mark, and three to each line."""
     def noise(size):
         return "".join(rng.choices(string.ascii_lowercase, k=size))
 
-    texts = ["".join(f'pw="sshpass -p a://b:{noise(6_500)}@c"\n' for _ in range(10)) for _ in range(32)]
-    guess_amid(ann, boss, texts, [(marker, noise(8_192)) for marker in [boss] * 199 + [ann] * 200])
+    case = open_case(ann, "DB_PASSWORD=Daisy2019\nFTP_PASSWORD=Otter55")
+    call(boss, "PUT", f"{case}/engineer", {"name": "boss"}, 204)
+    call(boss, "POST", f"{case}/secrets", {"text": "D=D"}, 201)
+    for marker in [boss] * 199 + [ann] * 200:
+        call(marker, "POST", f"{case}/secrets", {"text": noise(8_192)}, 201)
+    for _ in range(32):
+        text = "".join(f'pw="run sshpass -p a://b:{noise(6_500)}@c"\n' for _ in range(10))
+        call(boss, "POST", f"{case}/messages", {"text": text}, 201)
+    revealed = range(3, 1_363, 10)
+    for number in revealed:
+        call(boss, "POST", f"{case}/reveals", {"secret": number}, 201)
+
+    unknown = {2, *range(203, 403)} - set(revealed)  # the second password, and the customer's marks
+    assert names_at_close(ann, case) == [[] if number in unknown else ["boss"] for number in range(1, 1_363)]
 
 
 def post_awkward_texts(ann):
@@ -224,8 +228,8 @@ try:
     server = start()
     check_case(ann, boss, *largest)
     check_still_usable(ann, *refused)
-    mark_among_slow_secrets(ann)
-    guess_amid_contrived_secrets(ann, boss)
+    guess_among_slow_secrets(ann, boss, mark_among_slow_secrets(ann))
+    guess_among_long_secrets(ann, boss)
     post_awkward_texts(ann)
     post_repeated_labels(ann)
     server.terminate()
