@@ -1,34 +1,41 @@
 # Notes
 
 ## Open questions
-- **Should a right guess at someone else's secret count for the secrets that it holds or overlaps?**
-  The ticket's four reasons for `known_to` leave that out, but rule 8 asks for it, so it counts. An
-  engineer who marks `redis://:cachecow@db` when it's secret already is named on `cachecow` too. One
-  who marks or writes `D=D`, which another added, is named on the password that it overlaps.
-- **Should a piece of a secret count?** As the ticket's cases have it, revealing or guessing a secret
-  that lies wholly inside another names nobody on the longer one. Nor does revealing one that only
-  overlaps it. So `known_to` can be empty for a secret of which an engineer has read a part.
+- **Should a cleared secret always be possible to hide again?** The mark that does it is "a repeat
+  mark, as today", so it has today's limits. A side that has used its 200 marks gets 409, and a
+  detected text that no mark can equal (one of over 8,192 bytes, say) has to be marked in pieces.
 
 ## What must always hold
 1. Once text is secret, nobody is shown it in a message, subject, quote, preview, digest or search
-   result of that case, even one that was written earlier.
+   result of that case, even one that was written earlier, unless the customer clears it. Every
+   occurrence of every other secret then stays masked.
 2. The same secret has the same placeholder throughout a case, and all other text is unchanged.
-3. Only the assigned engineer can see a secret, one at a time, and only briefly.
-4. Every reveal is listed for the customer, for good.
+3. Only the assigned engineer and the customer can reveal a secret, one at a time, and only briefly.
+   A reveal can be read only by whoever made it.
+4. Every reveal is listed for the customer, for good, their own too. Guests and other staff can't
+   tell that there has been one.
 5. Nobody but the customer, their guests and staff can see a case.
-6. The list that the customer gets at the close has every secret of the case.
+6. The list that the customer gets at the close has every secret of the case: under `cleared` if
+   it's cleared, and otherwise under `changes`.
 7. A refused write saves nothing, and tells its writer nothing about a secret, unless the store
    refused it for its time or for lack of room (see below).
 8. If an engineer has read a secret through any reveal, or has seen a guess match all or part of it,
    the customer finds their name on it, for good.
 9. No number of marks by engineers uses up the customer's marks.
 10. `known_to` tells nobody but the customer anything.
+11. The customer can reveal or clear only a secret that they added or an engineer shared.
+12. Text that anyone has marked, first or again, stays masked for good.
 
 ## Other rules
 - Anyone may sign up, and there's no quota but the sizes below. Nothing deletes a case or an account.
 - Only the customer and the assigned engineer write and mark. The customer sees placeholders too.
 - The customer's guesses aren't tracked.
-- A false alarm stays masked, and a closed case keeps its secrets, though nobody can reveal them.
+- A share lasts for good. Writing or marking a secret that an engineer added doesn't open it to the
+  customer.
+- A cleared secret keeps its number, counts toward the limits and can be revealed. It stays cleared
+  if it's detected again, even as a real password, and only a mark hides it again.
+- A share or a clear doesn't move a case up the list, or bring it into a digest. A digest's
+  `secrets_to_change` leaves out those that are cleared.
 - A secret is its exact bytes, in one case. Another spelling, or its URL-encoded form, is another
   secret. It's masked inside longer words too, so a secret such as `admin` can be guessed from
   "[hidden-1]istrator".
@@ -40,20 +47,29 @@
   part of a password that's not in quotes. A "!" is.
 - A message is searched for likely secrets only when it's sent, and not again by a later version.
 - A secret `was_visible` if the thread was showing it, outside any one placeholder, when it was
-  detected or marked. That never changes. So if `zebra99` is marked and then `zebra`, only the first
-  was visible. For a secret that was saved before this was recorded, it means that its own
-  placeholder is in an earlier message.
+  detected or marked, or if it has ever been cleared. Nothing else changes that. So if `zebra99` is
+  marked and then `zebra`, only the first was visible. For a secret that was saved before this was
+  recorded, it means that its own placeholder is in an earlier message, or that it has been cleared.
 - A mark is trimmed of spaces, can't contain a placeholder, and needn't be in the thread yet.
 - Marking a text that's secret already puts the marker's name in that secret's `marked_again_by`.
 - For `known_to`, an overlap is judged at each place in the subject and the messages, even under a
   longer secret's placeholder. So `aba` overlaps `abab9` once the thread has `ababab9`.
+- For `known_to`, a right guess at someone else's secret counts for the secrets that it holds or
+  overlaps. An engineer who marks `redis://:cachecow@db` when it's secret already is named on
+  `cachecow` too. One who marks or writes `D=D`, which another added, is named on the password that
+  it overlaps.
+- A piece of a secret doesn't count. Revealing or guessing a secret that lies wholly inside another
+  names nobody on the longer one. Nor does revealing one that only overlaps it. So `known_to` can be
+  empty for a secret of which an engineer has read a part.
+- `known_to` is worked out as if nothing had been cleared, so reading a cleared text names nobody.
 - A close is saved before its list is built. If the reply is then a 5xx, the case may be closed, and
   `GET /cases/:id/changes` has the list.
 - A placeholder that someone types is ordinary text.
-- A closed case can't be reopened or reassigned, and takes no messages or reveals. Marks still work,
-  and add to the list of what to change.
-- A reveal ends early, and for good, if the case is closed or reassigned, or its engineer leaves the
-  staff. Its 60 seconds go by the server's clock, so if that's set back, they come round again.
+- A closed case can't be reopened or reassigned, and takes no messages, or reveals by its engineer.
+  Marks, shares, clears and the customer's reveals still work, and its list of what to change follows.
+- An engineer's reveal ends early, and for good, if the case is closed or reassigned, or they leave
+  the staff. The customer's never does. A reveal's 60 seconds go by the server's clock, so if that's
+  set back, they come round again.
 - Staff can't be the engineer of a case that they opened. An admin has to be assigned to reveal.
 - A quote or a preview is about the first 200 bytes of the masked message.
 - A digest is fetched, not mailed. It previews each case's last three new messages.
