@@ -8,23 +8,23 @@ import ./state { admin_role, all_staff, Case, staff_role, State }
 pub type Part = customer | engineer | staff | guest
 
 // `list_secrets` covers the lists of a case's secrets and of its reveals.
-pub type Action = read | write | mark | assign | invite | unmask | list_secrets | close
+pub type Action = read | write | mark | assign | invite | unmask | share | list_secrets | close
 
 // Other staff and guests can't write or mark, since a right guess at a secret would come back
 // masked.
 table may(part: Part, action: Action) -> Bool {
-  _                      | :read   => true
+  _                      | :read             => true
   :customer or :engineer | :write or :mark or :list_secrets or :close => true
-  :customer              | :invite => true
-  :engineer              | :unmask => true
-  :engineer or :staff    | :assign => true
-  _                      | _       => false
+  :customer              | :invite           => true
+  :engineer              | :unmask or :share => true
+  :engineer or :staff    | :assign           => true
+  _                      | _                 => false
 }
 
-// A missed secret can still be marked once the case is closed.
+// A secret can still be marked or shared once the case is closed.
 table needs_open_case(action: Action) -> Bool {
-  :write or :assign or :unmask or :close     => true
-  :read or :mark or :invite or :list_secrets => false
+  :write or :assign or :unmask or :close               => true
+  :read or :mark or :invite or :share or :list_secrets => false
 }
 
 // The role is today's, so an engineer who leaves the staff loses their cases at once.
@@ -72,6 +72,7 @@ spec fn is_allowed(state: State, member_id: Str, role: Int, id: Str, action: Act
     :invite => customer
     :assign => is_open and role >= staff_role and not customer
     :unmask => is_open and engineer and not customer
+    :share => engineer and not customer
   }
 }
 
@@ -158,6 +159,20 @@ pub fn to_remove_guest(state: State, tx: Tx, id: Str, guest_id: Str) -> Access {
       or (guest_id == tx.user_id and is_insider(state, tx.user_id, tx.role, id)))
 
   to_change(state, tx, id, if guest_id == tx.user_id { :read } else { :invite })
+}
+
+// For an action on the secret with this number.
+pub fn to_use_secret(state: State, tx: Tx, id: Str, number: Int, action: Action) -> Access {
+  claim succeeds
+    == (is_allowed(state, tx.user_id, tx.role, id, action)
+      and 1 <= number <= state.threads.all_secrets(id).size)
+
+  user = to_change(state, tx, id, action)
+  if not 1 <= number <= state.threads.origins(user.id).size {
+    fail error.new(404, "The case has no secret with that number.", code: "no_such_secret")
+  }
+
+  user
 }
 
 pub const reveal_duration = 60s

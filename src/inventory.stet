@@ -27,6 +27,7 @@ pub data Entry {
   added_at: Moment,
   first_place: Place?,
   was_visible: Bool,
+  shared: Bool,
   times_revealed: Int,
   marked_again_by: List<Text>,
   known_to: List<Text>?,
@@ -44,6 +45,7 @@ pub spec fn Entry.describes(self, state: State, case_id: Str, index: Int) -> Boo
     and @added_by == origin.added_by
     and @added_at == origin.added_at
     and (if origin.was_visible is some(recorded) { @was_visible == recorded })
+    and @shared == (state.shares.row((case_id, @number)) is not none)
     and (@times_revealed > 0) == was_revealed(state, case_id, index + 1)
     and @marked_again_by == (state.repeat_markers.row((case_id, @number)) else [])
 }
@@ -81,6 +83,7 @@ pub fn entries(state: State, reader: Access) -> List<Entry> {
       added_at: origin.added_at,
       first_place: places.get(number),
       was_visible: origin.was_visible else was_placed_earlier(origin, places.get(number)),
+      shared: state.shares.has((reader.id, number)),
       times_revealed: times_revealed.get(number) else 0,
       marked_again_by: state.repeat_markers.get((reader.id, number)) else [],
       known_to: known_to.map(names => copy names[index]),

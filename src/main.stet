@@ -21,6 +21,7 @@ import ./privacy
 import ./reveals
 import ./search
 import ./secrets
+import ./sharing
 import ./state { admin_role, database, staff_role }
 import ./threads
 
@@ -47,6 +48,7 @@ fn add_routes(edit router: http.Router<Text>) {
   messages.add_routes(edit router)
   secrets.add_routes(edit router)
   people.add_routes(edit router)
+  sharing.add_routes(edit router)
   reveals.add_routes(edit router)
   inventory.add_routes(edit router)
   closing.add_routes(edit router)

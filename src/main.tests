@@ -5,7 +5,8 @@ import server/request_search
 import server/scenarios { Reply, TestClient }
 import server/two_worlds
 import ./scene {
-  assign, hire, invite, log_in, mark, open_case, say, sign_up, start_reveal, thread, with_server,
+  assign, hire, invite, log_in, mark, open_case, say, share, sign_up, start_reveal, thread,
+  with_server,
 }
 
 fn set_up_customer(name: Str) -> Customer {
@@ -14,6 +15,7 @@ fn set_up_customer(name: Str) -> Customer {
   engineer = hire("{name}eng")
   _ = assign(engineer, case, "{name}eng")
   _ = engineer.get(start_reveal(engineer, case, 1).text_at("path"))
+  _ = share(engineer, case, 1)
   closed = open_case(owner, "An old case of {name}", "token=zebra")
   _ = (owner.post("{closed}/close", ""), owner.get("{closed}/changes"))
   _ = owner.get("/search?q={name}&from={owner.get("/search?q={name}&limit=1").text_at("next")}")
@@ -25,6 +27,7 @@ fn set_up_customer(name: Str) -> Customer {
     staff_only: [
       "/staff/*",
       "/cases/:id/engineer",
+      "/cases/:id/secrets/:number/share",
       "POST /cases/:id/reveals",
       "/cases/:id/reveals/:number",
     ],

@@ -1,6 +1,5 @@
 // Revealing a secret takes two requests. The first puts a reveal on the customer's list, and the
 // second reads the secret through that saved row, so nothing can be seen that isn't listed.
-import error
 import json { Json }
 import server/http { Created, Reply, Request, Response, SignedIn, Staff }
 import server/verbs { Verbs }
@@ -21,11 +20,7 @@ data Started is Json { number: Int, path: Text, ends_at: Moment }
 
 fn start(caller: Staff<Text>, request: Request, id: Str, new: NewReveal) -> Response {
   database.write(request, caller, (state, tx) => {
-    engineer = access.to_change(state, tx, id, :unmask)
-    if not 1 <= new.secret <= state.threads.origins(engineer.id).size {
-      fail error.new(404, "The case has no secret with that number.", code: "no_such_secret")
-    }
-
+    engineer = access.to_use_secret(state, tx, id, new.secret, :unmask)
     number = state.reveals.count_under(engineer.id) + 1
     state.reveals.insert((engineer.id, number), Reveal {
       secret: new.secret,

@@ -48,6 +48,13 @@ pub fn start_reveal(engineer: TestClient, case: Str, secret: Int) -> Reply {
   engineer.post("{case}/reveals", json.object().put("secret", secret).finish())
 }
 
+pub fn share(engineer: TestClient, case: Str, secret: Int) -> Reply {
+  engineer.post("{case}/secrets/{secret}/share", "")
+}
+
+// A refusal's status and code.
+pub fn refusal(reply: Reply) -> Text { "{reply.status()} {reply.text_at("error")}" }
+
 // The texts of a case's messages, as this reader sees them.
 pub fn thread(reader: TestClient, case: Str) -> List<Text> {
   page = reader.get("{case}/messages")

@@ -63,6 +63,9 @@ pub type State {
 
   // The names of those who marked a text that was secret already, by case and secret's number.
   pub repeat_markers: store.Table<(Text, Int), List<Text>> = store.Table(),
+
+  // The engineer who first shared a secret with the customer, likewise.
+  pub shares: store.Table<(Text, Int), Person> = store.Table(),
 }
 
 pub State is store.Tables
@@ -89,7 +92,7 @@ pub State is saved_state.Stored {
 
   // This runs after every change, whichever route made it. If a rule is broken, nothing is saved.
   fn rules(before: State, after: State, edit tx: Tx) {
-    State { cases, messages, reveals, threads, repeat_markers } = after
+    State { cases, messages, reveals, threads, repeat_markers, shares } = after
 
     keeps_customer = cases.all_changes(before.cases, (_, was, now) => {
       now is some(case) and case.customer.id == (was?.customer.id else tx.user_id)
@@ -210,6 +213,19 @@ pub State is saved_state.Stored {
     kept_markers_are_final =
       tx.keeps_rule("whoever marked a secret again stays on its entry", markers_are_final)
     proved require kept_markers_are_final
+
+    engineer_shares = shares.all_changes(before.shares, ((case_id, _), was, now) => {
+      was is none
+        and now?.id == tx.user_id
+        and before.cases.get(case_id) is some(case)
+        and is_engineer(case, tx)
+    })
+
+    kept_engineer_shares = tx.keeps_rule(
+      "only a case's engineer shares its secrets, in their own name and for good",
+      engineer_shares,
+    )
+    proved require kept_engineer_shares
 
     // These are proved of every route, since checking them would read the whole thread each time.
     if not tx.skips_proof {

@@ -16,12 +16,17 @@ fn add_secret(edit state: State, text: Str) {
   state.threads.add_secrets("open", [Candidate { text, kind: :marked }], "ann", now)
 }
 
+fn detected(texts: [Text]) -> List<Candidate> {
+  texts.map(text => Candidate { text, kind: :labeled })
+}
+
 fn hand_over(edit case: Case, name: Str) {
   case.engineer = person(name)
   case.shift += 1
 }
 
-// Ann has an open case and a closed one, and Eve is the engineer of both.
+// Ann has an open case and a closed one, and Eve is the engineer of both. In the open one, Ann
+// marked secret 1. Eve wrote 2 and 3, and shared 2.
 fn sample_state() -> State {
   var state = State {}
   case = Case {
@@ -37,6 +42,8 @@ fn sample_state() -> State {
   state.messages.insert(("open", 1), message_by("ann"))
   state.reveals.insert(("open", 1), reveal_by("eve"))
   add_secret(edit state, "tiger")
+  state.threads.add_secrets("open", detected(["koala", "llama"]), "eve", now)
+  state.shares.insert(("open", 2), person("eve"))
   state
 }
 
@@ -129,4 +136,12 @@ test "only the customer and the engineer close a case, write in it or add a secr
 test "a message can't be added in another's name, or to a closed case" {
   expect not is_allowed("eve", 1, state => state.messages.insert(("open", 2), message_by("ann")))
   expect not is_allowed("ann", 0, state => state.messages.insert(("closed", 1), message_by("ann")))
+}
+
+test "only the engineer shares a secret, in their own name and for good" {
+  (user_id, role, id) = (each("ann", "eve", "sam"), each(0..=2), each("open", "closed"))
+  expect is_allowed(user_id, role, state => state.shares.insert((id, 1), person(user_id)))
+    == (user_id == "eve" and role > 0)
+  expect not is_allowed(user_id, role, state => state.shares.insert((id, 1), person("kim")))
+  expect not is_allowed(user_id, role, state => state.shares.remove(("open", 2)))
 }
