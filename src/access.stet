@@ -2,7 +2,7 @@
 import error
 import server/http { SignedIn }
 import server/saved_state { Tx }
-import ./state { admin_role, all_staff, Case, staff_role, State }
+import ./state { admin_role, all_staff, Case, on_staff, staff_role, State }
 
 // Someone's part in one case. `staff` is any of the staff but the case's engineer.
 pub type Part = customer | engineer | staff | guest
@@ -126,9 +126,16 @@ pub fn to_list(state: State, caller: SignedIn<Text>, id: Str) -> Access? {
   Access { id, case, part }
 }
 
-// The key in the cases' indexes that the caller's cases are under. Each still needs `to_list`.
+// The key in the cases' `reader` index that the caller's cases are under. Each still needs
+// `to_list`.
 pub fn reader_key(caller: SignedIn<Text>, only_own: Bool) -> Text {
   if caller.role >= staff_role and not only_own { all_staff } else { caller.id }
+}
+
+// The same for their `activity` index.
+pub fn activity_key(caller: SignedIn<Text>, only_own: Bool) -> Text {
+  if caller.role < staff_role { return caller.id }
+  if only_own { on_staff(caller.id) } else { all_staff }
 }
 
 pub fn to_change(state: State, tx: Tx, id: Str, action: Action) -> Access {

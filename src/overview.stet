@@ -28,7 +28,7 @@ fn recent_cases<T: Owned>(
   since: Moment?,
   to_item: fn(Access) -> T?,
 ) -> Page<T> {
-  key = access.reader_key(caller, mine)
+  key = access.activity_key(caller, mine)
   var rows = state.cases.all_by(it => it.activity).under(key)
   if since is some(start) { rows = rows.from((key, start)) }
   Page.of(

@@ -68,3 +68,17 @@ test "a guest's list doesn't show when a secret was revealed" with scenarios {
     expect subjects(ann, "/cases?since=2027-03-01T10:00:00Z") == "Help"
   })
 }
+
+// The case still names her as its engineer.
+test "a dismissed engineer who is now a guest gets a guest's list" with scenarios {
+  with_server(() => {
+    (ann, eve) = (sign_up("ann"), hire("eve"))
+    (case, newer) = (open_case(ann, "Help", "password=tiger"), open_case(ann, "More", "Hello"))
+    _ = (assign(eve, case, "eve"), invite(ann, case, "eve"), invite(ann, newer, "eve"))
+    _ = start_reveal(eve, case, 1)
+    expect subjects(eve, "/cases?mine=true") == "Help More"
+
+    _ = log_in("boss").delete("/staff/eve")
+    expect subjects(eve, "/cases") == "More Help"
+  })
+}

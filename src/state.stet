@@ -27,7 +27,11 @@ pub data Case {
 // The reader under whom every case is indexed. No member has this id.
 pub const all_staff = ""
 
-// `activity` is by reader and time. A reveal counts only for those who may list it.
+// The reader under whom `activity` has a member's own cases, as they see them while on the staff.
+pub fn on_staff(member_id: Str) -> Text { "staff:{member_id}" }
+
+// `activity` is by reader and time. A reveal counts only for those who may list it, and that leaves
+// out an engineer who has left the staff.
 pub data CaseIndexes {
   customer: store.Index<Text>,
   reader: store.Index<Text>,
@@ -40,11 +44,13 @@ pub CaseIndexes is store.Indexes<Text, Case> {
     var readers: List<Text> = [all_staff, case.customer.id]
     if case.engineer is some(engineer) { readers.push(engineer.id) }
     for guest in case.guests { readers.push_unique(guest.id) }
+    with_reveals = max(case.active_at, case.revealed_at else case.active_at)
     for reader in readers {
       @reader.add(reader)
-      sees_reveals = reader == case.customer.id or case.engineer?.id == reader
-      revealed_at = if sees_reveals { case.revealed_at } else { none }
-      @activity.add((reader, max(case.active_at, revealed_at else case.active_at)))
+      at = if reader == case.customer.id { with_reveals } else { case.active_at }
+      @activity.add((reader, at))
+      if reader == all_staff { continue }
+      @activity.add((on_staff(reader), if case.engineer?.id == reader { with_reveals } else { at }))
     }
   }
 }
