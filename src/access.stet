@@ -13,18 +13,19 @@ pub type Action = read | write | mark | assign | invite | unmask | share | list_
 // Other staff and guests can't write or mark, since a right guess at a secret would come back
 // masked.
 table may(part: Part, action: Action) -> Bool {
-  _                      | :read             => true
-  :customer or :engineer | :write or :mark or :list_secrets or :close => true
-  :customer              | :invite           => true
-  :engineer              | :unmask or :share => true
-  :engineer or :staff    | :assign           => true
-  _                      | _                 => false
+  _                      | :read   => true
+  :customer or :engineer | :write or :mark or :unmask or :list_secrets or :close => true
+  :customer              | :invite => true
+  :engineer              | :share  => true
+  :engineer or :staff    | :assign => true
+  _                      | _       => false
 }
 
-// A secret can still be marked or shared once the case is closed.
-table needs_open_case(action: Action) -> Bool {
-  :write or :assign or :unmask or :close               => true
-  :read or :mark or :invite or :share or :list_secrets => false
+// Once the case is closed, a secret can still be marked or shared, or revealed by the customer.
+table needs_open_case(part: Part, action: Action) -> Bool {
+  :customer | :unmask                                => false
+  _         | :write or :assign or :unmask or :close => true
+  _         | :read or :mark or :invite or :share or :list_secrets => false
 }
 
 // The role is today's, so an engineer who leaves the staff loses their cases at once.
@@ -59,6 +60,12 @@ spec fn is_customer(state: State, member_id: Str, id: Str) -> Bool {
   state.cases.row(id) is some(case) and case.customer.id == member_id
 }
 
+spec fn is_added_or_shared(state: State, id: Str, number: Int) -> Bool {
+  state.shares.row((id, number)) is not none
+    or (state.threads.all_origins(id).get(number - 1) is some(origin)
+      and state.cases.row(id)?.customer.name == origin.added_by)
+}
+
 // Who may do what, as README.md has it. This doesn't use the tables above, since it checks them.
 spec fn is_allowed(state: State, member_id: Str, role: Int, id: Str, action: Action) -> Bool {
   stored = state.cases.row(id) else return false
@@ -71,7 +78,7 @@ spec fn is_allowed(state: State, member_id: Str, role: Int, id: Str, action: Act
     :mark | :list_secrets => customer or engineer
     :invite => customer
     :assign => is_open and role >= staff_role and not customer
-    :unmask => is_open and engineer and not customer
+    :unmask => customer or (is_open and engineer)
     :share => engineer and not customer
   }
 }
@@ -93,7 +100,7 @@ fn admit(state: State, member_id: Str, role: Int, id: Str, action: Action) -> Ac
   case = error.found(state.cases.get(id))
   part = error.found(part_in(case, member_id, role))
   if not may(part, action) { fail not_allowed() }
-  if case.closed_at is not none and needs_open_case(action) {
+  if case.closed_at is not none and needs_open_case(part, action) {
     fail error.conflict("The case is closed.", code: "case_closed")
   }
 
@@ -172,11 +179,16 @@ pub fn to_remove_guest(state: State, tx: Tx, id: Str, guest_id: Str) -> Access {
 pub fn to_use_secret(state: State, tx: Tx, id: Str, number: Int, action: Action) -> Access {
   claim succeeds
     == (is_allowed(state, tx.user_id, tx.role, id, action)
-      and 1 <= number <= state.threads.all_secrets(id).size)
+      and 1 <= number <= state.threads.all_secrets(id).size
+      and if is_customer(state, tx.user_id, id) { is_added_or_shared(state, id, number) })
 
   user = to_change(state, tx, id, action)
   if not 1 <= number <= state.threads.origins(user.id).size {
     fail error.new(404, "The case has no secret with that number.", code: "no_such_secret")
+  }
+
+  if user.part is :customer and not state.is_open_to_customer(user.id, number) {
+    fail error.forbidden("The engineer hasn't shared that secret.", code: "not_shared")
   }
 
   user
@@ -184,8 +196,8 @@ pub fn to_use_secret(state: State, tx: Tx, id: Str, number: Int, action: Action)
 
 pub const reveal_duration = 60s
 
-// The text of the secret that a saved reveal is for. It's shown only to the engineer who made the
-// reveal, while that lasts and the case has stayed theirs and open.
+// The text of the secret that a saved reveal is for. It's shown only to whoever made the reveal,
+// while that lasts. For an engineer, the case also has to have stayed theirs and open.
 pub fn revealed_secret(
   state: State,
   caller: SignedIn<Text>,
@@ -193,14 +205,15 @@ pub fn revealed_secret(
   number: Int,
   now: Moment,
 ) -> Text {
-  claim if succeeds {
+  spec by_customer = is_customer(state, caller.id, id)
+  claim if succeeds and not by_customer {
     is_engineer(state, caller.id, caller.role, id) and state.cases.row(id)?.closed_at is none
   }
 
   claim if succeeds {
     state.reveals.row((id, number)) is some(row)
-      and row.engineer.id == caller.id
-      and state.cases.row(id)?.shift == row.shift
+      and row.by.id == caller.id
+      and (by_customer or state.cases.row(id)?.shift == row.shift)
       and 0s <= now - row.revealed_at < 60s
       and state.threads.all_secrets(id).get(row.secret - 1) is some(secret)
       and result == secret
@@ -209,18 +222,22 @@ pub fn revealed_secret(
   // And for that long, it does answer.
   claim if is_allowed(state, caller.id, caller.role, id, :unmask)
       and state.reveals.row((id, number)) is some(row)
-      and row.engineer.id == caller.id
-      and state.cases.row(id)?.shift == row.shift
+      and row.by.id == caller.id
+      and (by_customer or state.cases.row(id)?.shift == row.shift)
       and 0s <= now - row.revealed_at < 60s {
     succeeds
   }
 
-  viewer = to_read(state, caller, id, :unmask)
-  listed = error.found(state.reveals.get((viewer.id, number)))
-  if listed.engineer.id != caller.id { fail not_allowed() }
+  // The close doesn't end the customer's reveals, so it isn't why the engineer is refused one.
+  found = state.reveals.get((id, number))
+  is_customers = found is some(row) and state.cases.get(id)?.customer.id == row.by.id
+  viewer = to_read(state, caller, id, if is_customers { :list_secrets } else { :unmask })
+  listed = error.found(found)
+  if listed.by.id != caller.id { fail not_allowed() }
 
   age = now - listed.revealed_at  // It's negative if the clock has been set back.
-  if listed.shift != viewer.case.shift or not 0s <= age < reveal_duration {
+  shift_ended = not is_customers and listed.shift != viewer.case.shift
+  if shift_ended or not 0s <= age < reveal_duration {
     fail error.new(410, "That reveal has ended.", code: "reveal_ended")
   }
 

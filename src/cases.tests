@@ -3,7 +3,7 @@
 import json
 import server/scenarios { TestClient, kill, start }
 import ./scene {
-  assign, hire, invite, mark, open_case, say, sign_up, start_reveal, thread, with_server,
+  assign, hire, invite, mark, open_case, say, share, sign_up, start_reveal, thread, with_server,
 }
 
 // These are inside one another, and overlap.
@@ -15,12 +15,23 @@ table Word | spelling: Str {
 }
 
 type Person = customer | engineer | staff | guest
-type Step = mention(Word) | label(Word, Word) | mark(Word) | show(Word) | close | crash
+
+type Step =
+  | mention(Word)
+  | label(Word, Word)
+  | mark(Word)
+  | show(Word)
+  | share(Word)
+  | close
+  | crash
+
 type Steps = List<(Person, Step)> where it.size <= 16
 
 data KnownSecret {
   text: Text,
+  added_by: Person,
   was_visible: Bool,
+  is_shared: Bool = false,
   times_revealed: Int = 0,
   marked_again_by: List<Text> = [],
 }
@@ -71,12 +82,18 @@ fn Model.index_of(self, word: Word) -> Int? {
   @secrets.find_where(secret => secret.text == word.spelling)
 }
 
-fn Model.learn(edit self, words: [Word]) {
+fn Model.refusal_for_customer(self, index: Int) -> Int? {
+  secret = @secrets.get(index) else return 404
+  if secret.added_by is :customer or secret.is_shared { none } else { 403 }
+}
+
+fn Model.learn(edit self, added_by: Person, words: [Word]) {
   before = copy self
   for word in words {
     if @index_of(word) is not none { continue }
     @secrets.push(KnownSecret {
       text: word.spelling,
+      added_by,
       was_visible: before.is_showing(word.spelling),
     })
   }
@@ -96,7 +113,7 @@ fn take_step(edit model: Model, client: TestClient, case: Str, person: Person, s
       text = "pw={first.spelling}\npw={second.spelling}"
       expect say(client, case, text).status() == (refusal else 201)
       if refusal is not none { return }
-      model.learn([first, second])
+      model.learn(person, [first, second])
       model.texts.push(text)
     }
     :mark(word) => {
@@ -111,21 +128,41 @@ fn take_step(edit model: Model, client: TestClient, case: Str, person: Person, s
         model.secrets[index].marked_again_by.push_unique(client.name)
       }
 
-      model.learn([word])
+      model.learn(person, [word])
       expect model.index_of(word) == reply.int_at("number") - 1
     }
     :show(word) => {
       index = model.index_of(word) else model.secrets.size
       reply = start_reveal(client, case, index + 1)
-      if person is not :engineer {
+      if not is_writer {
         expect reply.status() == 403
         return
       }
 
-      expect reply.status() == (refusal else if index < model.secrets.size { 201 } else { 404 })
+      expect reply.status()
+        == if person is :customer {
+          model.refusal_for_customer(index) else 201
+        } else {
+          refusal else if index < model.secrets.size { 201 } else { 404 }
+        }
+
       if reply.status() != 201 { return }
       expect client.get(reply.text_at("path")).text_at("text") == word.spelling
       model.secrets[index].times_revealed += 1
+    }
+    :share(word) => {
+      index = model.index_of(word) else model.secrets.size
+      status = share(client, case, index + 1).status()
+      expect status
+        == if person is not :engineer {
+          403
+        } else if index < model.secrets.size {
+          204
+        } else {
+          404
+        }
+
+      if status == 204 { model.secrets[index].is_shared = true }
     }
     :close => {
       expect client.post("{case}/close", "").status() == (refusal else 200)
@@ -143,6 +180,7 @@ fn compare_lists(model: Model, customer: TestClient, case: Str) {
   expect listed.int_at("items.size") == model.secrets.size
   for i, secret in model.secrets {
     expect listed.json_at("items.{i}.was_visible") == "{secret.was_visible}"
+    expect listed.json_at("items.{i}.shared") == "{secret.is_shared}"
     expect listed.int_at("items.{i}.times_revealed") == secret.times_revealed
     expect listed.json_at("items.{i}.marked_again_by") == json.encode(secret.marked_again_by)
     if model.texts.find_where(text => model.shown(text).contains("[hidden-{i + 1}]")) is some(at) {

@@ -87,8 +87,9 @@ fn perform(edit model: Model, client: TestClient, case: Str, act: Act) {
     }
     :show(choice) => {
       index = choice % model.added.size
-      expect start_reveal(client, case, index + 1).status() == if name == "ann" { 403 } else { 201 }
-      if name != "ann" {
+      is_allowed = name != "ann" or model.added[index].name == "ann"
+      expect start_reveal(client, case, index + 1).status() == if is_allowed { 201 } else { 403 }
+      if is_allowed {
         model.revealed.push(Deed { name, text: model.added[index].text })
       }
     }

@@ -28,7 +28,7 @@ fn trails_in(state: State, case_id: Str) -> Map<Text, Trail> {
 
   for row in state.reveals.all().under(case_id) {
     listed = row.value()
-    trails.get_or_insert(listed.engineer.name, Trail {}).revealed.add(listed.secret - 1)
+    trails.get_or_insert(listed.by.name, Trail {}).revealed.add(listed.secret - 1)
   }
 
   for index, origin in state.threads.origins(case_id) {

@@ -15,7 +15,8 @@ fn set_up_customer(name: Str) -> Customer {
   engineer = hire("{name}eng")
   _ = assign(engineer, case, "{name}eng")
   _ = engineer.get(start_reveal(engineer, case, 1).text_at("path"))
-  _ = share(engineer, case, 1)
+  _ = (share(engineer, case, 1), owner.get(start_reveal(owner, case, 1).text_at("path")))
+  _ = owner.post("{case}/messages", `{"text":"As I said","quote":1}`)
   closed = open_case(owner, "An old case of {name}", "token=zebra")
   _ = (owner.post("{closed}/close", ""), owner.get("{closed}/changes"))
   _ = owner.get("/search?q={name}&from={owner.get("/search?q={name}&limit=1").text_at("next")}")
@@ -28,9 +29,8 @@ fn set_up_customer(name: Str) -> Customer {
       "/staff/*",
       "/cases/:id/engineer",
       "/cases/:id/secrets/:number/share",
-      "POST /cases/:id/reveals",
-      "/cases/:id/reveals/:number",
     ],
+    refused: [(guest, "/cases/:id/reveals"), (guest, "/cases/:id/reveals/:number")],
     leavers: [
       (spare, spare.new_request("POST", "/logout", "")),
       (former_guest, owner.new_request("DELETE", "{case}/guests/{name}former", "")),
@@ -102,7 +102,11 @@ test "guests and other staff can't tell that a secret was revealed" with scenari
     (case, newer) = (open_case(ann, "Help", "pw=tiger"), open_case(ann, "More", "Hello"))
     _ = (assign(eve, case, "eve"), invite(ann, case, "gil"), invite(ann, newer, "gil"))
     scenarios.wait(1m)
-    _ = worlds.secretly(owner: ann, outsiders: [gil, sam], () => start_reveal(eve, case, 1))
+    _ = worlds.secretly(owner: ann, outsiders: [gil, sam], () => {
+      _ = start_reveal(ann, case, 1)
+      start_reveal(eve, case, 1)
+    })
+
     for outsider in [gil, sam] {
       _ = (outsider.delete("{case}/guests/ann"), outsider.delete("/staff/eve"))
     }

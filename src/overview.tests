@@ -79,6 +79,22 @@ test "a dismissed engineer who is now a guest gets a guest's list" with scenario
     expect subjects(eve, "/cases?mine=true") == "Help More"
 
     _ = log_in("boss").delete("/staff/eve")
+    expect start_reveal(ann, case, 1).status() == 201
     expect subjects(eve, "/cases") == "More Help"
+  })
+}
+
+test "the customer's reveal is news for her and the engineer alone" with scenarios {
+  with_server(() => {
+    (ann, gil, eve, sam) = (sign_up("ann"), sign_up("gil"), hire("eve"), hire("sam"))
+    case = open_case(ann, "Help", "password=tiger")
+    _ = (invite(ann, case, "gil"), assign(eve, case, "eve"))
+    wait(25h)
+    _ = start_reveal(ann, case, 1)
+    for reader in [ann, eve] {
+      expect reader.get("/digest?mine=true").int_at("items.0.new_reveal_count") == 1
+    }
+
+    for reader in [gil, sam] { expect subjects(reader, "/digest") == "" }
   })
 }

@@ -1,7 +1,7 @@
 // Revealing a secret takes two requests. The first puts a reveal on the customer's list, and the
 // second reads the secret through that saved row, so nothing can be seen that isn't listed.
 import json { Json }
-import server/http { Created, Reply, Request, Response, SignedIn, Staff }
+import server/http { Created, Reply, Request, Response, SignedIn }
 import server/verbs { Verbs }
 import ./access { Access, reveal_duration }
 import ./accounts
@@ -18,19 +18,19 @@ pub fn add_routes(edit router: http.Router<Text>) {
 data NewReveal is Json { secret: Int }
 data Started is Json { number: Int, path: Text, ends_at: Moment }
 
-fn start(caller: Staff<Text>, request: Request, id: Str, new: NewReveal) -> Response {
+fn start(caller: SignedIn<Text>, request: Request, id: Str, new: NewReveal) -> Response {
   database.write(request, caller, (state, tx) => {
-    engineer = access.to_use_secret(state, tx, id, new.secret, :unmask)
-    number = state.reveals.count_under(engineer.id) + 1
-    state.reveals.insert((engineer.id, number), Reveal {
+    viewer = access.to_use_secret(state, tx, id, new.secret, :unmask)
+    number = state.reveals.count_under(viewer.id) + 1
+    state.reveals.insert((viewer.id, number), Reveal {
       secret: new.secret,
-      engineer: accounts.acting_person(tx),
+      by: accounts.acting_person(tx),
       revealed_at: tx.now,
-      shift: engineer.case.shift,
+      shift: viewer.case.shift,
     })
 
-    state.update_case(engineer.id, case => case.revealed_at = tx.now)
-    path = "/cases/{engineer.id}/reveals/{number}"
+    state.update_case(viewer.id, case => case.revealed_at = tx.now)
+    path = "/cases/{viewer.id}/reveals/{number}"
     Created(Started { number, path, ends_at: tx.now + reveal_duration }).respond()
   })
 }
@@ -43,13 +43,17 @@ fn show_secret(caller: SignedIn<Text>, request: Request, id: Str, number: Int) -
   http.json_of(200, Unmasked { text }).header("cache-control", "no-store")
 }
 
-data RevealView is Json {
+// `engineer` is none in the customer's.
+data RevealView {
   number: Int,
   placeholder: Text,
-  engineer: Text,
+  by: Text,
+  engineer: Text?,
   revealed_at: Moment,
   ends_at: Moment,
 }
+
+RevealView is Json { writes_null = true }
 
 fn list(caller: SignedIn<Text>, request: Request, id: Str, wanted: Wanted) -> Page<RevealView> {
   database.read(
@@ -65,7 +69,8 @@ fn page_of(state: State, reader: Access, wanted: Wanted) -> Page<RevealView> {
   Page.of(rows.page(wanted.from, wanted.limit, ((_, number), row) => RevealView {
     number,
     placeholder: masking.placeholder(row.secret),
-    engineer: row.engineer.name,
+    by: row.by.name,
+    engineer: if row.by.id == reader.case.customer.id { none } else { row.by.name },
     revealed_at: row.revealed_at,
     ends_at: row.revealed_at + reveal_duration,
   }))

@@ -1,7 +1,8 @@
 import tasks
 import server/scenarios { TestClient, kill, move_clock, wait }
 import ./scene {
-  assign, hire, invite, log_in, open_case, sign_up, start_reveal, thread, with_server,
+  assign, hire, invite, log_in, open_case, refusal, say, share, sign_up, start_reveal, thread,
+  with_server,
 }
 
 // Ann's case has two secrets, and Eve is its engineer.
@@ -54,13 +55,15 @@ test "every reveal is listed in order, over several pages and after the close" w
   })
 }
 
-test "nobody else can start a reveal or use the engineer's" with scenarios {
+test "guests and other staff can't start a reveal, and nobody else can use the engineer's"
+    with scenarios {
   with_server(() => {
     (case, ann, eve) = assigned_case()
     (gil, sam) = (sign_up("gil"), hire("sam"))
     _ = invite(ann, case, "gil")
     path = start_reveal(eve, case, 1).text_at("path")
-    for other in [ann, gil, sam, log_in("boss")] {
+    expect ann.get(path).status() == 403
+    for other in [gil, sam, log_in("boss")] {
       expect start_reveal(other, case, 1).status() == 403 and other.get(path).status() == 403
     }
 
@@ -155,5 +158,69 @@ test "whatever fails, a secret that was seen is on the customer's list" with sce
         if reply.text_at("text") == "tiger" { "[hidden-1]" } else { "[hidden-2]" }
       )
     }
+  })
+}
+
+test "the customer reads the engineer's secret once it's shared, even after the close"
+    with scenarios {
+  with_server(() => {
+    (ann, eve, sam, gil) = (sign_up("ann"), hire("eve"), hire("sam"), sign_up("gil"))
+    case = open_case(ann, "Help", "Site down")
+    _ = (assign(eve, case, "eve"), invite(ann, case, "gil"))
+    _ = say(eve, case, "Your new password is Heron4411")
+    expect refusal(start_reveal(ann, case, 1)) == "403 not_shared"
+    expect ann.get("{case}/reveals").int_at("items.size") == 0
+
+    expect share(eve, case, 1).status() == 204 and eve.post("{case}/close", "").status() == 200
+    started = start_reveal(ann, case, 1)
+    path = started.text_at("path")
+    expect started.status() == 201 and ann.get(path).body == `{"text":"Heron4411"}`
+    for other in [eve, sam, gil] { expect other.get(path).status() == 403 }
+    for reader in [ann, eve, sam, gil] {
+      expect thread(reader, case)[1] == "Your new password is [hidden-1]"
+    }
+
+    (listed, entries) = (ann.get("{case}/reveals"), ann.get("{case}/secrets"))
+    expect listed.int_at("items.size") == 1 and listed.text_at("items.0.by") == "ann"
+    expect listed.json_at("items.0.engineer") == "null"
+    expect entries.json_at("items.0.shared") == "true"
+    expect entries.int_at("items.0.times_revealed") == 1
+    expect entries.json_at("items.0.known_to") == `["eve"]`
+  })
+}
+
+test "the customer's reveal is hers alone, and only its 60 seconds end it" with scenarios {
+  with_server(() => {
+    (ann, eve, sam) = (sign_up("ann"), hire("eve"), hire("sam"))
+    case = open_case(ann, "Help", "DB_PASSWORD=Daisy2019")
+    _ = assign(eve, case, "eve")
+    hers = start_reveal(ann, case, 1).text_at("path")
+    expect ann.get("{case}/secrets").json_at("items.0.known_to") == "[]"
+
+    theirs = start_reveal(eve, case, 1).text_at("path")
+    expect hers == "{case}/reveals/1" and theirs == "{case}/reveals/2"
+    listed = ann.get("{case}/reveals")
+    expect listed.text_at("items.1.by") == "eve" and listed.text_at("items.1.engineer") == "eve"
+    expect ann.get(theirs).status() == 403 and eve.get(hers).status() == 403
+
+    _ = (
+      assign(eve, case, "sam"),
+      sam.post("{case}/close", ""),
+      log_in("boss").delete("/staff/sam"),
+    )
+    wait(59s)
+    expect ann.get(hers).text_at("text") == "Daisy2019"
+    wait(1s)
+    expect ann.get(hers).status() == 410
+  })
+}
+
+test "guessing the engineer's secret doesn't open it to the customer" with scenarios {
+  with_server(() => {
+    (case, ann, eve) = assigned_case()
+    _ = (say(eve, case, "pw=llama"), say(ann, case, "pw=llama"), scene.mark(ann, case, "llama"))
+    expect refusal(start_reveal(ann, case, 3)) == "403 not_shared"
+    expect refusal(start_reveal(ann, case, 4)) == "404 no_such_secret"
+    expect start_reveal(sign_up("bob"), case, 1).status() == 404
   })
 }

@@ -58,8 +58,10 @@ pub CaseIndexes is store.Indexes<Text, Case> {
 // Its text is in `State.threads`, under the same key. `quote` is the number of an earlier message.
 pub data Message { author: Person, sent_at: Moment, quote: Int? }
 
-// `secret` is the secret's number. A reveal works only in the case's `shift` that it was made in.
-pub data Reveal { secret: Int, engineer: Person, revealed_at: Moment, shift: Int = 0 }
+// `secret` is the secret's number. An engineer's reveal works only in the case's `shift` that it
+// was made in.
+pub data Reveal { secret: Int, by: Person, revealed_at: Moment, shift: Int = 0 }
+pub Reveal is store.Row { by as "engineer" }
 
 pub type State {
   pub cases: store.Table<Text, Case, store.InMemory, CaseIndexes> = store.Table(),
@@ -78,6 +80,14 @@ pub State is store.Tables
 
 pub fn State.update_case(edit self, id: Str, change: fn(edit Case)) {
   if not @cases.update(id, change) { panic("cases are never removed") }
+}
+
+// Whether the customer added the secret with this number, or an engineer has shared it.
+pub fn State.is_open_to_customer(self, case_id: Str, number: Int) -> Bool {
+  case = @cases.get(case_id) else return false
+  origins = @threads.origins(case_id)
+  1 <= number <= origins.size
+    and (origins[number - 1].added_by == case.customer.name or @shares.has((case_id, number)))
 }
 
 // Whether the change is made by the case's customer or its engineer.
@@ -193,19 +203,22 @@ pub State is saved_state.Stored {
       tx.keeps_rule("a reveal is never changed or removed", reveals_are_final)
     proved require kept_reveals_are_final
 
-    engineer_reveals = reveals.all_changes(before.reveals, ((case_id, _), _, now) => {
+    writer_reveals = reveals.all_changes(before.reveals, ((case_id, _), _, now) => {
       now is some(row)
-        and row.engineer.id == tx.user_id
+        and row.by.id == tx.user_id
         and before.cases.get(case_id) is some(case)
-        and case.closed_at is none
-        and is_engineer(case, tx)
+        and if case.customer.id == tx.user_id {
+          before.is_open_to_customer(case_id, row.secret)
+        } else {
+          case.closed_at is none and is_engineer(case, tx)
+        }
     })
 
-    kept_engineer_reveals = tx.keeps_rule(
-      "only an open case's engineer reveals its secrets, in their own name",
-      engineer_reveals,
+    kept_writer_reveals = tx.keeps_rule(
+      "only an open case's engineer, or a customer it's open to, reveals a secret, in their own name",
+      writer_reveals,
     )
-    proved require kept_engineer_reveals
+    proved require kept_writer_reveals
 
     secrets_are_final = threads.keeps_secrets_of(before.threads)
     kept_secrets_are_final =

@@ -6,8 +6,8 @@ const now = Moment.epoch()
 
 fn person(name: Str) -> Person { Person { id: name, name } }
 
-fn reveal_by(name: Str) -> Reveal {
-  Reveal { secret: 1, engineer: person(name), revealed_at: now }
+fn reveal_by(name: Str, secret: Int = 1) -> Reveal {
+  Reveal { secret, by: person(name), revealed_at: now }
 }
 
 fn message_by(name: Str) -> Message { Message { author: person(name), sent_at: now, quote: none } }
@@ -99,12 +99,19 @@ test "messages, reveals and secrets are final" {
   expect not is_allowed("ann", 0, state => state.threads = Threads())
 }
 
-test "only an open case's engineer adds a reveal, in their own name" {
+test "of the staff, only an open case's engineer adds a reveal, in their own name" {
   expect is_allowed("eve", 1, state => state.reveals.insert(("open", 2), reveal_by("eve")))
   expect not is_allowed("eve", 0, state => state.reveals.insert(("open", 2), reveal_by("eve")))
   expect not is_allowed("eve", 1, state => state.reveals.insert(("open", 2), reveal_by("sam")))
   expect not is_allowed("sam", 2, state => state.reveals.insert(("open", 2), reveal_by("sam")))
   expect not is_allowed("eve", 1, state => state.reveals.insert(("closed", 1), reveal_by("eve")))
+}
+
+test "the customer adds a reveal only of a secret that she added or that was shared" {
+  (name, secret) = (each("ann", "gil"), each(0..=4))
+  expect is_allowed(name, 0, state => state.reveals.insert(("open", 2), reveal_by(name, secret)))
+    == (name == "ann" and secret is 1 | 2)
+  expect not is_allowed(name, 0, state => state.reveals.insert(("open", 2), reveal_by("eve")))
 }
 
 test "a case is taken from its engineer only by them or an admin, while it's open" {
