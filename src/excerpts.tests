@@ -21,7 +21,11 @@ test "an excerpt never cuts a character or a placeholder" {
 
 test "a preview that ends in a secret shows none of it" {
   before = "x".repeat(each(185..=200))
-  text = Masked("{before}tiger-tiger-tiger-tiger and a good deal more", ["tiger-tiger-tiger-tiger"])
+  text = Masked(
+    "{before}tiger-tiger-tiger-tiger and a good deal more",
+    ["tiger-tiger-tiger-tiger"],
+    Set(),
+  )
   rest = preview(text.shown()).strip_prefix(before) else panic("the start is unchanged")
   expect rest == "…" or rest.starts_with("[hidden-1]")
   expect rest.ends_with("…") and preview("Short") == "Short"

@@ -1,5 +1,6 @@
 // Replaces known secrets with placeholders. A case's secrets are a list that only grows, and a
-// secret's number is its position there, counting from 1.
+// secret's number is its position there, counting from 1. `cleared` has the numbers of those that
+// aren't to be masked.
 import server/store
 import ./finder { Finder, Match }
 
@@ -38,12 +39,10 @@ spec fn covers(spans: [Span], start: Int, end: Int) -> Bool {
   any span in spans { span.start <= start and end <= span.end }
 }
 
-// Every occurrence of every secret, from index `from` on, is wholly under a placeholder.
-spec fn hides_all(text: [u8], spans: [Span], secrets: [SecretText], from: Int) -> Bool {
-  every index in from..secrets.size {
-    every at in 0..text.size {
-      if is_at(text, secrets, index, at) { covers(spans, at, at + secrets[index].size) }
-    }
+// Every occurrence of the secret with this index is wholly under a placeholder.
+spec fn hides(text: [u8], spans: [Span], secrets: [SecretText], index: Int) -> Bool {
+  every at in 0..text.size {
+    if is_at(text, secrets, index, at) { covers(spans, at, at + secrets[index].size) }
   }
 }
 
@@ -57,42 +56,97 @@ spec fn hides_only(text: [u8], spans: [Span], secrets: [SecretText]) -> Bool {
 
 pub spec fn Masked.written(self) -> [u8] { @original.bytes }
 
-pub spec fn Masked.is_masked_with(self, secrets: [SecretText]) -> Bool {
-  hides_all(@original.bytes, @spans, secrets, 0) and hides_only(@original.bytes, @spans, secrets)
+pub spec fn Masked.is_masked_with(self, secrets: [SecretText], cleared: Set<Int>) -> Bool {
+  hides_only(@original.bytes, @spans, secrets)
+    and (every span in @spans { not cleared.has(span.number) })
+    and every index in 0..secrets.size {
+      cleared.has(index + 1) or hides(@original.bytes, @spans, secrets, index)
+    }
 }
 
-pub fn Masked.new(text: Str, secrets: [SecretText]) -> Masked {
-  claim result.original == text and result.is_masked_with(secrets)
-
-  Masked { original: text, spans: find_spans(text.bytes, secrets, 0).spans }
+// Without the placeholders of `cleared`, it would still hide every other secret but those `sought`.
+pub spec fn Masked.lacks_only(
+  self,
+  secrets: [SecretText],
+  cleared: Set<Int>,
+  sought: [Size],
+) -> Bool {
+  hides_only(@original.bytes, @spans, secrets)
+    and (every index in sought { not cleared.has(index + 1) })
+    and every index in 0..secrets.size {
+      cleared.has(index + 1) or sought.has(index) or every at in 0..@original.size {
+        if is_at(@original.bytes, secrets, index, at) {
+          any span in @spans {
+            not cleared.has(span.number)
+              and span.start <= at
+              and at + secrets[index].size <= span.end
+          }
+        }
+      }
+    }
 }
 
-// A text that has been masked again, and the index of each new secret that it had been showing.
+pub fn Masked.new(text: Str, secrets: [SecretText], cleared: Set<Int>) -> Masked {
+  claim result.original == text and result.is_masked_with(secrets, cleared)
+
+  Masked { original: text, spans: find_spans(text.bytes, secrets, all_but(cleared, secrets)).spans }
+}
+
+// The index of each secret that isn't cleared.
+fn all_but(cleared: Set<Int>, secrets: [SecretText]) -> List<Size> {
+  claim every index in result { index < secrets.size and not cleared.has(index + 1) }
+  claim every index in 0..secrets.size { cleared.has(index + 1) or result.has(index) }
+
+  var indexes = List<Size>()
+  for index in 0..secrets.size {
+    if not cleared.has(index + 1) { indexes.push(index) }
+  }
+
+  indexes
+}
+
+// The index of each secret that may have been hidden only by the placeholder with this number.
+pub fn secrets_under(number: Int, secrets: [SecretText], cleared: Set<Int>) -> List<Size> {
+  require 1 <= number <= secrets.size
+
+  secrets_in(secrets[number - 1].bytes, secrets, all_but(cleared, secrets))
+}
+
+// A text that has been masked again, and the index of each sought secret that it had been showing.
 pub data Remasked { masked: Masked, were_showing: List<Size> }
 
-// Masks the text again, now that the case has `secrets`, of which the first `known` were masked
-// already. Returns none if the new ones aren't in it.
-pub fn Masked.with_new_secrets(self, secrets: [SecretText], known: Size) -> Remasked? {
-  require known <= secrets.size
+// Takes away the placeholders of `cleared`, and masks the secrets whose indexes are `sought`.
+// Returns none if the text has neither.
+pub fn Masked.masked_again(
+  self,
+  secrets: [SecretText],
+  cleared: Set<Int>,
+  sought: [Size],
+) -> Remasked? {
   claim if result is some(again) { again.masked.original == @original }
-  claim if result is some(again) and @is_masked_with(secrets[..known]) {
-    again.masked.is_masked_with(secrets)
+  claim if result is some(again) and @lacks_only(secrets, cleared, sought) {
+    again.masked.is_masked_with(secrets, cleared)
   }
 
-  claim if result is none and @is_masked_with(secrets[..known]) { @is_masked_with(secrets) }
-  claim every index in known..secrets.size {
-    @leaves_readable(secrets[index].bytes)
-      == (result is some(again) and any listed in again.were_showing { listed == index })
+  claim if result is none and @lacks_only(secrets, cleared, sought) {
+    @is_masked_with(secrets, cleared)
   }
 
-  // It never looks for a known secret, so slow ones can't make a later mark run out of time.
-  claim before secrets_in(_, _, from) { from >= known }
-  claim before note_occurrences(_, _, _, index) { index >= known }
+  claim every index in sought {
+    index < secrets.size
+      and @leaves_readable(secrets[index].bytes)
+        == (result is some(again) and any listed in again.were_showing { listed == index })
+  }
 
-  found = find_spans(@original.bytes, secrets, known)
-  if found.spans.is_empty() { return none }
+  // It looks for no other secret, so slow ones can't make a later mark run out of time.
+  claim before secrets_in(_, _, among) { among == sought }
+  claim before note_occurrences(_, _, _, index) { sought.has(index) }
+
+  found = find_spans(@original.bytes, secrets, sought)
+  if found.spans.is_empty() and not @spans.any(span => cleared.has(span.number)) { return none }
+  kept = @spans.filter(span => not cleared.has(span.number))
   Remasked {
-    masked: Masked { original: @original, spans: merged(@spans, found.spans) },
+    masked: Masked { original: @original, spans: merged(kept, found.spans) },
     were_showing: found.present.filter(index => @shows(secrets[index])),
   }
 }
@@ -218,8 +272,13 @@ pub proof fn hidden_bytes_make_no_difference(a: Masked, b: Masked) {
 }
 
 // If no secret is listed twice, the same hidden text has the same placeholder in any two texts.
-pub proof fn same_secret_same_placeholder(a: Masked, b: Masked, secrets: [SecretText]) {
-  require a.is_masked_with(secrets) and b.is_masked_with(secrets)
+pub proof fn same_secret_same_placeholder(
+  a: Masked,
+  b: Masked,
+  secrets: [SecretText],
+  cleared: Set<Int>,
+) {
+  require a.is_masked_with(secrets, cleared) and b.is_masked_with(secrets, cleared)
   require secrets.all_distinct(secret => secret)
   claim every x in a.spans {
     every y in b.spans {
@@ -250,9 +309,9 @@ proof fn rendered_alike(spans: [Span], count: Int, a: [u8], b: [u8]) {
   }
 }
 
-// `present` has the index of each secret that's in the text, from index `from` on.
-spec fn lists_all(present: [Size], text: [u8], secrets: [SecretText], from: Int) -> Bool {
-  every index in from..secrets.size {
+// `present` has the index of each sought secret that's in the text.
+spec fn lists_all(present: [Size], text: [u8], secrets: [SecretText], sought: [Size]) -> Bool {
+  every index in sought {
     every at in 0..text.size {
       if is_at(text, secrets, index, at) {
         any listed in present { listed == index }
@@ -261,12 +320,13 @@ spec fn lists_all(present: [Size], text: [u8], secrets: [SecretText], from: Int)
   }
 }
 
-fn secrets_in(text: [u8], secrets: [SecretText], from: Size) -> List<Size> {
-  claim lists_all(result, text, secrets, from)
-  claim every index in result { from <= index < secrets.size }
+fn secrets_in(text: [u8], secrets: [SecretText], sought: [Size]) -> List<Size> {
+  claim lists_all(result, text, secrets, sought)
+  claim every index in result { sought.has(index) }
+  claim every index in sought { index < secrets.size }
 
   var present = List<Size>()
-  for index in from..secrets.size {
+  for index in sought {
     if text.contains(secrets[index].bytes) { present.push(index) }
   }
 
@@ -276,12 +336,17 @@ fn secrets_in(text: [u8], secrets: [SecretText], from: Size) -> List<Size> {
 // `present` has the index of each secret that was found, even if it's only inside another.
 data Found { spans: List<Span>, present: List<Size> }
 
-// Looks for the secrets from index `from` on.
-fn find_spans(text: [u8], secrets: [SecretText], from: Size) -> Found {
-  claim hides_all(text, result.spans, secrets, from) and hides_only(text, result.spans, secrets)
-  claim are_in_order(result.spans) and lists_all(result.present, text, secrets, from)
+// Looks for the secrets whose indexes are `sought`.
+fn find_spans(text: [u8], secrets: [SecretText], sought: [Size]) -> Found {
+  claim every index in sought {
+    index < secrets.size and hides(text, result.spans, secrets, index)
+  }
 
-  present = secrets_in(text, secrets, from)
+  claim hides_only(text, result.spans, secrets)
+  claim every span in result.spans { sought.has(span.number - 1) }
+  claim are_in_order(result.spans) and lists_all(result.present, text, secrets, sought)
+
+  present = secrets_in(text, secrets, sought)
   if present.is_empty() { return Found { spans: [], present } }
 
   longest = longest_secrets(text, secrets, present)
@@ -313,7 +378,7 @@ spec fn reaches(longest: [Size?], secrets: [SecretText], at: Int, size: Int) -> 
 fn longest_secrets(text: [u8], secrets: [SecretText], present: [Size]) -> List<Size?> {
   claim result.size == text.size
   claim every at, found in result {
-    if found is some(index) { is_at(text, secrets, index, at) }
+    if found is some(index) { is_at(text, secrets, index, at) and present.has(index) }
   }
 
   claim every index in present {

@@ -1,4 +1,4 @@
-fn mask(text: Str, secrets: List<SecretText>) -> Text { Masked(text, secrets).shown() }
+fn mask(text: Str, secrets: List<SecretText>) -> Text { Masked(text, secrets, Set()).shown() }
 
 test "each secret gets its own placeholder, wherever it is" {
   expect mask("a=tiger b=zebra c=tiger", ["tiger", "zebra"])
@@ -52,10 +52,10 @@ test "exactly the secrets' bytes are hidden, whenever they were added" (
   words: List<Word>,
 ) {
   text = spell(letters)
-  var secrets = List<SecretText>(), masked = Masked(text, [])
+  var secrets = List<SecretText>(), masked = Masked(text, [], Set())
   for known, word in words {
     secrets.push(spell(word))
-    if masked.with_new_secrets(secrets, known) is some(again) { masked = again.masked }
+    if masked.masked_again(secrets, Set(), [known]) is some(again) { masked = again.masked }
   }
 
   expect masked.shown() == mask(text, secrets)
@@ -65,4 +65,39 @@ test "exactly the secrets' bytes are hidden, whenever they were added" (
 
   expect masked.shown().bytes.filter(byte => not "[hidden-0123456789]".has(byte))
     == ordinary_bytes(text.bytes, secrets)
+}
+
+// Each choice clears a secret, or hides it again if it's cleared.
+test "a cleared secret leaves the text as if it had never been one" (
+  letters: List<Letter>,
+  words: List<Word>,
+  choices: List<u8>,
+) {
+  text = spell(letters)
+  var secrets: List<SecretText> = ["xxx"], cleared = Set<Int>()
+  for word in words { secrets.push_unique(spell(word)) }
+
+  var masked = Masked(text, secrets, cleared)
+  for choice in choices {
+    index = choice % secrets.size
+    var sought: List<Size> = [index]
+    if cleared.add(index + 1) {
+      sought = secrets_under(index + 1, secrets, cleared)
+    } else {
+      cleared.retain(number => number != index + 1)
+    }
+
+    if masked.masked_again(secrets, cleared, sought) is some(again) { masked = again.masked }
+
+    // A stand-in that's in no text keeps the others' numbers.
+    others = List<SecretText>.filled_by(secrets.size, i => if cleared.has(i + 1) {
+      "zzz"
+    } else {
+      secrets[i]
+    })
+
+    expect masked.shown() == mask(text, others) and masked == Masked(text, secrets, cleared)
+    expect masked.shown().bytes.filter(byte => not "[hidden-0123456789]".has(byte))
+      == ordinary_bytes(text.bytes, others)
+  }
 }

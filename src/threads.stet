@@ -38,7 +38,9 @@ pub Threads is store.Tables
 // Every text is masked with all of its case's secrets, whichever of them came first.
 pub spec fn Threads.is_masked(self) -> Bool {
   every case_id: Text, number: Int {
-    if @texts.row((case_id, number)) is some(text) { text.is_masked_with(@all_secrets(case_id)) }
+    if @texts.row((case_id, number)) is some(text) {
+      text.is_masked_with(@all_secrets(case_id), Set())
+    }
   }
 }
 
@@ -161,7 +163,7 @@ pub fn Threads.add_text(edit self, case_id: Str, number: Int, text: Str) {
   claim if (old self).is_masked() { @is_masked() }
   claim @written(case_id, number) == some(text.bytes) and @keeps_texts_of(old self)
 
-  @texts.insert((case_id, number), Masked(text, @secret_texts(case_id)))
+  @texts.insert((case_id, number), Masked(text, @secret_texts(case_id), Set()))
 }
 
 // Makes each candidate one of the case's secrets, unless it's one already.
@@ -236,10 +238,16 @@ fn Threads.append_secrets(
 
   claim @keeps_texts_of(old self)
 
+  // It never looks for a known secret, so slow ones can't make a later mark run out of time.
+  claim before Masked.masked_again(_, _, _, sought) {
+    every index in sought { index >= (old self).all_secrets(case_id).size }
+  }
+
   known = @secrets_of(case_id)
   texts_before = @text_count(case_id)
   secrets = @secret_texts(case_id) + new.map(candidate => candidate.text)
-  were_showing = @mask_again(case_id, secrets, known.size)
+  sought = List<Size>.filled_by(new.size, i => known.size + i)
+  were_showing = @mask_again(case_id, secrets, Set(), sought)
   added = List.filled_by(new.size, i => Secret {
     text: new[i].text,
     origin: Origin {
@@ -254,22 +262,28 @@ fn Threads.append_secrets(
   @secrets.put(case_id, known + added)
 }
 
-// Masks the case's texts with `secrets`, of which the first `known` were masked already. Returns
-// the index of each new one that they had been showing.
-fn Threads.mask_again(edit self, case_id: Str, secrets: [SecretText], known: Size) -> Set<Size> {
-  require known <= secrets.size
+// Takes the placeholders of `cleared` out of the case's texts, and masks the secrets whose indexes
+// are `sought`. Returns the index of each of those that the texts had been showing.
+fn Threads.mask_again(
+  edit self,
+  case_id: Str,
+  secrets: [SecretText],
+  cleared: Set<Int>,
+  sought: [Size],
+) -> Set<Size> {
+  proved require every index in sought { index < secrets.size }
   claim identical(@secrets, old @secrets)
   claim every key: (Text, Int) {
     if key.0 == case_id and (old @texts).row(key) is some(was) {
       @texts.row(key) is some(now)
         and now.written() == was.written()
-        and if was.is_masked_with(secrets[..known]) { now.is_masked_with(secrets) }
+        and if was.lacks_only(secrets, cleared, sought) { now.is_masked_with(secrets, cleared) }
     } else {
       identical(@texts.row(key), (old @texts).row(key))
     }
   }
 
-  claim every index in known..secrets.size {
+  claim every index in sought {
     result.has(index) == (old self).is_showing(case_id, secrets[index])
   }
 
@@ -281,17 +295,17 @@ fn Threads.mask_again(edit self, case_id: Str, secrets: [SecretText], known: Siz
         (old @texts).row(other) is some(was)
           and @texts.row(other) is some(now)
           and now.written() == was.written()
-          and if was.is_masked_with(secrets[..known]) { now.is_masked_with(secrets) }
+          and if was.lacks_only(secrets, cleared, sought) { now.is_masked_with(secrets, cleared) }
       } else {
         identical(@texts.row(other), (old @texts).row(other))
       }
     }
 
-    invariant every index in known..secrets.size {
+    invariant every index in sought {
       if were_showing.has(index) { (old self).is_showing(case_id, secrets[index]) }
     }
 
-    invariant every index in known..secrets.size {
+    invariant every index in sought {
       every i in 0..done {
         if (old @texts).row(keys[i]) is some(was) and was.leaves_readable(secrets[index].bytes) {
           were_showing.has(index)
@@ -301,7 +315,7 @@ fn Threads.mask_again(edit self, case_id: Str, secrets: [SecretText], known: Siz
 
     text = @text(case_id, key.1)
     prove (old @texts).row((case_id, key.1)) is some(was) and identical(was, text)
-    again = text.with_new_secrets(secrets, known) else continue
+    again = text.masked_again(secrets, cleared, sought) else continue
     were_showing.extend(again.were_showing)
     @texts.put(key, again.masked)
   }
