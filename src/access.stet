@@ -8,24 +8,35 @@ import ./state { admin_role, all_staff, Case, on_staff, staff_role, State }
 pub type Part = customer | engineer | staff | guest
 
 // `list_secrets` covers the lists of a case's secrets and of its reveals.
-pub type Action = read | write | mark | assign | invite | unmask | share | list_secrets | close
+pub type Action =
+  | read
+  | write
+  | mark
+  | assign
+  | invite
+  | unmask
+  | share
+  | clear
+  | list_secrets
+  | close
 
 // Other staff and guests can't write or mark, since a right guess at a secret would come back
 // masked.
 table may(part: Part, action: Action) -> Bool {
-  _                      | :read   => true
+  _                      | :read             => true
   :customer or :engineer | :write or :mark or :unmask or :list_secrets or :close => true
-  :customer              | :invite => true
-  :engineer              | :share  => true
-  :engineer or :staff    | :assign => true
-  _                      | _       => false
+  :customer              | :invite or :clear => true
+  :engineer              | :share            => true
+  :engineer or :staff    | :assign           => true
+  _                      | _                 => false
 }
 
-// Once the case is closed, a secret can still be marked or shared, or revealed by the customer.
+// Once the case is closed, a secret can still be marked, shared or cleared, or revealed by the
+// customer.
 table needs_open_case(part: Part, action: Action) -> Bool {
   :customer | :unmask                                => false
   _         | :write or :assign or :unmask or :close => true
-  _         | :read or :mark or :invite or :share or :list_secrets => false
+  _         | :read or :mark or :invite or :share or :clear or :list_secrets => false
 }
 
 // The role is today's, so an engineer who leaves the staff loses their cases at once.
@@ -76,7 +87,7 @@ spec fn is_allowed(state: State, member_id: Str, role: Int, id: Str, action: Act
     :read => is_insider(state, member_id, role, id)
     :write | :close => is_open and (customer or engineer)
     :mark | :list_secrets => customer or engineer
-    :invite => customer
+    :invite | :clear => customer
     :assign => is_open and role >= staff_role and not customer
     :unmask => customer or (is_open and engineer)
     :share => engineer and not customer

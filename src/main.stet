@@ -11,6 +11,7 @@ import server/saved_state
 import ./access
 import ./accounts
 import ./cases
+import ./clearing
 import ./closing
 import ./inventory
 import ./knowers
@@ -42,6 +43,10 @@ claim never uses threads.Threads.add_secrets except [
 // This says which secrets hold or overlap which, and its one caller answers only the customer.
 claim never uses threads.Threads.exposed_by except [knowers.of_each_secret]
 
+// Nothing else makes hidden text readable in the thread, or undoes that.
+claim never uses threads.Threads.clear except [clearing.clear_secret]
+claim never uses threads.Threads.hide_again except [secrets.add_mark]
+
 fn add_routes(edit router: http.Router<Text>) {
   accounts.add_routes(edit router)
   cases.add_routes(edit router)
@@ -49,6 +54,7 @@ fn add_routes(edit router: http.Router<Text>) {
   secrets.add_routes(edit router)
   people.add_routes(edit router)
   sharing.add_routes(edit router)
+  clearing.add_routes(edit router)
   reveals.add_routes(edit router)
   inventory.add_routes(edit router)
   closing.add_routes(edit router)

@@ -5,7 +5,7 @@ import server/request_search
 import server/scenarios { Reply, TestClient }
 import server/two_worlds
 import ./scene {
-  assign, hire, invite, log_in, mark, open_case, say, share, sign_up, start_reveal, thread,
+  assign, clear, hire, invite, log_in, mark, open_case, say, share, sign_up, start_reveal, thread,
   with_server,
 }
 
@@ -18,6 +18,7 @@ fn set_up_customer(name: Str) -> Customer {
   _ = (share(engineer, case, 1), owner.get(start_reveal(owner, case, 1).text_at("path")))
   _ = owner.post("{case}/messages", `{"text":"As I said","quote":1}`)
   closed = open_case(owner, "An old case of {name}", "token=zebra")
+  _ = clear(owner, closed, 1)
   _ = (owner.post("{closed}/close", ""), owner.get("{closed}/changes"))
   _ = owner.get("/search?q={name}&from={owner.get("/search?q={name}&limit=1").text_at("next")}")
   (guest, former_guest) = (sign_up("{name}guest"), sign_up("{name}former"))
@@ -30,7 +31,11 @@ fn set_up_customer(name: Str) -> Customer {
       "/cases/:id/engineer",
       "/cases/:id/secrets/:number/share",
     ],
-    refused: [(guest, "/cases/:id/reveals"), (guest, "/cases/:id/reveals/:number")],
+    refused: [
+      (guest, "/cases/:id/reveals"),
+      (guest, "/cases/:id/reveals/:number"),
+      (guest, "/cases/:id/secrets/*"),
+    ],
     leavers: [
       (spare, spare.new_request("POST", "/logout", "")),
       (former_guest, owner.new_request("DELETE", "{case}/guests/{name}former", "")),

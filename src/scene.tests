@@ -52,6 +52,10 @@ pub fn share(engineer: TestClient, case: Str, secret: Int) -> Reply {
   engineer.post("{case}/secrets/{secret}/share", "")
 }
 
+pub fn clear(customer: TestClient, case: Str, secret: Int) -> Reply {
+  customer.post("{case}/secrets/{secret}/clear", "")
+}
+
 // A refusal's status and code.
 pub fn refusal(reply: Reply) -> Text { "{reply.status()} {reply.text_at("error")}" }
 

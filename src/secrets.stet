@@ -77,15 +77,18 @@ fn create(caller: SignedIn<Text>, request: Request, id: Str, sent: Mark) -> Resp
 // free and unseen, whether it's part of another secret.
 pub fn add_mark(edit state: State, tx: Tx, id: Str, sent: Mark) -> Response {
   claim if fails {
-    Threads.secret_number never called and Threads.add_secrets never called
+    Threads.secret_number never called
+      and Threads.add_secrets never called
+      and Threads.hide_again never called
   }
 
-  // The text is now a secret, and the reply has its number.
+  // The text is now a secret that isn't cleared, and the reply has its number.
   claim if succeeds {
     any reply(_, number) returned response {
       identical(response, result)
         and state.threads.all_secrets(id).get(number - 1) is some(secret)
         and secret == sent.text.trim()
+        and if (old state).threads.is_masked() { not state.threads.is_cleared(id, number) }
     }
   }
 
@@ -130,6 +133,7 @@ pub fn add_mark(edit state: State, tx: Tx, id: Str, sent: Mark) -> Response {
     var names = state.repeat_markers.get((marker.id, number)) else []
     names.push_unique(name)
     state.repeat_markers.put((marker.id, number), names)
+    state.threads.hide_again(marker.id, number)
     return reply(200, number)
   }
 

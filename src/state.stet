@@ -90,6 +90,13 @@ pub fn State.is_open_to_customer(self, case_id: Str, number: Int) -> Bool {
     and (origins[number - 1].added_by == case.customer.name or @shares.has((case_id, number)))
 }
 
+// Whether anyone has marked the secret with this number, first or again.
+pub fn State.is_marked(self, case_id: Str, number: Int) -> Bool {
+  origins = @threads.origins(case_id)
+  @repeat_markers.has((case_id, number))
+    or (1 <= number <= origins.size and origins[number - 1].kind is :marked)
+}
+
 // Whether the change is made by the case's customer or its engineer.
 fn is_writer(case: Case, tx: Tx) -> Bool { case.customer.id == tx.user_id or is_engineer(case, tx) }
 
@@ -97,8 +104,19 @@ fn is_engineer(case: Case, tx: Tx) -> Bool {
   tx.role >= staff_role and case.engineer is some(engineer) and engineer.id == tx.user_id
 }
 
+// Nothing that anyone has marked is cleared, so `is_masked` covers it.
+spec fn State.hides_marks(self) -> Bool {
+  every case_id: Text, number: Int {
+    if @threads.is_cleared(case_id, number) {
+      @repeat_markers.row((case_id, number)) is none
+        and @threads.all_origins(case_id).get(number - 1)?.kind is not some(:marked)
+    }
+  }
+}
+
 pub proof fn new_state_is_valid() {
   claim State {}.threads.is_masked() and State {}.threads.has_no_repeats()
+  claim State {}.hides_marks()
 }
 
 pub const database = saved_state.Database<State>.new()
@@ -222,7 +240,7 @@ pub State is saved_state.Stored {
 
     secrets_are_final = threads.keeps_secrets_of(before.threads)
     kept_secrets_are_final =
-      tx.keeps_rule("a secret stays secret, and keeps its number", secrets_are_final)
+      tx.keeps_rule("a secret stays on its case's list, and keeps its number", secrets_are_final)
     proved require kept_secrets_are_final
 
     markers_are_final = repeat_markers.all_changes(before.repeat_markers, (_, was, now) => {
@@ -246,11 +264,32 @@ pub State is saved_state.Stored {
     )
     proved require kept_engineer_shares
 
+    customer_clears = threads.only_clears(before.threads, (case_id, number) => {
+      before.cases.get(case_id)?.customer.id == tx.user_id
+        and before.is_open_to_customer(case_id, number)
+        and not after.is_marked(case_id, number)
+    })
+
+    kept_customer_clears = tx.keeps_rule(
+      "only the customer clears a secret, and only one that's open to them and was never marked",
+      customer_clears,
+    )
+    proved require kept_customer_clears
+
+    marks_hide_again = repeat_markers.all_changes(
+      before.repeat_markers,
+      ((case_id, number), _, _) => { not threads.is_cleared(case_id, number) },
+    )
+
+    kept_marks_hide_again = tx.keeps_rule("a mark hides a cleared secret again", marks_hide_again)
+    proved require kept_marks_hide_again
+
     // These are proved of every route, since checking them would read the whole thread each time.
     if not tx.skips_proof {
       proved require if before.threads.is_masked() { threads.is_masked() }
       proved require if before.threads.has_no_repeats() { threads.has_no_repeats() }
       proved require threads.keeps_texts_of(before.threads)
+      proved require if before.threads.is_masked() and before.hides_marks() { after.hides_marks() }
     }
   }
 }

@@ -152,3 +152,22 @@ test "only the engineer shares a secret, in their own name and for good" {
   expect not is_allowed(user_id, role, state => state.shares.insert((id, 1), person("kim")))
   expect not is_allowed(user_id, role, state => state.shares.remove(("open", 2)))
 }
+
+test "only the customer clears a secret, if it's open to her and nobody has marked it" {
+  (user_id, role, secret) = (each("ann", "eve", "gil"), each(0..=2), each(1..=3))
+  expect is_allowed(user_id, role, state => state.threads.clear("open", secret))
+    == (user_id == "ann" and secret == 2)
+}
+
+test "a secret that's marked again can't be left cleared" {
+  (was_cleared, hides) = (each(false, true), each(false, true))
+  var before = sample_state()
+  if was_cleared { before.threads.clear("open", 2) }
+
+  var after = copy before, tx = saved_state.fake_tx("ann", now)
+  after.threads.clear("open", 2)
+  after.repeat_markers.put(("open", 2), ["ann"])
+  if hides { after.threads.hide_again("open", 2) }
+  saved_state.run_rules(before, after, edit tx)
+  expect (tx.broken_rule is none) == hides
+}

@@ -1,5 +1,5 @@
 // Everything that people write, and each case's secrets. The tables are private, so text can only
-// come in by being masked with all of its case's secrets.
+// come in by being masked with all of its case's secrets, except those that are cleared.
 import bitset { BitSet }
 import server/store
 import ./detect/detect
@@ -28,20 +28,28 @@ pub data Secret { text: SecretText, origin: Origin }
 // Text that has been detected or marked, which may be one of the case's secrets already.
 pub data Candidate { text: SecretText, kind: Kind }
 
+// The numbers of the secrets that are cleared now, and of all that ever have been.
+pub data Clears { now: Set<Int> = Set(), ever: Set<Int> = Set() }
+
 pub type Threads {
   texts: store.Table<(Text, Int), Masked> = store.Table(),   // by case and number
   secrets: store.Table<Text, List<Secret>> = store.Table(),  // by case
+  clears: store.Table<Text, Clears> = store.Table(),         // likewise
 }
 
 pub Threads is store.Tables
 
-// Every text is masked with all of its case's secrets, whichever of them came first.
+// Every text is masked with just those of its case's secrets that aren't cleared, whichever of them
+// came first. A secret can't be cleared before it's added.
 pub spec fn Threads.is_masked(self) -> Bool {
-  every case_id: Text, number: Int {
+  (every case_id: Text, number: Int {
     if @texts.row((case_id, number)) is some(text) {
-      text.is_masked_with(@all_secrets(case_id), Set())
+      text.is_masked_with(@all_secrets(case_id), @clears_of(case_id).now)
     }
-  }
+  })
+    and every case_id: Text, number: Int {
+      if @is_cleared(case_id, number) { number <= @all_secrets(case_id).size }
+    }
 }
 
 // No secret has two numbers.
@@ -112,6 +120,12 @@ pub fn Threads.origins(self, case_id: Str) -> List<Origin> {
   @secrets_of(case_id).map(secret => secret.origin)
 }
 
+pub fn Threads.clears_of(self, case_id: Str) -> Clears { @clears.get(case_id) else Clears {} }
+
+pub fn Threads.is_cleared(self, case_id: Str, number: Int) -> Bool {
+  @clears_of(case_id).now.has(number)
+}
+
 pub fn Threads.secret_number(self, case_id: Str, text: Str) -> Int? {
   claim if result is some(number) {
     @all_secrets(case_id).get(number - 1) is some(it) and it == text
@@ -163,7 +177,7 @@ pub fn Threads.add_text(edit self, case_id: Str, number: Int, text: Str) {
   claim if (old self).is_masked() { @is_masked() }
   claim @written(case_id, number) == some(text.bytes) and @keeps_texts_of(old self)
 
-  @texts.insert((case_id, number), Masked(text, @secret_texts(case_id), Set()))
+  @texts.insert((case_id, number), Masked(text, @secret_texts(case_id), @clears_of(case_id).now))
 }
 
 // Makes each candidate one of the case's secrets, unless it's one already.
@@ -247,7 +261,7 @@ fn Threads.append_secrets(
   texts_before = @text_count(case_id)
   secrets = @secret_texts(case_id) + new.map(candidate => candidate.text)
   sought = List<Size>.filled_by(new.size, i => known.size + i)
-  were_showing = @mask_again(case_id, secrets, Set(), sought)
+  were_showing = @mask_again(case_id, secrets, @clears_of(case_id).now, sought)
   added = List.filled_by(new.size, i => Secret {
     text: new[i].text,
     origin: Origin {
@@ -262,6 +276,32 @@ fn Threads.append_secrets(
   @secrets.put(case_id, known + added)
 }
 
+// Shows the secret with this number in all of the case's texts, except where another hides it.
+pub fn Threads.clear(edit self, case_id: Str, number: Int) {
+  proved require 1 <= number <= @all_secrets(case_id).size
+  claim if (old self).is_masked() { @is_masked() }
+  claim @keeps_texts_of(old self) and @is_cleared(case_id, number)
+
+  var clears = @clears_of(case_id)
+  if not clears.now.add(number) { return }
+  clears.ever.add(number)
+  secrets = @secret_texts(case_id)
+  _ = @mask_again(case_id, secrets, clears.now, masking.secrets_under(number, secrets, clears.now))
+  @clears.put(case_id, clears)
+}
+
+// Masks the secret with this number again, if it's cleared.
+pub fn Threads.hide_again(edit self, case_id: Str, number: Int) {
+  proved require 1 <= number <= @all_secrets(case_id).size
+  claim if (old self).is_masked() { @is_masked() }
+  claim @keeps_texts_of(old self) and not @is_cleared(case_id, number)
+
+  var clears = @clears_of(case_id)
+  if not clears.now.swap_remove(number) { return }
+  _ = @mask_again(case_id, @secret_texts(case_id), clears.now, [number - 1])
+  @clears.put(case_id, clears)
+}
+
 // Takes the placeholders of `cleared` out of the case's texts, and masks the secrets whose indexes
 // are `sought`. Returns the index of each of those that the texts had been showing.
 fn Threads.mask_again(
@@ -272,7 +312,7 @@ fn Threads.mask_again(
   sought: [Size],
 ) -> Set<Size> {
   proved require every index in sought { index < secrets.size }
-  claim identical(@secrets, old @secrets)
+  claim identical(@secrets, old @secrets) and identical(@clears, old @clears)
   claim every key: (Text, Int) {
     if key.0 == case_id and (old @texts).row(key) is some(was) {
       @texts.row(key) is some(now)
@@ -338,4 +378,15 @@ pub fn Threads.only_changes_secrets_of(
   may_change: fn(Text) -> Bool,
 ) -> Bool {
   @secrets.all_changes(before.secrets, (case_id, _, _) => may_change(case_id))
+    and @clears.all_changes(before.clears, (case_id, _, _) => may_change(case_id))
+}
+
+// Whether a change has cleared only secrets that pass the test, and has every clear on record.
+pub fn Threads.only_clears(self, before: Threads, may_clear: fn(Text, Int) -> Bool) -> Bool {
+  @clears.all_changes(before.clears, (case_id, _, _) => {
+    (was, clears) = (before.clears_of(case_id), @clears_of(case_id))
+    clears.ever.has_all(was.ever) and clears.now.all(number => {
+      was.now.has(number) or (clears.ever.has(number) and may_clear(case_id, number))
+    })
+  })
 }
