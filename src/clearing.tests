@@ -1,5 +1,5 @@
 import tasks
-import server/scenarios { TestClient, wait }
+import server/scenarios { TestClient, kill, start, wait }
 import ./scene {
   assign, hire, invite, mark, open_case, refusal, say, share, sign_up, start_reveal, thread,
   with_server,
@@ -21,6 +21,12 @@ fn found(reader: TestClient, phrase: Str) -> List<Int> {
   List.filled_by(page.int_at("items.size"), i => page.int_at("items.{i}.message"))
 }
 
+// The field of each entry in one of the closing lists.
+fn closing(reader: TestClient, case: Str, list: Str, field: Str) -> Text {
+  reply = reader.get("{case}/changes")
+  List.filled_by(reply.int_at("{list}.size"), i => reply.json_at("{list}.{i}.{field}")).join(" ")
+}
+
 test "a false alarm is readable from its clear until someone marks it" with scenarios {
   with_case("My password is expiring. DB_PASSWORD=Daisy2019", (case, ann, eve) => {
     gil = sign_up("gil")
@@ -34,13 +40,30 @@ test "a false alarm is readable from its clear until someone marks it" with scen
     expect gil.get("{case}/messages").text_at("items.1.quote.text") == first
 
     _ = say(ann, case, "My password is expiring. FTP_PASSWORD=Otter55")
-    expect thread(gil, case)[2] == "My password is expiring. FTP_PASSWORD=[hidden-3]"
-    _ = ann.post("{case}/close", "")
+    expect ann.post("{case}/close", "").body == ann.get("{case}/changes").body
+    for _ in 0..2 {
+      expect thread(gil, case)
+        == [first, "Is it expiring today?", "My password is expiring. FTP_PASSWORD=[hidden-3]"]
+      expect found(gil, "expiring") == [1, 2, 3]
+      expect closing(ann, case, "changes", "secret.number") == "2 3"
+      expect ["number", "cleared", "was_visible", "first_place"]
+          .map(field => closing(ann, case, "cleared", field))
+          .join(" ")
+        == "1 true true null"
+      expect ann.get("/digest").int_at("items.0.secrets_to_change") == 2
+      kill()
+      start([])
+    }
 
     marked = mark(eve, case, "expiring")
     expect marked.status() == 200 and marked.int_at("number") == 1
     expect thread(gil, case)[0] == "My password is [hidden-1]. DB_PASSWORD=[hidden-2]"
     expect found(gil, "expiring").is_empty()
+    expect closing(ann, case, "changes", "secret.number") == "1 2 3"
+    expect ann.get("{case}/changes").json_at("cleared") == "[]"
+    expect closing(ann, case, "changes", "secret.cleared") == "false false false"
+    expect closing(ann, case, "changes", "secret.was_visible") == "true false false"
+    expect closing(ann, case, "changes", "secret.marked_again_by") == `["eve"] [] []`
     expect refusal(scene.clear(ann, case, 1)) == "409 marked_secret"
   })
 }
@@ -55,7 +78,8 @@ test "a clear shows in subjects, previews and digests, but isn't news" with scen
     before = paths.map(path => ann.get(path).body)
     expect scene.clear(ann, case, 1).status() == 204
     for i, path in paths {
-      expect ann.get(path).body == before[i].replace("[hidden-1]", "expiring")
+      expect ann.get(path).body
+        == before[i].replace("[hidden-1]", "expiring").replace(`to_change":1`, `to_change":0`)
     }
 
     expect ann.get("/digest").int_at("items.size") == 0

@@ -22,21 +22,53 @@ table advice_for(kind: Kind) -> Str {
 }
 
 data Change { secret: Entry, advice: Text }
-data Changes is Json { closed_at: Moment, changes: List<Change> }
+data Changes is Json { closed_at: Moment, changes: List<Change>, cleared: List<Entry> }
 
-// Every secret is listed, revealed or not, since each has left the customer's hands.
+// Every secret but a cleared one is to be changed, revealed or not, since each has left the
+// customer's hands.
 fn changes_for(state: State, reader: Access, closed_at: Moment) -> Changes {
   proved require reader.may(:list_secrets)
-  claim result.changes.size == state.threads.all_secrets(reader.id).size
-  claim every index, change in result.changes {
-    change.secret.describes(state, reader.id, index)
-      and (change.secret.known_to is not none) == (reader.part is :customer)
+
+  // Each secret is in the list that's right for it, once and in order.
+  claim every index in 0..state.threads.all_secrets(reader.id).size {
+    if state.threads.is_cleared(reader.id, index + 1) {
+      any entry in result.cleared { entry.number == index + 1 }
+    } else {
+      any change in result.changes { change.secret.number == index + 1 }
+    }
+  }
+
+  claim every i in 1..result.changes.size {
+    result.changes[i - 1].secret.number < result.changes[i].secret.number
+  }
+
+  claim every i in 1..result.cleared.size {
+    result.cleared[i - 1].number < result.cleared[i].number
+  }
+
+  claim every change in result.changes {
+    is_right(change.secret, state, reader)
+      and not change.secret.cleared
       and change.advice == advice_for(change.secret.kind)
   }
 
-  changes = inventory.entries(state, reader)
-    .map(secret => Change { secret, advice: advice_for(secret.kind) })
-  Changes { closed_at, changes }
+  claim every entry in result.cleared { is_right(entry, state, reader) and entry.cleared }
+
+  var changes = List<Change>(), cleared = List<Entry>()
+  for secret in inventory.entries(state, reader) {
+    if secret.cleared {
+      cleared.push(secret)
+    } else {
+      changes.push(Change { secret, advice: advice_for(secret.kind) })
+    }
+  }
+
+  Changes { closed_at, changes, cleared }
+}
+
+spec fn is_right(entry: Entry, state: State, reader: Access) -> Bool {
+  entry.describes(state, reader.id, entry.number - 1)
+    and (entry.known_to is not none) == (reader.part is :customer)
 }
 
 fn close(caller: SignedIn<Text>, request: Request, id: Str) -> Response {

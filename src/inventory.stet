@@ -15,8 +15,9 @@ pub fn add_routes(edit router: http.Router<Text>) { router.read("GET /cases/:id/
 // from the thread each time, since a stored copy could hold a secret that's marked later.
 pub data Place { message: Int, line: Int, excerpt: Text }
 
-// `first_place` is none for a secret that's only inside a longer one, or was never written.
-// `was_visible` says that the thread was showing it, or part of it, until it was recognized.
+// `first_place` is none for a secret that's cleared, only inside a longer one, or never written.
+// `was_visible` says that the thread was showing it, or part of it, until it was recognized, or
+// that it has ever been cleared.
 // Those in `marked_again_by` marked it when it was hidden already, so they knew it or guessed it.
 // `known_to` names all who may know it, and is none for any reader but the customer.
 pub data Entry {
@@ -28,6 +29,7 @@ pub data Entry {
   first_place: Place?,
   was_visible: Bool,
   shared: Bool,
+  cleared: Bool,
   times_revealed: Int,
   marked_again_by: List<Text>,
   known_to: List<Text>?,
@@ -44,7 +46,12 @@ pub spec fn Entry.describes(self, state: State, case_id: Str, index: Int) -> Boo
     and @kind == origin.kind
     and @added_by == origin.added_by
     and @added_at == origin.added_at
-    and (if origin.was_visible is some(recorded) { @was_visible == recorded })
+    and (if state.threads.clears_of(case_id).ever.has(@number) {
+      @was_visible
+    } else if origin.was_visible is some(recorded) {
+      @was_visible == recorded
+    })
+    and @cleared == state.threads.is_cleared(case_id, @number)
     and @shared == (state.shares.row((case_id, @number)) is not none)
     and (@times_revealed > 0) == was_revealed(state, case_id, index + 1)
     and @marked_again_by == (state.repeat_markers.row((case_id, @number)) else [])
@@ -70,6 +77,7 @@ pub fn entries(state: State, reader: Access) -> List<Entry> {
 
   places = first_places(state, reader)
   times_revealed = tally(revealed_numbers(state, reader))
+  clears = state.threads.clears_of(reader.id)
   var listed = List<Entry>()
   for index, origin in state.threads.origins(reader.id) {
     invariant listed.size == index
@@ -82,8 +90,10 @@ pub fn entries(state: State, reader: Access) -> List<Entry> {
       added_by: origin.added_by,
       added_at: origin.added_at,
       first_place: places.get(number),
-      was_visible: origin.was_visible else was_placed_earlier(origin, places.get(number)),
+      was_visible: clears.ever.has(number)
+        or (origin.was_visible else was_placed_earlier(origin, places.get(number))),
       shared: state.shares.has((reader.id, number)),
+      cleared: clears.now.has(number),
       times_revealed: times_revealed.get(number) else 0,
       marked_again_by: state.repeat_markers.get((reader.id, number)) else [],
       known_to: known_to.map(names => copy names[index]),

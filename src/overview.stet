@@ -102,6 +102,10 @@ fn news(state: State, reader: Access, since: Moment) -> News? {
     latest_messages: new_messages.last_items(previews_per_case)
       .map(number => messages.preview(state, reader, number)),
     new_reveal_count,
-    secrets_to_change: if has_changes { state.threads.origins(reader.id).size } else { none },
+    secrets_to_change: if has_changes { change_count(state, reader) } else { none },
   }
+}
+
+fn change_count(state: State, reader: Access) -> Int {
+  state.threads.origins(reader.id).size - state.threads.clears_of(reader.id).now.size
 }

@@ -184,6 +184,7 @@ test "the customer reads the engineer's secret once it's shared, even after the 
     expect listed.int_at("items.size") == 1 and listed.text_at("items.0.by") == "ann"
     expect listed.json_at("items.0.engineer") == "null"
     expect entries.json_at("items.0.shared") == "true"
+      and entries.json_at("items.0.cleared") == "false"
     expect entries.int_at("items.0.times_revealed") == 1
     expect entries.json_at("items.0.known_to") == `["eve"]`
   })
