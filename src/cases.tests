@@ -3,7 +3,8 @@
 import json
 import server/scenarios { TestClient, kill, start }
 import ./scene {
-  assign, hire, invite, mark, open_case, say, share, sign_up, start_reveal, thread, with_server,
+  assign, clear, hire, invite, mark, open_case, say, share, sign_up, start_reveal, thread,
+  with_server,
 }
 
 // These are inside one another, and overlap.
@@ -22,6 +23,7 @@ type Step =
   | mark(Word)
   | show(Word)
   | share(Word)
+  | clear(Word)
   | close
   | crash
 
@@ -31,7 +33,9 @@ data KnownSecret {
   text: Text,
   added_by: Person,
   was_visible: Bool,
+  is_marked: Bool = false,
   is_shared: Bool = false,
+  is_cleared: Bool = false,
   times_revealed: Int = 0,
   marked_again_by: List<Text> = [],
 }
@@ -44,6 +48,7 @@ fn is_at(text: Str, part: Str, at: Int) -> Bool { text.bytes[at..].starts_with(p
 fn Model.covers(self, text: Str, start: Int, end: Int, min_size: Int) -> Bool {
   for at in 0..=start {
     for secret in @secrets {
+      if secret.is_cleared { continue }
       size = secret.text.size
       if size >= min_size and at + size >= end and is_at(text, secret.text, at) { return true }
     }
@@ -56,6 +61,7 @@ fn Model.shown(self, text: Str) -> Text {
   var shown = ""
   for at in 0..text.size {
     for index, secret in @secrets {
+      if secret.is_cleared { continue }
       size = secret.text.size
       if is_at(text, secret.text, at) and not @covers(text, at, at + size, size + 1) {
         shown.add("[hidden-{index + 1}]")
@@ -130,6 +136,9 @@ fn take_step(edit model: Model, client: TestClient, case: Str, person: Person, s
 
       model.learn(person, [word])
       expect model.index_of(word) == reply.int_at("number") - 1
+      edit secret = model.secrets[reply.int_at("number") - 1]
+      secret.is_marked = true
+      secret.is_cleared = false
     }
     :show(word) => {
       index = model.index_of(word) else model.secrets.size
@@ -164,6 +173,21 @@ fn take_step(edit model: Model, client: TestClient, case: Str, person: Person, s
 
       if status == 204 { model.secrets[index].is_shared = true }
     }
+    :clear(word) => {
+      index = model.index_of(word) else model.secrets.size
+      status = clear(client, case, index + 1).status()
+      if person is not :customer {
+        expect status == 403
+        return
+      }
+
+      expect status
+        == (model.refusal_for_customer(index)
+          else if model.secrets[index].is_marked { 409 } else { 204 })
+      if status != 204 { return }
+      model.secrets[index].is_cleared = true
+      model.secrets[index].was_visible = true
+    }
     :close => {
       expect client.post("{case}/close", "").status() == (refusal else 200)
       if refusal is none { model.is_closed = true }
@@ -181,6 +205,7 @@ fn compare_lists(model: Model, customer: TestClient, case: Str) {
   for i, secret in model.secrets {
     expect listed.json_at("items.{i}.was_visible") == "{secret.was_visible}"
     expect listed.json_at("items.{i}.shared") == "{secret.is_shared}"
+    expect listed.json_at("items.{i}.cleared") == "{secret.is_cleared}"
     expect listed.int_at("items.{i}.times_revealed") == secret.times_revealed
     expect listed.json_at("items.{i}.marked_again_by") == json.encode(secret.marked_again_by)
     if model.texts.find_where(text => model.shown(text).contains("[hidden-{i + 1}]")) is some(at) {
@@ -194,14 +219,17 @@ fn compare_lists(model: Model, customer: TestClient, case: Str) {
   expect customer.get("{case}/reveals").int_at("items.size") == reveal_count
   if not model.is_closed { return }
   changes = customer.get("{case}/changes")
-  expect changes.int_at("changes.size") == model.secrets.size
-  for i in 0..model.secrets.size {
-    expect changes.json_at("changes.{i}.secret") == listed.json_at("items.{i}")
+  var to_change = 0, cleared = 0
+  for i, secret in model.secrets {
+    path = if secret.is_cleared { "cleared.{cleared}" } else { "changes.{to_change}.secret" }
+    expect changes.json_at(path) == listed.json_at("items.{i}")
+    if secret.is_cleared { cleared += 1 } else { to_change += 1 }
   }
+
+  expect changes.int_at("changes.size") == to_change and changes.int_at("cleared.size") == cleared
 }
 
-test "the server agrees with a plain model of a case" (steps: Steps) with scenarios {
-  set_time_limit(120s)
+fn compare_after_each(steps: [(Person, Step)]) {
   with_server(() => {
     clients = [sign_up("ann"), hire("eve"), hire("sam"), sign_up("gil")]
     var model = Model { texts: ["Is it zebra99x?"] }
@@ -216,4 +244,17 @@ test "the server agrees with a plain model of a case" (steps: Steps) with scenar
       compare_lists(model, clients[0], case)
     }
   })
+}
+
+test "the server agrees with a plain model of a case" (steps: Steps) with scenarios {
+  set_time_limit(120s)
+  compare_after_each(steps)
+}
+
+// Few generated clears would succeed without this start.
+test "it still agrees once a secret has been cleared" (first: Word, second: Word, steps: Steps)
+    with scenarios {
+  set_time_limit(120s)
+  opening: Steps = [(:customer, :label(first, second)), (:customer, :clear(first))]
+  compare_after_each(opening + steps)
 }

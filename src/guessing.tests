@@ -2,7 +2,8 @@
 import json
 import server/scenarios { TestClient }
 import ./scene {
-  assign, hire, log_in, mark, open_case, say, sign_up, start_reveal, thread, with_server,
+  assign, clear, hire, log_in, mark, open_case, say, share, sign_up, start_reveal, thread,
+  with_server,
 }
 
 // The letters of this number in base 2, without its first digit.
@@ -14,7 +15,7 @@ fn spell(number: Int) -> Text {
 }
 
 type Act = write(Phrase) | paste(Word) | mark(Word) | mark_again(u8) | show(u8)
-type Step = by_customer(Act) | by_engineer(Act) | hand_over | dismiss
+type Step = by_customer(Act) | by_engineer(Act) | share_and_clear(u8) | hand_over | dismiss
 type Steps = List<Step> where it.size <= 16
 
 // Who has done what in a case. It uses none of the server's code.
@@ -25,6 +26,8 @@ data Model {
   added: List<Deed> = [],  // one for each secret
   marked_again: List<Deed> = [],
   revealed: List<Deed> = [],
+  marked: List<Text> = [],
+  shared: List<Text> = [],
 }
 
 fn starts_of(part: Str, text: Str) -> List<Int> {
@@ -78,20 +81,21 @@ fn perform(edit model: Model, client: TestClient, case: Str, act: Act) {
       deed = Deed { name, text: spell(word) }
       is_new = model.add(deed)
       expect mark(client, case, deed.text).status() == if is_new { 201 } else { 200 }
+      model.marked.push(deed.text)
       if not is_new { model.marked_again.push(deed) }
     }
     :mark_again(choice) => {
       text = model.added[choice % model.added.size].text
       expect mark(client, case, text).status() == 200
+      model.marked.push(text)
       model.marked_again.push(Deed { name, text })
     }
     :show(choice) => {
       index = choice % model.added.size
-      is_allowed = name != "ann" or model.added[index].name == "ann"
+      secret = model.added[index]
+      is_allowed = name != "ann" or secret.name == "ann" or model.shared.has(secret.text)
       expect start_reveal(client, case, index + 1).status() == if is_allowed { 201 } else { 403 }
-      if is_allowed {
-        model.revealed.push(Deed { name, text: model.added[index].text })
-      }
+      if is_allowed { model.revealed.push(Deed { name, text: secret.text }) }
     }
   }
 }
@@ -114,6 +118,15 @@ test "who may know each secret agrees with a plain model" (
       match step {
         :by_customer(act) => perform(edit model, ann, case, act)
         :by_engineer(act) => perform(edit model, engineers[turn], case, act)
+        // The model's names take no notice of this.
+        :share_and_clear(choice) => {
+          index = choice % model.added.size
+          text = model.added[index].text
+          expect share(engineers[turn], case, index + 1).status() == 204
+          expect clear(ann, case, index + 1).status()
+            == if model.marked.has(text) { 409 } else { 204 }
+          model.shared.push(text)
+        }
         :hand_over | :dismiss => {
           if step is :dismiss and turn < 2 { _ = boss.delete("/staff/{engineers[turn].name}") }
           turn = (turn + 1) % 3
