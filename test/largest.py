@@ -71,7 +71,7 @@ def filled(start, filler, size=MESSAGE_SIZE):
 def fill_case(ann):
     """2 MiB in 1,000 messages, which all have secrets that only the last one gives away."""
     secrets = ["".join(rng.choices(string.ascii_lowercase, k=16)) for _ in range(1_200)]
-    texts = [filled(f"{secrets[i]} {secrets[1_000 + i % 200]}\n", CONFIG_LINE, 2_070) for i in range(999)]
+    texts = [filled(f"{secrets[i]} {secrets[1_000 + i % 200]} {secrets[0]}\n", CONFIG_LINE, 2_070) for i in range(999)]
     texts.append("".join(f"password={secret}\n" for secret in secrets[:1_000]))
     case = open_case(ann, texts[0])
     for text in texts[1:]:
@@ -99,6 +99,22 @@ def check_case(ann, boss, case, texts, secrets):
     with open("server.log") as log:
         shown = json.dumps(replies) + log.read()
     assert not any(secret in shown for secret in secrets)
+
+
+def clear_in_case(ann, boss, case, secrets):
+    """The first secret is in every message."""
+    def thread():
+        return [message["text"] for message in all_items(ann, f"{case}/messages?limit=200")]
+
+    masked = thread()
+    call(boss, "POST", f"{case}/secrets/1/share", status=204)
+    call(ann, "POST", f"{case}/secrets/1/clear", status=204)
+    assert thread() == [text.replace("[hidden-1]", secrets[0]) for text in masked]
+    assert call(ann, "GET", call(ann, "POST", f"{case}/reveals", {"secret": 1}, 201)["path"])["text"] == secrets[0]
+    closing = call(ann, "GET", f"{case}/changes")
+    assert (len(closing["changes"]), len(closing["cleared"])) == (1_199, 1)
+    call(boss, "POST", f"{case}/secrets", {"text": secrets[0]}, 200)
+    assert thread() == masked
 
 
 def snapshot(ann, case):
@@ -130,9 +146,21 @@ def mark_among_slow_secrets(ann):
     """Secrets that are slow to mask can't keep a later one from being marked."""
     case = open_case(ann, "".join(f"pw={'a' * size}\n" for size in range(50, 350)))
     for _ in range(120):
-        call(ann, "POST", f"{case}/messages", {"text": filled("zebra ", "a", 16_384)}, 201)
+        call(ann, "POST", f"{case}/messages", {"text": filled("llama zebra ", "a", 16_384)}, 201)
     call(ann, "POST", f"{case}/secrets", {"text": "zebra"}, 201)
     return case
+
+
+def clear_among_slow_secrets(ann, case):
+    """Nor can they keep a false alarm in every message from being cleared, or hidden again."""
+    def second_message():
+        return call(ann, "GET", f"{case}/messages?limit=2")["items"][1]["text"]
+
+    call(ann, "POST", f"{case}/messages", {"text": "pw=llama"}, 201)
+    call(ann, "POST", f"{case}/secrets/302/clear", status=204)
+    assert second_message().startswith("llama [hidden-301] [hidden-300]")
+    call(ann, "POST", f"{case}/secrets", {"text": "llama"}, 200)
+    assert second_message().startswith("[hidden-302] [hidden-301] [hidden-300]")
 
 
 def names_at_close(ann, case):
@@ -140,10 +168,10 @@ def names_at_close(ann, case):
 
 
 def guess_among_slow_secrets(ann, boss, case):
-    """The guess overlaps every secret, and they have 600 million occurrences."""
+    """The guess overlaps every secret but llama, and they have 600 million occurrences."""
     call(boss, "PUT", f"{case}/engineer", {"name": "boss"}, 204)
     call(boss, "POST", f"{case}/secrets", {"text": "a a"}, 201)
-    assert names_at_close(ann, case) == [["boss"]] * 302
+    assert names_at_close(ann, case) == [["boss"]] * 301 + [[], ["boss"]]
 
 
 def guess_among_long_secrets(ann, boss):
@@ -165,6 +193,9 @@ def guess_among_long_secrets(ann, boss):
 
     unknown = {2, *range(203, 403)} - set(revealed)  # the second password, and the customer's marks
     assert names_at_close(ann, case) == [[] if number in unknown else ["boss"] for number in range(1, 1_363)]
+    call(boss, "POST", f"{case}/secrets/1360/share", status=204)
+    call(ann, "POST", f"{case}/secrets/1360/clear", status=204)
+    call(ann, "POST", f"{case}/reveals", {"secret": 1_360}, 201)
 
 
 def post_awkward_texts(ann):
@@ -227,8 +258,11 @@ try:
     server.wait()
     server = start()
     check_case(ann, boss, *largest)
+    clear_in_case(ann, boss, largest[0], largest[2])
     check_still_usable(ann, *refused)
-    guess_among_slow_secrets(ann, boss, mark_among_slow_secrets(ann))
+    slow = mark_among_slow_secrets(ann)
+    clear_among_slow_secrets(ann, slow)
+    guess_among_slow_secrets(ann, boss, slow)
     guess_among_long_secrets(ann, boss)
     post_awkward_texts(ann)
     post_repeated_labels(ann)
