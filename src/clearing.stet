@@ -20,8 +20,15 @@ fn clear(caller: SignedIn<Text>, request: Request, id: Str, number: Int) -> Resp
 pub fn clear_secret(edit state: State, tx: Tx, id: Str, number: Int) {
   claim succeeds
     == (access.to_use_secret(old state, tx, id, number, :clear) succeeds
-      and not (old state).is_marked(id, number))
-  claim if succeeds { state.threads.is_cleared(id, number) }
+      and (old state).repeat_markers.row((id, number)) is none
+      and (old state).threads.all_origins(id).get(number - 1)?.kind is not some(:marked))
+
+  // It clears that secret, and no other.
+  claim every case_id: Text, other: Int {
+    state.threads.is_cleared(case_id, other)
+      == ((old state).threads.is_cleared(case_id, other)
+        or (succeeds and case_id == id and other == number))
+  }
 
   customer = access.to_use_secret(state, tx, id, number, :clear)
   if state.is_marked(customer.id, number) {

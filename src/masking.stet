@@ -108,8 +108,25 @@ fn all_but(cleared: Set<Int>, secrets: [SecretText]) -> List<Size> {
 // The index of each secret that may have been hidden only by the placeholder with this number.
 pub fn secrets_under(number: Int, secrets: [SecretText], cleared: Set<Int>) -> List<Size> {
   require 1 <= number <= secrets.size
+  claim are_under(result, number, secrets, cleared)
 
   secrets_in(secrets[number - 1].bytes, secrets, all_but(cleared, secrets))
+}
+
+pub spec fn are_under(
+  indexes: [Size],
+  number: Int,
+  secrets: [SecretText],
+  cleared: Set<Int>,
+) -> Bool {
+  (every index in indexes { index < secrets.size and not cleared.has(index + 1) })
+    and every index in 0..secrets.size {
+      every at: Int {
+        if 1 <= number <= secrets.size and is_at(secrets[number - 1].bytes, secrets, index, at) {
+          cleared.has(index + 1) or indexes.has(index)
+        }
+      }
+    }
 }
 
 // A text that has been masked again, and the index of each sought secret that it had been showing.
@@ -148,6 +165,56 @@ pub fn Masked.masked_again(
   Remasked {
     masked: Masked { original: @original, spans: merged(kept, found.spans) },
     were_showing: found.present.filter(index => @shows(secrets[index])),
+  }
+}
+
+// When secrets are added, only those have to be sought.
+pub proof fn only_new_are_lacking(
+  known: [SecretText],
+  secrets: [SecretText],
+  cleared: Set<Int>,
+  sought: [Size],
+) {
+  claim every text: Masked {
+    if text.is_masked_with(known, cleared)
+        and known.is_prefix_of(secrets)
+        and (every index in sought { not cleared.has(index + 1) })
+        and (every index in known.size..secrets.size { sought.has(index) }) {
+      text.lacks_only(secrets, cleared, sought)
+    }
+  }
+}
+
+// When a secret is cleared, only those inside it have to be sought.
+pub proof fn only_inner_are_lacking(
+  number: Int,
+  secrets: [SecretText],
+  before: Set<Int>,
+  cleared: Set<Int>,
+  sought: [Size],
+) {
+  require 1 <= number <= secrets.size and are_under(sought, number, secrets, cleared)
+  require every other: Int { cleared.has(other) == (before.has(other) or other == number) }
+  claim every text: Masked {
+    if text.is_masked_with(secrets, before) { text.lacks_only(secrets, cleared, sought) }
+  } by {
+    inner_occurrences(text, number, secrets)
+  }
+}
+
+proof fn inner_occurrences(text: Masked, number: Int, secrets: [SecretText]) {
+  require 1 <= number <= secrets.size
+  claim every span in text.spans {
+    every index in 0..secrets.size {
+      every at in 0..text.original.size {
+        if is_at(text.original.bytes, secrets, number - 1, span.start)
+            and is_at(text.original.bytes, secrets, index, at)
+            and span.start <= at
+            and at + secrets[index].size <= span.start + secrets[number - 1].size {
+          is_at(secrets[number - 1].bytes, secrets, index, at - span.start)
+        }
+      }
+    }
   }
 }
 

@@ -261,6 +261,23 @@ fn Threads.append_secrets(
   texts_before = @text_count(case_id)
   secrets = @secret_texts(case_id) + new.map(candidate => candidate.text)
   sought = List<Size>.filled_by(new.size, i => known.size + i)
+  proof masking.only_new_are_lacking(
+    @all_secrets(case_id),
+    secrets,
+    @clears_of(case_id).now,
+    sought,
+  )
+  prove every index in known.size..secrets.size { sought[index - known.size] == index }
+  prove if @is_masked() {
+    every index in sought { not @is_cleared(case_id, index + 1) }
+  }
+
+  prove every number: Int {
+    if @is_masked() and @texts.row((case_id, number)) is some(text) {
+      text.lacks_only(secrets, @clears_of(case_id).now, sought)
+    }
+  }
+
   were_showing = @mask_again(case_id, secrets, @clears_of(case_id).now, sought)
   added = List.filled_by(new.size, i => Secret {
     text: new[i].text,
@@ -274,6 +291,7 @@ fn Threads.append_secrets(
   })
 
   @secrets.put(case_id, known + added)
+  prove @all_secrets(case_id) == secrets
 }
 
 // Shows the secret with this number in all of the case's texts, except where another hides it.
@@ -286,7 +304,9 @@ pub fn Threads.clear(edit self, case_id: Str, number: Int) {
   if not clears.now.add(number) { return }
   clears.ever.add(number)
   secrets = @secret_texts(case_id)
-  _ = @mask_again(case_id, secrets, clears.now, masking.secrets_under(number, secrets, clears.now))
+  inner = masking.secrets_under(number, secrets, clears.now)
+  proof masking.only_inner_are_lacking(number, secrets, @clears_of(case_id).now, clears.now, inner)
+  _ = @mask_again(case_id, secrets, clears.now, inner)
   @clears.put(case_id, clears)
 }
 
