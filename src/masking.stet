@@ -262,6 +262,7 @@ fn Masked.shows(self, secret: SecretText) -> Bool {
   text = @original.bytes
   var from: Size = 0, next: Size = 0  // Spans before `next` end too soon to cover what's to come.
   while text[from..].find_bytes(secret.bytes) is some(offset) {
+    // Every occurrence so far is under a placeholder.
     invariant every at in 0..from {
       if appears_at(text, secret.bytes, at) { covers(@spans, at, at + secret.size) }
     }
