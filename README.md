@@ -2,8 +2,8 @@
 
 An HTTP support service that finds the passwords which customers paste into their messages, and
 replaces each with a placeholder such as `[hidden-1]`. The assigned engineer can reveal one for a
-minute, and the customer sees every reveal, and who may know each secret. Closing the case lists what
-to change.
+minute, and so can the customer, if it's theirs or the engineer has shared it. The customer sees every
+reveal and who may know each secret, and can clear a false alarm. Closing the case lists what to change.
 
 ## Running it
 
@@ -35,6 +35,8 @@ the server behind TLS. In another terminal:
   contrived text fills a server of 512 MB. The service belongs behind the host's own customer sign-in.
 - **Staff: a customer can work out any secret that's pasted into their case,** by guessing at it and
   seeing what's masked. Their guesses aren't tracked, so paste nothing that they mustn't know.
+- **A cleared text is readable by guests and all staff, even if it's later pasted as a real password,**
+  until someone marks it. Sharing a secret lets the customer clear it, unless it has been marked.
 
 ## Routes
 
@@ -52,20 +54,45 @@ else gets 404. All four can read the masked thread.
 | `GET /cases/:id` | | all four | The case's details, and your part in it |
 | `GET /cases/:id/messages` | | all four | The thread |
 | `POST /cases/:id/messages` | `text`, `quote` | customer, engineer | Adds a message, which may quote an earlier one by its number |
-| `POST /cases/:id/secrets` | `text` | customer, engineer | Marks a missed secret |
+| `POST /cases/:id/secrets` | `text` | customer, engineer | Marks a missed secret, or hides a cleared one again |
 | `GET /cases/:id/secrets` | | customer, engineer | Lists the placeholders, with the masked line where each first appears |
+| `POST /cases/:id/secrets/:number/share` | | engineer | Opens that secret to the customer, for good |
+| `POST /cases/:id/secrets/:number/clear` | | customer | Stops masking a false alarm |
 | `PUT /cases/:id/engineer` | `name` | staff | Assigns the case. Once it's assigned, only its engineer or an admin may |
 | `POST /cases/:id/guests` | `name` | customer | Invites a member |
 | `DELETE /cases/:id/guests/:name` | | customer, that guest | Removes a guest |
-| `POST /cases/:id/reveals` | `secret` | engineer | Lists a reveal of the secret with that number, and returns its `path` |
-| `GET /cases/:id/reveals/:number` | | the engineer who made it | The secret's text, for 60 seconds |
-| `GET /cases/:id/reveals` | | customer, engineer | Every reveal |
+| `POST /cases/:id/reveals` | `secret` | customer, engineer | Lists a reveal of the secret with that number, and returns its `path` |
+| `GET /cases/:id/reveals/:number` | | whoever made it | The secret's text, for 60 seconds |
+| `GET /cases/:id/reveals` | | customer, engineer | Every reveal, and who it's `by`. Its `engineer` is null in the customer's |
 | `POST /cases/:id/close` | | customer, engineer | Closes the case, and returns what to change |
 | `GET /cases/:id/changes` | | customer, engineer | That list again |
 
 Cases, digests, searches, messages and reveals come in pages, as `{"items": […], "next": …}`. Pass
 `next` as `from` until it's null, even after a short page, and set the size with `limit` (up to 200).
 Times are RFC 3339, and message 0 is the subject. A write may have an `Idempotency-Key` header.
+
+## Sharing and clearing
+
+A secret is *open to the customer* if they added it, or an engineer has shared it. The customer can
+reveal such a secret, and no handover, dismissal or close cuts their 60 seconds short. They can also
+clear it, if it was detected and nobody has marked it. The case is then masked as if that text weren't
+a secret, and other secrets stay wholly hidden. A mark of the text hides it again, for good, under its
+old placeholder. Sharing, clearing and the customer's reveals work on a closed case too, and a second
+share or clear changes nothing.
+
+Each entry has `shared` and `cleared`. The closing list has `changes`, each a `secret` and its
+`advice`, and `cleared`, which is the plain entries of those that are cleared.
+
+A share, a clear or a reveal is refused for the first of these that applies:
+
+| Status | When |
+|-|-|
+| 404 | You have no part in the case |
+| 403 `not_allowed` | Your part may not do this |
+| 409 `case_closed` | It's the engineer's reveal, and the case is closed |
+| 404 `no_such_secret` | No secret has that number |
+| 403 `not_shared` | You're the customer, and the secret isn't open to you |
+| 409 `marked_secret` | It's a clear, and someone has marked the secret, first or again |
 
 ## Who may know a secret
 
@@ -79,8 +106,9 @@ everyone but the customer who has:
 - marked or written another secret that overlaps it somewhere in the thread, and isn't wholly inside
   it there.
 
-That may have been before or after the text became secret, and a name never goes. For the engineer
-the field is null. `times_revealed` and the list of reveals count only the secret that was asked for.
+That may have been before or after the text became secret, and a name never goes. A clear makes no
+difference to it. For the engineer the field is null. `times_revealed` and the list of reveals count
+only the secret that was asked for.
 
 The names are worked out each time that the customer asks. For the largest case that takes about
 40 ms, or some 4 s and 150 MB if it's filled with 9 MB of contrived secrets.
@@ -103,9 +131,12 @@ Assuming that the store and sign-in work as their library says:
 
 **Masking**
 - After any request, every subject and message has each occurrence of each of its case's secrets
-  wholly under a placeholder, whether it was written before or after the secret was found.
+  wholly under a placeholder, whether it was written before or after the secret was found. The only
+  exception is a secret that's cleared, and that has no placeholder anywhere.
+- Only the customer can clear a secret, and only one that they added or an engineer shared. A clear
+  affects no other secret. A secret that anyone has marked, first or again, is never left cleared.
 - No route saves a subject or a message until all that's detected in it is among the case's secrets.
-  A mark that succeeds leaves its text among them, and answers with that secret's number.
+  A mark that succeeds leaves its text among them, not cleared, and answers with that secret's number.
 - A placeholder stands for exactly the secret that has its number. A secret has one number, and
   never loses it. The rest of the text is shown unchanged. Once the placeholders are placed, the
   bytes under them make no difference to what's shown.
@@ -113,10 +144,12 @@ Assuming that the store and sign-in work as their library says:
   original of a subject or a message.
 
 **Seeing and guessing**
-- Routes can get a saved secret's text from only one function. It answers only the current engineer
-  of an open case, for a saved reveal of their own, in the 60 seconds after it by the time that it's
-  given. The reveal has to be from the case's current shift, and every handover starts a new one.
-- Reveals are never changed or removed, and each is in the name of the engineer who made it.
+- Routes can get a saved secret's text from only one function. It answers only the customer, or the
+  current engineer of an open case, for a saved reveal of their own, in the 60 seconds after it by the
+  time that it's given. An engineer's has to be from the case's current shift, and every handover
+  starts a new one. The customer is answered for all of their 60 seconds.
+- A reveal by the customer is saved only for a secret that they added or an engineer shared.
+- Reveals and shares are never changed or removed, and each is in the name of whoever made it.
 - Whether the service refuses a message or a mark, and what it then says, doesn't depend on the text
   of any secret. This leaves out how long a request takes, and the store's own refusals, such as the
   422 for a write that takes over a second and the 507 when it's full. A write that's accepted does
@@ -130,17 +163,20 @@ Assuming that the store and sign-in work as their library says:
 
 **Who may do what**
 - The access checks allow exactly those that the table above lists to read, write, mark, invite,
-  remove a guest, assign or take over, reveal, close, list secrets and reveals, or change the staff.
-- No route can save a message, a secret, a close, a reveal, a new guest, a change of engineer or a
-  change of role for anyone else. The lists of secrets, changes and reveals are built only for the
-  customer and the engineer.
+  remove a guest, assign or take over, reveal, share, clear, close, list secrets and reveals, or
+  change the staff.
+- No route can save a message, a secret, a close, a reveal, a share, a clear, a new guest, a change
+  of engineer or a change of role for anyone else. The lists of secrets, changes and reveals are built
+  only for the customer and the engineer.
 
 **The closing list**
-- It has one entry for each of the case's secrets, with its placeholder, the kind, author and time
-  that were saved with it, and the advice for that kind. `times_revealed` is above 0 exactly if the
-  secret has been revealed.
-- `was_visible` is true exactly if the thread was showing the secret, outside any one placeholder,
-  when it was detected or marked. This leaves out secrets that were saved before that was recorded.
+- It has one entry for each of the case's secrets, in order: under `cleared` if the secret is cleared,
+  and otherwise under `changes`, with the advice for its kind. An entry has its placeholder, the kind,
+  author and time that were saved with it, and whether it's shared and cleared. `times_revealed` is
+  above 0 exactly if the secret has been revealed.
+- `was_visible` is true if the secret has ever been cleared. Otherwise it's true exactly if the thread
+  was showing the secret, outside any one placeholder, when it was detected or marked. That leaves out
+  secrets that were saved before it was recorded.
 - In both lists, `known_to` is null exactly if the reader isn't the customer, and it isn't even
   worked out for anyone else.
 
@@ -151,7 +187,8 @@ again at every write.
 
 ## What's only tested
 
-- Detection itself, and that the kind and author saved with a secret are the right ones.
+- Detection itself, and that the kind and author saved with a secret are the right ones. "They added"
+  above means that the saved author is the customer.
 - That a route which only reads makes the right access check, and that each route sends what the
   functions above return.
 - The contents of previews, digests, searches and the reveal list, and an entry's `first_place` and
@@ -163,6 +200,9 @@ again at every write.
 - That guests and other staff can't tell whether there has been a reveal.
 - That a reveal is timed by the server's clock, is saved with the right shift, and stays ended if
   its engineer is hired again.
+- That a share is saved for the secret that was asked for, that neither it nor a clear moves a case up
+  the list, and the order and codes of their refusals.
+- That data from before sharing and clearing still opens (test/upgrade.py).
 - That writes past the limits are refused, and simultaneous requests, crashes and retries.
 - The largest case, that a write which takes too long gets 422 and changes nothing, that contrived
   secrets don't keep the names from the customer, and that a mark works when memory is full
