@@ -1,9 +1,9 @@
 # Notes
 
 ## Open questions
-- **Should a cleared secret always be possible to hide again?** The mark that does it is "a repeat
-  mark, as today", so it has today's limits. A side that has used its 200 marks gets 409, and a
-  detected text that no mark can equal (one of over 8,192 bytes, say) has to be marked in pieces.
+- **Should `was_visible` count a subject that has since been replaced?** It goes by what the thread
+  was showing when the secret was found. So a password that's renamed away and only then marked has
+  `was_visible: false`, though guests could once read it. It's still on the list of what to change.
 
 ## What must always hold
 1. Once text is secret, nobody is shown it in a message, subject, quote, preview, digest or search
@@ -25,6 +25,8 @@
 10. `known_to` tells nobody but the customer anything.
 11. The customer can reveal or clear only a secret that they added or an engineer shared.
 12. Text that anyone has marked, first or again, stays masked for good.
+13. Only the customer or the engineer of an open case can rename it.
+14. Every view of a case has its latest subject, and a refused rename changes nothing.
 
 ## Other rules
 - Anyone may sign up, and there's no quota but the sizes below. Nothing deletes a case or an account.
@@ -34,8 +36,13 @@
   customer.
 - A cleared secret keeps its number, counts toward the limits and can be revealed. It stays cleared
   if it's detected again, even as a real password, and only a mark hides it again.
-- A share or a clear doesn't move a case up the list, or bring it into a digest. A digest's
+- Hiding a cleared text again has a mark's usual limits. A side that has used its 200 marks gets 409,
+  and a text that no mark can equal (one of over 8,192 bytes, say) has to be marked in pieces.
+- A share, a clear or a rename doesn't move a case up the list, or bring it into a digest. A digest's
   `secrets_to_change` leaves out those that are cleared.
+- A rename isn't a message. The new subject is checked and masked like the first, and is message 0.
+  The old one is never shown or searched again, but its secrets stay on the case's list.
+- Every accepted rename counts, even to the same subject. A repeat of its `Idempotency-Key` doesn't.
 - A secret is its exact bytes, in one case. Another spelling, or its URL-encoded form, is another
   secret. It's masked inside longer words too, so a secret such as `admin` can be guessed from
   "[hidden-1]istrator".
@@ -50,10 +57,13 @@
   detected or marked, or if it has ever been cleared. Nothing else changes that. So if `zebra99` is
   marked and then `zebra`, only the first was visible. For a secret that was saved before this was
   recorded, it means that its own placeholder is in an earlier message, or that it has been cleared.
+  Message 0 there is the subject that the case was opened with.
 - A mark is trimmed of spaces, can't contain a placeholder, and needn't be in the thread yet.
 - Marking a text that's secret already puts the marker's name in that secret's `marked_again_by`.
 - For `known_to`, an overlap is judged at each place in the subject and the messages, even under a
   longer secret's placeholder. So `aba` overlaps `abab9` once the thread has `ababab9`.
+- For `known_to`, a rename is like writing a message, and every subject that the case has ever had
+  counts as part of the thread, even for a guess that's made after it was replaced.
 - For `known_to`, a right guess at someone else's secret counts for the secrets that it holds or
   overlaps. An engineer who marks `redis://:cachecow@db` when it's secret already is named on
   `cachecow` too. One who marks or writes `D=D`, which another added, is named on the password that
@@ -65,8 +75,9 @@
 - A close is saved before its list is built. If the reply is then a 5xx, the case may be closed, and
   `GET /cases/:id/changes` has the list.
 - A placeholder that someone types is ordinary text.
-- A closed case can't be reopened or reassigned, and takes no messages, or reveals by its engineer.
-  Marks, shares, clears and the customer's reveals still work, and its list of what to change follows.
+- A closed case can't be reopened, reassigned or renamed, and takes no messages, or reveals by its
+  engineer. Marks, shares, clears and the customer's reveals still work, and its list of what to change
+  follows.
 - An engineer's reveal ends early, and for good, if the case is closed or reassigned, or they leave
   the staff. The customer's never does. A reveal's 60 seconds go by the server's clock, so if that's
   set back, they come round again.
@@ -76,13 +87,13 @@
 - A reveal moves a case up the list, or brings it into the digest, only for its customer and its
   engineer. If they're on the staff, that takes `mine=true`.
 - Sizes: a subject or a search has up to 500 bytes, a message 65,536 and a mark 8,192. A case has up
-  to 1,000 messages, 2 MiB of text, 1,000 detected secrets and 50 guests, and a customer up to 1,000
-  cases. Past those, a write is refused whole.
+  to 1,000 messages, 100 renames, 2 MiB of text with its old subjects, 1,000 detected secrets and 50
+  guests, and a customer up to 1,000 cases. Past those, a write is refused whole.
 - The customer may add 200 secrets to a case by marking, and its engineers share another 200. A
   secret counts for whoever added it, and a detected one counts for neither side.
 - A write needs room for each different secret in it, even one that the case has already. So a case
-  with 1,000 detected secrets takes no message in which one is detected, and a side that has used its
-  200 gets 409 for any mark.
+  with 1,000 detected secrets takes no message or rename in which one is detected, and a side that has
+  used its 200 gets 409 for any mark.
 - A write that takes over a second to mask is refused with 422. That takes contrived text, such as
   megabytes of one letter and several long secrets of the same letter.
 - When the store is full, a write gets 507. A small mark, a close and the removal of a guest may use
