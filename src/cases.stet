@@ -12,7 +12,7 @@ import ./threads { subject_number }
 
 const max_cases_per_customer = 1_000
 
-type Subject = Text where not it.is_blank() and it.size <= 500, "must have 1 to 500 bytes"
+pub type Subject = Text where not it.is_blank() and it.size <= 500, "must have 1 to 500 bytes"
 
 pub fn add_routes(edit router: http.Router<Text>) {
   router.write("POST /cases", open)

@@ -19,6 +19,7 @@ import ./messages
 import ./overview
 import ./people
 import ./privacy
+import ./renaming
 import ./reveals
 import ./search
 import ./secrets
@@ -30,13 +31,15 @@ import ./threads
 claim never uses threads.Threads.unmasked_secret except [access.revealed_secret]
 
 // These compare text with the secrets, so a route that called one could be used to test guesses.
-// A new case has no secrets to guess, and privacy.stet covers the other two callers.
+// A new case has no secrets to guess, and privacy.stet covers the other three callers.
 claim never uses threads.Threads.secret_number except [secrets.add_mark]
 claim never uses threads.Threads.add_text except [cases.open, messages.add_message]
+claim never uses threads.Threads.replace_subject except [renaming.rename_case]
 
 claim never uses threads.Threads.add_secrets except [
   cases.open,
   messages.add_message,
+  renaming.rename_case,
   secrets.add_mark,
 ]
 
@@ -51,6 +54,7 @@ fn add_routes(edit router: http.Router<Text>) {
   accounts.add_routes(edit router)
   cases.add_routes(edit router)
   messages.add_routes(edit router)
+  renaming.add_routes(edit router)
   secrets.add_routes(edit router)
   people.add_routes(edit router)
   sharing.add_routes(edit router)

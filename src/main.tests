@@ -5,8 +5,8 @@ import server/request_search
 import server/scenarios { Reply, TestClient }
 import server/two_worlds
 import ./scene {
-  assign, clear, hire, invite, log_in, mark, open_case, say, share, sign_up, start_reveal, thread,
-  with_server,
+  assign, clear, hire, invite, log_in, mark, open_case, rename, say, share, sign_up, start_reveal,
+  thread, with_server,
 }
 
 fn set_up_customer(name: Str) -> Customer {
@@ -17,6 +17,7 @@ fn set_up_customer(name: Str) -> Customer {
   _ = engineer.get(start_reveal(engineer, case, 1).text_at("path"))
   _ = (share(engineer, case, 1), owner.get(start_reveal(owner, case, 1).text_at("path")))
   _ = owner.post("{case}/messages", `{"text":"As I said","quote":1}`)
+  _ = rename(owner, case, "The shop of {name}")
   closed = open_case(owner, "An old case of {name}", "token=zebra")
   _ = clear(owner, closed, 1)
   _ = (owner.post("{closed}/close", ""), owner.get("{closed}/changes"))
@@ -35,6 +36,7 @@ fn set_up_customer(name: Str) -> Customer {
       (guest, "/cases/:id/reveals"),
       (guest, "/cases/:id/reveals/:number"),
       (guest, "/cases/:id/secrets/*"),
+      (guest, "/cases/:id/subject"),
     ],
     leavers: [
       (spare, spare.new_request("POST", "/logout", "")),
@@ -71,6 +73,7 @@ fn paste_secrets(
   _ = say(customer, case, "I tried {missed} and {detected}")
   _ = say(customer, case, "DB_PASSWORD={detected}")
   _ = customer.post("{case}/messages", `{"text":"As I said","quote":2}`)
+  _ = rename(customer, case, "{missed} and {detected} fail")
   _ = mark(customer, case, missed)
   engineer.get(start_reveal(engineer, case, 1).text_at("path"))
 }

@@ -49,13 +49,19 @@ pub data NewMessage is Json { text: MessageText, quote: Int? }
 
 fn check_message(state: State, to: Access, new: NewMessage) {
   count = state.messages.count_under(to.id)
-  if count >= max_messages or to.case.size + new.text.size > max_case_size {
-    fail error.conflict("This case is full. Open another.", code: "case_full")
-  }
-
+  if count >= max_messages { fail case_full() }
+  check_size(to, new.text)
   if new.quote is some(quoted) and not 1 <= quoted <= count {
     fail error.bad_request("The case has no such message to quote.", code: "no_such_message")
   }
+}
+
+pub fn check_size(to: Access, text: Str) {
+  if to.case.size + text.size > max_case_size { fail case_full() }
+}
+
+fn case_full() -> error.Error {
+  error.conflict("This case is full. Open another.", code: "case_full")
 }
 
 // A write's reply is stored for repeats, and a secret that's marked later wouldn't be masked there.

@@ -40,6 +40,10 @@ pub fn say(writer: TestClient, case: Str, text: Str) -> Reply {
   writer.post("{case}/messages", json.object().put("text", text).finish())
 }
 
+pub fn rename(writer: TestClient, case: Str, subject: Str) -> Reply {
+  writer.put("{case}/subject", json.object().put("subject", subject).finish())
+}
+
 pub fn mark(marker: TestClient, case: Str, text: Str) -> Reply {
   marker.post("{case}/secrets", json.object().put("text", text).finish())
 }

@@ -10,8 +10,8 @@ pub const admin_role = 2
 // A member's name never changes, so rows keep it beside the id.
 pub data Person { id: Text, name: Text }
 
-// `size` counts the bytes of the subject and the messages. `shift` goes up whenever the engineer is
-// replaced or leaves the staff.
+// `size` counts the bytes of the messages and of every subject that it has had. `shift` goes up
+// whenever the engineer is replaced or leaves the staff.
 pub data Case {
   customer: Person,
   engineer: Person? = none,
@@ -74,6 +74,9 @@ pub type State {
 
   // The engineer who first shared a secret with the customer, likewise.
   pub shares: store.Table<(Text, Int), Person> = store.Table(),
+
+  // Who wrote each subject after the first, by case and number, from 1.
+  pub renames: store.Table<(Text, Int), Person> = store.Table(),
 }
 
 pub State is store.Tables
@@ -126,7 +129,7 @@ pub State is saved_state.Stored {
 
   // This runs after every change, whichever route made it. If a rule is broken, nothing is saved.
   fn rules(before: State, after: State, edit tx: Tx) {
-    State { cases, messages, reveals, threads, repeat_markers, shares } = after
+    State { cases, messages, reveals, threads, repeat_markers, shares, renames } = after
 
     keeps_customer = cases.all_changes(before.cases, (_, was, now) => {
       now is some(case) and case.customer.id == (was?.customer.id else tx.user_id)
@@ -202,6 +205,28 @@ pub State is saved_state.Stored {
       writer_posts,
     )
     proved require kept_writer_posts
+
+    writer_renames = renames.all_changes(before.renames, ((case_id, _), was, now) => {
+      was is none
+        and now?.id == tx.user_id
+        and before.cases.get(case_id) is some(case)
+        and case.closed_at is none
+        and is_writer(case, tx)
+    })
+
+    kept_writer_renames = tx.keeps_rule(
+      "only an open case's customer or engineer renames it, in their own name and for good",
+      writer_renames,
+    )
+    proved require kept_writer_renames
+
+    renames_are_listed = threads.only_replaces_subjects(before.threads, (case_id, number) => {
+      renames.has((case_id, number + 1)) and not before.renames.has((case_id, number + 1))
+    })
+
+    kept_renames_are_listed =
+      tx.keeps_rule("a subject is replaced only by a rename, and is then kept", renames_are_listed)
+    proved require kept_renames_are_listed
 
     writer_adds_secrets = threads.only_changes_secrets_of(before.threads, case_id => {
       cases.get(case_id) is some(case) and is_writer(case, tx)

@@ -39,6 +39,7 @@ fn sample_state() -> State {
 
   state.cases.insert("open", case)
   state.cases.insert("closed", Case { ..case, closed_at: now })
+  for id in ["open", "closed"] { state.threads.add_text(id, 0, "Help") }
   state.messages.insert(("open", 1), message_by("ann"))
   state.reveals.insert(("open", 1), reveal_by("eve"))
   add_secret(edit state, "tiger")
@@ -170,4 +171,32 @@ test "a secret that's marked again can't be left cleared" {
   if hides { after.threads.hide_again("open", 2) }
   saved_state.run_rules(before, after, edit tx)
   expect (tx.broken_rule is none) == hides
+}
+
+fn rename(edit state: State, id: Str, name: Str) {
+  state.threads.replace_subject(id, 0, "Mail bounces")
+  state.renames.insert((id, 1), person(name))
+}
+
+test "only the customer and the engineer rename an open case, in their own name" {
+  (user_id, role, id) = (each("ann", "eve", "gil", "sam"), each(0..=2), each("open", "closed"))
+  expect is_allowed(user_id, role, state => rename(edit state, id, user_id))
+    == (id == "open" and (user_id == "ann" or (user_id == "eve" and role > 0)))
+  expect not is_allowed(user_id, role, state => rename(edit state, id, "kim"))
+  expect not is_allowed(user_id, role, state => state.threads.replace_subject(id, 0, "Unlisted"))
+}
+
+test "a rename and the subject that it replaced are final" {
+  var before = sample_state()
+  rename(edit before, "open", "eve")
+
+  var after = copy before, tx = saved_state.fake_tx("ann", now)
+  match each(0..3) {
+    0 => after.renames.remove(("open", 1))
+    1 => after.renames.put(("open", 1), person("ann"))
+    else => after.threads = sample_state().threads
+  }
+
+  saved_state.run_rules(before, after, edit tx)
+  expect tx.broken_rule is not none
 }

@@ -35,6 +35,10 @@ pub type Threads {
   texts: store.Table<(Text, Int), Masked> = store.Table(),   // by case and number
   secrets: store.Table<Text, List<Secret>> = store.Table(),  // by case
   clears: store.Table<Text, Clears> = store.Table(),         // likewise
+
+  // The subjects that have been replaced, by case and number, from 0. These are never shown, and
+  // aren't masked again.
+  old_subjects: store.Table<(Text, Int), Masked> = store.Table(),
 }
 
 pub Threads is store.Tables
@@ -178,6 +182,15 @@ pub fn Threads.add_text(edit self, case_id: Str, number: Int, text: Str) {
   claim @written(case_id, number) == some(text.bytes) and @keeps_texts_of(old self)
 
   @texts.insert((case_id, number), Masked(text, @secret_texts(case_id), @clears_of(case_id).now))
+}
+
+// Makes this text the case's subject, and keeps the one that it had under `old_number`.
+pub fn Threads.replace_subject(edit self, case_id: Str, old_number: Int, text: Str) {
+  proved require @has_secrets_of(case_id, text)
+
+  @old_subjects.insert((case_id, old_number), @text(case_id, subject_number))
+  subject = Masked(text, @secret_texts(case_id), @clears_of(case_id).now)
+  @texts.put((case_id, subject_number), subject)
 }
 
 // Makes each candidate one of the case's secrets, unless it's one already.
@@ -399,6 +412,17 @@ pub fn Threads.only_changes_secrets_of(
 ) -> Bool {
   @secrets.all_changes(before.secrets, (case_id, _, _) => may_change(case_id))
     and @clears.all_changes(before.clears, (case_id, _, _) => may_change(case_id))
+}
+
+// Whether a change has kept every old subject, and has replaced only those that pass the test.
+pub fn Threads.only_replaces_subjects(
+  self,
+  before: Threads,
+  may_replace: fn(Text, Int) -> Bool,
+) -> Bool {
+  @old_subjects.all_changes(before.old_subjects, ((case_id, number), was, _) => {
+    was is none and may_replace(case_id, number)
+  })
 }
 
 // Whether a change has cleared only secrets that pass the test, and has every clear on record.
