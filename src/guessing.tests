@@ -2,7 +2,7 @@
 import json
 import server/scenarios { TestClient }
 import ./scene {
-  assign, clear, hire, log_in, mark, open_case, say, share, sign_up, start_reveal, thread,
+  assign, clear, hire, log_in, mark, open_case, rename, say, share, sign_up, start_reveal, thread,
   with_server,
 }
 
@@ -14,7 +14,7 @@ fn spell(number: Int) -> Text {
   number.to_radix(2, 0)[1..].replace("0", "a").replace("1", "b")
 }
 
-type Act = write(Phrase) | paste(Word) | mark(Word) | mark_again(u8) | show(u8)
+type Act = write(Phrase) | rename(Phrase) | paste(Word) | mark(Word) | mark_again(u8) | show(u8)
 type Step = by_customer(Act) | by_engineer(Act) | share_and_clear(u8) | hand_over | dismiss
 type Steps = List<Step> where it.size <= 16
 
@@ -22,7 +22,7 @@ type Steps = List<Step> where it.size <= 16
 data Deed { name: Text, text: Text }
 
 data Model {
-  written: List<Deed>,
+  written: List<Deed>,     // the messages, and every subject that the case has had
   added: List<Deed> = [],  // one for each secret
   marked_again: List<Deed> = [],
   revealed: List<Deed> = [],
@@ -70,6 +70,10 @@ fn perform(edit model: Model, client: TestClient, case: Str, act: Act) {
   match act {
     :write(phrase) => {
       expect say(client, case, spell(phrase)).status() == 201
+      model.written.push(Deed { name, text: spell(phrase) })
+    }
+    :rename(phrase) => {
+      expect rename(client, case, spell(phrase)).status() == 204
       model.written.push(Deed { name, text: spell(phrase) })
     }
     :paste(word) => {
@@ -145,7 +149,16 @@ test "who may know each secret agrees with a plain model" (
   })
 }
 
-type Attempt = post(Word) | paste(Word) | mark(Word) | mark_start(Word) | mark_end(Word) | show(u8)
+type Attempt =
+  | post(Word)
+  | paste(Word)
+  | rename(Word)
+  | rename_with_label(Word)
+  | mark(Word)
+  | mark_start(Word)
+  | mark_end(Word)
+  | show(u8)
+
 type Attempts = List<Attempt> where it.size <= 6
 
 // All that the engineer is sent about the case, but for its times and its id.
@@ -153,6 +166,8 @@ fn seen_after(attempt: Attempt, eve: TestClient, case: Str) -> List<Text> {
   reply = match attempt {
     :post(word) => say(eve, case, spell(word))
     :paste(word) => say(eve, case, "pw={spell(word)}")
+    :rename(word) => rename(eve, case, spell(word))
+    :rename_with_label(word) => rename(eve, case, "pw={spell(word)}")
     :mark(word) => mark(eve, case, spell(word))
     :mark_start(word) => mark(eve, case, "w={spell(word)[2..]}")
     :mark_end(word) => mark(eve, case, "{spell(word)[1..]};")
@@ -162,7 +177,7 @@ fn seen_after(attempt: Attempt, eve: TestClient, case: Str) -> List<Text> {
     }
   }
 
-  var seen = thread(eve, case) + [reply.body]
+  var seen = thread(eve, case) + [reply.body, eve.get(case).text_at("subject")]
   list = eve.get("{case}/secrets")
   for i in 0..list.int_at("items.size") {
     for field in ["first_place", "was_visible", "marked_again_by", "known_to"] {
@@ -184,8 +199,13 @@ test "an engineer who can tell two passwords apart is named on one of them" (
     (ann, eve) = (sign_up("ann"), hire("eve"))
     cases = [first, second].map(password => open_case(ann, "Help", "pw={spell(password)};"))
     for case in cases { _ = assign(eve, case, "eve") }
+    var has_told = false
     for attempt in attempts {
-      if seen_after(attempt, eve, cases[0]) == seen_after(attempt, eve, cases[1]) { continue }
+      if seen_after(attempt, eve, cases[0]) != seen_after(attempt, eve, cases[1]) {
+        has_told = true
+      }
+
+      if not has_told { continue }
       expect cases.any(case => ann.get("{case}/secrets").json_at("items.0.known_to") == `["eve"]`)
     }
   })

@@ -1,5 +1,7 @@
 import server/scenarios { TestClient, kill, start }
-import ./scene { assign, hire, mark, open_case, say, sign_up, start_reveal, thread, with_server }
+import ./scene {
+  assign, hire, mark, open_case, rename, say, sign_up, start_reveal, thread, with_server,
+}
 
 fn with_case(text: Str, scene: fn(Text, TestClient, TestClient)) {
   with_server(() => {
@@ -109,6 +111,26 @@ test "an overlap counts under a longer secret, and only once it's in the thread"
 test "a piece of a password counts if it also sticks out of it" with scenarios {
   with_case("pw=abab9\nIs it ababab9?", (case, ann, eve) => {
     _ = mark(eve, case, "aba")
+    expect listed(ann, case) == `["eve"] ["eve"]`
+  })
+}
+
+test "whoever put a text in the subject stays named once it's replaced" with scenarios {
+  with_case("DB_PASSWORD=Daisy2019", (case, ann, eve) => {
+    _ = (rename(ann, case, "pw=Heron44"), rename(eve, case, "Daisy2018 Daisy2019 Otter55"))
+    expect listed(ann, case) == `["eve"] []`
+
+    _ = (rename(eve, case, "Site down"), say(ann, case, "FTP_PASSWORD=Otter55"))
+    kill()
+    start([])
+    expect listed(ann, case) == `["eve"] [] ["eve"]`
+  })
+}
+
+test "an overlap in the subject still counts once it's replaced" with scenarios {
+  with_case("Site down", (case, ann, eve) => {
+    _ = (rename(ann, case, "DB_PASSWORD=Daisy2019"), mark(eve, case, "D=D"))
+    _ = rename(eve, case, "Site down")
     expect listed(ann, case) == `["eve"] ["eve"]`
   })
 }

@@ -36,8 +36,8 @@ pub type Threads {
   secrets: store.Table<Text, List<Secret>> = store.Table(),  // by case
   clears: store.Table<Text, Clears> = store.Table(),         // likewise
 
-  // The subjects that have been replaced, by case and number, from 0. These are never shown, and
-  // aren't masked again.
+  // The subjects that have been replaced, by case and number, from 0. They're kept for `known_to`,
+  // and are never shown or masked again.
   old_subjects: store.Table<(Text, Int), Masked> = store.Table(),
 }
 
@@ -162,11 +162,14 @@ pub fn Threads.placeholders(self, case_id: Str, number: Int) -> List<Span> {
   @text(case_id, number).placeholders()
 }
 
-// The index of each secret that each trail may have given away. A claim in main.stet says who may
-// call it.
+// The index of each secret that each trail may have given away. A trail numbers all of the case's
+// subjects from 0, oldest first, and then its messages. A claim in main.stet says who may call it.
 pub fn Threads.exposed_by(self, case_id: Str, trails: [Trail]) -> List<BitSet> {
-  exposure.of_each(trails, @secret_texts(case_id), @text_count(case_id), (finder, number) => {
-    @text(case_id, number).matches(finder)
+  old_count = @old_subjects.count_under(case_id)
+  count = old_count + @text_count(case_id)
+  exposure.of_each(trails, @secret_texts(case_id), count, (finder, number) => {
+    if number < old_count { return @old_subject(case_id, number).matches(finder) }
+    @text(case_id, number - old_count).matches(finder)
   })
 }
 
@@ -174,6 +177,10 @@ pub fn Threads.exposed_by(self, case_id: Str, trails: [Trail]) -> List<BitSet> {
 // fewer secrets.
 fn Threads.text(self, case_id: Str, number: Int) -> Masked {
   @texts.get((case_id, number)) else panic("every subject and message has its text")
+}
+
+fn Threads.old_subject(self, case_id: Str, number: Int) -> Masked {
+  @old_subjects.get((case_id, number)) else panic("every rename keeps the subject that it replaced")
 }
 
 pub fn Threads.add_text(edit self, case_id: Str, number: Int, text: Str) {
