@@ -9,9 +9,9 @@ limits src/main.stet
   nobody may use saved_state.Tx.skip_proof
 
   // Whatever depends on a secret's text is closed to other modules, even if it's added later. The
-  // first six exceptions give only the masked text, and what's known of a secret besides its text.
+  // first seven exceptions give only the masked text, and what's known of a secret besides its text.
   // Claims in src/main.stet say who may call the other eight.
-  only src/state may use src/threads.stet except src/threads.Threads.shown, src/threads.Threads.placeholders, src/threads.Threads.origins, src/threads.Threads.text_count, src/threads.Threads.clears_of, src/threads.Threads.is_cleared, src/threads.Threads.unmasked_secret, src/threads.Threads.secret_number, src/threads.Threads.add_secrets, src/threads.Threads.add_text, src/threads.Threads.replace_subject, src/threads.Threads.exposed_by, src/threads.Threads.clear, src/threads.Threads.hide_again
+  only src/state may use src/threads.stet except src/threads.Threads.shown, src/threads.Threads.placeholders, src/threads.Threads.first_subject_hides, src/threads.Threads.origins, src/threads.Threads.text_count, src/threads.Threads.clears_of, src/threads.Threads.is_cleared, src/threads.Threads.unmasked_secret, src/threads.Threads.secret_number, src/threads.Threads.add_secrets, src/threads.Threads.add_text, src/threads.Threads.replace_subject, src/threads.Threads.exposed_by, src/threads.Threads.clear, src/threads.Threads.hide_again
   only src/threads may use src/masking.stet except src/masking.placeholder
   only src/accounts may use members.set_role
   only src/privacy may use src/messages.add_message, src/secrets.add_mark

@@ -7,7 +7,7 @@ import ./excerpts
 import ./knowers
 import ./masking
 import ./state { database, State }
-import ./threads { Kind, Origin }
+import ./threads { Kind, Origin, subject_number }
 
 pub fn add_routes(edit router: http.Router<Text>) { router.read("GET /cases/:id/secrets", list) }
 
@@ -15,9 +15,9 @@ pub fn add_routes(edit router: http.Router<Text>) { router.read("GET /cases/:id/
 // from the thread each time, since a stored copy could hold a secret that's marked later.
 pub data Place { message: Int, line: Int, excerpt: Text }
 
-// `first_place` is none for a secret that's cleared, only inside a longer one, or never written.
-// `was_visible` says that the thread was showing it, or part of it, until it was recognized, or
-// that it has ever been cleared.
+// `first_place` is none for a secret that's cleared, only inside a longer one, or not in the
+// thread. `was_visible` says that the thread was showing it, or part of it, until it was
+// recognized, or that it has ever been cleared.
 // Those in `marked_again_by` marked it when it was hidden already, so they knew it or guessed it.
 // `known_to` names all who may know it, and is none for any reader but the customer.
 pub data Entry {
@@ -75,7 +75,9 @@ pub fn entries(state: State, reader: Access) -> List<Entry> {
     none
   }
 
-  places = first_places(state, reader)
+  in_subject = first_places(state, reader, subject_number, 1)
+  in_messages = first_places(state, reader, 1, state.threads.text_count(reader.id))
+  in_first_subject = state.threads.first_subject_hides(reader.id)
   times_revealed = tally(revealed_numbers(state, reader))
   clears = state.threads.clears_of(reader.id)
   var listed = List<Entry>()
@@ -83,15 +85,21 @@ pub fn entries(state: State, reader: Access) -> List<Entry> {
     invariant listed.size == index
 
     number = index + 1
+    first_message = if in_first_subject.has(number) {
+      subject_number
+    } else {
+      in_messages.get(number)?.message
+    }
+
     listed.push(Entry {
       number,
       placeholder: masking.placeholder(number),
       kind: origin.kind,
       added_by: origin.added_by,
       added_at: origin.added_at,
-      first_place: places.get(number),
+      first_place: in_subject.get(number) else in_messages.get(number),
       was_visible: clears.ever.has(number)
-        or (origin.was_visible else was_placed_earlier(origin, places.get(number))),
+        or (origin.was_visible else was_placed_earlier(origin, first_message)),
       shared: state.shares.has((reader.id, number)),
       cleared: clears.now.has(number),
       times_revealed: times_revealed.get(number) else 0,
@@ -124,15 +132,16 @@ fn tally(numbers: [Int]) -> Map<Int, Int> {
   counts
 }
 
-// The best that can be said of a secret whose origin doesn't say if it was visible.
-fn was_placed_earlier(origin: Origin, first_place: Place?) -> Bool {
-  first_place is some(place) and place.message < origin.texts_before
+// The best that can be said of a secret whose origin doesn't say if it was visible. Such a
+// secret is older than any rename, so message 0 here is the case's first subject.
+fn was_placed_earlier(origin: Origin, first_message: Int?) -> Bool {
+  first_message is some(message) and message < origin.texts_before
 }
 
-// By the secret's number.
-fn first_places(state: State, reader: Access) -> Map<Int, Place> {
+// Among the messages `from..to`, by the secret's number.
+fn first_places(state: State, reader: Access, from: Int, to: Int) -> Map<Int, Place> {
   var places = Map<Int, Place>()
-  for message in 0..state.threads.text_count(reader.id) {
+  for message in from..to {
     shown = state.threads.shown(reader.id, message)
     for masking.Span { start, end, number } in state.threads.placeholders(reader.id, message) {
       if places.has(number) { continue }

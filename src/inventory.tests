@@ -54,8 +54,8 @@ test "a piece of what's already hidden looks like text that was never written" w
 
 test "a secret from before visibility was recorded goes by its first place" {
   origin = Origin { kind: :marked, added_by: "ann", added_at: Moment.epoch(), texts_before: 2 }
-  expect was_placed_earlier(origin, Place { message: 1, line: 1, excerpt: "" })
-  expect not was_placed_earlier(origin, Place { message: 2, line: 1, excerpt: "" })
+  expect was_placed_earlier(origin, 1)
+  expect not was_placed_earlier(origin, 2)
   expect not was_placed_earlier(origin, none)
 }
 

@@ -36,8 +36,8 @@ pub type Threads {
   secrets: store.Table<Text, List<Secret>> = store.Table(),  // by case
   clears: store.Table<Text, Clears> = store.Table(),         // likewise
 
-  // The subjects that have been replaced, by case and number, from 0. They're kept for `known_to`,
-  // and are never shown or masked again.
+  // The subjects that have been replaced, by case and number, from 0. They're kept for `known_to`
+  // and `was_visible`, and are never shown or masked again.
   old_subjects: store.Table<(Text, Int), Masked> = store.Table(),
 }
 
@@ -160,6 +160,13 @@ pub fn Threads.placeholders(self, case_id: Str, number: Int) -> List<Span> {
   claim @texts.row((case_id, number)) is some(text) and result == text.placeholders()
 
   @text(case_id, number).placeholders()
+}
+
+// The numbers of the placeholders in the subject that the case was opened with, as it was last
+// shown.
+pub fn Threads.first_subject_hides(self, case_id: Str) -> Set<Size> {
+  first = @old_subjects.get((case_id, 0)) else @text(case_id, subject_number)
+  Set.of(first.placeholders().map(span => span.number))
 }
 
 // The index of each secret that each trail may have given away. A trail numbers all of the case's

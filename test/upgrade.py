@@ -1,7 +1,6 @@
 #!/usr/bin/env python3
-"""Runs the built server on data that was saved before secrets could be shared or cleared.
+"""Runs the built server on data that earlier versions saved.
 
-In it, ann has one case, which says DB_PASSWORD=Daisy2019, and eve has revealed that once.
 PROGRAM is the server, and URL is its address. It runs in an empty folder.
 """
 import json
@@ -12,24 +11,23 @@ import tarfile
 import urllib.request
 
 
-def call(token, path, body=None):
+def call(token, path, body=None, method=None):
     headers = {"content-type": "application/json"}
     if token:
         headers["authorization"] = f"Bearer {token}"
     data = None if body is None else json.dumps(body).encode()
-    with urllib.request.urlopen(urllib.request.Request(os.environ["URL"] + path, data, headers)) as reply:
+    request = urllib.request.Request(os.environ["URL"] + path, data, headers, method=method)
+    with urllib.request.urlopen(request) as reply:
         return json.loads(reply.read() or "null")
 
 
-os.mkdir("data", 0o700)
-with tarfile.open(pathlib.Path(__file__).with_name("before_sharing.tar.gz")) as saved:
-    for file in saved:
-        pathlib.Path(file.name).write_bytes(saved.extractfile(file).read())
+def log_in(name):
+    return call(None, "/login", {"name": name, "password": "a long password"})["token"]
 
-server = subprocess.Popen([os.environ["PROGRAM"]], stdout=subprocess.PIPE)
-try:
-    assert server.stdout.readline().startswith(b"ready")
-    ann, eve = (call(None, "/login", {"name": name, "password": "a long password"})["token"] for name in ["ann", "eve"])
+
+def before_sharing():
+    """ann has one case, which says DB_PASSWORD=Daisy2019, and eve has revealed that once."""
+    ann, eve = log_in("ann"), log_in("eve")
     [listed] = call(eve, "/cases?mine=true")["items"]
     case = "/cases/" + listed["case"]["id"]
 
@@ -43,5 +41,41 @@ try:
     assert call(ann, f"{case}/messages")["items"][0]["text"] == "DB_PASSWORD=[hidden-1]"
     call(ann, f"{case}/secrets/1/clear", {})
     assert call(ann, f"{case}/messages")["items"][0]["text"] == "DB_PASSWORD=Daisy2019"
-finally:
-    server.kill()
+
+
+def before_renaming():
+    """ann's newer case is called Help, and gil is its guest.
+
+    Her older one is from before `was_visible` was recorded. She opened it with the subject "tiger fails"
+    and the text "I tried koala", marked tiger, zebra and koala, and then wrote "Now zebra".
+    """
+    ann, gil = log_in("ann"), log_in("gil")
+    newer, older = ("/cases/" + listed["case"]["id"] for listed in call(ann, "/cases")["items"])
+    assert call(gil, newer)["subject"] == "Help"
+    call(ann, f"{newer}/subject", {"subject": "Disk is full"}, "PUT")
+    assert call(gil, newer)["subject"] == "Disk is full"
+
+    def was_visible():
+        return [entry["was_visible"] for entry in call(ann, f"{older}/secrets")["items"]]
+
+    assert was_visible() == [True, False, True]
+    for subject in ["zebra and koala fail", "Site down"]:
+        call(ann, f"{older}/subject", {"subject": subject}, "PUT")
+        assert was_visible() == [True, False, True]
+
+
+# Each check's data is in the archive of its name.
+for check in [before_sharing, before_renaming]:
+    folder = pathlib.Path(check.__name__)
+    (folder / "data").mkdir(0o700, parents=True)
+    with tarfile.open(pathlib.Path(__file__).with_name(f"{folder}.tar.gz")) as saved:
+        for file in saved:
+            (folder / file.name).write_bytes(saved.extractfile(file).read())
+
+    server = subprocess.Popen([os.environ["PROGRAM"]], cwd=folder, stdout=subprocess.PIPE)
+    try:
+        assert server.stdout.readline().startswith(b"ready")
+        check()
+    finally:
+        server.kill()
+        server.wait()
