@@ -3,7 +3,7 @@
 import json
 import server/scenarios { TestClient, kill, start }
 import ./scene {
-  assign, clear, hire, invite, mark, open_case, say, share, sign_up, start_reveal, thread,
+  assign, clear, hire, invite, mark, open_case, rename, say, share, sign_up, start_reveal, thread,
   with_server,
 }
 
@@ -20,6 +20,8 @@ type Person = customer | engineer | staff | guest
 type Step =
   | mention(Word)
   | label(Word, Word)
+  | rename(Word)
+  | rename_with_label(Word)
   | mark(Word)
   | show(Word)
   | share(Word)
@@ -40,6 +42,7 @@ data KnownSecret {
   marked_again_by: List<Text> = [],
 }
 
+// The first text is the subject.
 data Model { texts: List<Text>, secrets: List<KnownSecret> = [], is_closed: Bool = false }
 
 fn is_at(text: Str, part: Str, at: Int) -> Bool { text.bytes[at..].starts_with(part) }
@@ -121,6 +124,14 @@ fn take_step(edit model: Model, client: TestClient, case: Str, person: Person, s
       if refusal is not none { return }
       model.learn(person, [first, second])
       model.texts.push(text)
+    }
+    :rename(word) | :rename_with_label(word) => {
+      has_label = step is :rename_with_label(_)
+      subject = if has_label { "pw={word.spelling}" } else { "{word.spelling} fails" }
+      expect rename(client, case, subject).status() == (refusal else 204)
+      if refusal is not none { return }
+      if has_label { model.learn(person, [word]) }
+      model.texts[0] = subject
     }
     :mark(word) => {
       reply = mark(client, case, word.spelling)
@@ -209,7 +220,7 @@ fn compare_lists(model: Model, customer: TestClient, case: Str) {
     expect listed.int_at("items.{i}.times_revealed") == secret.times_revealed
     expect listed.json_at("items.{i}.marked_again_by") == json.encode(secret.marked_again_by)
     if model.texts.find_where(text => model.shown(text).contains("[hidden-{i + 1}]")) is some(at) {
-      expect listed.int_at("items.{i}.first_place.message") == at + 1
+      expect listed.int_at("items.{i}.first_place.message") == at
     } else {
       expect listed.json_at("items.{i}.first_place") == "null"
     }
@@ -232,15 +243,17 @@ fn compare_lists(model: Model, customer: TestClient, case: Str) {
 fn compare_after_each(steps: [(Person, Step)]) {
   with_server(() => {
     clients = [sign_up("ann"), hire("eve"), hire("sam"), sign_up("gil")]
-    var model = Model { texts: ["Is it zebra99x?"] }
-    case = open_case(clients[0], "Help", model.texts[0])
+    var model = Model { texts: ["Help", "Is it zebra99x?"] }
+    case = open_case(clients[0], model.texts[0], model.texts[1])
     _ = (assign(clients[1], case, "eve"), invite(clients[0], case, "gil"))
     for (person, step) in steps {
       client = clients[Int(person)]
       take_step(edit model, client, case, person, step)
       shown = model.texts.map(text => model.shown(text))
-      expect thread(client, case) == shown
-      expect client.get("/cases").text_at("items.0.last_message.text") == shown[shown.size - 1]
+      expect thread(client, case) == shown[1..]
+      listed = client.get("/cases")
+      expect listed.text_at("items.0.case.subject") == shown[0]
+      expect listed.text_at("items.0.last_message.text") == shown[shown.size - 1]
       compare_lists(model, clients[0], case)
     }
   })
