@@ -77,6 +77,7 @@ def fill_case(ann):
     for text in texts[1:]:
         call(ann, "POST", f"{case}/messages", {"text": text}, 201)
     call(ann, "POST", f"{case}/messages", {"text": "One too many"}, 409)
+    call(ann, "PUT", f"{case}/subject", {"subject": filled("", f"{secrets[0]} ", 500)}, 204)
     for secret in secrets[1_000:]:
         call(ann, "POST", f"{case}/secrets", {"text": secret}, 201)
     return case, texts, secrets
@@ -92,7 +93,7 @@ def check_case(ann, boss, case, texts, secrets):
     path = call(boss, "POST", f"{case}/reveals", {"secret": 1_200}, 201)["path"]
     assert call(boss, "GET", path)["text"] == secrets[-1]
 
-    assert len(all_items(boss, "/search?q=hidden-&limit=200")) == 1_000
+    assert len(all_items(boss, "/search?q=hidden-&limit=200")) == 1_001  # with the subject
     assert all_items(boss, f"/search?q={secrets[0]}") == []
     replies = [call(ann, "POST", f"{case}/close"), call(ann, "GET", "/digest"), call(ann, "GET", "/cases")]
     assert [change["secret"]["known_to"] for change in replies[0]["changes"]] == [[]] * 1_199 + [["boss"]]
@@ -115,6 +116,23 @@ def clear_in_case(ann, boss, case, secrets):
     assert (len(closing["changes"]), len(closing["cleared"])) == (1_199, 1)
     call(boss, "POST", f"{case}/secrets", {"text": secrets[0]}, 200)
     assert thread() == masked
+
+
+def rename_to_the_limits(ann, boss):
+    """100 subjects of 500 bytes fill the case, and bring it 1,000 secrets that are in its messages."""
+    secrets = ["".join(rng.choices(string.ascii_lowercase, k=16)) for _ in range(1_000)]
+    text = filled(" ".join(secrets) + "\n", CONFIG_LINE, ((2 << 20) - 100 * 500 - len("Help")) // 32)
+    case = open_case(ann, text)
+    for _ in range(31):
+        call(ann, "POST", f"{case}/messages", {"text": text}, 201)
+    call(boss, "PUT", f"{case}/engineer", {"name": "boss"}, 204)
+    for turn in range(100):
+        subject = filled("".join(f"pw={secret}\n" for secret in secrets[10 * turn:][:10]), "x", 500)
+        call([ann, boss][turn % 2], "PUT", f"{case}/subject", {"subject": subject}, 204)
+
+    assert call(ann, "GET", case)["subject"].startswith("pw=[hidden-991]\n")
+    assert all_items(ann, f"/search?q={secrets[0]}") == []
+    assert names_at_close(ann, case) == ([[]] * 10 + [["boss"]] * 10) * 50
 
 
 def snapshot(ann, case):
@@ -260,6 +278,7 @@ try:
     check_case(ann, boss, *largest)
     clear_in_case(ann, boss, largest[0], largest[2])
     check_still_usable(ann, *refused)
+    rename_to_the_limits(ann, boss)
     slow = mark_among_slow_secrets(ann)
     clear_among_slow_secrets(ann, slow)
     guess_among_slow_secrets(ann, boss, slow)
