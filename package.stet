@@ -14,4 +14,4 @@ limits src/main.stet
   only src/state may use src/threads.stet except src/threads.Threads.shown, src/threads.Threads.placeholders, src/threads.Threads.first_subject_hides, src/threads.Threads.origins, src/threads.Threads.text_count, src/threads.Threads.clears_of, src/threads.Threads.is_cleared, src/threads.Threads.unmasked_secret, src/threads.Threads.secret_number, src/threads.Threads.add_secrets, src/threads.Threads.add_text, src/threads.Threads.replace_subject, src/threads.Threads.exposed_by, src/threads.Threads.clear, src/threads.Threads.hide_again
   only src/threads may use src/masking.stet except src/masking.placeholder
   only src/accounts may use members.set_role
-  only src/privacy may use src/messages.add_message, src/secrets.add_mark
+  only src/privacy may use src/messages.add_message, src/renaming.rename_case, src/secrets.add_mark

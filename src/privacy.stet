@@ -3,12 +3,13 @@ import error
 import server/http { Response }
 import server/saved_state { Tx }
 import ./messages { NewMessage }
+import ./renaming { NewSubject }
 import ./secrets { Mark }
 import ./state { State }
 import ./threads { Threads }
 
 // The writes that main.stet lets compare text with an existing case's secrets.
-pub type Write = message(NewMessage) | mark(Mark)
+pub type Write = message(NewMessage) | mark(Mark) | rename(NewSubject)
 
 type Outcome = accepted | failed(error.Error) | refused(Response)
 
@@ -16,6 +17,7 @@ fn make(edit state: State, tx: Tx, id: Str, write: Write) -> Response {
   match write {
     :message(new) => messages.add_message(edit state, tx, id, new)
     :mark(sent) => secrets.add_mark(edit state, tx, id, sent)
+    :rename(new) => renaming.rename_case(edit state, tx, id, new)
   }
 }
 

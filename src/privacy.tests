@@ -2,7 +2,7 @@
 // at a secret is right. Each test tries two cases, and the guess is right in only one of them.
 import json
 import server/scenarios { Reply, TestClient, set_disk_fault }
-import ./scene { assign, hire, mark, open_case, say, sign_up, with_server }
+import ./scene { assign, hire, mark, open_case, rename, say, sign_up, with_server }
 
 const guess = "Daisy2019"
 
@@ -58,6 +58,21 @@ test "a case that has no room for a message refuses it alike, whatever the guess
   expect_refusal("case_full", (eve, case) => {
     for _ in 0..31 { expect say(eve, case, "x".repeat(65_536)).status() == 201 }
     say(eve, case, "{guesses(1_000)}\n".pad_end(65_536))
+  })
+}
+
+test "a case that has no room for a secret refuses a right guess in the subject too"
+    with scenarios {
+  expect_refusal("too_many_secrets", (eve, case) => {
+    expect say(eve, case, guesses(1_000).trim_prefix("pw={guess}")).status() == 201
+    rename(eve, case, guesses(1))
+  })
+}
+
+test "a case that has no renames left refuses a right guess too" with scenarios {
+  expect_refusal("too_many_renames", (eve, case) => {
+    for _ in 0..100 { expect rename(eve, case, "Help").status() == 204 }
+    rename(eve, case, guesses(1))
   })
 }
 

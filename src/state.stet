@@ -313,7 +313,7 @@ pub State is saved_state.Stored {
     if not tx.skips_proof {
       proved require if before.threads.is_masked() { threads.is_masked() }
       proved require if before.threads.has_no_repeats() { threads.has_no_repeats() }
-      proved require threads.keeps_texts_of(before.threads)
+      proved require threads.keeps_or_retires_texts_of(before.threads)
       proved require if before.threads.is_masked() and before.hides_marks() { after.hides_marks() }
     }
   }

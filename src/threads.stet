@@ -77,6 +77,20 @@ pub spec fn Threads.keeps_texts_of(self, before: Threads) -> Bool {
   }
 }
 
+// The same, but a subject may have become one of its case's old subjects.
+pub spec fn Threads.keeps_or_retires_texts_of(self, before: Threads) -> Bool {
+  every case_id: Text, number: Int {
+    if before.written(case_id, number) is some(was) {
+      @written(case_id, number) == some(was)
+        or (number == subject_number and any old_number: Int {
+          before.old_subjects.row((case_id, old_number)) is none
+            and @old_subjects.row((case_id, old_number)) is some(kept)
+            and kept.written() == was
+        })
+    }
+  }
+}
+
 // Everything that's detected in the text is one of the case's secrets.
 pub spec fn Threads.has_secrets_of(self, case_id: Str, text: Str) -> Bool {
   if detect.find_secrets(text) returns findings {
@@ -201,6 +215,9 @@ pub fn Threads.add_text(edit self, case_id: Str, number: Int, text: Str) {
 // Makes this text the case's subject, and keeps the one that it had under `old_number`.
 pub fn Threads.replace_subject(edit self, case_id: Str, old_number: Int, text: Str) {
   proved require @has_secrets_of(case_id, text)
+  claim if (old self).is_masked() { @is_masked() }
+  claim @written(case_id, subject_number) == some(text.bytes)
+  claim @keeps_or_retires_texts_of(old self)
 
   @old_subjects.insert((case_id, old_number), @text(case_id, subject_number))
   subject = Masked(text, @secret_texts(case_id), @clears_of(case_id).now)
