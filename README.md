@@ -52,6 +52,7 @@ else gets 404. All four can read the masked thread.
 | `GET /digest` | `mine`, `since` | any member | What's new in them, by default in the last day |
 | `GET /search` | `q`, `mine` | any member | Finds a phrase in their masked text, ignoring case and accents |
 | `GET /cases/:id` | | all four | The case's details, and your part in it |
+| `PUT /cases/:id/subject` | `subject` | customer, engineer | Renames an open case |
 | `GET /cases/:id/messages` | | all four | The thread |
 | `POST /cases/:id/messages` | `text`, `quote` | customer, engineer | Adds a message, which may quote an earlier one by its number |
 | `POST /cases/:id/secrets` | `text` | customer, engineer | Marks a missed secret, or hides a cleared one again |
@@ -70,6 +71,23 @@ else gets 404. All four can read the masked thread.
 Cases, digests, searches, messages and reveals come in pages, as `{"items": […], "next": …}`. Pass
 `next` as `from` until it's null, even after a short page, and set the size with `limit` (up to 200).
 Times are RFC 3339, and message 0 is the subject. A write may have an `Idempotency-Key` header.
+
+## Renaming
+
+A rename answers 204. The new subject is checked and masked like the first, and takes its place as
+message 0 in every view. The old one is never shown or searched again, though it stays in the data
+folder, and its secrets stay on the case's list. A rename isn't a message, and doesn't move the case up
+the list or bring it into a digest. It's refused for the first of these that applies:
+
+| Status | When |
+|-|-|
+| 400 | The subject is blank, or over 500 bytes |
+| 404 | You have no part in the case |
+| 403 `not_allowed` | You're other staff, or a guest |
+| 409 `case_closed` | The case is closed |
+| 409 `too_many_renames` | It has been renamed 100 times |
+| 409 `case_full` | It would have over 2 MiB of text, counting its old subjects |
+| 409 `too_many_secrets` | It has no room for the secrets that are detected in the subject |
 
 ## Sharing and clearing
 
@@ -101,14 +119,14 @@ in the list of secrets and in the closing list has `known_to`. It names, sorted 
 everyone but the customer who has:
 
 - revealed this secret, or one whose text contains it;
-- written a message whose original text contains it;
+- written a message or a subject whose original text contains it;
 - marked it, first or again, or marked again a secret whose text contains it; or
 - marked or written another secret that overlaps it somewhere in the thread, and isn't wholly inside
   it there.
 
 That may have been before or after the text became secret, and a name never goes. A clear makes no
-difference to it. For the engineer the field is null. `times_revealed` and the list of reveals count
-only the secret that was asked for.
+difference to it, and the thread here includes every subject that the case has had. For the engineer
+the field is null. `times_revealed` and the list of reveals count only the secret that was asked for.
 
 The names are worked out each time that the customer asks. For the largest case that takes about
 40 ms, or some 4 s and 150 MB if it's filled with 9 MB of contrived secrets.
@@ -130,9 +148,9 @@ Daisy2019!", the "!" is part of the password, so `Daisy2019` alone isn't masked 
 Assuming that the store and sign-in work as their library says:
 
 **Masking**
-- After any request, every subject and message has each occurrence of each of its case's secrets
-  wholly under a placeholder, whether it was written before or after the secret was found. The only
-  exception is a secret that's cleared, and that has no placeholder anywhere.
+- After any request, every current subject and message has each occurrence of each of its case's
+  secrets wholly under a placeholder, whether it was written before or after the secret was found. The
+  only exception is a secret that's cleared, and that has no placeholder anywhere.
 - Only the customer can clear a secret, and only one that they added or an engineer shared. A clear
   affects no other secret. A secret that anyone has marked, first or again, is never left cleared.
 - No route saves a subject or a message until all that's detected in it is among the case's secrets.
@@ -141,7 +159,15 @@ Assuming that the store and sign-in work as their library says:
   never loses it. The rest of the text is shown unchanged. Once the placeholders are placed, the
   bytes under them make no difference to what's shown.
 - A message that's added to a case is saved exactly as it was sent. No route changes or removes the
-  original of a subject or a message.
+  original of a message. Only a rename replaces a subject, and the original of the old one is kept.
+
+**Renaming**
+- An accepted rename saves its subject as message 0, exactly as it was sent. It's among the case's first
+  100, and adds its bytes to the case's text, within the 2 MiB. It changes neither the list of messages
+  nor the time that the case was last active.
+- A rename that the service refuses changes nothing.
+- No route can replace a subject for anyone but the customer or the engineer of an open case, and each
+  rename is saved in the name of whoever made it, for good.
 
 **Seeing and guessing**
 - Routes can get a saved secret's text from only one function. It answers only the customer, or the
@@ -150,14 +176,14 @@ Assuming that the store and sign-in work as their library says:
   starts a new one. The customer is answered for all of their 60 seconds.
 - A reveal by the customer is saved only for a secret that they added or an engineer shared.
 - Reveals and shares are never changed or removed, and each is in the name of whoever made it.
-- Whether the service refuses a message or a mark, and what it then says, doesn't depend on the text
-  of any secret. This leaves out how long a request takes, and the store's own refusals, such as the
-  422 for a write that takes over a second and the 507 when it's full. A write that's accepted does
+- Whether the service refuses a message, a rename or a mark, and what it then says, doesn't depend on
+  the text of any secret. This leaves out how long a request takes, and the store's own refusals, such
+  as the 422 for a write that takes over a second and the 507 when it's full. An accepted write does
   show whether a guess was right, so **an engineer can work out a secret without a reveal.** That
   they're then named in `known_to` is only tested.
 - A mark of a text that's secret already leaves the marker's name on that secret's entry, for good.
-- A valid message or mark from someone who may write is accepted if it's within the limits, unless
-  the store refuses it. The proof counts a secret each time that it's detected in the message.
+- A valid message, rename or mark from someone who may write is accepted if it's within the limits,
+  unless the store refuses it. The proof counts a secret each time that it's detected in the text.
 - The customer's mark is refused for lack of room exactly if they have marked 200 of the case's
   secrets themselves, and an engineer's exactly if its engineers have.
 
@@ -181,9 +207,9 @@ Assuming that the store and sign-in work as their library says:
   worked out for anyone else.
 
 The compiler also checks that quotes, previews, digests and searches can only read the saved thread
-masked, and that only opening a case, posting, marking and `known_to` can compare text with a secret
-(package.stet and src/main.stet). The rules in `State.rules` about who may change what are checked
-again at every write.
+masked, and that only opening a case, posting, renaming, marking and `known_to` can compare text with a
+secret (package.stet and src/main.stet). The rules in `State.rules` about who may change what are
+checked again at every write.
 
 ## What's only tested
 
@@ -202,7 +228,10 @@ again at every write.
   its engineer is hired again.
 - That a share is saved for the secret that was asked for, that neither it nor a clear moves a case up
   the list, and the order and codes of their refusals.
-- That data from before sharing and clearing still opens (test/upgrade.py).
+- That every view has the latest subject and none has an old one, that a rename isn't news in a digest,
+  and the order and codes of its refusals.
+- That data from earlier versions still opens, and that a rename leaves the `was_visible` of its oldest
+  secrets alone (test/upgrade.py).
 - That writes past the limits are refused, and simultaneous requests, crashes and retries.
 - The largest case, that a write which takes too long gets 422 and changes nothing, that contrived
   secrets don't keep the names from the customer, and that a mark works when memory is full
