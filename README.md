@@ -145,7 +145,8 @@ Daisy2019!", the "!" is part of the password, so `Daisy2019` alone isn't masked 
 
 ## What's proved
 
-Assuming that the store and sign-in work as their library says:
+The proofs assume that the store and sign-in work as their library says. They say what a request saves
+and answers if it finishes. **That it finishes, without hanging or crashing, isn't proved.**
 
 **Masking**
 - After any request, every current subject and message has each occurrence of each of its case's
@@ -158,22 +159,24 @@ Assuming that the store and sign-in work as their library says:
 - A placeholder stands for exactly the secret that has its number. A secret has one number, and
   never loses it. The rest of the text is shown unchanged. Once the placeholders are placed, the
   bytes under them make no difference to what's shown.
-- A message that's added to a case is saved exactly as it was sent. No route changes or removes the
-  original of a message. Only a rename replaces a subject, and the original of the old one is kept.
+- A message is saved exactly as it was sent. For the subject and message that open a case, that's only
+  tested.
+- No route changes or removes the original of a message. Only a rename replaces a subject, and the
+  original of the old one is kept.
 
 **Renaming**
-- An accepted rename saves its subject as message 0, exactly as it was sent. It's among the case's first
-  100, and adds its bytes to the case's text, within the 2 MiB. It changes neither the list of messages
-  nor the time that the case was last active.
+- An accepted rename saves its subject as message 0, exactly as it was sent. It changes neither the list
+  of messages nor the time that the case was last active.
+- It counts toward the case's 100 renames and 2 MiB of text, and can't take the case past either.
 - A rename that the service refuses changes nothing.
 - No route can replace a subject for anyone but the customer or the engineer of an open case, and each
   rename is saved in the name of whoever made it, for good.
 
 **Seeing and guessing**
-- Routes can get a saved secret's text from only one function. It answers only the customer, or the
-  current engineer of an open case, for a saved reveal of their own, in the 60 seconds after it by the
-  time that it's given. An engineer's has to be from the case's current shift, and every handover
-  starts a new one. The customer is answered for all of their 60 seconds.
+- A route can look up a hidden secret's text only through a saved reveal, for whoever made it, and for
+  60 seconds. They have to be the customer, or the current engineer of an open case.
+- An engineer's reveal works only under the assignment that's saved with it, and every handover starts
+  a new one. Nothing ends the customer's reveal early.
 - A reveal by the customer is saved only for a secret that they added or an engineer shared.
 - Reveals and shares are never changed or removed, and each is in the name of whoever made it.
 - Whether the service refuses a message, a rename or a mark, and what it then says, doesn't depend on
@@ -183,7 +186,7 @@ Assuming that the store and sign-in work as their library says:
   they're then named in `known_to` is only tested.
 - A mark of a text that's secret already leaves the marker's name on that secret's entry, for good.
 - A valid message, rename or mark from someone who may write is accepted if it's within the limits,
-  unless the store refuses it. The proof counts a secret each time that it's detected in the text.
+  unless the store refuses it. If a text repeats a secret, the proof needs room for every repeat.
 - The customer's mark is refused for lack of room exactly if they have marked 200 of the case's
   secrets themselves, and an engineer's exactly if its engineers have.
 
@@ -200,9 +203,10 @@ Assuming that the store and sign-in work as their library says:
   and otherwise under `changes`, with the advice for its kind. An entry has its placeholder, the kind,
   author and time that were saved with it, and whether it's shared and cleared. `times_revealed` is
   above 0 exactly if the secret has been revealed.
-- `was_visible` is true if the secret has ever been cleared. Otherwise it's true exactly if the thread
-  was showing the secret, outside any one placeholder, when it was detected or marked. That leaves out
-  secrets that were saved before it was recorded.
+- `was_visible` is true if the secret has ever been cleared. Otherwise it's true exactly if, when the
+  secret was detected or marked, the thread already had a copy that wasn't wholly under one placeholder.
+  A replaced subject doesn't count, so **false doesn't mean that nobody has read it.** The proof leaves
+  out secrets that were saved by a version without `was_visible`.
 - In both lists, `known_to` is null exactly if the reader isn't the customer, and it isn't even
   worked out for anyone else.
 
@@ -213,10 +217,12 @@ checked again at every write.
 
 ## What's only tested
 
-- Detection itself, and that the kind and author saved with a secret are the right ones. "They added"
-  above means that the saved author is the customer.
-- That a route which only reads makes the right access check, and that each route sends what the
-  functions above return.
+- Detection itself, including where a secret starts and ends.
+- That the kind and author saved with a secret are the right ones. The rules above go by those when
+  they say who added a secret, or that it was first marked.
+- That the name shown on a message, a reveal or a mark is that of the account which made it.
+- That a route which only reads, or which removes a guest, makes the right access check, and that each
+  route sends what the proved code returns.
 - The contents of previews, digests, searches and the reveal list, and an entry's `first_place` and
   exact `times_revealed`. src/cases.tests compares the thread and the lists with a plain model.
 - Which names are in `known_to`. src/guessing.tests and src/exposure.tests compare them with plain
@@ -224,8 +230,8 @@ checked again at every write.
 - That guests, other staff and strangers get the same replies whatever the secrets are. Nothing else
   would catch a route that kept a copy of a message as it arrived.
 - That guests and other staff can't tell whether there has been a reveal.
-- That a reveal is timed by the server's clock, is saved with the right shift, and stays ended if
-  its engineer is hired again.
+- That a reveal is timed by the server's clock, is saved with the assignment that it was made under,
+  and stays ended if its engineer leaves the staff and is hired again.
 - That a share is saved for the secret that was asked for, that neither it nor a clear moves a case up
   the list, and the order and codes of their refusals.
 - That every view has the latest subject and none has an old one, that a rename isn't news in a digest,
