@@ -77,3 +77,98 @@ README.md or NOTES.md allows each of these. I saw each one, and it could hurt a 
 - **A stranger can fill the store.** With 256 MB of memory, 6.3 MB of text from bob did it, and ann's next
   message got 507. Logging in, a handover and a dismissal still worked.
 - **Passwords are in the data folder as plain text.**
+
+## 2027-01-09, a second review, at bd5dc97
+
+The code is the same as above, so those findings are still open. I looked elsewhere, on the built server,
+and found four more bugs. Nothing went wrong in these:
+
+- Data saved by five earlier versions, back to a31e345. Every reader got what they had before.
+- 300 races each of two assignments, and of a clear, two marks and a message. Ten kills while busy lost
+  none of 6,595 accepted marks and reveals.
+- A data file that's empty, missing or altered, and a second server on one folder: all refused. A linked
+  folder works.
+- 364,500 random mixtures of labels, quotes and Unicode, none of which was refused or caused a panic.
+- Five real private keys, pasted in CRLF, JSON, YAML or a quoted mail, cut short, or over two messages.
+- Small pages of lists, digests and searches, and a dismissed engineer's lists.
+- 950 checksums after 1.9 MB of logs (0.06 s), and marks among 2 million placeholders with 256 MB of
+  memory. No write of mine got the one-second 422.
+
+I also tried odd member names, about 150 more pastes, and over 8,000 generated tokens and passwords.
+
+### Bugs, worst first
+
+**4. The wrong text after a label is hidden, and the password is readable beside the placeholder.**
+
+- Input: ann opens a case with one of the texts below.
+- Right answer: the password is hidden, and all other text is unchanged (SPEC.md). README.md allows a
+  miss, but here the label is found, and the entry has `was_visible: false` for what isn't the password.
+- What it did:
+
+  | Message | gil reads | The reveal |
+  |-|-|-|
+  | `const password: string = "Otter55";` | `const password: [hidden-1] = "Otter55";` | `string` |
+  | `password: &pw Otter55` (a YAML anchor) | `password: [hidden-1] Otter55` | `&pw` |
+  | `<password>`, four spaces, and `Otter55` on the next line | `<password>[hidden-1]`, and then `Otter55` | four spaces |
+
+  The first also turns a later message into `The connection [hidden-1] is right`, and the last puts a
+  placeholder in place of other lines' indentation.
+
+**5. A password stays readable elsewhere in its case, if what's before or around it is hidden with it.**
+Bug 2 is about the text after it.
+
+- Input: ann opens a case with one of the texts below, and then writes `I typed Otter55.`
+- Right answer: gil reads `I typed [hidden-N].` For the first two, NOTES.md says that "the password in a
+  connection string that's secret as a whole" is a secret of its own, and it is in
+  `DB_SECRET="mysql://ann:Otter55@db/shop"`. For the rest, the secret is just `Otter55` (rule 2).
+- What it did: the first message looks safely masked, but gil read `Otter55` in the second, and no
+  secret is `Otter55`.
+
+  | First message | The only secret |
+  |-|-|
+  | `DB_SECRET="Server=db;User Id=sa;Password=Otter55;"` | all that's in the quotes |
+  | `DB_SECRET="jdbc:mysql://db/shop?user=ann&password=Otter55"` | all that's in the quotes |
+  | `<property name="password">Otter55</property>` | `>Otter55</property>` |
+  | `<password> Otter55 </password>` | `Otter55`, with both spaces |
+  | `SET PASSWORD = PASSWORD('Otter55');` | `PASSWORD('Otter55` |
+  | `password = b'Otter55'` | `b'Otter55` |
+  | `password: **Otter55**` | `**Otter55**` |
+
+**6. A member whose name is an email address can't be invited or put on the staff.**
+
+- Input: `POST /join` with the name `gil@example.com`. ann then sends `POST /cases/:id/guests` with
+  `{"name": "gil@example.com"}`.
+- Right answer: 204, and the guest can read the case, since README.md says that the route "invites a
+  member". If such names aren't wanted, the sign-up should be refused.
+- What it did: the member signed up, logged in and opened a case, but the invitation got 404
+  `no_such_member`, "Nobody has that name." An admin's `PUT /staff/gil@example.com` got 404 too. No route
+  changes a name or confirms an address, and `eve@host` fares the same. An admin who's given such a
+  name by `ADMIN_NAME` isn't affected.
+
+**7. A token in a URL gets a second placeholder, and takes the URL's slashes with it.**
+
+- Input: ann writes `The token is [REDACTED]`, and then
+  `git clone https://[REDACTED]@github.com/a/b.git`.
+- Right answer: `git clone https://[hidden-1]@github.com/a/b.git`, and one secret. SPEC.md says that the
+  same secret gets the same placeholder, and that all other text is unchanged.
+- What it did: gil read `git clone https:[hidden-2]@github.com/a/b.git`. The case has two secrets, and
+  the second's reveal is `//ghp_3jGK…`. The other order gives two as well.
+
+### For the owner to decide
+
+README.md allows misses and false alarms. I saw each of these, and it could hurt a user.
+
+- **A password can be only partly hidden,** and the list then has just that part. gil read
+  `DB_PASSWORD=[hidden-1] horse battery staple`, `I use [hidden-1](w[z here` for `uK4P6zY#(w[z`, and
+  `docker run -e DB_PASSWORD=[hidden-1]"vT2x9fLm app`. Of 100 generated passwords of 20 characters with
+  any punctuation, in `mysql://app:…@db.example.com/shop`, 30 were hidden, 17 partly and 53 not at all.
+- **More misses.** gil read `passphrase: 4 otters swim fast` (though `four otters…` is hidden), the second
+  password in `curl -u ann:Otter55 -u bob:Badger66 x`, and
+  `https://[REDACTED]@github.com/a/b.git`. He also read a whole private
+  key that lacked its first line, where it followed a certificate that was cut short.
+- **A false alarm is masked inside words.** After "It starts with -----BEGIN PRIVATE KEY----- and
+  -----END PRIVATE KEY-----", `and` is a secret, and `Land` reads `L[hidden-1]`.
+- **Rule 12 doesn't cover the oldest data.** Versions up to a382584 didn't record a mark of a text that
+  was secret already. So after an upgrade, ann could clear a password that eve had marked.
+- **A data file that's cut short after a crash still opens,** with only a line in the log. In my copy a
+  mark and a reveal were gone, so the secret was readable again. After a clean stop, such a file is refused.
