@@ -1,4 +1,6 @@
+import server/scenarios
 import ./masking { Masked }
+import ./scene { assign, hire, invite, open_case, rename, sign_up, thread, with_server }
 
 test "an excerpt is one line, and a long line is shortened" {
   expect around("one\r\ntwo words\r\nthree", 5, 8) == "two words"
@@ -29,4 +31,33 @@ test "a preview that ends in a secret shows none of it" {
   rest = preview(text.shown()).strip_prefix(before) else panic("the start is unchanged")
   expect rest == "…" or rest.starts_with("[hidden-1]")
   expect rest.ends_with("…") and preview("Short") == "Short"
+}
+
+test "half a placeholder at the end of a message doesn't stop the staff's list" with scenarios {
+  with_server(() => {
+    (sam, text) = (hire("sam"), "What is [hidden-1")
+    _ = open_case(sign_up("bob"), "Question", text)
+    expect sam.get("/cases").text_at("items.0.last_message.text") == text
+    expect sam.get("/digest").text_at("items.0.latest_messages.0.text") == text
+    expect sam.get("/search?q=what").text_at("items.0.excerpt") == text
+  })
+}
+
+test "nor does it stop a quote, a search of the subject or the closing list" with scenarios {
+  with_server(() => {
+    (ann, eve, gil) = (sign_up("ann"), hire("eve"), sign_up("gil"))
+    case = open_case(ann, "Help", "DB_PASSWORD=hunter2 shows as [hidden-1")
+    _ = (assign(eve, case, "eve"), invite(ann, case, "gil"))
+    _ = eve.post("{case}/messages", `{"text":"It should","quote":1}`)
+    _ = rename(eve, case, "Checkout shows [hidden-")
+
+    shown = "DB_PASSWORD=[hidden-1] shows as [hidden-1"
+    expect thread(gil, case)[0] == shown
+    expect gil.get("{case}/messages").text_at("items.1.quote.text") == shown
+    expect gil.get("/search?q=checkout").int_at("items.0.message") == 0
+    expect ann.get("{case}/secrets").int_at("items.size") == 1
+    closed = ann.post("{case}/close", "")
+    expect closed.status() == 200 and closed.int_at("changes.size") == 1
+    expect ann.get("{case}/changes").body == closed.body
+  })
 }

@@ -8,6 +8,7 @@ import os
 import pathlib
 import subprocess
 import tarfile
+import time
 import urllib.request
 
 
@@ -64,8 +65,17 @@ def before_renaming():
         assert was_visible() == [True, False, True]
 
 
+def before_five_faults():
+    """bob's case, the newest, says "What is [hidden-1", and sam is on the staff."""
+    sam = log_in("sam")
+    for path in ["/cases", "/digest?since=2027-01-01T00:00:00Z", "/search?q=what"]:
+        began = time.monotonic()
+        assert '"What is [hidden-1"' in json.dumps(call(sam, path)["items"][0])
+        assert time.monotonic() - began < 1
+
+
 # Each check's data is in the archive of its name.
-for check in [before_sharing, before_renaming]:
+for check in [before_sharing, before_renaming, before_five_faults]:
     folder = pathlib.Path(check.__name__)
     (folder / "data").mkdir(0o700, parents=True)
     with tarfile.open(pathlib.Path(__file__).with_name(f"{folder}.tar.gz")) as saved:
