@@ -8,6 +8,10 @@ const max_placeholder_size = 16
 
 // The start of a masked text, with "…" if there's more.
 pub fn preview(shown: Str) -> Text {
+  claim terminates
+  claim never panics
+  claim result.size <= 220
+
   var end = min(preview_size, shown.size)
   while not is_clean_cut(shown, end) { end += 1 }
   if end == shown.size { shown } else { "{shown[..end]}…" }
@@ -15,6 +19,11 @@ pub fn preview(shown: Str) -> Text {
 
 // The line around `shown[start..end]`, with "…" where it has been shortened.
 pub fn around(shown: Str, start: Size, end: Size) -> Text {
+  require start <= end <= shown.size
+  claim terminates
+  claim never panics
+  claim result.size <= end - start + 200
+
   var from = max(start - margin, 0), to = min(end + margin, shown.size)
   if shown.bytes[from..start].find_last('\n') is some(at) { from += at + 1 }
   if shown.bytes[end..to].find_in(ascii_set("\r\n")) is some(size) { to = end + size }

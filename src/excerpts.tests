@@ -1,3 +1,4 @@
+import json
 import server/scenarios
 import ./masking { Masked }
 import ./scene { assign, hire, invite, open_case, rename, sign_up, thread, with_server }
@@ -59,5 +60,48 @@ test "nor does it stop a quote, a search of the subject or the closing list" wit
     closed = ann.post("{case}/close", "")
     expect closed.status() == 200 and closed.int_at("changes.size") == 1
     expect ann.get("{case}/changes").body == closed.body
+  })
+}
+
+// Parts of placeholders, and what may be beside them.
+table Piece | spelling: Str {
+  opening   | "[hidden-"
+  number    | "1"
+  closing   | "]"
+  bracket   | "["
+  secret    | " pw=tiger "
+  accented  | "é"
+  accent    | "\u{301}"
+  new_line  | "\n"
+  padding   | "                                        "
+}
+
+type Pieces = List<Piece> where it.size <= 10
+
+fn spelled(pieces: Pieces) -> Text { pieces.map(piece => copy piece.spelling).join("") }
+
+test "an excerpt of a short line is that line, whatever is typed in it" (pieces: Pieces) {
+  text = "!{spelled(pieces)}"
+  line = text.cut('\n').0
+  if line.size <= 80 { expect around(text, 0, 1) == line }
+  if text.size <= 200 { expect preview(text) == text }
+}
+
+test "every view is answered, whatever is written" (pieces: Pieces) with scenarios {
+  set_time_limit(120s)
+  with_server(() => {
+    (ann, eve, text) = (sign_up("ann"), hire("eve"), "What{spelled(pieces)}")
+    case = open_case(ann, text, text)
+    _ = assign(eve, case, "eve")
+    quote = json.object().put("text", text).put("quote", 1).finish()
+    expect eve.post("{case}/messages", quote).status() == 201
+    expect ann.post("{case}/close", "").status() == 200
+    for path in ["/cases", "/digest", "/search?q=what", "/search?q=hidden"] {
+      expect eve.get(path).status() == 200
+    }
+
+    for list in ["messages", "secrets", "changes"] {
+      expect ann.get("{case}/{list}").status() == 200
+    }
   })
 }

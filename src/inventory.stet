@@ -140,6 +140,8 @@ fn was_placed_earlier(origin: Origin, first_message: Int?) -> Bool {
 
 // Among the messages `from..to`, by the secret's number.
 fn first_places(state: State, reader: Access, from: Int, to: Int) -> Map<Int, Place> {
+  claim terminates
+
   var places = Map<Int, Place>()
   for message in from..to {
     shown = state.threads.shown(reader.id, message)

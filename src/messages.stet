@@ -119,6 +119,8 @@ data MessageView { number: Int, author: Text, sent_at: Moment, quote: Preview?, 
 MessageView is Json { writes_null = true }
 
 fn view(state: State, reader: Access, number: Int, message: Message) -> MessageView {
+  claim terminates
+
   MessageView {
     number,
     author: message.author.name,

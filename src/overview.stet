@@ -78,6 +78,8 @@ fn digest(caller: SignedIn<Text>, request: Request, wanted: Wanted, scope: Scope
 
 // Returns none if nothing has happened that this reader may know of.
 fn news(state: State, reader: Access, since: Moment) -> News? {
+  claim terminates
+
   new_messages = state.messages.all()
     .under(reader.id)
     .to_list()

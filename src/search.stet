@@ -44,6 +44,8 @@ fn find(
   start: Cursor?,
   limit: Int,
 ) -> Page<Hit> {
+  claim terminates
+
   var rows = state.cases.all_with_key(it => it.reader, access.reader_key(caller, query.mine))
   if start is some(cursor) { rows = rows.through(cursor.case_id) }
 
