@@ -12,8 +12,7 @@ pub fn preview(shown: Str) -> Text {
   claim never panics
   claim result.size <= 220
 
-  var end = min(preview_size, shown.size)
-  while not is_clean_cut(shown, end) { end += 1 }
+  end = clean_cuts(shown, min(preview_size, shown.size)).after
   if end == shown.size { shown } else { "{shown[..end]}…" }
 }
 
@@ -27,18 +26,38 @@ pub fn around(shown: Str, start: Size, end: Size) -> Text {
   var from = max(start - margin, 0), to = min(end + margin, shown.size)
   if shown.bytes[from..start].find_last('\n') is some(at) { from += at + 1 }
   if shown.bytes[end..to].find_in(ascii_set("\r\n")) is some(size) { to = end + size }
-  while not is_clean_cut(shown, from) { from -= 1 }
-  while not is_clean_cut(shown, to) { to += 1 }
+  from = clean_cuts(shown, from).before
+  to = clean_cuts(shown, to).after
 
   lead = if shown.get(from - 1) is none | some('\n') { "" } else { "…" }
   trail = if shown.get(to) is none | some('\r' | '\n') { "" } else { "…" }
   "{lead}{shown[from..to]}{trail}"
 }
 
-// Whether a cut here leaves every character and placeholder whole.
-fn is_clean_cut(shown: Str, at: Int) -> Bool {
-  if not shown.is_boundary(at) { return false }
+data Cuts { before: Size, after: Size }
+
+// The nearest cuts on each side of `at` that leave every character and placeholder whole.
+fn clean_cuts(shown: Str, at: Size) -> Cuts {
+  require at <= shown.size
+  claim shown.is_boundary(result.before) and at - max_placeholder_size <= result.before <= at
+  claim shown.is_boundary(result.after) and at <= result.after <= at + max_placeholder_size
+
+  if placeholder_across(shown, at) is some(cuts) { return cuts }
+  var after = at
+  while not shown.is_boundary(after) {
+    invariant after <= shown.first_bytes(at + 3).size  // A character has at most four bytes.
+
+    after += 1
+  }
+
+  Cuts { before: shown.first_bytes(at).size, after }
+}
+
+// Anyone can type part of a placeholder, so only a whole one counts.
+fn placeholder_across(shown: Str, at: Size) -> Cuts? {
   from = max(at - max_placeholder_size, 0)
-  opening = from + (shown.bytes[from..at].find_last('[') else return true)
-  not shown.bytes[opening..].starts_with(placeholder_start) or shown.bytes[opening..at].has(']')
+  before = from + (try shown.bytes[from..at].find_last('['))
+  after = before + (try shown.bytes[before..].first_items(max_placeholder_size).find(']')) + 1
+  number = try shown.bytes[before..after - 1].strip_prefix(placeholder_start)
+  if at < after and number.all(byte => byte.is_digit()) { Cuts { before, after } } else { none }
 }
