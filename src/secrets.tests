@@ -1,6 +1,8 @@
 import tasks
 import server/scenarios
-import ./scene { assign, hire, mark, open_case, say, sign_up, thread, with_server }
+import ./scene {
+  assign, hire, invite, mark, open_case, say, sign_up, start_reveal, thread, with_server,
+}
 
 test "a marked secret is masked in the subject, and in earlier and later messages" with scenarios {
   with_server(() => {
@@ -177,5 +179,38 @@ test "passwords after ENV or -u, in a lower-case header and in CDATA are masked"
     ] {
       expect thread(ann, open_case(ann, "Help", shown.replace("[hidden-1]", password))) == [shown]
     }
+  })
+}
+
+// Ann opens a case with `text`, and then writes `later`. Returns the two as her guest reads them,
+// and then each secret as her engineer reveals it.
+fn read_and_revealed(text: Str, later: Str) -> List<Text> {
+  (ann, eve, gil) = (sign_up("ann"), hire("eve"), sign_up("gil"))
+  case = open_case(ann, "Help", text)
+  _ = (assign(eve, case, "eve"), invite(ann, case, "gil"), say(ann, case, later))
+  thread(gil, case) + List.filled_by(ann.get("{case}/secrets").int_at("items.size"), i => {
+    eve.get(start_reveal(eve, case, i + 1).text_at("path")).text_at("text")
+  })
+}
+
+test "a connection string's password is masked alone, and its settings stay readable"
+    with scenarios {
+  shown = each(
+    "Password=[hidden-1];User Id=sa;Server=db",
+    "Server=db; User Id=sa; Password=[hidden-1];Encrypt=true",
+    "redis://:[hidden-1]@localhost/0?client=me@example.com",
+  )
+  with_server(() => {
+    expect read_and_revealed(shown.replace("[hidden-1]", "Otter55"), "I typed Otter55 by hand too")
+      == [shown, "I typed [hidden-1] by hand too", "Otter55"]
+  })
+}
+
+test "where a whole connection string is a secret, so is its password" with scenarios {
+  whole =
+    each("Server=db;User Id=sa;Password=Otter55;", "jdbc:mysql://db/shop?user=ann&password=Otter55")
+  with_server(() => {
+    expect read_and_revealed("DB_SECRET=\"{whole}\"", "I typed Otter55.")
+      == [`DB_SECRET="[hidden-1]"`, "I typed [hidden-2].", whole, "Otter55"]
   })
 }

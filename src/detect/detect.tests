@@ -129,6 +129,19 @@ test "connection strings" {
   ])
 }
 
+test "a password may have a separator in it" {
+  check([
+    "DB_PASSWORD=«k3;Zq=9vX»",
+    "password=«k3;Zq=9vX»",
+    "host=db password=«k3;Zq=9vX»",
+    "mysql://app:«Ot@ter55»@db/shop",
+    "mysql://app:«Ot/ter55»@db/shop",
+    "mysql://app:«k3;Zq=9vX»@db/shop",
+    "mysql://app:«2024;Ot@t?er»@db/shop",
+    `Server=db;Password="«k3;Zq=9vX»";Encrypt=true`,
+  ])
+}
+
 test "commands and headers" {
   check([
     "mysql -u root -p«tiger» shop\nmkdir -pv logs",
