@@ -1,5 +1,6 @@
 import codec
 import random
+import sim
 
 // Each sample has «» around the secrets that should be found in it, and nothing else may be.
 // Nor may anything be found once it's masked, when someone quotes it or asks about it.
@@ -203,6 +204,63 @@ test "a password is found exactly, whatever setting it's inside" {
   )
   around = each("@", `URL="@"`, `SECRET="@"`, "password: '@'", "I used @.")
   expect secrets_in(around.replace("@", value)).has("tiger9")
+}
+
+table Setting | spelling: Str {
+  user        | "User Id=sa"
+  address     | "uid=ann@example.com"
+  encrypt     | "Encrypt=true"
+  spaced      | "Application Name = My Shop"
+  unknown     | "Zq=9"
+}
+
+type Settings = List<Setting> where it.size <= 3
+
+// It's found where the string stands, and is the only other secret where that's secret as a whole.
+fn check_in_context(sample: Str) {
+  for around in [
+    "@",
+    "Hello\r\n  @\r\nThanks",
+    "CONNECTION=@",
+    "I use @.",
+    "I use `@` now",
+    "connect('@', 5)",
+    `<add value="@" providerName="Sql" />`,
+    "<connection>@</connection>",
+  ] {
+    check([around.replace("@", sample)])
+  }
+
+  whole = sample.replace("«", "").replace("»", "")
+  for around in [`DB_SECRET="@"`, "secret: '@'", "<secret>@</secret>", `{"secret":"@","a":1}`] {
+    expect secrets_in(around.replace("@", whole)) == [whole] + secrets_in(whole)
+  }
+}
+
+test "a password is found exactly, wherever it is among a connection's settings" (
+  before: Settings,
+  after: Settings,
+  has_server_first: Bool,
+) {
+  var parts = before.map(setting => copy setting.spelling)
+  parts.push("{sim.one_of(["Password=", "pwd=", "PASSWORD = "])}«Otter55»")
+  parts.extend(after.map(setting => copy setting.spelling))
+  parts.insert(if has_server_first { 0 } else { parts.size }, "Server=db")
+  check_in_context(parts.join(sim.one_of([";", "; ", ","])))
+}
+
+test "a password is found exactly, whatever follows it in a URL" {
+  host = each("localhost", "db:6379", "db.example.com")
+  path = each("", "/0")
+  options = each("", "?client=me@example.com", "?a=1&client=me@b", ";user=me@example.com")
+  password = each("Otter55", "Ot@ter55", "Ot/ter55", "k3;Zq=9vX")
+  check_in_context("redis://:[REDACTED]@{host}{path}{options}")
+}
+
+test "a password is found exactly among a URL's settings" {
+  (start, separator) = each(("jdbc:mysql://db:3306/shop?", "&"), ("jdbc:sqlserver://db:1433;", ";"))
+  settings = each("user=ann@corp|password=«Otter55»", "password=«Otter55»|user=ann@corp")
+  check_in_context(start + settings.replace("|", separator))
 }
 
 test "a password is found exactly, however its label is laid out" {
