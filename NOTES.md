@@ -52,6 +52,8 @@
   password in a connection string that's secret as a whole.
 - In a command or a sentence, a closing quote, bracket, comma, semicolon or full stop isn't taken as
   part of a password that's not in quotes. A "!" is.
+- A connection string's settings are on one line, with `;`, `,` or `&` between them. Its password is
+  the one named `Password`, `Passwd`, `Pwd`, `AccountKey` or `SharedAccessKey`.
 - A message is searched for likely secrets only when it's sent, and not again by a later version.
 - A secret `was_visible` if the thread was showing it, outside any one placeholder, when it was
   detected or marked, or if it has ever been cleared. Nothing else changes that. So if `zebra99` is

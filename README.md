@@ -143,6 +143,20 @@ The names are worked out each time that the customer asks. For the largest case 
 These are guesses, so some secrets will be missed and have to be marked. In "my password is
 Daisy2019!", the "!" is part of the password, so `Daisy2019` alone isn't masked until it's marked.
 
+**In a connection string, a password ends before the next setting,** which is a separator, a name and
+an `=`. So it's `Otter55` in `Password=Otter55;User Id=sa`, and in `redis://:[REDACTED]@example.com`.
+Otherwise it ends as any value does, or with the quote or element around the string, or in a URL at the
+last `@` before the host's path. A line of settings is a connection string if one of the others has a
+well-known name, such as `Server`, `Database` or `User Id`, so `DB_PASSWORD=k3;Zq=9vX` is one password.
+Where the whole string is a secret, its password is one too.
+
+The text can't always settle this. When the rule is wrong, mark the password:
+- It's cut short if it has what looks like a setting, as in `Password=k3;Zq=9vX;Server=db` or
+  `mysql://app:[REDACTED]@db`, or has any `;` and its label comes straight after one. Quotes around a
+  setting's value prevent that.
+- It takes in too much if a sentence goes on after it, as in `Server=db;Password=Otter55 fails`, or if
+  the host has no dot or port and its path has an `@`, as in `redis://:[REDACTED]@home`.
+
 ## What's proved
 
 The proofs assume that the store and sign-in work as their library says. They say what a request saves

@@ -240,7 +240,8 @@ def seconds_to_open(ann, text):
 def post_repeated_labels(ann):
     """Other writers wait while a text is searched, so none may take far longer than a plain one."""
     plain = min(seconds_to_open(ann, filled("", CONFIG_LINE)) for _ in range(3))
-    for label in ["secret", "pw", "--token", "${pw", "mysql -p", "curl -u", "ENV pw ", "<pw><![CDATA["]:
+    for label in ["secret", "pw", "--token", "${pw", "mysql -p", "curl -u", "ENV pw ", "<pw><![CDATA[",
+                  "db=a;id=pwd", "pwd=a;db", "pw=pwd", "a://b:c@d"]:
         for sign in string.punctuation + " \t\n":
             text = filled("x ", label + sign)
             assert any(seconds_to_open(ann, text) < 60 * plain for _ in range(5)), label + sign

@@ -66,12 +66,24 @@ def before_renaming():
 
 
 def before_five_faults():
-    """bob's case, the newest, says "What is [hidden-1", and sam is on the staff."""
+    """bob's case, the newest, says "What is [hidden-1", and sam is on the staff.
+
+    ann's has a connection string, in which "Otter55;User" was detected, and a header that was missed.
+    """
     sam = log_in("sam")
     for path in ["/cases", "/digest?since=2027-01-01T00:00:00Z", "/search?q=what"]:
         began = time.monotonic()
         assert '"What is [hidden-1"' in json.dumps(call(sam, path)["items"][0])
         assert time.monotonic() - began < 1
+
+    ann = log_in("ann")
+    case = "/cases/" + call(ann, "/cases")["items"][0]["case"]["id"]
+    call(ann, f"{case}/messages", {"text": "Password=Otter55;User Id=sa;Server=db\nI typed Otter55"})
+    assert [message["text"] for message in call(ann, f"{case}/messages")["items"]] == [
+        'Password=[hidden-1] Id=sa;Server=db\n{"Authorization":"Basic [REDACTED]"}',
+        "Password=[hidden-1] Id=sa;Server=db\nI typed [hidden-3]",
+    ]
+    assert call(ann, call(ann, f"{case}/reveals", {"secret": 1})["path"]) == {"text": "Otter55;User"}
 
 
 # Each check's data is in the archive of its name.

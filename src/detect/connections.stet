@@ -1,4 +1,5 @@
 // Finds the credentials that a connection is made with: in a URL, an HTTP header or a command.
+import ./pairs
 import ./sentences
 import ./spans { argument_at, Span }
 
@@ -23,14 +24,26 @@ fn url_password(text: [u8], authority: Size) -> Span? {
 
   start = user.end + 1
   rest = spans.until(text, start, ends_of_url).of(text)
-  is_port = rest.cut('/') is (digits, some(_)) and digits.to_u64() is not none
-  if is_port { return none }
+  port = rest[..rest.find_in_or_end(ascii_set("/?;"))]
+  is_port = rest.get(port.size) == some('/') or is_setting_at(rest, port.size)
+  if is_port and port.to_u64() is not none { return none }
+  Span { start, end: start + (try sign_before_host(rest)) }
+}
+
+// Which `@` comes before the host, in the rest of a URL.
+fn sign_before_host(rest: [u8]) -> Size? {
+  first = try rest.find('@')
+  var end = first
+  while end < rest.size and not is_setting_at(rest, end) { end += 1 }
 
   // A later `@` is in the path only if what comes before that path is plainly a host.
-  first_at = try rest.find('@')
-  host_end = first_at + rest[first_at..].find_in_or_end(ascii_set("/?"))
-  is_host = rest[first_at..host_end].find_in(ascii_set(".:")) is not none
-  Span { start, end: start + (try (if is_host { rest[..host_end] } else { rest }).find_last('@')) }
+  host = spans.until(rest[..end], first, ascii_set("/?"))
+  is_host = host.of(rest).find_in(ascii_set(".:")) is not none
+  rest[..if is_host { host.end } else { end }].find_last('@')
+}
+
+fn is_setting_at(url: [u8], at: Size) -> Bool {
+  url.get(at) is some('?' | ';') and pairs.starts_setting(url[at + 1..])
 }
 
 // What follows `Authorization: Basic`, `IDENTIFIED BY`, `mysql -p` and the like.

@@ -22,9 +22,12 @@ pub fn find_secrets(text: Str) -> List<Finding> {
   all.append(findings(bytes, connections.find_in_urls(bytes), :connection))
   all.append(findings(bytes, connections.find_in_commands(bytes), :connection))
 
+  labeled = labels.find(bytes)
+  all.append(findings(bytes, labeled.inner, :connection))
+
   // The key is the secret, and not the title that a label comes before.
-  labeled = labels.find(bytes).filter(span => not span.of(bytes).starts_with("-----BEGIN"))
-  all.append(findings(bytes, labeled, :labeled))
+  values = labeled.values.filter(span => not span.of(bytes).starts_with("-----BEGIN"))
+  all.append(findings(bytes, values, :labeled))
 
   // Looks are the weakest sign, so they only count where nothing else says what a text is.
   explained = all.map(finding => finding.span) + blocks.map(key => key.body)

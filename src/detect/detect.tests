@@ -140,6 +140,8 @@ test "a password may have a separator in it" {
     "mysql://app:«k3;Zq=9vX»@db/shop",
     "mysql://app:«2024;Ot@t?er»@db/shop",
     `Server=db;Password="«k3;Zq=9vX»";Encrypt=true`,
+    "Password=«Ot;ter55»;Server=db",
+    "host => 'db', password => '«k3,Zq=9vX»'",
   ])
 }
 
@@ -395,6 +397,7 @@ const pieces: List<Text> = [
   "mysql -p",
   "curl -u ",
   "curl -u",
+  ";Server=",
   "ENV ",
   "authorization: bearer ",
   "<![CDATA[",

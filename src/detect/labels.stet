@@ -1,10 +1,8 @@
 // Finds the values that a configuration file, a command or a sentence labels as secret.
+import ./pairs
 import ./sentences
-import ./spans { blanks, Span }
+import ./spans { blanks, name_bytes, Span }
 import ./words
-
-const name_bytes =
-  ascii_set_where(byte => byte.is_letter() or byte.is_digit() or byte is '_' | '-' | '.')
 
 const after_name = ascii_set("\"'`]\\*")
 
@@ -13,17 +11,38 @@ const before_name = ascii_set(" \t>#$-*\"'")
 
 const ends_of_setting = ascii_set(",;\"'`")
 
-pub fn find(text: [u8]) -> List<Span> {
-  var found = List<Span>(), at: Size = 0
+// `inner` has the passwords of the connection strings that are among `values`.
+pub data Labeled { values: List<Span>, inner: List<Span> }
+
+pub fn find(text: [u8]) -> Labeled {
+  ends = pairs.value_ends(text)
+  values = find_from(text, 0, ends, is_inner: false)
+  inner = values.flat_map(value => find_from(text[..value.end], value.start, ends, is_inner: true))
+  Labeled { values, inner }
+}
+
+fn find_from(text: [u8], from: Size, ends: [Size], is_inner: Bool) -> List<Span> {
+  var found = List<Span>(), at = from
   while spans.next_run(text, at, name_bytes) is some(name) {
     at = name.end
-    if not words.is_secret_label(name.of(text)) { continue }
-    value = value_of(text, name) else continue
+    sign = text.skip(name.end, blanks)
+    has_sign = text.get(sign) == some('=') and text.get(sign + 1) is not some('>' | '=')
+    is_setting = has_sign and pairs.is_password_name(name.of(text))
+    if (is_inner and not is_setting) or not words.is_secret_label(name.of(text)) { continue }
+    within = if is_setting { up_to_value_end(text, sign, ends) } else { text }
+    value = value_of(within, name) else continue
     found.push(value)
     at = value.end
   }
 
   found
+}
+
+// The text without what follows the setting whose `=` is at `sign`, unless quotes say where it
+// ends.
+fn up_to_value_end(text: [u8], sign: Size, ends: [Size]) -> [u8] {
+  if spans.quoted_at(text, text.skip(sign + 1, blanks)) is not none { return text }
+  text.first_items(ends.get(ends.partition_point(end => end < sign)) else text.size)
 }
 
 fn value_of(text: [u8], name: Span) -> Span? {

@@ -8,6 +8,9 @@ pub const spaces = ascii_set(" \t\r\n")
 pub const punctuation = ascii_set(",;\"'`.)}")
 const line_breaks = ascii_set("\r\n")
 
+pub const name_bytes =
+  ascii_set_where(byte => byte.is_letter() or byte.is_digit() or byte is '_' | '-' | '.')
+
 pub fn Span.of(self, text: [u8]) -> [u8] { text[@start..@end] }
 
 pub fn Span.trim_end(self, text: [u8], unwanted: AsciiSet) -> Span {
