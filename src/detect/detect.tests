@@ -159,6 +159,15 @@ test "commands and headers" {
   ])
 }
 
+test "a header with no space after its colon" {
+  check([
+    `{"Authorization":"Basic «YW5uOk90dGVyNTU=»"}`,
+    "curl -H 'Authorization:Basic «YW5uOk90dGVyNTU=»' https://example.com",
+    "authorization:bearer «heron4411»",
+    "Authorization failed for plan:Basic users",
+  ])
+}
+
 test "a variable's directive, an attached login, a lower-case header and CDATA" {
   check([
     "ENV DB_PASSWORD «walrus77»",
