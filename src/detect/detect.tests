@@ -297,6 +297,20 @@ test "a header's credential is found exactly, in any letter case" {
   check([layout.replace("@", name).replace("%", "{scheme} «{value}»")])
 }
 
+test "the space around a header's colon makes no difference" {
+  header = each(
+    "@:% «swordfish»",
+    `"@":"% «swordfish»"`,
+    "'@':'% «swordfish»'",
+    `@:"% «swordfish»"`,
+  )
+    .replace(":", each(":", ": ", " :", " : ", ":\t"))
+    .replace("@", each("Authorization", "proxy-authorization"))
+    .replace("%", each("Basic", "Bearer", "bearer"))
+  around = each("@", "curl -H'@' host", `{"url":"http://a","headers":{@}}`, "send(\{@,@\})")
+  check([around.replace("@", header)])
+}
+
 test "an element's CDATA is found exactly, whatever is in it or around it" {
   value = each("badger66", "a<b>&c", "two words", "x]y]", "é'\"é")
   (outside, inside) = (each("", " ", "\r\n  "), each("", " ", "\n  "))
