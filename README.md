@@ -135,8 +135,8 @@ The names are worked out each time that the customer asks. For the largest case 
 
 - **Labels:** `DB_PASSWORD=…`, `"apiKey": "…"`, `define('AUTH_KEY', '…')`, `--token …`, "my password is …",
   `ENV DB_PASSWORD …` (or `SetEnv` or `fastcgi_param`), and `<password>…</password>`, also with CDATA.
-- **Connections:** `mysql://app:…@db`, `Authorization: Basic …` or `Bearer …` in any letter case,
-  `mysql -p…`, `curl -uann:…`, `IDENTIFIED BY '…'`.
+- **Connections:** `mysql://app:…@db`, `Authorization: Basic …` or `Bearer …` in any letter case and
+  with or without a space after the colon, `mysql -p…`, `curl -uann:…`, `IDENTIFIED BY '…'`.
 - **Private keys** in PEM form. Certificates and public keys are left alone.
 - **Random-looking text:** long hex and base64, JWTs and generated passwords, but not UUIDs.
 

@@ -53,7 +53,7 @@ pub fn find_in_commands(text: [u8]) -> List<Span> {
   while at < text.size {
     start = text.skip(at, spans.spaces)
     if text[at..start].has('\n') and previous != "\\".bytes { commands.clear() }
-    word = spans.word_at(text, start)
+    word = without_scheme(text, spans.word_at(text, start))
     at = word.end
     for i in reverse 0..commands.size {
       value = credential(text, word, previous, commands[i]) else continue
@@ -114,12 +114,25 @@ fn attached(text: [u8], word: Span, option: Str) -> Span? {
 }
 
 const schemes: List<Text> = ["Basic", "Bearer"]
+const quote_marks = ascii_set("\"'")
 const after_header = ascii_set(" \t\"':=>")
+
+fn scheme_named(word: [u8]) -> read Text? {
+  schemes.first_where(known => word.trim_chars(quote_marks).equals_no_case_ascii(known))
+}
+
+// A header's scheme is a word of its own, even with no space after the colon.
+fn without_scheme(text: [u8], word: Span) -> Span {
+  (name, some(rest)) = word.of(text).cut_last(':') else return word
+  if scheme_named(rest) is none { return word }
+  is_header = name.is_empty() or command_named(name) is some(:authorization)
+  if is_header { Span { start: word.start, end: word.end - rest.size } } else { word }
+}
 
 // The credential that starts at `word`, if the word before it is a scheme.
 fn header_value(text: [u8], word: Span, previous: [u8]) -> Span? {
-  scheme = previous.trim_chars(ascii_set("\"'"))
-  spelling = try schemes.first_where(known => scheme.equals_no_case_ascii(known))
+  scheme = previous.trim_chars(quote_marks)
+  spelling = try scheme_named(scheme)
   value = spans.until(text, word.start, ends_of_url).trim_end(text, spans.punctuation)
   if scheme == spelling.bytes { return value }
 

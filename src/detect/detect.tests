@@ -164,6 +164,7 @@ test "a header with no space after its colon" {
     `{"Authorization":"Basic «YW5uOk90dGVyNTU=»"}`,
     "curl -H 'Authorization:Basic «YW5uOk90dGVyNTU=»' https://example.com",
     "authorization:bearer «heron4411»",
+    `{"Authorization":"Bearer [REDACTED]","Proxy-Authorization":"Basic «zebra»"}`,
     "Authorization failed for plan:Basic users",
   ])
 }
@@ -307,7 +308,7 @@ test "the space around a header's colon makes no difference" {
     .replace(":", each(":", ": ", " :", " : ", ":\t"))
     .replace("@", each("Authorization", "proxy-authorization"))
     .replace("%", each("Basic", "Bearer", "bearer"))
-  around = each("@", "curl -H'@' host", `{"url":"http://a","headers":{@}}`, "send(\{@,@\})")
+  around = each("@", "curl -H'@' host", `{"url":"http://a","headers":{@}}`, "send(\{@, @\})")
   check([around.replace("@", header)])
 }
 
