@@ -69,6 +69,7 @@ def before_five_faults():
     """bob's case, the newest, says "What is [hidden-1", and sam is on the staff.
 
     ann's has a connection string, in which "Otter55;User" was detected, and a header that was missed.
+    old@example.com has a case too.
     """
     sam = log_in("sam")
     for path in ["/cases", "/digest?since=2027-01-01T00:00:00Z", "/search?q=what"]:
@@ -84,6 +85,10 @@ def before_five_faults():
         "Password=[hidden-1] Id=sa;Server=db\nI typed [hidden-3]",
     ]
     assert call(ann, call(ann, f"{case}/reveals", {"secret": 1})["path"]) == {"text": "Otter55;User"}
+
+    old = log_in("old@example.com")
+    [listed] = call(old, "/cases")["items"]
+    assert call(old, f"/cases/{listed['case']['id']}/messages")["items"][0]["text"] == "Mail bounces"
 
 
 # Each check's data is in the archive of its name.
