@@ -27,6 +27,9 @@
 12. Text that anyone has marked, first or again, stays masked for good.
 13. Only the customer or the engineer of an open case can rename it.
 14. Every view of a case has its latest subject, and a refused rename changes nothing.
+15. No text that anyone writes stops a list, digest, search, thread or closing list from being answered.
+16. Anyone who signs up can be invited, and can be put on the staff. That leaves out older accounts
+    that are named by an email address.
 
 ## Other rules
 - Anyone may sign up, and there's no quota but the sizes below. Nothing deletes a case or an account.

@@ -27,6 +27,14 @@ pub fn acting_person(tx: Tx) -> Person {
 
 // server/members limits how often these two are called.
 fn join(_: Anyone<NoLimit>, request: Request) -> Response {
+  // The library finds nobody by an address that isn't confirmed.
+  if members.login_in(request, "name").name.has('@') {
+    fail error.bad_request(
+      "A name can't have an @. We don't confirm email addresses, so anyone could take yours.",
+      code: "bad_name",
+    )
+  }
+
   members.sign_up_by_name(request, database)
 }
 
