@@ -214,3 +214,15 @@ test "where a whole connection string is a secret, so is its password" with scen
       == [`DB_SECRET="[hidden-1]"`, "I typed [hidden-2].", whole, "Otter55"]
   })
 }
+
+test "a token has one placeholder, alone and in a URL, whichever comes first" with scenarios {
+  token = "[REDACTED]"
+  (alone, in_url) = ("The token is [hidden-1]", "git clone https://[hidden-1]@github.com/a/b.git")
+  (first, second) = each((alone, in_url), (in_url, alone))
+  with_server(() => {
+    expect read_and_revealed(
+      first.replace("[hidden-1]", token),
+      second.replace("[hidden-1]", token),
+    ) == [first, second, token]
+  })
+}

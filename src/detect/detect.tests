@@ -363,6 +363,14 @@ test "random-looking text" {
   ])
 }
 
+test "a token as the name in a URL" {
+  check([
+    "https://«[REDACTED]»@github.com/a/b.git",
+    "https://ann@github.com/a/b.git",
+    "https://example.com/?a=«x7#Kp!2v@Q9$mLz» https://example.com/a=«x7#Kp!2v@Q9$mLz»",
+  ])
+}
+
 test "long text that isn't random" {
   check([
     "/var/www/html/wp-content/plugins/woocommerce/includes/class-wc-order.php",
