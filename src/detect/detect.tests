@@ -392,6 +392,42 @@ test "nearly every generated key is found whole" {
   expect found_count >= 990
 }
 
+type Alphabet = lower | alphanumeric | hex | base64 | with_symbols
+
+fn random_name(edit rng: random.Rng, alphabet: Alphabet) -> Text {
+  (lower, digits) = ("abcdefghijklmnopqrstuvwxyz", "0123456789")
+  alphanumeric = lower + lower.upper_ascii() + digits
+  members = match alphabet {
+    :lower => lower + "._-"
+    :alphanumeric => alphanumeric
+    :hex => digits + "abcdef"
+    :base64 => alphanumeric + "+/"
+    :with_symbols => alphanumeric + "!#$%&*?@^~"
+  }
+
+  var name = ""
+  for _ in 0..=rng.below(44) { name.push(members[rng.below(members.size)]) }
+
+  if alphabet is :base64 { name + "=".repeat(rng.below(3)) } else { name }
+}
+
+test "the name in a URL is a secret exactly if it's one alone" {
+  var rng = random.new(1)
+  (alphabet, prefix) = (each(Alphabet.all), each("", "ghp_", "ann.", "[REDACTED]."))
+  for _ in 0..50 {
+    name = prefix + random_name(edit rng, alphabet)
+    if prefix.has('.') and name.has('/') { continue }  // That's a host and a path.
+    for host in ["github.com/a/b.git", "Git2", "db:22/", "db?cc=me@example.com"] {
+      url = "git+https://{name}@{host}"
+      for text in [url, "git clone {url} now", "('{url}',ftp://ann@b)", "https://{name}:@{host}"] {
+        expect secrets_in(text) == secrets_in(name)
+      }
+
+      expect Set.of(secrets_in("SECRET='{url}'")).has_all(Set.of(secrets_in(name)))
+    }
+  }
+}
+
 // Pieces that the detectors look for, to be put together in any order.
 const pieces: List<Text> = [
   "password",
