@@ -52,7 +52,7 @@
 - A secret has at least 3 bytes. A shorter value isn't detected, and can't be marked.
 - Where one secret is inside another, only the longer one's placeholder shows. Where two overlap,
   both show, side by side. A detected piece of a known secret is a secret of its own, and so is the
-  password in a connection string that's secret as a whole.
+  password or token in a connection string that's secret as a whole.
 - In a command or a sentence, a closing quote, bracket, comma, semicolon or full stop isn't taken as
   part of a password that's not in quotes. A "!" is.
 - A connection string's settings are on one line, with `;`, `,` or `&` between them. Its password is

@@ -144,6 +144,7 @@ The names are worked out each time that the customer asks. For the largest case 
   with or without a space after the colon, `mysql -p…`, `curl -uann:…`, `IDENTIFIED BY '…'`.
 - **Private keys** in PEM form. Certificates and public keys are left alone.
 - **Random-looking text:** long hex and base64, JWTs and generated passwords, but not UUIDs.
+  In `https://NAME@host`, NAME is a secret exactly if it would be one standing alone.
 
 These are guesses, so some secrets will be missed and have to be marked. In "my password is
 Daisy2019!", the "!" is part of the password, so `Daisy2019` alone isn't masked until it's marked.

@@ -218,7 +218,8 @@ def guess_among_long_secrets(ann, boss):
 
 def post_awkward_texts(ann):
     """Texts that would take a careless detector quadratic time, or have the most placeholders."""
-    for filler in ["pw=${", "pw=“", "pw is ", "a://b:", "curl -u “a ", "-----BEGIN ", "aA1/", "\x01"]:
+    for filler in ["pw=${", "pw=“", "pw is ", "a://b:", "curl -u “a ", "-----BEGIN ", "aA1/", "\x01",
+                   "a://b@ aB3$aB3$ "]:
         open_case(ann, filled("", filler))
 
     case = open_case(ann, "a" * MESSAGE_SIZE)

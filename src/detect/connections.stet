@@ -6,15 +6,36 @@ import ./spans { argument_at, Span }
 const ends_of_url = ascii_set(" \t\r\n\"'`<>")
 
 // The password in `scheme://user:password@host`.
-pub fn find_in_urls(text: [u8]) -> List<Span> {
+pub fn find_in_urls(text: [u8]) -> List<Span> { in_each_url(text, url_password) }
+
+// The name in `scheme://name@host`, which may or may not be a token.
+pub fn find_names_in_urls(text: [u8]) -> List<Span> { in_each_url(text, url_name) }
+
+fn in_each_url(text: [u8], part_of: fn([u8], Size) -> Span?) -> List<Span> {
   var found = List<Span>()
   marks = text.find_all_bytes("://")
   for i, mark in marks {
     next_url = marks.get(i + 1) else text.size
-    if url_password(text[..next_url], mark + 3) is some(password) { found.push(password) }
+    if part_of(text[..next_url], mark + 3) is some(part) { found.push(part) }
   }
 
   found
+}
+
+fn url_name(text: [u8], authority: Size) -> Span? {
+  rest = spans.until(text, authority, ascii_set(" \t\r\n\"'`<>:,;()"))
+  has_empty_password = text[rest.end..].starts_with(":@")
+  end = if has_empty_password {
+    rest.end
+  } else {
+    authority + (try sign_before_host(rest.of(text)))
+  }
+
+  // Base64 has slashes and ends with `=`, but a dot before a slash is a host's, and an earlier `=`
+  // is a setting's.
+  name = text[authority..end]
+  has_host = name.cut('/') is (host, some(_)) and host.has('.')
+  if has_host or name.trim_end_chars("=").has('=') { none } else { Span { start: authority, end } }
 }
 
 // People paste passwords without escaping them, so one may have a `/` or an `@`.

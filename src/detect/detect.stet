@@ -11,8 +11,8 @@ import ./words
 
 pub data Finding { span: Span, kind: Kind }
 
-// In the order of the text. Two findings may overlap, but only a connection's password can be
-// inside another, as in `SECRET=redis://:tiger@cache`.
+// In the order of the text. Two findings may overlap, but only a connection's password or token
+// can be inside another, as in `SECRET=redis://:tiger@cache`.
 pub fn find_secrets(text: Str) -> List<Finding> {
   // A no-break space has two bytes, so this keeps every position.
   spaced = text.replace("\u{a0}", "  ")
@@ -31,10 +31,19 @@ pub fn find_secrets(text: Str) -> List<Finding> {
 
   // Looks are the weakest sign, so they only count where nothing else says what a text is.
   explained = all.map(finding => finding.span) + blocks.map(key => key.body)
-  random = (random_text.find_tokens(bytes) + random_text.find_passwords(bytes)).filter(
-    span => not explained.any(other => other.start < span.end and span.start < other.end)
-  )
+  names = connections.find_names_in_urls(bytes)
+  random = random_text.find(bytes, Span { start: 0, end: bytes.size })
+    .filter(span => not span.overlaps_any(explained) and not span.overlaps_any(names))
   all.append(findings(bytes, random, :random))
+
+  // A URL's name is judged without the rest of the URL. It's kept inside a secret, like a password.
+  for name in names {
+    tokens = random_text.find(bytes, name)
+    if tokens.is_empty() { continue }
+    all.append(
+      findings(bytes, tokens, if name.overlaps_any(explained) { :connection } else { :random })
+    )
+  }
 
   // The sort is stable, so of two that are the same, the earlier detector's is kept.
   all.sort_by(finding => (finding.span.start, -finding.span.end))

@@ -18,8 +18,16 @@ const issuers: List<Text> = [
   "AKIA", "ASIA", "AIza", "ghp_", "github_pat_", "glpat-", "sk_live_", "xoxb-", "xoxp-",
 ]
 
+// In the text of `part`, as if that stood alone.
+pub fn find(text: [u8], part: Span) -> List<Span> {
+  (find_tokens(part.of(text)) + find_passwords(part.of(text))).map(span => Span {
+    start: part.start + span.start,
+    end: part.start + span.end,
+  })
+}
+
 // API keys, hashes and the like, in hex or base64.
-pub fn find_tokens(text: [u8]) -> List<Span> {
+fn find_tokens(text: [u8]) -> List<Span> {
   var found = List<Span>(), at: Size = 0
   while spans.next_run(text, at, token_bytes) is some(run) {
     at = run.end
@@ -73,7 +81,7 @@ fn is_token(run: [u8]) -> Bool {
 fn has_digit(run: [u8]) -> Bool { run.any(byte => byte.is_digit()) }
 
 // What a password manager makes: letters of both cases and symbols, well mixed.
-pub fn find_passwords(text: [u8]) -> List<Span> {
+fn find_passwords(text: [u8]) -> List<Span> {
   var found = List<Span>(), at: Size = 0
   while spans.next_run(text, at, password_bytes) is some(run) {
     at = run.end

@@ -13,6 +13,10 @@ pub const name_bytes =
 
 pub fn Span.of(self, text: [u8]) -> [u8] { text[@start..@end] }
 
+pub fn Span.overlaps_any(self, others: [Span]) -> Bool {
+  others.any(other => other.start < @end and @start < other.end)
+}
+
 pub fn Span.trim_end(self, text: [u8], unwanted: AsciiSet) -> Span {
   Span { start: @start, end: @start + @of(text).trim_end_chars(unwanted).size }
 }
