@@ -1,9 +1,7 @@
 # Notes
 
 ## Open questions
-- **Should `was_visible` count a subject that has since been replaced?** It goes by what the thread
-  was showing when the secret was found. So a password that's renamed away and only then marked has
-  `was_visible: false`, though guests could once read it. It's still on the list of what to change.
+None.
 
 ## What must always hold
 1. Once text is secret, nobody is shown it in a message, subject, quote, preview, digest or search
@@ -63,6 +61,8 @@
   marked and then `zebra`, only the first was visible. For a secret that was saved before this was
   recorded, it means that its own placeholder is in an earlier message, or that it has been cleared.
   Message 0 there is the subject that the case was opened with.
+- For `was_visible`, every subject that the case has had counts as if it were still in the thread,
+  masked with the secrets as they are then. A secret that was saved before that rule keeps its answer.
 - A mark is trimmed of spaces, can't contain a placeholder, and needn't be in the thread yet.
 - Marking a text that's secret already puts the marker's name in that secret's `marked_again_by`.
 - For `known_to`, an overlap is judged at each place in the subject and the messages, even under a
