@@ -225,8 +225,9 @@ and answers if it finishes. **That it finishes, without hanging or crashing, isn
   above 0 exactly if the secret has been revealed.
 - `was_visible` is true if the secret has ever been cleared. Otherwise it's true exactly if, when the
   secret was detected or marked, the thread already had a copy that wasn't wholly under one placeholder.
-  A replaced subject doesn't count, so **false doesn't mean that nobody has read it.** The proof leaves
-  out secrets that were saved by a version without `was_visible`.
+  Every subject that the case has had counts, as if it were still in the thread. The proof leaves out
+  secrets that were saved before that rule. They keep their answer, so **for those, false doesn't mean
+  that nobody has read it.**
 - In both lists, `known_to` is null exactly if the reader isn't the customer, and it isn't even
   worked out for anyone else.
 

@@ -43,7 +43,12 @@ data KnownSecret {
 }
 
 // The first text is the subject.
-data Model { texts: List<Text>, secrets: List<KnownSecret> = [], is_closed: Bool = false }
+data Model {
+  texts: List<Text>,
+  old_subjects: List<Text> = [],
+  secrets: List<KnownSecret> = [],
+  is_closed: Bool = false,
+}
 
 fn is_at(text: Str, part: Str, at: Int) -> Bool { text.bytes[at..].starts_with(part) }
 
@@ -78,7 +83,7 @@ fn Model.shown(self, text: Str) -> Text {
 }
 
 fn Model.is_showing(self, part: Str) -> Bool {
-  for text in @texts {
+  for text in @texts + @old_subjects {
     for at in 0..text.size {
       if is_at(text, part, at) and not @covers(text, at, at + part.size, 0) { return true }
     }
@@ -131,6 +136,7 @@ fn take_step(edit model: Model, client: TestClient, case: Str, person: Person, s
       expect rename(client, case, subject).status() == (refusal else 204)
       if refusal is not none { return }
       if has_label { model.learn(person, [word]) }
+      model.old_subjects.push(model.texts[0])
       model.texts[0] = subject
     }
     :mark(word) => {
@@ -240,10 +246,10 @@ fn compare_lists(model: Model, customer: TestClient, case: Str) {
   expect changes.int_at("changes.size") == to_change and changes.int_at("cleared.size") == cleared
 }
 
-fn compare_after_each(steps: [(Person, Step)]) {
+fn compare_after_each(steps: [(Person, Step)], first_message: Str = "Is it zebra99x?") {
   with_server(() => {
     clients = [sign_up("ann"), hire("eve"), hire("sam"), sign_up("gil")]
-    var model = Model { texts: ["Help", "Is it zebra99x?"] }
+    var model = Model { texts: ["Help", first_message] }
     case = open_case(clients[0], model.texts[0], model.texts[1])
     _ = (assign(clients[1], case, "eve"), invite(clients[0], case, "gil"))
     for (person, step) in steps {
@@ -270,4 +276,12 @@ test "it still agrees once a secret has been cleared" (first: Word, second: Word
   set_time_limit(120s)
   opening: Steps = [(:customer, :label(first, second)), (:customer, :clear(first))]
   compare_after_each(opening + steps)
+}
+
+// The usual first message shows every word, so no subject would make a difference to `was_visible`.
+test "it still agrees when a word was only in a replaced subject" (word: Word, steps: Steps)
+    with scenarios {
+  set_time_limit(120s)
+  opening: Steps = [(:customer, :rename(:whole)), (:customer, :rename_with_label(word))]
+  compare_after_each(opening + steps, first_message: "Hello")
 }

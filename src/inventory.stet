@@ -16,8 +16,8 @@ pub fn add_routes(edit router: http.Router<Text>) { router.read("GET /cases/:id/
 pub data Place { message: Int, line: Int, excerpt: Text }
 
 // `first_place` is none for a secret that's cleared, only inside a longer one, or not in the
-// thread. `was_visible` says that the thread was showing it, or part of it, until it was
-// recognized, or that it has ever been cleared.
+// thread. `was_visible` says that the thread, with its old subjects, was showing it or part of it
+// until it was recognized, or that it has ever been cleared.
 // Those in `marked_again_by` marked it when it was hidden already, so they knew it or guessed it.
 // `known_to` names all who may know it, and is none for any reader but the customer.
 pub data Entry {

@@ -282,6 +282,42 @@ fn Masked.shows(self, secret: SecretText) -> Bool {
   false
 }
 
+// However it's masked now, some occurrence of `part` would be readable if it were masked with these
+// secrets: it's inside no occurrence of one that isn't cleared.
+pub spec fn Masked.would_leave_readable(
+  self,
+  part: [u8],
+  secrets: [SecretText],
+  cleared: Set<Int>,
+) -> Bool {
+  any at in 0..@original.size {
+    appears_at(@original.bytes, part, at) and every index in 0..secrets.size {
+      every start in 0..=at {
+        cleared.has(index + 1)
+          or not is_at(@original.bytes, secrets, index, start)
+          or start + secrets[index].size < at + part.size
+      }
+    }
+  }
+}
+
+// The index of each of `parts` that the text would show, if it were masked with these secrets.
+pub fn Masked.would_show(
+  self,
+  parts: [SecretText],
+  secrets: [SecretText],
+  cleared: Set<Int>,
+) -> List<Size> {
+  claim every index in 0..parts.size {
+    result.has(index) == @would_leave_readable(parts[index].bytes, secrets, cleared)
+  }
+
+  present = secrets_in(@original.bytes, parts, all_but(Set(), parts))
+  if present.is_empty() { return [] }
+  current = Masked(@original, secrets, cleared)
+  present.filter(index => current.shows(parts[index]))
+}
+
 // The text with a placeholder for each secret.
 pub fn Masked.shown(self) -> Text {
   claim result.bytes == rendered(@original.bytes, @spans) + @original.bytes[end_of(@spans)..]

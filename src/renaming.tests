@@ -91,8 +91,39 @@ test "the list of secrets keeps those of an old subject, but shows none of it" w
     for i in [0, 2] { expect listed.json_at("items.{i}.first_place") == "null" }
     expect listed.text_at("items.1.first_place.excerpt") == "pw=[hidden-2]"
 
-    // The thread was still showing koala when it was detected, but not zebra when it was marked.
-    for i in 0..3 { expect listed.json_at("items.{i}.was_visible") == "{i == 1}" }
+    // The first subject showed koala and zebra, but never tiger.
+    expect were_visible(ann, case) == "false true true"
+  })
+}
+
+fn were_visible(reader: TestClient, case: Str) -> Text {
+  listed = reader.get("{case}/secrets")
+  List
+    .filled_by(listed.int_at("items.size"), i => listed.json_at("items.{i}.was_visible"))
+    .join(" ")
+}
+
+test "a secret was visible if a replaced subject showed it" with scenarios {
+  with_case("try zebra99", "Site down", (case, Cast { ann, .. }) => {
+    _ = (rename(ann, case, "Help"), mark(ann, case, "zebra99"))
+    expect were_visible(ann, case) == "true"
+    kill()
+    start([])
+    _ = mark(ann, case, "zebra")
+    expect were_visible(ann, case) == "true false"
+
+    second = open_case(ann, "try zebra99", "Site down")
+    _ = (rename(ann, second, "Help"), say(ann, second, "DB_PASSWORD=zebra99"))
+    expect were_visible(ann, second) == "true"
+  })
+}
+
+test "any replaced subject counts, as it would be masked now" with scenarios {
+  with_case("Help", "Site down", (case, Cast { ann, .. }) => {
+    for subject in ["pw=zebra99", "koala", "Help"] { _ = rename(ann, case, subject) }
+    _ = (mark(ann, case, "zebra"), clear(ann, case, 1))
+    for text in ["ra99", "ebr", "koala"] { _ = mark(ann, case, text) }
+    expect were_visible(ann, case) == "true false true false true"
   })
 }
 

@@ -13,8 +13,8 @@ pub const subject_number = 0
 pub type Kind = labeled | connection | private_key | random | marked
 
 // All that's known of a secret but its text. `texts_before` counts the texts that had already been
-// saved by then, and `was_visible` says whether one of them was showing it. That's none for a
-// secret from before it was recorded.
+// saved by then, and `was_visible` says whether one of them was showing it, or a replaced subject
+// would have been. That's none for a secret from before it was recorded.
 pub data Origin {
   kind: Kind,
   added_by: Text,
@@ -37,7 +37,7 @@ pub type Threads {
   clears: store.Table<Text, Clears> = store.Table(),         // likewise
 
   // The subjects that have been replaced, by case and number, from 0. They're kept for `known_to`
-  // and `was_visible`, and are never shown or masked again.
+  // and `was_visible`, and are never shown or changed.
   old_subjects: store.Table<(Text, Int), Masked> = store.Table(),
 }
 
@@ -113,8 +113,16 @@ spec fn Threads.is_showing(self, case_id: Str, secret: SecretText) -> Bool {
   }
 }
 
+spec fn Threads.old_subject_would_show(self, case_id: Str, secret: SecretText) -> Bool {
+  any number: Int {
+    @old_subjects.row((case_id, number)) is some(subject)
+      and subject.would_leave_readable(secret.bytes, @all_secrets(case_id), @clears_of(case_id).now)
+  }
+}
+
 spec fn Threads.says_if_showing(self, case_id: Str, origin: Origin, secret: SecretText) -> Bool {
-  origin.was_visible is some(was_visible) and was_visible == @is_showing(case_id, secret)
+  origin.was_visible is some(was_visible)
+    and was_visible == (@is_showing(case_id, secret) or @old_subject_would_show(case_id, secret))
 }
 
 pub fn Threads.new() -> Threads {
@@ -296,14 +304,17 @@ fn Threads.append_secrets(
 
   claim @keeps_texts_of(old self)
 
-  // It never looks for a known secret, so slow ones can't make a later mark run out of time.
+  // It never searches the thread for a known secret, so slow ones can't make a later mark run out
+  // of time. The old subjects are searched for them, but have only 50,000 bytes in all.
   claim before Masked.masked_again(_, _, _, sought) {
     every index in sought { index >= (old self).all_secrets(case_id).size }
   }
 
   known = @secrets_of(case_id)
   texts_before = @text_count(case_id)
-  secrets = @secret_texts(case_id) + new.map(candidate => candidate.text)
+  new_texts = new.map(candidate => candidate.text)
+  in_old_subjects = @shown_by_old_subjects(case_id, new_texts)
+  secrets = @secret_texts(case_id) + new_texts
   sought = List<Size>.filled_by(new.size, i => known.size + i)
   proof masking.only_new_are_lacking(
     @all_secrets(case_id),
@@ -330,12 +341,28 @@ fn Threads.append_secrets(
       added_by,
       added_at,
       texts_before,
-      was_visible: were_showing.has(known.size + i),
+      was_visible: were_showing.has(known.size + i) or in_old_subjects.has(i),
     },
   })
 
   @secrets.put(case_id, known + added)
   prove @all_secrets(case_id) == secrets
+}
+
+// The index of each of `texts` that a replaced subject would show, if it were still in the thread.
+// Its saved placeholders won't do, since they're from before any later mark or clear.
+fn Threads.shown_by_old_subjects(self, case_id: Str, texts: [SecretText]) -> Set<Size> {
+  claim every index in 0..texts.size {
+    result.has(index) == @old_subject_would_show(case_id, texts[index])
+  }
+
+  (secrets, cleared) = (@secret_texts(case_id), @clears_of(case_id).now)
+  var shown = Set<Size>()
+  for (_, number) in @old_subjects.keys_in(:under(case_id)) {
+    shown.extend(@old_subject(case_id, number).would_show(texts, secrets, cleared))
+  }
+
+  shown
 }
 
 // Shows the secret with this number in all of the case's texts, except where another hides it.

@@ -181,6 +181,18 @@ def clear_among_slow_secrets(ann, case):
     assert second_message().startswith("[hidden-302] [hidden-301] [hidden-300]")
 
 
+def mark_among_slow_subjects(ann):
+    """Nor can they in 100 old subjects, which have to be masked again to tell if the mark was visible."""
+    case = open_case(ann, "Hello")
+    for sizes in [range(3, 350), range(350, 495)]:
+        call(ann, "POST", f"{case}/messages", {"text": "".join(f"pw={'a' * size}\n" for size in sizes)}, 201)
+    for turn in range(100):
+        call(ann, "PUT", f"{case}/subject", {"subject": filled("zebra ", "a", 500) if turn < 99 else "Help"}, 204)
+    for text in ["zebra", "ebr"]:
+        call(ann, "POST", f"{case}/secrets", {"text": text}, 201)
+    assert [entry["was_visible"] for entry in call(ann, "GET", f"{case}/secrets")["items"][-2:]] == [True, False]
+
+
 def names_at_close(ann, case):
     return [change["secret"]["known_to"] for change in call(ann, "POST", f"{case}/close")["changes"]]
 
@@ -284,6 +296,7 @@ try:
     slow = mark_among_slow_secrets(ann)
     clear_among_slow_secrets(ann, slow)
     guess_among_slow_secrets(ann, boss, slow)
+    mark_among_slow_subjects(ann)
     guess_among_long_secrets(ann, boss)
     post_awkward_texts(ann)
     post_repeated_labels(ann)

@@ -69,6 +69,7 @@ def before_five_faults():
     """bob's case, the newest, says "What is [hidden-1", and sam is on the staff.
 
     ann's has a connection string, in which "Otter55;User" was detected, and a header that was missed.
+    She renamed it from "try zebra99 or koala", and then marked zebra99.
     old@example.com has a case too.
     """
     sam = log_in("sam")
@@ -85,6 +86,10 @@ def before_five_faults():
         "Password=[hidden-1] Id=sa;Server=db\nI typed [hidden-3]",
     ]
     assert call(ann, call(ann, f"{case}/reveals", {"secret": 1})["path"]) == {"text": "Otter55;User"}
+    for text in ["zebra99", "zebra", "koala"]:
+        call(ann, f"{case}/secrets", {"text": text})
+    were_visible = [entry["was_visible"] for entry in call(ann, f"{case}/secrets")["items"]]
+    assert were_visible == [False, False, False, False, True]
 
     old = log_in("old@example.com")
     [listed] = call(old, "/cases")["items"]
