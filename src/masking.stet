@@ -291,13 +291,30 @@ pub spec fn Masked.would_leave_readable(
   cleared: Set<Int>,
 ) -> Bool {
   any at in 0..@original.size {
-    appears_at(@original.bytes, part, at) and every index in 0..secrets.size {
-      every start in 0..=at {
-        cleared.has(index + 1)
-          or not is_at(@original.bytes, secrets, index, start)
-          or start + secrets[index].size < at + part.size
-      }
+    appears_at(@original.bytes, part, at)
+      and not is_inside_secret(@original.bytes, secrets, cleared, at, at + part.size)
+  }
+}
+
+spec fn is_inside_secret(
+  text: [u8],
+  secrets: [SecretText],
+  cleared: Set<Int>,
+  start: Int,
+  end: Int,
+) -> Bool {
+  any index in 0..secrets.size {
+    not cleared.has(index + 1) and any at in 0..text.size {
+      is_at(text, secrets, index, at) and at <= start and end <= at + secrets[index].size
     }
+  }
+}
+
+proof fn placeholders_cover_secrets(text: Masked, secrets: [SecretText], cleared: Set<Int>) {
+  require text.is_masked_with(secrets, cleared)
+  claim every start: Int, end: Int {
+    covers(text.spans, start, end)
+      == is_inside_secret(text.original.bytes, secrets, cleared, start, end)
   }
 }
 
@@ -315,6 +332,11 @@ pub fn Masked.would_show(
   present = secrets_in(@original.bytes, parts, all_but(Set(), parts))
   if present.is_empty() { return [] }
   current = Masked(@original, secrets, cleared)
+  proof placeholders_cover_secrets(current, secrets, cleared)
+  prove every part in parts {
+    current.leaves_readable(part.bytes) == @would_leave_readable(part.bytes, secrets, cleared)
+  }
+
   present.filter(index => current.shows(parts[index]))
 }
 

@@ -358,8 +358,22 @@ fn Threads.shown_by_old_subjects(self, case_id: Str, texts: [SecretText]) -> Set
 
   (secrets, cleared) = (@secret_texts(case_id), @clears_of(case_id).now)
   var shown = Set<Size>()
-  for (_, number) in @old_subjects.keys_in(:under(case_id)) {
-    shown.extend(@old_subject(case_id, number).would_show(texts, secrets, cleared))
+  keys = @old_subjects.keys_in(:under(case_id))
+  for done, key in keys {
+    invariant every index in 0..texts.size {
+      if shown.has(index) { @old_subject_would_show(case_id, texts[index]) }
+    }
+
+    invariant every index in 0..texts.size {
+      every i in 0..done {
+        if @old_subjects.row(keys[i]) is some(subject)
+            and subject.would_leave_readable(texts[index].bytes, secrets, cleared) {
+          shown.has(index)
+        }
+      }
+    }
+
+    shown.extend(@old_subject(case_id, key.1).would_show(texts, secrets, cleared))
   }
 
   shown
