@@ -160,8 +160,9 @@ The text can't always settle this. When the rule is wrong, mark the password:
 - It's cut short if it has what looks like a setting, as in `Password=k3;Zq=9vX;Server=db` or
   `mysql://app:[REDACTED]@db`, or has any `;` and its label comes straight after one. Quotes around a
   setting's value prevent that.
-- It takes in too much if a sentence goes on after it, as in `Server=db;Password=Otter55 fails`, or if
-  the host has no dot or port and its path has an `@`, as in `redis://:[REDACTED]@home`.
+- It takes in too much if a sentence goes on after it, as in `Server=db;Password=Otter55 fails`, if no
+  other setting is well known, or if a URL's host has no dot or port and a later `@` isn't in a
+  setting, as in `redis://:[REDACTED]@home`.
 
 ## What's proved
 

@@ -123,6 +123,7 @@ test "connection strings" {
     "DATABASE_URL=postgres://app:[REDACTED]@db.example.com:5432/shop?x=a@b",
     "redis://:«p@ss/w»@cache and ftp://ann@example.com:«zebra»@example.com/",
     `"mysql://app:«p/ss%40»@db","amqp://guest:«guest»@mq"`,
+    "Password=[REDACTED];Trusted_Connection=False\nPwd=«zebra»;Persist Security Info=True",
     "mongodb://a:«one»@h1,mongodb://b:«two»@h2",
     "https://x-access-token:[REDACTED]@git.example.com/shop.git",
     "https://example.com:8443/users/@ann ssh://git@example.com:22 http://[::1]:80/",

@@ -1,16 +1,17 @@
 // Reads the `name=value` settings of a connection string, far enough to tell where a value ends.
 import ./spans { blanks, name_bytes }
+import ./words
 
 const separators: List<u8> = [';', ',', '&']
 
 // These tell `Password=tiger;Server=db` from a password such as `k3;Zq=9vX`. Each is the last word
 // of a setting's name, as in `User Id` and `Data Source`.
-const known_names: List<Text> = [
-  "accountname", "address", "catalog", "charset", "database", "databasename", "datasource", "db",
-  "dbname", "driver", "dsn", "encrypt", "endpoint", "host", "hostname", "id", "pooling", "port",
-  "provider", "security", "server", "source", "ssl", "sslmode", "timeout", "trustservercertificate",
-  "uid", "user", "userid", "username",
-]
+const known_names = words.word_set(
+  "accountname address applicationname catalog charset database databasename datasource db dbname "
+    + "driver dsn encrypt endpoint host hostname id info mode multipleactiveresultsets name "
+    + "pooling port provider security server size source ssl sslmode timeout trusted_connection "
+    + "trustservercertificate uid user userid username"
+)
 
 const password_names: List<Text> = ["password", "passwd", "pwd", "accountkey", "sharedaccesskey"]
 
@@ -54,7 +55,7 @@ fn is_connection_string(line: [u8], separator: u8) -> Bool {
 fn is_known(setting: ([u8], [u8]?)) -> Bool {
   name = setting.0.trim_end()
   last_word = name[name.trim_end_chars(name_bytes).size..]
-  setting.1 is not none and known_names.any(known => last_word.equals_no_case_ascii(known))
+  setting.1 is not none and known_names.has(last_word.utf8_lossy().lower_ascii())
 }
 
 // As in `connect('…', 5)` or `<url>…</url>`.

@@ -1,7 +1,7 @@
 // Which names label a secret, and which values aren't one.
 import ../masking
 
-fn word_set(words: Str) -> Set<Text> { Set.of(words.words().map(word => copy word)) }
+pub fn word_set(words: Str) -> Set<Text> { Set.of(words.words().map(word => copy word)) }
 
 const password_words: List<Text> = ["password", "passwd", "passphrase", "secret"]
 
