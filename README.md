@@ -134,7 +134,7 @@ difference to it, and the thread here includes every subject that the case has h
 the field is null. `times_revealed` and the list of reveals count only the secret that was asked for.
 
 The names are worked out each time that the customer asks. For the largest case that takes about
-40 ms, or some 4 s and 150 MB if it's filled with 9 MB of contrived secrets.
+40 ms, or some seconds and 200 MB if it's filled with 16 MB of contrived secrets.
 
 ## What it detects
 

@@ -205,9 +205,9 @@ def guess_among_slow_secrets(ann, boss, case):
 
 
 def guess_among_long_secrets(ann, boss):
-    """The most bytes of secrets that a case can have: every mark, and three to each line."""
+    """The most bytes of secrets that a case can have: every mark, and six to each line."""
     def noise(size):
-        return "".join(rng.choices(string.ascii_lowercase, k=size))
+        return "".join(rng.choices(string.ascii_letters + string.digits, k=size))
 
     case = open_case(ann, "DB_PASSWORD=Daisy2019\nFTP_PASSWORD=Otter55")
     call(boss, "PUT", f"{case}/engineer", {"name": "boss"}, 204)
@@ -215,7 +215,10 @@ def guess_among_long_secrets(ann, boss):
     for marker in [boss] * 199 + [ann] * 200:
         call(marker, "POST", f"{case}/secrets", {"text": noise(8_192)}, 201)
     for _ in range(32):
-        text = "".join(f'pw="run sshpass -p a://b:{noise(6_500)}@c"\n' for _ in range(10))
+        text = "".join(
+            f'-----BEGIN PRIVATE KEY----- x pw="run curl -u q:;Pwd=a://k!eyJ{noise(13_000)}.abc@c;d e -----END x"\n'
+            for _ in range(5)
+        )
         call(boss, "POST", f"{case}/messages", {"text": text}, 201)
     revealed = range(3, 1_363, 10)
     for number in revealed:
@@ -242,6 +245,18 @@ def post_awkward_texts(ann):
     assert len(all_items(ann, f"{case}/messages?limit=200")) == 31
     assert len(call(ann, "GET", f"{case}/secrets")["items"]) == 2
     assert all_items(ann, "/search?q=zebra") == []
+
+
+def read_half_placeholders(ann):
+    """No cut in these is outside something that starts like a placeholder."""
+    text = filled("", "[hidden-")
+    case = open_case(ann, text)
+    call(ann, "POST", f"{case}/messages", {"text": text, "quote": 1}, 201)
+    start = text[:200] + "…"
+    assert call(ann, "GET", f"{case}/messages")["items"][1]["quote"]["text"] == start
+    assert call(ann, "GET", "/cases")["items"][0]["last_message"]["text"] == start
+    assert call(ann, "GET", "/digest")["items"][0]["latest_messages"][0]["text"] == start
+    assert call(ann, "GET", "/search?q=hidden&limit=1")["items"][0]["excerpt"] == text[:87] + "…"
 
 
 def seconds_to_open(ann, text):
@@ -299,6 +314,7 @@ try:
     mark_among_slow_subjects(ann)
     guess_among_long_secrets(ann, boss)
     post_awkward_texts(ann)
+    read_half_placeholders(ann)
     post_repeated_labels(ann)
     server.terminate()
     assert server.wait(20) == 0
