@@ -167,7 +167,15 @@ The text can't always settle this. When the rule is wrong, mark the password:
 ## What's proved
 
 The proofs assume that the store and sign-in work as their library says. They say what a request saves
-and answers if it finishes. **That it finishes, without hanging or crashing, isn't proved.**
+and answers if it finishes. **That it finishes, without hanging or crashing, is proved only of the parts
+named next.**
+
+**Answering**
+- No text can cause an endless loop in showing a message with its quote, in a case's entry in a digest,
+  in a page of search results, or in finding where each secret first appears. That says nothing of how
+  long they take.
+- Cutting a preview or an excerpt always ends, and never crashes if the place to show is in the text.
+  A preview has at most 220 bytes, and an excerpt at most 200 besides what it's about.
 
 **Masking**
 - After any request, every current subject and message has each occurrence of each of its case's
@@ -240,6 +248,9 @@ checked again at every write.
 ## What's only tested
 
 - Detection itself, including where a secret starts and ends.
+- That each whole request for a list, digest, search, thread or closing list is answered in time,
+  whatever has been written, and that working out `known_to` ends.
+- That a name with an `@` is refused, and that whoever signs up can be invited and hired.
 - That the kind and author saved with a secret are the right ones. The rules above go by those when
   they say who added a secret, or that it was first marked.
 - That the name shown on a message, a reveal or a mark is that of the account which made it.
@@ -258,8 +269,8 @@ checked again at every write.
   the list, and the order and codes of their refusals.
 - That every view has the latest subject and none has an old one, that a rename isn't news in a digest,
   and the order and codes of its refusals.
-- That data from earlier versions still opens, and that a rename leaves the `was_visible` of its oldest
-  secrets alone (test/upgrade.py).
+- That data from earlier versions still opens, with its secrets and their `was_visible` as they were,
+  even after a rename (test/upgrade.py).
 - That writes past the limits are refused, and simultaneous requests, crashes and retries.
 - The largest case, that a write which takes too long gets 422 and changes nothing, that contrived
   secrets don't keep the names from the customer, and that a mark works when memory is full
