@@ -1,7 +1,9 @@
 # Notes
 
 ## Open questions
-None.
+- **Should a URL's name be judged alone when a password follows it, too?** Only a name with no
+  password is. In `https://TOKEN:x-oauth-basic@github.com` the token is judged with the two slashes, so
+  it may get a second placeholder that takes them in, or be missed.
 
 ## What must always hold
 1. Once text is secret, nobody is shown it in a message, subject, quote, preview, digest or search

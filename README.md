@@ -73,8 +73,8 @@ Cases, digests, searches, messages and reveals come in pages, as `{"items": […
 Times are RFC 3339, and message 0 is the subject. A write may have an `Idempotency-Key` header.
 
 A sign-up whose name has an `@` anywhere gets 400 `bad_name`, since addresses aren't confirmed, and
-anyone could take one. An account from before that rule still logs in and works, but **if its name is an
-email address, it can't be invited or put on the staff.** Its owner needs a new account for that.
+anyone could take one. An account from before that rule still logs in and works, but **if its name looks
+like an email address, it can't be invited or put on the staff.** Its owner needs a new account for that.
 `ADMIN_NAME` may have an `@`.
 
 ## Renaming
