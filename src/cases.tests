@@ -2,10 +2,7 @@
 // reader is sent. The model uses none of the server's code.
 import json
 import server/scenarios { TestClient, kill, start }
-import ./scene {
-  assign, clear, hire, invite, mark, open_case, rename, say, share, sign_up, start_reveal, thread,
-  with_server,
-}
+import ./scene { Cast, clear, mark, rename, say, share, start_reveal, thread, with_case }
 
 // These are inside one another, and overlap.
 table Word | spelling: Str {
@@ -247,11 +244,9 @@ fn compare_lists(model: Model, customer: TestClient, case: Str) {
 }
 
 fn compare_after_each(steps: [(Person, Step)], first_message: Str = "Is it zebra99x?") {
-  with_server(() => {
-    clients = [sign_up("ann"), hire("eve"), hire("sam"), sign_up("gil")]
+  with_case(first_message, (case, Cast { ann, eve, sam, gil }) => {
+    clients = [ann, eve, sam, gil]
     var model = Model { texts: ["Help", first_message] }
-    case = open_case(clients[0], model.texts[0], model.texts[1])
-    _ = (assign(clients[1], case, "eve"), invite(clients[0], case, "gil"))
     for (person, step) in steps {
       client = clients[Int(person)]
       take_step(edit model, client, case, person, step)
@@ -260,7 +255,7 @@ fn compare_after_each(steps: [(Person, Step)], first_message: Str = "Is it zebra
       listed = client.get("/cases")
       expect listed.text_at("items.0.case.subject") == shown[0]
       expect listed.text_at("items.0.last_message.text") == shown[shown.size - 1]
-      compare_lists(model, clients[0], case)
+      compare_lists(model, ann, case)
     }
   })
 }

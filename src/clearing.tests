@@ -1,18 +1,8 @@
 import tasks
 import server/scenarios { TestClient, kill, start, wait }
 import ./scene {
-  assign, hire, invite, mark, open_case, refusal, say, share, sign_up, start_reveal, thread,
+  Cast, assign, mark, open_case, refusal, say, share, sign_up, start_reveal, thread, with_case,
   with_server,
-}
-
-// Ann opens a case with this text, and Eve is its engineer.
-fn with_case(text: Str, play: fn(Text, TestClient, TestClient)) {
-  with_server(() => {
-    (ann, eve) = (sign_up("ann"), hire("eve"))
-    case = open_case(ann, "Help", text)
-    _ = assign(eve, case, "eve")
-    play(case, ann, eve)
-  })
 }
 
 // The number of each message that a search finds.
@@ -28,9 +18,8 @@ fn closing(reader: TestClient, case: Str, list: Str, field: Str) -> Text {
 }
 
 test "a false alarm is readable from its clear until someone marks it" with scenarios {
-  with_case("My password is expiring. DB_PASSWORD=Daisy2019", (case, ann, eve) => {
-    gil = sign_up("gil")
-    _ = invite(ann, case, "gil")
+  text = "My password is expiring. DB_PASSWORD=Daisy2019"
+  with_case(text, (case, Cast { ann, eve, gil, .. }) => {
     _ = eve.post("{case}/messages", `{"text":"Is it expiring today?","quote":1}`)
     expect found(gil, "expiring").is_empty()
     for _ in 0..2 { expect scene.clear(ann, case, 1).status() == 204 }
@@ -89,13 +78,13 @@ test "a clear shows in subjects, previews and digests, but isn't news" with scen
 
 test "a secret inside or around a cleared one stays hidden" with scenarios {
   (number, shown) = each((1, "SECRET=redis://:[hidden-2]@db"), (2, "SECRET=[hidden-1]"))
-  with_case("SECRET=redis://:cachecow@db", (case, ann, _) => {
+  with_case("SECRET=redis://:cachecow@db", (case, Cast { ann, .. }) => {
     expect scene.clear(ann, case, number).status() == 204 and thread(ann, case) == [shown]
   })
 }
 
 test "a secret that overlaps a cleared one stays hidden, and keeps its names" with scenarios {
-  with_case("DB_PASSWORD=Daisy2019", (case, ann, eve) => {
+  with_case("DB_PASSWORD=Daisy2019", (case, Cast { ann, eve, .. }) => {
     _ = say(eve, case, "pw=D=Daisy")
     expect thread(ann, case)[0] == "DB_PASSWOR[hidden-2][hidden-1]"
     _ = (share(eve, case, 2), scene.clear(ann, case, 2))
@@ -105,9 +94,9 @@ test "a secret that overlaps a cleared one stays hidden, and keeps its names" wi
 }
 
 test "only the customer clears, and only a detected secret that's open to her" with scenarios {
-  with_case("try zebra99 now", (case, ann, eve) => {
-    (sam, gil, bob) = (hire("sam"), sign_up("gil"), sign_up("bob"))
-    _ = (invite(ann, case, "gil"), mark(ann, case, "zebra99"))
+  with_case("try zebra99 now", (case, Cast { ann, eve, sam, gil }) => {
+    bob = sign_up("bob")
+    _ = mark(ann, case, "zebra99")
     _ = (say(eve, case, "Your password is encrypted."), mark(eve, case, "llama"))
     expect refusal(scene.clear(ann, case, 1)) == "409 marked_secret"
     for theirs in [2, 3] {
@@ -138,7 +127,7 @@ test "only the customer clears, and only a detected secret that's open to her" w
 }
 
 test "a cleared secret still counts toward the limit" with scenarios {
-  with_case(List.filled_by(1_000, i => "pw=p{i}q").join("\n"), (case, ann, _) => {
+  with_case(List.filled_by(1_000, i => "pw=p{i}q").join("\n"), (case, Cast { ann, .. }) => {
     expect scene.clear(ann, case, 1).status() == 204
     expect refusal(say(ann, case, "pw=tiger")) == "409 too_many_secrets"
   })
@@ -146,7 +135,7 @@ test "a cleared secret still counts toward the limit" with scenarios {
 
 test "whatever fails, a mark that races a clear and a message leaves the text hidden"
     with scenarios {
-  with_case("pw=tiger", (case, ann, eve) => {
+  with_case("pw=tiger", (case, Cast { ann, eve, .. }) => {
     replies = simulate(() => tasks.map_index(3, i => match i {
       0 => scene.clear(ann, case, 1)
       1 => mark(eve, case, "tiger")

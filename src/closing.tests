@@ -1,16 +1,14 @@
 import tasks
 import server/scenarios
 import ./scene {
-  assign, hire, invite, mark, open_case, say, sign_up, start_reveal, thread, with_server,
+  Cast, assign, mark, open_case, say, sign_up, start_reveal, thread, with_case, with_server,
 }
 
 test "closing a case gives the customer each secret to change" with scenarios {
-  with_server(() => {
-    (ann, eve, gil) = (sign_up("ann"), hire("eve"), sign_up("gil"))
-    case = open_case(ann, "Help", "DB_PASSWORD=tiger\nFTP_PASS=tiger\nredis://:zebra@cache")
-    _ = (assign(eve, case, "eve"), invite(ann, case, "gil"))
+  text = "DB_PASSWORD=tiger\nFTP_PASS=tiger\nredis://:zebra@cache"
+  with_case(text, (case, Cast { ann, eve, sam, gil }) => {
     expect ann.get("{case}/changes").status() == 409
-    for other in [gil, hire("sam")] { expect other.post("{case}/close", "").status() == 403 }
+    for other in [gil, sam] { expect other.post("{case}/close", "").status() == 403 }
 
     closed = eve.post("{case}/close", "")
     listed = ann.get("{case}/changes")
@@ -24,10 +22,7 @@ test "closing a case gives the customer each secret to change" with scenarios {
 }
 
 test "a closed case takes no messages or reveals, and a running reveal ends" with scenarios {
-  with_server(() => {
-    (ann, eve) = (sign_up("ann"), hire("eve"))
-    case = open_case(ann, "Help", "password=tiger")
-    _ = assign(eve, case, "eve")
+  with_case("password=tiger", (case, Cast { ann, eve, .. }) => {
     path = start_reveal(eve, case, 1).text_at("path")
     expect ann.post("{case}/close", "").status() == 200
 

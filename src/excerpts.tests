@@ -1,7 +1,7 @@
 import json
 import server/scenarios
 import ./masking { Masked }
-import ./scene { assign, hire, invite, open_case, rename, sign_up, thread, with_server }
+import ./scene { Cast, hire, open_case, rename, sign_up, thread, with_case, with_server }
 
 test "an excerpt is one line, and a long line is shortened" {
   expect around("one\r\ntwo words\r\nthree", 5, 8) == "two words"
@@ -45,10 +45,7 @@ test "half a placeholder at the end of a message doesn't stop the staff's list" 
 }
 
 test "nor does it stop a quote, a search of the subject or the closing list" with scenarios {
-  with_server(() => {
-    (ann, eve, gil) = (sign_up("ann"), hire("eve"), sign_up("gil"))
-    case = open_case(ann, "Help", "DB_PASSWORD=hunter2 shows as [hidden-1")
-    _ = (assign(eve, case, "eve"), invite(ann, case, "gil"))
+  with_case("DB_PASSWORD=hunter2 shows as [hidden-1", (case, Cast { ann, eve, gil, .. }) => {
     _ = eve.post("{case}/messages", `{"text":"It should","quote":1}`)
     _ = rename(eve, case, "Checkout shows [hidden-")
 
@@ -89,10 +86,8 @@ test "an excerpt of a short line is that line, whatever is typed in it" (pieces:
 
 test "every view is answered, whatever is written" (pieces: Pieces) with scenarios {
   set_time_limit(120s)
-  with_server(() => {
-    (ann, eve, text) = (sign_up("ann"), hire("eve"), "What{spelled(pieces)}")
-    case = open_case(ann, text, text)
-    _ = assign(eve, case, "eve")
+  text = "What{spelled(pieces)}"
+  with_case(text, subject: text, (case, Cast { ann, eve, .. }) => {
     quote = json.object().put("text", text).put("quote", 1).finish()
     expect eve.post("{case}/messages", quote).status() == 201
     expect ann.post("{case}/close", "").status() == 200

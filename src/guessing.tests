@@ -2,8 +2,8 @@
 import json
 import server/scenarios { TestClient }
 import ./scene {
-  assign, clear, hire, log_in, mark, open_case, rename, say, share, sign_up, start_reveal, thread,
-  with_server,
+  Cast, assign, clear, hire, log_in, mark, open_case, rename, say, share, sign_up, start_reveal,
+  thread, with_server,
 }
 
 // The letters of this number in base 2, without its first digit.
@@ -196,9 +196,9 @@ test "an engineer who can tell two passwords apart is named on one of them" (
 ) with scenarios {
   set_time_limit(120s)
   with_server(() => {
-    (ann, eve) = (sign_up("ann"), hire("eve"))
-    cases = [first, second].map(password => open_case(ann, "Help", "pw={spell(password)};"))
-    for case in cases { _ = assign(eve, case, "eve") }
+    cast = Cast()
+    Cast { ann, eve, .. } = cast
+    cases = [first, second].map(password => cast.open("pw={spell(password)};"))
     var has_told = false
     for attempt in attempts {
       if seen_after(attempt, eve, cases[0]) != seen_after(attempt, eve, cases[1]) {

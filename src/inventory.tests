@@ -1,11 +1,8 @@
 import server/scenarios
-import ./scene { assign, hire, mark, open_case, say, sign_up, start_reveal, with_server }
+import ./scene { Cast, mark, open_case, say, sign_up, start_reveal, with_case, with_server }
 
 test "the list says where each secret is, and who may have seen it" with scenarios {
-  with_server(() => {
-    (ann, eve) = (sign_up("ann"), hire("eve"))
-    case = open_case(ann, "tiger fails", "Hello")
-    _ = assign(eve, case, "eve")
+  with_case("Hello", subject: "tiger fails", (case, Cast { ann, eve, sam, .. }) => {
     _ = say(ann, case, "[hidden-2] and so on\npw=zebra\nDB=mysql://app:llama@db # koala")
     for text in ["tiger", "koala", "unwritten"] { _ = mark(eve, case, text) }
     _ = start_reveal(eve, case, 2)
@@ -23,7 +20,7 @@ test "the list says where each secret is, and who may have seen it" with scenari
     expect column_of(listed, "known_to") == `[] ["eve"] ["eve"] ["eve"] ["eve"]`
     expect eve.get("{case}/secrets").body
       == listed.body.replace(`"known_to":[]`, `"known_to":null`).replace(`["eve"]`, "null")
-    expect hire("sam").get("{case}/secrets").status() == 403
+    expect sam.get("{case}/secrets").status() == 403
   })
 }
 

@@ -1,16 +1,5 @@
 import server/scenarios { TestClient, kill, start }
-import ./scene {
-  assign, hire, mark, open_case, rename, say, sign_up, start_reveal, thread, with_server,
-}
-
-fn with_case(text: Str, scene: fn(Text, TestClient, TestClient)) {
-  with_server(() => {
-    (ann, eve) = (sign_up("ann"), hire("eve"))
-    case = open_case(ann, "Help", text)
-    _ = assign(eve, case, "eve")
-    scene(case, ann, eve)
-  })
-}
+import ./scene { Cast, assign, mark, rename, say, start_reveal, thread, with_case }
 
 // The field of each entry in the list of secrets.
 fn listed(reader: TestClient, case: Str, field: Str = "known_to") -> Text {
@@ -19,7 +8,7 @@ fn listed(reader: TestClient, case: Str, field: Str = "known_to") -> Text {
 }
 
 test "a mark that overlaps a password names its marker, and one inside it doesn't" with scenarios {
-  with_case("DB_PASSWORD=Daisy2019", (case, ann, eve) => {
+  with_case("DB_PASSWORD=Daisy2019", (case, Cast { ann, eve, .. }) => {
     for text in ["aisy", "D=C"] { _ = mark(eve, case, text) }
     expect listed(ann, case) == `[] ["eve"] ["eve"]`
 
@@ -32,8 +21,7 @@ test "a mark that overlaps a password names its marker, and one inside it doesn'
 
 test "a guess that was covered up is named, after a handover, the close and a restart"
     with scenarios {
-  with_case("DB_PASSWORD=Daisy2019", (case, ann, eve) => {
-    sam = hire("sam")
+  with_case("DB_PASSWORD=Daisy2019", (case, Cast { ann, eve, sam, .. }) => {
     guesses = "Daisy2018 Daisy2019 Daisy2020"
     _ = (say(eve, case, guesses), mark(eve, case, guesses))
     expect thread(eve, case)[1] == "[hidden-2]"
@@ -55,7 +43,7 @@ test "a guess that was covered up is named, after a handover, the close and a re
 }
 
 test "whoever wrote a text before it was secret is named" with scenarios {
-  with_case("Site down", (case, ann, eve) => {
+  with_case("Site down", (case, Cast { ann, eve, .. }) => {
     _ = say(eve, case, "Daisy2018 Daisy2019")
     for text in ["DB_PASSWORD=Daisy2019", "FTP_PASSWORD=Otter55"] { _ = say(ann, case, text) }
     expect listed(ann, case) == `["eve"] []`
@@ -65,7 +53,7 @@ test "whoever wrote a text before it was secret is named" with scenarios {
 const connection = "SECRET=redis://:cachecow@db"
 
 test "a reveal names its engineer on every secret inside it, even a later one" with scenarios {
-  with_case(connection, (case, ann, eve) => {
+  with_case(connection, (case, Cast { ann, eve, .. }) => {
     _ = start_reveal(eve, case, 1)
     expect listed(ann, case) == `["eve"] ["eve"]` and listed(ann, case, "times_revealed") == "1 0"
     expect ann.get("{case}/reveals").int_at("items.size") == 1
@@ -76,14 +64,14 @@ test "a reveal names its engineer on every secret inside it, even a later one" w
 }
 
 test "a reveal doesn't name its engineer on the secret around it" with scenarios {
-  with_case(connection, (case, ann, eve) => {
+  with_case(connection, (case, Cast { ann, eve, .. }) => {
     _ = start_reveal(eve, case, 2)
     expect listed(ann, case) == `[] ["eve"]`
   })
 }
 
 test "a right guess at a secret names its maker on the secrets inside it" with scenarios {
-  with_case(connection, (case, ann, eve) => {
+  with_case(connection, (case, Cast { ann, eve, .. }) => {
     expect mark(eve, case, "redis://:cachecow@db").status() == 200
     expect listed(ann, case) == `["eve"] ["eve"]`
   })
@@ -91,7 +79,7 @@ test "a right guess at a secret names its maker on the secrets inside it" with s
 
 test "a right guess at an overlapping secret is named, whoever added that one" with scenarios {
   is_posted = each(false, true)
-  with_case("DB_PASSWORD=Daisy2019", (case, ann, eve) => {
+  with_case("DB_PASSWORD=Daisy2019", (case, Cast { ann, eve, .. }) => {
     _ = mark(ann, case, "D=D")
     _ = if is_posted { say(eve, case, "D=D") } else { mark(eve, case, "D=D") }
     expect listed(ann, case) == `["eve"] ["eve"]`
@@ -99,7 +87,7 @@ test "a right guess at an overlapping secret is named, whoever added that one" w
 }
 
 test "an overlap counts under a longer secret, and only once it's in the thread" with scenarios {
-  with_case("pw=Daisy2019", (case, ann, eve) => {
+  with_case("pw=Daisy2019", (case, Cast { ann, eve, .. }) => {
     _ = (mark(eve, case, "2019!"), mark(eve, case, "Daisy2019?"), mark(ann, case, "(Daisy2019!)"))
     expect listed(ann, case) == `[] ["eve"] ["eve"] []`
 
@@ -109,14 +97,14 @@ test "an overlap counts under a longer secret, and only once it's in the thread"
 }
 
 test "a piece of a password counts if it also sticks out of it" with scenarios {
-  with_case("pw=abab9\nIs it ababab9?", (case, ann, eve) => {
+  with_case("pw=abab9\nIs it ababab9?", (case, Cast { ann, eve, .. }) => {
     _ = mark(eve, case, "aba")
     expect listed(ann, case) == `["eve"] ["eve"]`
   })
 }
 
 test "whoever put a text in the subject stays named once it's replaced" with scenarios {
-  with_case("DB_PASSWORD=Daisy2019", (case, ann, eve) => {
+  with_case("DB_PASSWORD=Daisy2019", (case, Cast { ann, eve, .. }) => {
     _ = (rename(ann, case, "pw=Heron44"), rename(eve, case, "Daisy2018 Daisy2019 Otter55"))
     expect listed(ann, case) == `["eve"] []`
 
@@ -128,7 +116,7 @@ test "whoever put a text in the subject stays named once it's replaced" with sce
 }
 
 test "an overlap in the subject still counts once it's replaced" with scenarios {
-  with_case("Site down", (case, ann, eve) => {
+  with_case("Site down", (case, Cast { ann, eve, .. }) => {
     _ = (rename(ann, case, "DB_PASSWORD=Daisy2019"), mark(eve, case, "D=D"))
     _ = rename(eve, case, "Site down")
     expect listed(ann, case) == `["eve"] ["eve"]`

@@ -5,8 +5,8 @@ import server/request_search
 import server/scenarios { Reply, TestClient }
 import server/two_worlds
 import ./scene {
-  assign, clear, hire, invite, log_in, mark, open_case, rename, say, share, sign_up, start_reveal,
-  thread, with_server,
+  Cast, assign, clear, hire, invite, log_in, mark, open_case, rename, say, share, sign_up,
+  start_reveal, thread, with_server,
 }
 
 fn set_up_customer(name: Str) -> Customer {
@@ -83,9 +83,9 @@ fn paste_secrets(
 test "guests and other staff can tell nothing about a secret" with scenarios {
   set_time_limit(5m)
   two_worlds.run(with_server, worlds => {
-    (ann, gil, eve, sam) = (sign_up("ann"), sign_up("gil"), hire("eve"), hire("sam"))
-    case = open_case(ann, "Help", "Hello")
-    _ = (assign(eve, case, "eve"), invite(ann, case, "gil"))
+    cast = Cast()
+    Cast { ann, eve, sam, gil } = cast
+    case = cast.open("Hello")
     _ = (sign_up("hal"), invite(ann, case, "hal"))
     outsiders = [gil, sam, sign_up("bo")]
     _ = worlds.secretly_either(
@@ -106,9 +106,10 @@ test "guests and other staff can tell nothing about a secret" with scenarios {
 test "guests and other staff can't tell that a secret was revealed" with scenarios {
   set_time_limit(5m)
   two_worlds.run(with_server, worlds => {
-    (ann, gil, eve, sam) = (sign_up("ann"), sign_up("gil"), hire("eve"), hire("sam"))
-    (case, newer) = (open_case(ann, "Help", "pw=tiger"), open_case(ann, "More", "Hello"))
-    _ = (assign(eve, case, "eve"), invite(ann, case, "gil"), invite(ann, newer, "gil"))
+    cast = Cast()
+    Cast { ann, eve, sam, gil } = cast
+    (case, newer) = (cast.open("pw=tiger"), open_case(ann, "More", "Hello"))
+    _ = invite(ann, newer, "gil")
     scenarios.wait(1m)
     _ = worlds.secretly(owner: ann, outsiders: [gil, sam], () => {
       _ = start_reveal(ann, case, 1)

@@ -1,6 +1,7 @@
 import server/scenarios { TestClient, wait }
 import ./scene {
-  assign, hire, invite, log_in, mark, open_case, say, sign_up, start_reveal, with_server,
+  Cast, assign, hire, invite, log_in, mark, open_case, say, sign_up, start_reveal, with_case,
+  with_server,
 }
 
 fn subjects(reader: TestClient, path: Str) -> Text {
@@ -36,10 +37,7 @@ test "previews and digests are masked by a later mark" with scenarios {
 }
 
 test "a digest has the last day's news, as far as the reader may know it" with scenarios {
-  with_server(() => {
-    (ann, gil, eve) = (sign_up("ann"), sign_up("gil"), hire("eve"))
-    case = open_case(ann, "Help", "password=tiger")
-    _ = (invite(ann, case, "gil"), assign(eve, case, "eve"))
+  with_case("password=tiger", (case, Cast { ann, eve, gil, .. }) => {
     wait(25h)
     expect subjects(ann, "/digest") == ""
     expect subjects(ann, "/digest?since=2027-01-01T00:00:00Z") == "Help"
@@ -58,10 +56,7 @@ test "a digest has the last day's news, as far as the reader may know it" with s
 }
 
 test "a guest's list doesn't show when a secret was revealed" with scenarios {
-  with_server(() => {
-    (ann, gil, eve) = (sign_up("ann"), sign_up("gil"), hire("eve"))
-    case = open_case(ann, "Help", "password=tiger")
-    _ = (invite(ann, case, "gil"), assign(eve, case, "eve"))
+  with_case("password=tiger", (case, Cast { ann, eve, gil, .. }) => {
     wait(2h)
     _ = start_reveal(eve, case, 1)
     expect subjects(gil, "/cases?since=2027-03-01T10:00:00Z") == ""
@@ -71,10 +66,9 @@ test "a guest's list doesn't show when a secret was revealed" with scenarios {
 
 // The case still names her as its engineer.
 test "a dismissed engineer who is now a guest gets a guest's list" with scenarios {
-  with_server(() => {
-    (ann, eve) = (sign_up("ann"), hire("eve"))
-    (case, newer) = (open_case(ann, "Help", "password=tiger"), open_case(ann, "More", "Hello"))
-    _ = (assign(eve, case, "eve"), invite(ann, case, "eve"), invite(ann, newer, "eve"))
+  with_case("password=tiger", (case, Cast { ann, eve, .. }) => {
+    newer = open_case(ann, "More", "Hello")
+    _ = (invite(ann, case, "eve"), invite(ann, newer, "eve"))
     _ = start_reveal(eve, case, 1)
     expect subjects(eve, "/cases?mine=true") == "Help More"
 
@@ -85,10 +79,7 @@ test "a dismissed engineer who is now a guest gets a guest's list" with scenario
 }
 
 test "the customer's reveal is news for her and the engineer alone" with scenarios {
-  with_server(() => {
-    (ann, gil, eve, sam) = (sign_up("ann"), sign_up("gil"), hire("eve"), hire("sam"))
-    case = open_case(ann, "Help", "password=tiger")
-    _ = (invite(ann, case, "gil"), assign(eve, case, "eve"))
+  with_case("password=tiger", (case, Cast { ann, eve, sam, gil }) => {
     wait(25h)
     _ = start_reveal(ann, case, 1)
     for reader in [ann, eve] {

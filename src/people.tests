@@ -1,6 +1,6 @@
 import tasks
 import server/scenarios
-import ./scene { hire, log_in, mark, open_case, say, sign_up, thread, with_server }
+import ./scene { Cast, hire, log_in, mark, open_case, say, sign_up, thread, with_case, with_server }
 
 test "only an admin changes who is on the staff" with scenarios {
   with_server(() => {
@@ -74,12 +74,8 @@ test "a guest reads the masked thread of one case, until they're removed" with s
 }
 
 test "only the customer chooses the guests, but a guest may leave" with scenarios {
-  with_server(() => {
-    (ann, gil, eve) = (sign_up("ann"), sign_up("gil"), hire("eve"))
-    _ = sign_up("hal")
-    case = open_case(ann, "Help", "Please")
-    _ = scene.assign(eve, case, "eve")
-    for name in ["gil", "hal"] { _ = scene.invite(ann, case, name) }
+  with_case("Please", (case, Cast { ann, eve, gil, .. }) => {
+    _ = (sign_up("hal"), scene.invite(ann, case, "hal"))
     for other in [gil, eve] {
       expect scene.invite(other, case, "boss").status() == 403
       expect other.delete("{case}/guests/hal").status() == 403

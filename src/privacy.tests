@@ -2,7 +2,7 @@
 // at a secret is right. Each test tries two cases, and the guess is right in only one of them.
 import json
 import server/scenarios { Reply, TestClient, set_disk_fault }
-import ./scene { assign, hire, mark, open_case, rename, say, sign_up, with_server }
+import ./scene { Cast, mark, rename, say, with_case, with_server }
 
 const guess = "Daisy2019"
 
@@ -17,11 +17,9 @@ fn quoting(text: Str, quote: Int) -> Text {
 // The engineer's `attempt` has to be refused with this code, whether the guess is right or wrong.
 fn expect_refusal(code: Str, attempt: fn(TestClient, Str) -> Reply) {
   with_server(() => {
-    (ann, eve) = (sign_up("ann"), hire("eve"))
+    cast = Cast()
     replies = [guess, "Tulip2020"].map(password => {
-      case = open_case(ann, "Help", "DB_PASSWORD={password}")
-      _ = assign(eve, case, "eve")
-      attempt(eve, case)
+      attempt(cast.eve, cast.open("DB_PASSWORD={password}"))
     })
 
     expect replies[0].status() == replies[1].status() and replies[0].body == replies[1].body
@@ -90,11 +88,9 @@ test "a full disk refuses a right guess too" with scenarios {
 test "any write that confirms a guess puts the engineer's name before the customer" with scenarios {
   is_marked = each(false, true)
   (route, text) = each(("secrets", guess), ("messages", guess), ("messages", "pw=Daisy2019"))
-  with_server(() => {
-    (ann, eve) = (sign_up("ann"), hire("eve"))
-    case = open_case(ann, "Help", if is_marked { "I tried {guess}" } else { "pw={guess}" })
+  first = if is_marked { "I tried {guess}" } else { "pw={guess}" }
+  with_case(first, (case, Cast { ann, eve, .. }) => {
     if is_marked { _ = mark(ann, case, guess) }
-    _ = assign(eve, case, "eve")
 
     reply = eve.post("{case}/{route}", json.object().put("text", text).finish())
     expect reply.status() == if route == "secrets" { 200 } else { 201 }

@@ -1,19 +1,7 @@
 import tasks
 import server/scenarios { TestClient, kill, start, wait }
 import ./scene {
-  assign, clear, hire, invite, mark, open_case, refusal, rename, say, sign_up, thread, with_server,
-}
-
-data Cast { ann: TestClient, eve: TestClient, sam: TestClient, gil: TestClient }
-
-// Ann opens the case, Eve is its engineer, Sam is other staff and Gil is a guest.
-fn with_case(subject: Str, text: Str, scene: fn(Text, Cast)) {
-  with_server(() => {
-    cast = Cast { ann: sign_up("ann"), eve: hire("eve"), sam: hire("sam"), gil: sign_up("gil") }
-    case = open_case(cast.ann, subject, text)
-    _ = (assign(cast.eve, case, "eve"), invite(cast.ann, case, "gil"))
-    scene(case, cast)
-  })
+  Cast, assign, clear, mark, open_case, refusal, rename, say, sign_up, thread, with_case,
 }
 
 fn subject_of(reader: TestClient, case: Str) -> Text { reader.get(case).text_at("subject") }
@@ -27,7 +15,7 @@ fn hits(reader: TestClient, phrase: Str) -> List<Text> {
 }
 
 test "every view has the new subject, and a rename isn't a message" with scenarios {
-  with_case("HELP!!!", "Site down", (case, Cast { ann, eve, sam, gil }) => {
+  with_case("Site down", subject: "HELP!!!", (case, Cast { ann, eve, sam, gil }) => {
     subject = "Checkout times out"
     expect rename(eve, case, subject).status() == 204
     for _ in 0..2 {
@@ -50,7 +38,7 @@ test "every view has the new subject, and a rename isn't a message" with scenari
 }
 
 test "a rename doesn't move a case up the list, or bring it into a digest" with scenarios {
-  with_case("A", "Hello", (case, Cast { ann, .. }) => {
+  with_case("Hello", subject: "A", (case, Cast { ann, .. }) => {
     _ = open_case(ann, "B", "Hello")
     wait(2h)
     expect rename(ann, case, "A again").status() == 204
@@ -63,7 +51,7 @@ test "a rename doesn't move a case up the list, or bring it into a digest" with 
 }
 
 test "a secret in a new subject is detected and masked" with scenarios {
-  with_case("Help", "Site down", (case, Cast { ann, gil, .. }) => {
+  with_case("Site down", (case, Cast { ann, gil, .. }) => {
     expect rename(ann, case, "FTP_PASSWORD=Otter55 fails").status() == 204
     expect subject_of(gil, case) == "FTP_PASSWORD=[hidden-1] fails"
     expect hits(gil, "Otter55").is_empty()
@@ -74,7 +62,7 @@ test "a secret in a new subject is detected and masked" with scenarios {
 }
 
 test "a new subject and the messages share their secrets, marks and clears" with scenarios {
-  with_case("Help", "pw=tiger\nI tried llama", (case, Cast { ann, gil, .. }) => {
+  with_case("pw=tiger\nI tried llama", (case, Cast { ann, gil, .. }) => {
     _ = (rename(ann, case, "tiger zebra pw=llama"), mark(ann, case, "zebra"))
     expect subject_of(gil, case) == "[hidden-1] [hidden-3] pw=[hidden-2]"
     expect thread(gil, case) == ["pw=[hidden-1]\nI tried [hidden-2]"]
@@ -85,7 +73,7 @@ test "a new subject and the messages share their secrets, marks and clears" with
 }
 
 test "the list of secrets keeps those of an old subject, but shows none of it" with scenarios {
-  with_case("zebra koala pw=tiger", "Hello", (case, Cast { ann, .. }) => {
+  with_case("Hello", subject: "zebra koala pw=tiger", (case, Cast { ann, .. }) => {
     _ = (rename(ann, case, "pw=koala"), mark(ann, case, "zebra"))
     listed = ann.get("{case}/secrets")
     for i in [0, 2] { expect listed.json_at("items.{i}.first_place") == "null" }
@@ -104,7 +92,7 @@ fn were_visible(reader: TestClient, case: Str) -> Text {
 }
 
 test "a secret was visible if a replaced subject showed it" with scenarios {
-  with_case("try zebra99", "Site down", (case, Cast { ann, .. }) => {
+  with_case("Site down", subject: "try zebra99", (case, Cast { ann, .. }) => {
     _ = (rename(ann, case, "Help"), mark(ann, case, "zebra99"))
     expect were_visible(ann, case) == "true"
     kill()
@@ -119,7 +107,7 @@ test "a secret was visible if a replaced subject showed it" with scenarios {
 }
 
 test "any replaced subject counts, as it would be masked now" with scenarios {
-  with_case("Help", "Site down", (case, Cast { ann, .. }) => {
+  with_case("Site down", (case, Cast { ann, .. }) => {
     for subject in ["pw=zebra99", "koala", "Help"] { _ = rename(ann, case, subject) }
     _ = (mark(ann, case, "zebra"), clear(ann, case, 1))
     for text in ["ra99", "ebr", "koala"] { _ = mark(ann, case, text) }
@@ -128,7 +116,7 @@ test "any replaced subject counts, as it would be masked now" with scenarios {
 }
 
 test "only the customer or the engineer of an open case renames it" with scenarios {
-  with_case("Help", "Hello", (case, Cast { ann, eve, sam, gil }) => {
+  with_case("Hello", (case, Cast { ann, eve, sam, gil }) => {
     bob = sign_up("bob")
     expect rename(ann, case, "Mail bounces").status() == 204
     for other in [sam, gil] { expect rename(other, case, "Mine").status() == 403 }
@@ -147,7 +135,7 @@ test "only the customer or the engineer of an open case renames it" with scenari
 }
 
 test "a case can be renamed 100 times" with scenarios {
-  with_case("Help", "Hello", (case, Cast { ann, eve, .. }) => {
+  with_case("Hello", (case, Cast { ann, eve, .. }) => {
     for i in 1..=100 {
       expect rename(if i % 2 == 1 { ann } else { eve }, case, "Try {i}").status() == 204
     }
@@ -163,7 +151,7 @@ test "a case can be renamed 100 times" with scenarios {
 
 test "an unchanged subject counts, a retry doesn't, and only one rename is the last"
     with scenarios {
-  with_case("Help", "Hello", (case, Cast { ann, eve, .. }) => {
+  with_case("Hello", (case, Cast { ann, eve, .. }) => {
     for _ in 0..98 { expect rename(ann, case, "Help").status() == 204 }
     retrying = ann.with_header("idempotency-key", "once")
     for _ in 0..2 { expect rename(retrying, case, "Once").status() == 204 }
@@ -179,7 +167,7 @@ test "an unchanged subject counts, a retry doesn't, and only one rename is the l
 
 test "each subject adds its bytes to the case's text" with scenarios {
   largest = "x".repeat(65_536)
-  with_case("Help", largest, (case, Cast { ann, .. }) => {
+  with_case(largest, (case, Cast { ann, .. }) => {
     for _ in 1..31 { _ = say(ann, case, largest) }
     _ = say(ann, case, largest[4 + 600..])  // That leaves 600 bytes.
     expect rename(ann, case, "x".repeat(500)).status() == 204
@@ -196,7 +184,7 @@ test "each subject adds its bytes to the case's text" with scenarios {
 }
 
 test "a subject needs room for its secrets" with scenarios {
-  with_case("Help", List.filled_by(999, i => "pw=p{i}q").join("\n"), (case, Cast { ann, .. }) => {
+  with_case(List.filled_by(999, i => "pw=p{i}q").join("\n"), (case, Cast { ann, .. }) => {
     expect refusal(rename(ann, case, "pw=tiger pw=zebra")) == "409 too_many_secrets"
     expect subject_of(ann, case) == "Help"
     expect rename(ann, case, "pw=zebra").status() == 204

@@ -1,21 +1,13 @@
 import tasks
 import server/scenarios { TestClient, kill, move_clock, wait }
 import ./scene {
-  assign, hire, invite, log_in, open_case, refusal, say, share, sign_up, start_reveal, thread,
-  with_server,
+  Cast, assign, log_in, refusal, say, share, sign_up, start_reveal, thread, with_case,
 }
 
-// Ann's case has two secrets, and Eve is its engineer.
-fn assigned_case() -> (Text, TestClient, TestClient) {
-  (ann, eve) = (sign_up("ann"), hire("eve"))
-  case = open_case(ann, "Help", "password=tiger token=zebra")
-  _ = assign(eve, case, "eve")
-  (case, ann, eve)
-}
+const two_secrets = "password=tiger token=zebra"
 
 test "the engineer sees one secret for a minute, and the customer is told" with scenarios {
-  with_server(() => {
-    (case, ann, eve) = assigned_case()
+  with_case(two_secrets, (case, Cast { ann, eve, .. }) => {
     expect eve.get("{case}/reveals/1").status() == 404
     for unknown in [0, 3] { expect start_reveal(eve, case, unknown).status() == 404 }
 
@@ -35,8 +27,7 @@ test "the engineer sees one secret for a minute, and the customer is told" with 
 }
 
 test "every reveal is listed in order, over several pages and after the close" with scenarios {
-  with_server(() => {
-    (case, ann, eve) = assigned_case()
+  with_case(two_secrets, (case, Cast { ann, eve, .. }) => {
     for i in 0..12 { expect start_reveal(eve, case, i % 2 + 1).status() == 201 }
     _ = ann.post("{case}/close", "")
 
@@ -57,10 +48,7 @@ test "every reveal is listed in order, over several pages and after the close" w
 
 test "guests and other staff can't start a reveal, and nobody else can use the engineer's"
     with scenarios {
-  with_server(() => {
-    (case, ann, eve) = assigned_case()
-    (gil, sam) = (sign_up("gil"), hire("sam"))
-    _ = invite(ann, case, "gil")
+  with_case(two_secrets, (case, Cast { ann, eve, sam, gil }) => {
     path = start_reveal(eve, case, 1).text_at("path")
     expect ann.get(path).status() == 403
     for other in [gil, sam, log_in("boss")] {
@@ -72,9 +60,7 @@ test "guests and other staff can't start a reveal, and nobody else can use the e
 }
 
 test "a reveal ends when its engineer hands over or leaves the staff" with scenarios {
-  with_server(() => {
-    (case, ann, eve) = assigned_case()
-    sam = hire("sam")
+  with_case(two_secrets, (case, Cast { ann, eve, sam, .. }) => {
     path = start_reveal(eve, case, 1).text_at("path")
     _ = assign(eve, case, "sam")
     expect eve.get(path).status() == 403 and sam.get(path).status() == 403
@@ -87,8 +73,7 @@ test "a reveal ends when its engineer hands over or leaves the staff" with scena
 }
 
 test "a reveal stays ended when the case is handed back" with scenarios {
-  with_server(() => {
-    (case, _, eve) = assigned_case()
+  with_case(two_secrets, (case, Cast { eve, .. }) => {
     path = start_reveal(eve, case, 1).text_at("path")
     _ = (assign(eve, case, "boss"), assign(log_in("boss"), case, "eve"))
     expect eve.get(path).status() == 410
@@ -96,8 +81,7 @@ test "a reveal stays ended when the case is handed back" with scenarios {
 }
 
 test "setting the clock back an hour doesn't give a reveal another hour" with scenarios {
-  with_server(() => {
-    (case, _, eve) = assigned_case()
+  with_case(two_secrets, (case, Cast { eve, .. }) => {
     path = start_reveal(eve, case, 1).text_at("path")
     wait(2m)
     move_clock(-1h)
@@ -111,8 +95,7 @@ type Events = List<Event> where it.size <= 8
 test "a reveal lasts until something ends it, and then never works again" (events: Events)
     with scenarios {
   set_time_limit(120s)
-  with_server(() => {
-    (case, _, eve) = assigned_case()
+  with_case(two_secrets, (case, Cast { eve, .. }) => {
     boss = log_in("boss")
     _ = start_reveal(eve, case, 1)
     var times_left: List<Duration> = [60s]
@@ -144,8 +127,7 @@ test "a reveal lasts until something ends it, and then never works again" (event
 }
 
 test "whatever fails, a secret that was seen is on the customer's list" with scenarios {
-  with_server(() => {
-    (case, ann, eve) = assigned_case()
+  with_case(two_secrets, (case, Cast { ann, eve, .. }) => {
     seen = simulate(() => tasks.map_index(2, i => {
       _ = start_reveal(eve, case, i + 1)
       eve.get("{case}/reveals/{i + 1}")
@@ -163,10 +145,7 @@ test "whatever fails, a secret that was seen is on the customer's list" with sce
 
 test "the customer reads the engineer's secret once it's shared, even after the close"
     with scenarios {
-  with_server(() => {
-    (ann, eve, sam, gil) = (sign_up("ann"), hire("eve"), hire("sam"), sign_up("gil"))
-    case = open_case(ann, "Help", "Site down")
-    _ = (assign(eve, case, "eve"), invite(ann, case, "gil"))
+  with_case("Site down", (case, Cast { ann, eve, sam, gil }) => {
     _ = say(eve, case, "Your new password is Heron4411")
     expect refusal(start_reveal(ann, case, 1)) == "403 not_shared"
     expect ann.get("{case}/reveals").int_at("items.size") == 0
@@ -191,10 +170,7 @@ test "the customer reads the engineer's secret once it's shared, even after the 
 }
 
 test "the customer's reveal is hers alone, and only its 60 seconds end it" with scenarios {
-  with_server(() => {
-    (ann, eve, sam) = (sign_up("ann"), hire("eve"), hire("sam"))
-    case = open_case(ann, "Help", "DB_PASSWORD=Daisy2019")
-    _ = assign(eve, case, "eve")
+  with_case("DB_PASSWORD=Daisy2019", (case, Cast { ann, eve, sam, .. }) => {
     hers = start_reveal(ann, case, 1).text_at("path")
     expect ann.get("{case}/secrets").json_at("items.0.known_to") == "[]"
 
@@ -217,8 +193,7 @@ test "the customer's reveal is hers alone, and only its 60 seconds end it" with 
 }
 
 test "guessing the engineer's secret doesn't open it to the customer" with scenarios {
-  with_server(() => {
-    (case, ann, eve) = assigned_case()
+  with_case(two_secrets, (case, Cast { ann, eve, .. }) => {
     _ = (say(eve, case, "pw=llama"), say(ann, case, "pw=llama"), scene.mark(ann, case, "llama"))
     expect refusal(start_reveal(ann, case, 3)) == "403 not_shared"
     expect refusal(start_reveal(ann, case, 4)) == "404 no_such_secret"

@@ -36,6 +36,29 @@ pub fn open_case(customer: TestClient, subject: Str, text: Str) -> Text {
   "/cases/{customer.post("/cases", body).text_at("id")}"
 }
 
+// The people in most tests. In their cases Ann is the customer, Eve the engineer, Sam other staff
+// and Gil a guest.
+pub data Cast { ann: TestClient, eve: TestClient, sam: TestClient, gil: TestClient }
+
+pub fn Cast.new() -> Cast {
+  Cast { ann: sign_up("ann"), eve: hire("eve"), sam: hire("sam"), gil: sign_up("gil") }
+}
+
+// Opens a case in which each has their part, and returns its path.
+pub fn Cast.open(self, text: Str, subject: Str = "Help") -> Text {
+  case = open_case(@ann, subject, text)
+  _ = (assign(@eve, case, "eve"), invite(@ann, case, "gil"))
+  case
+}
+
+// Runs the scene on a server that has just one case, whose first message is `text`.
+pub fn with_case(text: Str, subject: Str = "Help", scene: fn(Text, Cast)) {
+  with_server(() => {
+    cast = Cast()
+    scene(cast.open(text, subject), cast)
+  })
+}
+
 pub fn say(writer: TestClient, case: Str, text: Str) -> Reply {
   writer.post("{case}/messages", json.object().put("text", text).finish())
 }

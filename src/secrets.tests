@@ -1,7 +1,7 @@
 import tasks
 import server/scenarios
 import ./scene {
-  assign, hire, invite, mark, open_case, say, sign_up, start_reveal, thread, with_server,
+  Cast, assign, mark, open_case, say, sign_up, start_reveal, thread, with_case, with_server,
 }
 
 test "a marked secret is masked in the subject, and in earlier and later messages" with scenarios {
@@ -44,10 +44,7 @@ test "a mark that can't work is refused" with scenarios {
 }
 
 test "the customer has 200 marks, however many the engineers have made" with scenarios {
-  with_server(() => {
-    (ann, eve, sam) = (sign_up("ann"), hire("eve"), hire("sam"))
-    case = open_case(ann, "Help", "try zebra99 now")
-    _ = assign(eve, case, "eve")
+  with_case("try zebra99 now", (case, Cast { ann, eve, sam, .. }) => {
     for i in 0..200 {
       expect mark(eve, case, "mark{i.zero_pad(3)}").status() == 201
     }
@@ -64,10 +61,7 @@ test "the customer has 200 marks, however many the engineers have made" with sce
 }
 
 test "the engineer can still mark once the customer has made 200" with scenarios {
-  with_server(() => {
-    (ann, eve) = (sign_up("ann"), hire("eve"))
-    case = open_case(ann, "Help", "pw=tiger")
-    _ = assign(eve, case, "eve")
+  with_case("pw=tiger", (case, Cast { ann, eve, .. }) => {
     for i in 0..199 { expect mark(ann, case, "word {i}").status() == 201 }
 
     // A mark of a known secret adds none, so it isn't counted.
@@ -185,9 +179,10 @@ test "passwords after ENV or -u, in a lower-case header and in CDATA are masked"
 // Ann opens a case with `text`, and then writes `later`. Returns the two as her guest reads them,
 // and then each secret as her engineer reveals it.
 fn read_and_revealed(text: Str, later: Str) -> List<Text> {
-  (ann, eve, gil) = (sign_up("ann"), hire("eve"), sign_up("gil"))
-  case = open_case(ann, "Help", text)
-  _ = (assign(eve, case, "eve"), invite(ann, case, "gil"), say(ann, case, later))
+  cast = Cast()
+  Cast { ann, eve, gil, .. } = cast
+  case = cast.open(text)
+  _ = say(ann, case, later)
   thread(gil, case) + List.filled_by(ann.get("{case}/secrets").int_at("items.size"), i => {
     eve.get(start_reveal(eve, case, i + 1).text_at("path")).text_at("text")
   })

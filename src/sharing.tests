@@ -1,17 +1,9 @@
 import server/scenarios { wait }
-import ./scene {
-  assign, hire, invite, log_in, open_case, refusal, say, sign_up, thread, with_server,
-}
+import ./scene { Cast, assign, log_in, open_case, refusal, say, sign_up, thread, with_case }
 
 test "a share lasts for good, and changes nothing but the secret's entry" with scenarios {
-  with_server(() => {
-    (ann, eve, sam) = (sign_up("ann"), hire("eve"), hire("sam"))
-    case = open_case(ann, "Help", "Site down")
-    _ = (
-      assign(eve, case, "eve"),
-      say(eve, case, "pw=tiger\npw=zebra"),
-      open_case(ann, "More", "Hi"),
-    )
+  with_case("Site down", (case, Cast { ann, eve, sam, .. }) => {
+    _ = (say(eve, case, "pw=tiger\npw=zebra"), open_case(ann, "More", "Hi"))
     wait(25h)
     (entries, cases) = (ann.get("{case}/secrets").body, ann.get("/cases").body)
 
@@ -34,17 +26,14 @@ test "a share lasts for good, and changes nothing but the secret's entry" with s
 }
 
 test "only the engineer shares, and only a secret that the case has" with scenarios {
-  with_server(() => {
-    (ann, eve, gil, bob) = (sign_up("ann"), hire("eve"), sign_up("gil"), sign_up("bob"))
-    case = open_case(ann, "Help", "pw=tiger")
-    _ = (assign(eve, case, "eve"), invite(ann, case, "gil"))
-    for other in [ann, hire("sam"), gil, log_in("boss")] {
+  with_case("pw=tiger", (case, Cast { ann, eve, sam, gil }) => {
+    for other in [ann, sam, gil, log_in("boss")] {
       for number in [1, 9] {
         expect refusal(scene.share(other, case, number)) == "403 not_allowed"
       }
     }
 
-    expect scene.share(bob, case, 1).status() == 404
+    expect scene.share(sign_up("bob"), case, 1).status() == 404
     for unknown in [Int.min_value(), 0, 2] {
       expect refusal(scene.share(eve, case, unknown)) == "404 no_such_secret"
     }
