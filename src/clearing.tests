@@ -1,31 +1,20 @@
 import tasks
-import server/scenarios { TestClient, kill, start, wait }
+import server/scenarios { kill, start, wait }
 import ./scene {
-  Cast, assign, mark, open_case, refusal, say, share, sign_up, start_reveal, thread, with_case,
-  with_server,
-}
-
-// The number of each message that a search finds.
-fn found(reader: TestClient, phrase: Str) -> List<Int> {
-  page = reader.get("/search?q={phrase}")
-  List.filled_by(page.int_at("items.size"), i => page.int_at("items.{i}.message"))
-}
-
-// The field of each entry in one of the closing lists.
-fn closing(reader: TestClient, case: Str, list: Str, field: Str) -> Text {
-  reply = reader.get("{case}/changes")
-  List.filled_by(reply.int_at("{list}.size"), i => reply.json_at("{list}.{i}.{field}")).join(" ")
+  Cast, assign, column, mark, open_case, refusal, say, share, sign_up, start_reveal, thread,
+  with_case, with_server,
 }
 
 test "a false alarm is readable from its clear until someone marks it" with scenarios {
+  search = "/search?q=expiring"
   text = "My password is expiring. DB_PASSWORD=Daisy2019"
   with_case(text, (case, Cast { ann, eve, gil, .. }) => {
     _ = eve.post("{case}/messages", `{"text":"Is it expiring today?","quote":1}`)
-    expect found(gil, "expiring").is_empty()
+    expect column(gil.get(search), "message") == ""
     for _ in 0..2 { expect scene.clear(ann, case, 1).status() == 204 }
     first = "My password is expiring. DB_PASSWORD=[hidden-2]"
     expect thread(gil, case) == [first, "Is it expiring today?"]
-      and found(gil, "expiring") == [1, 2]
+    expect column(gil.get(search), "message") == "1 2"
     expect gil.get("{case}/messages").text_at("items.1.quote.text") == first
 
     _ = say(ann, case, "My password is expiring. FTP_PASSWORD=Otter55")
@@ -33,10 +22,11 @@ test "a false alarm is readable from its clear until someone marks it" with scen
     for _ in 0..2 {
       expect thread(gil, case)
         == [first, "Is it expiring today?", "My password is expiring. FTP_PASSWORD=[hidden-3]"]
-      expect found(gil, "expiring") == [1, 2, 3]
-      expect closing(ann, case, "changes", "secret.number") == "2 3"
+      expect column(gil.get(search), "message") == "1 2 3"
+      closing = ann.get("{case}/changes")
+      expect column(closing, "secret.number", list: "changes") == "2 3"
       expect ["number", "cleared", "was_visible", "first_place"]
-          .map(field => closing(ann, case, "cleared", field))
+          .map(field => column(closing, field, list: "cleared"))
           .join(" ")
         == "1 true true null"
       expect ann.get("/digest").int_at("items.0.secrets_to_change") == 2
@@ -47,12 +37,13 @@ test "a false alarm is readable from its clear until someone marks it" with scen
     marked = mark(eve, case, "expiring")
     expect marked.status() == 200 and marked.int_at("number") == 1
     expect thread(gil, case)[0] == "My password is [hidden-1]. DB_PASSWORD=[hidden-2]"
-    expect found(gil, "expiring").is_empty()
-    expect closing(ann, case, "changes", "secret.number") == "1 2 3"
-    expect ann.get("{case}/changes").json_at("cleared") == "[]"
-    expect closing(ann, case, "changes", "secret.cleared") == "false false false"
-    expect closing(ann, case, "changes", "secret.was_visible") == "true false false"
-    expect closing(ann, case, "changes", "secret.marked_again_by") == `["eve"] [] []`
+    expect column(gil.get(search), "message") == ""
+    closing = ann.get("{case}/changes")
+    expect column(closing, "secret.number", list: "changes") == "1 2 3"
+    expect closing.json_at("cleared") == "[]"
+    expect column(closing, "secret.cleared", list: "changes") == "false false false"
+    expect column(closing, "secret.was_visible", list: "changes") == "true false false"
+    expect column(closing, "secret.marked_again_by", list: "changes") == `["eve"] [] []`
     expect refusal(scene.clear(ann, case, 1)) == "409 marked_secret"
   })
 }

@@ -1,11 +1,4 @@
-// With so few letters, generated words often nest and overlap.
-table Letter | spelling: Str {
-  x          | "x"
-  y          | "y"
-  accent     | "é"
-}
-
-fn spell(letters: [Letter]) -> Text { letters.map(letter => letter.spelling).join("") }
+import ./letters { Letter, spell }
 
 type Word = List<Letter> where 1 <= it.size <= 5
 

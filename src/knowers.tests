@@ -1,21 +1,15 @@
-import server/scenarios { TestClient, kill, start }
-import ./scene { Cast, assign, mark, rename, say, start_reveal, thread, with_case }
-
-// The field of each entry in the list of secrets.
-fn listed(reader: TestClient, case: Str, field: Str = "known_to") -> Text {
-  list = reader.get("{case}/secrets")
-  List.filled_by(list.int_at("items.size"), i => list.json_at("items.{i}.{field}")).join(" ")
-}
+import server/scenarios { kill, start }
+import ./scene { Cast, assign, mark, of_secrets, rename, say, start_reveal, thread, with_case }
 
 test "a mark that overlaps a password names its marker, and one inside it doesn't" with scenarios {
   with_case("DB_PASSWORD=Daisy2019", (case, Cast { ann, eve, .. }) => {
     for text in ["aisy", "D=C"] { _ = mark(eve, case, text) }
-    expect listed(ann, case) == `[] ["eve"] ["eve"]`
+    expect of_secrets(ann, case, "known_to") == `[] ["eve"] ["eve"]`
 
     _ = mark(eve, case, "D=D")
-    expect listed(ann, case) == `["eve"] ["eve"] ["eve"] ["eve"]`
-    expect listed(ann, case, "times_revealed") == "0 0 0 0"
-    expect listed(eve, case) == "null null null null"
+    expect of_secrets(ann, case, "known_to") == `["eve"] ["eve"] ["eve"] ["eve"]`
+    expect of_secrets(ann, case, "times_revealed") == "0 0 0 0"
+    expect of_secrets(eve, case, "known_to") == "null null null null"
   })
 }
 
@@ -46,7 +40,7 @@ test "whoever wrote a text before it was secret is named" with scenarios {
   with_case("Site down", (case, Cast { ann, eve, .. }) => {
     _ = say(eve, case, "Daisy2018 Daisy2019")
     for text in ["DB_PASSWORD=Daisy2019", "FTP_PASSWORD=Otter55"] { _ = say(ann, case, text) }
-    expect listed(ann, case) == `["eve"] []`
+    expect of_secrets(ann, case, "known_to") == `["eve"] []`
   })
 }
 
@@ -55,25 +49,26 @@ const connection = "SECRET=redis://:cachecow@db"
 test "a reveal names its engineer on every secret inside it, even a later one" with scenarios {
   with_case(connection, (case, Cast { ann, eve, .. }) => {
     _ = start_reveal(eve, case, 1)
-    expect listed(ann, case) == `["eve"] ["eve"]` and listed(ann, case, "times_revealed") == "1 0"
+    expect of_secrets(ann, case, "known_to") == `["eve"] ["eve"]`
+    expect of_secrets(ann, case, "times_revealed") == "1 0"
     expect ann.get("{case}/reveals").int_at("items.size") == 1
 
     _ = mark(ann, case, "cachecow@db")
-    expect listed(ann, case) == `["eve"] ["eve"] ["eve"]`
+    expect of_secrets(ann, case, "known_to") == `["eve"] ["eve"] ["eve"]`
   })
 }
 
 test "a reveal doesn't name its engineer on the secret around it" with scenarios {
   with_case(connection, (case, Cast { ann, eve, .. }) => {
     _ = start_reveal(eve, case, 2)
-    expect listed(ann, case) == `[] ["eve"]`
+    expect of_secrets(ann, case, "known_to") == `[] ["eve"]`
   })
 }
 
 test "a right guess at a secret names its maker on the secrets inside it" with scenarios {
   with_case(connection, (case, Cast { ann, eve, .. }) => {
     expect mark(eve, case, "redis://:cachecow@db").status() == 200
-    expect listed(ann, case) == `["eve"] ["eve"]`
+    expect of_secrets(ann, case, "known_to") == `["eve"] ["eve"]`
   })
 }
 
@@ -82,36 +77,36 @@ test "a right guess at an overlapping secret is named, whoever added that one" w
   with_case("DB_PASSWORD=Daisy2019", (case, Cast { ann, eve, .. }) => {
     _ = mark(ann, case, "D=D")
     _ = if is_posted { say(eve, case, "D=D") } else { mark(eve, case, "D=D") }
-    expect listed(ann, case) == `["eve"] ["eve"]`
+    expect of_secrets(ann, case, "known_to") == `["eve"] ["eve"]`
   })
 }
 
 test "an overlap counts under a longer secret, and only once it's in the thread" with scenarios {
   with_case("pw=Daisy2019", (case, Cast { ann, eve, .. }) => {
     _ = (mark(eve, case, "2019!"), mark(eve, case, "Daisy2019?"), mark(ann, case, "(Daisy2019!)"))
-    expect listed(ann, case) == `[] ["eve"] ["eve"] []`
+    expect of_secrets(ann, case, "known_to") == `[] ["eve"] ["eve"] []`
 
     _ = say(ann, case, "(Daisy2019!)")
-    expect listed(ann, case) == `["eve"] ["eve"] ["eve"] []`
+    expect of_secrets(ann, case, "known_to") == `["eve"] ["eve"] ["eve"] []`
   })
 }
 
 test "a piece of a password counts if it also sticks out of it" with scenarios {
   with_case("pw=abab9\nIs it ababab9?", (case, Cast { ann, eve, .. }) => {
     _ = mark(eve, case, "aba")
-    expect listed(ann, case) == `["eve"] ["eve"]`
+    expect of_secrets(ann, case, "known_to") == `["eve"] ["eve"]`
   })
 }
 
 test "whoever put a text in the subject stays named once it's replaced" with scenarios {
   with_case("DB_PASSWORD=Daisy2019", (case, Cast { ann, eve, .. }) => {
     _ = (rename(ann, case, "pw=Heron44"), rename(eve, case, "Daisy2018 Daisy2019 Otter55"))
-    expect listed(ann, case) == `["eve"] []`
+    expect of_secrets(ann, case, "known_to") == `["eve"] []`
 
     _ = (rename(eve, case, "Site down"), say(ann, case, "FTP_PASSWORD=Otter55"))
     kill()
     start([])
-    expect listed(ann, case) == `["eve"] [] ["eve"]`
+    expect of_secrets(ann, case, "known_to") == `["eve"] [] ["eve"]`
   })
 }
 
@@ -119,6 +114,6 @@ test "an overlap in the subject still counts once it's replaced" with scenarios 
   with_case("Site down", (case, Cast { ann, eve, .. }) => {
     _ = (rename(ann, case, "DB_PASSWORD=Daisy2019"), mark(eve, case, "D=D"))
     _ = rename(eve, case, "Site down")
-    expect listed(ann, case) == `["eve"] ["eve"]`
+    expect of_secrets(ann, case, "known_to") == `["eve"] ["eve"]`
   })
 }

@@ -1,3 +1,5 @@
+import ./letters { Letter, spell }
+
 fn mask(text: Str, secrets: List<SecretText>) -> Text { Masked(text, secrets, Set()).shown() }
 
 test "each secret gets its own placeholder, wherever it is" {
@@ -21,15 +23,6 @@ test "secrets that overlap are both hidden whole" {
 test "a secret isn't looked for in a placeholder" {
   expect mask("tiger hidden", ["tiger", "hidden"]) == "[hidden-1] [hidden-2]"
 }
-
-// With so few letters, generated secrets often repeat and overlap.
-table Letter | spelling: Str {
-  x          | "x"
-  y          | "y"
-  accent     | "é"
-}
-
-fn spell(letters: [Letter]) -> Text { letters.map(letter => letter.spelling).join("") }
 
 type Word = List<Letter> where 3 <= it.size <= 5
 

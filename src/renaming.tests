@@ -1,7 +1,8 @@
 import tasks
 import server/scenarios { TestClient, kill, start, wait }
 import ./scene {
-  Cast, assign, clear, mark, open_case, refusal, rename, say, sign_up, thread, with_case,
+  Cast, assign, clear, mark, of_secrets, open_case, refusal, rename, say, sign_up, thread,
+  with_case,
 }
 
 fn subject_of(reader: TestClient, case: Str) -> Text { reader.get(case).text_at("subject") }
@@ -80,29 +81,22 @@ test "the list of secrets keeps those of an old subject, but shows none of it" w
     expect listed.text_at("items.1.first_place.excerpt") == "pw=[hidden-2]"
 
     // The first subject showed koala and zebra, but never tiger.
-    expect were_visible(ann, case) == "false true true"
+    expect of_secrets(ann, case, "was_visible") == "false true true"
   })
-}
-
-fn were_visible(reader: TestClient, case: Str) -> Text {
-  listed = reader.get("{case}/secrets")
-  List
-    .filled_by(listed.int_at("items.size"), i => listed.json_at("items.{i}.was_visible"))
-    .join(" ")
 }
 
 test "a secret was visible if a replaced subject showed it" with scenarios {
   with_case("Site down", subject: "try zebra99", (case, Cast { ann, .. }) => {
     _ = (rename(ann, case, "Help"), mark(ann, case, "zebra99"))
-    expect were_visible(ann, case) == "true"
+    expect of_secrets(ann, case, "was_visible") == "true"
     kill()
     start([])
     _ = mark(ann, case, "zebra")
-    expect were_visible(ann, case) == "true false"
+    expect of_secrets(ann, case, "was_visible") == "true false"
 
     second = open_case(ann, "try zebra99", "Site down")
     _ = (rename(ann, second, "Help"), say(ann, second, "DB_PASSWORD=zebra99"))
-    expect were_visible(ann, second) == "true"
+    expect of_secrets(ann, second, "was_visible") == "true"
   })
 }
 
@@ -111,7 +105,7 @@ test "any replaced subject counts, as it would be masked now" with scenarios {
     for subject in ["pw=zebra99", "koala", "Help"] { _ = rename(ann, case, subject) }
     _ = (mark(ann, case, "zebra"), clear(ann, case, 1))
     for text in ["ra99", "ebr", "koala"] { _ = mark(ann, case, text) }
-    expect were_visible(ann, case) == "true false true false true"
+    expect of_secrets(ann, case, "was_visible") == "true false true false true"
   })
 }
 

@@ -91,3 +91,13 @@ pub fn thread(reader: TestClient, case: Str) -> List<Text> {
   page = reader.get("{case}/messages")
   List.filled_by(page.int_at("items.size"), i => page.text_at("items.{i}.text"))
 }
+
+// One field of each entry in a reply's list, as JSON with spaces between.
+pub fn column(reply: Reply, field: Str, list: Str = "items") -> Text {
+  List.filled_by(reply.int_at("{list}.size"), i => reply.json_at("{list}.{i}.{field}")).join(" ")
+}
+
+// That column of the case's list of secrets.
+pub fn of_secrets(reader: TestClient, case: Str, field: Str) -> Text {
+  column(reader.get("{case}/secrets"), field)
+}
