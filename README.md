@@ -259,7 +259,7 @@ checked again at every write.
 - That a route which only reads, or which removes a guest, makes the right access check, and that each
   route sends what the proved code returns.
 - The contents of previews, digests, searches and the reveal list, and an entry's `first_place` and
-  exact `times_revealed`. src/cases.tests compares the thread and the lists with a plain model.
+  exact `times_revealed`. src/model.tests compares the thread and the lists with a plain model.
 - Which names are in `known_to`. src/guessing.tests and src/exposure.tests compare them with plain
   models, and the first checks that an engineer who can tell two passwords apart is named on one.
 - That guests, other staff and strangers get the same replies whatever the secrets are. Nothing else

@@ -65,7 +65,7 @@ def before_renaming():
         assert was_visible() == [True, False, True]
 
 
-def before_five_faults():
+def misread_texts_and_email_name():
     """bob's case, the newest, says "What is [hidden-1", and sam is on the staff.
 
     ann's has a connection string, in which "Otter55;User" was detected, and a header that was missed.
@@ -97,7 +97,7 @@ def before_five_faults():
 
 
 # Each check's data is in the archive of its name.
-for check in [before_sharing, before_renaming, before_five_faults]:
+for check in [before_sharing, before_renaming, misread_texts_and_email_name]:
     folder = pathlib.Path(check.__name__)
     (folder / "data").mkdir(0o700, parents=True)
     with tarfile.open(pathlib.Path(__file__).with_name(f"{folder}.tar.gz")) as saved:
