@@ -1,13 +1,14 @@
 import tasks
 import server/scenarios
 import ./scene {
-  Cast, assign, mark, open_case, say, sign_up, start_reveal, thread, with_case, with_server,
+  Cast, assign, mark, open_case, refusal, say, sign_up, start_reveal, thread, with_case,
+  with_server,
 }
 
 test "closing a case gives the customer each secret to change" with scenarios {
   text = "DB_PASSWORD=tiger\nFTP_PASS=tiger\nredis://:zebra@cache"
   with_case(text, (case, Cast { ann, eve, sam, gil }) => {
-    expect ann.get("{case}/changes").status() == 409
+    expect refusal(ann.get("{case}/changes")) == "409 case_open"
     for other in [gil, sam] { expect other.post("{case}/close", "").status() == 403 }
 
     closed = eve.post("{case}/close", "")
@@ -18,6 +19,32 @@ test "closing a case gives the customer each secret to change" with scenarios {
     expect listed.text_at("changes.1.advice") == advice_for(:connection)
     expect not listed.contains("tiger") and not listed.contains("zebra")
     expect gil.get("{case}/changes").status() == 403
+  })
+}
+
+test "each kind of secret has its own advice" with scenarios {
+  text = """
+    pw=tiger
+    mysql://app:Otter55@db
+    -----BEGIN PRIVATE KEY-----
+    b3BlbnNzaC1rZXk=
+    -----END PRIVATE KEY-----
+    [REDACTED]
+    """
+  with_case(text, (case, Cast { ann, .. }) => {
+    _ = mark(ann, case, "zebra")
+    closed = ann.post("{case}/close", "")
+    expect closed.int_at("changes.size") == 5
+    for i, (kind, advice) in [
+      ("labeled", "Change this password or key, and update every file that has it."),
+      ("connection", "Change this account's password, and update what connects with it."),
+      ("private_key", "Make a new key pair, and revoke this one wherever it's trusted."),
+      ("random", "If this is a key, token or password, revoke it and make a new one."),
+      ("marked", "This was marked secret by hand. Change it wherever it's used."),
+    ] {
+      expect closed.text_at("changes.{i}.secret.kind") == kind
+      expect closed.text_at("changes.{i}.advice") == advice
+    }
   })
 }
 

@@ -2,7 +2,7 @@
 import tasks
 import server/access_test { Customer }
 import server/request_search
-import server/scenarios { Reply, TestClient }
+import server/scenarios { Reply, TestClient, anonymous }
 import server/two_worlds
 import ./scene {
   Cast, assign, clear, hire, invite, log_in, mark, open_case, rename, say, share, sign_up,
@@ -55,6 +55,10 @@ test "each route keeps customers apart" with scenarios {
     // The test would hire the former guest, who could then read the case. people.tests covers it.
     :untested("PUT /staff/:name"),
   ])
+}
+
+test "the health check needs no token" with scenarios {
+  with_server(() => { expect anonymous().get("/healthz").status() == 200 })
 }
 
 test "no sequence of requests breaks a rule" (seed: request_search.Seed) with scenarios {

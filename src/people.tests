@@ -1,6 +1,8 @@
 import tasks
 import server/scenarios
-import ./scene { Cast, hire, log_in, mark, open_case, say, sign_up, thread, with_case, with_server }
+import ./scene {
+  Cast, hire, log_in, mark, open_case, refusal, say, sign_up, thread, with_case, with_server,
+}
 
 test "only an admin changes who is on the staff" with scenarios {
   with_server(() => {
@@ -83,5 +85,29 @@ test "only the customer chooses the guests, but a guest may leave" with scenario
 
     expect gil.delete("{case}/guests/gil").status() == 204
     expect ann.get(case).json_at("guests") == `["hal"]`
+  })
+}
+
+test "a case has up to 50 guests" with scenarios {
+  set_time_limit(120s)
+  with_server(() => {
+    ann = sign_up("ann")
+    case = open_case(ann, "Help", "Please")
+    for i in 1..=51 { _ = sign_up("guest{i}") }
+    for i in 1..=50 { expect scene.invite(ann, case, "guest{i}").status() == 204 }
+    expect refusal(scene.invite(ann, case, "guest51")) == "409 too_many_guests"
+
+    for name in ["guest7", "ann"] { expect scene.invite(ann, case, name).status() == 204 }
+    expect ann.get(case).int_at("guests.size") == 50
+
+    expect ann.delete("{case}/guests/guest7").status() == 204
+    expect scene.invite(ann, case, "guest51").status() == 204
+  })
+}
+
+test "a guest has to be a member, and an engineer has to be on the staff" with scenarios {
+  with_case("Please", (case, Cast { ann, eve, .. }) => {
+    expect refusal(scene.invite(ann, case, "nobody")) == "404 no_such_member"
+    expect refusal(scene.assign(eve, case, "gil")) == "409 not_an_engineer"
   })
 }

@@ -1,4 +1,5 @@
 import tasks
+import time
 import server/scenarios { TestClient, kill, move_clock, wait }
 import ./scene {
   Cast, assign, log_in, refusal, say, share, sign_up, start_reveal, thread, with_case,
@@ -23,6 +24,16 @@ test "the engineer sees one secret for a minute, and the customer is told" with 
     expect listed.int_at("items.size") == 1 and not listed.contains("zebra")
     expect listed.text_at("items.0.placeholder") == "[hidden-2]"
     expect listed.text_at("items.0.engineer") == "eve"
+  })
+}
+
+test "a reveal's reply and the customer's list both say when it ends" with scenarios {
+  with_case(two_secrets, (case, Cast { ann, eve, .. }) => {
+    ends_at = start_reveal(eve, case, 1).text_at("ends_at")
+    listed = ann.get("{case}/reveals")
+    expect listed.text_at("items.0.ends_at") == ends_at
+    expect time.parse(ends_at)
+      == time.parse(listed.text_at("items.0.revealed_at")).map(at => at + 60s)
   })
 }
 
@@ -73,10 +84,11 @@ test "a reveal ends when its engineer hands over or leaves the staff" with scena
 }
 
 test "a reveal stays ended when the case is handed back" with scenarios {
-  with_case(two_secrets, (case, Cast { eve, .. }) => {
+  with_case(two_secrets, (case, Cast { eve, sam, .. }) => {
+    other = if each(false, true) { log_in("boss") } else { sam }
     path = start_reveal(eve, case, 1).text_at("path")
-    _ = (assign(eve, case, "boss"), assign(log_in("boss"), case, "eve"))
-    expect eve.get(path).status() == 410
+    _ = (assign(eve, case, other.name), assign(other, case, "eve"))
+    expect refusal(eve.get(path)) == "410 reveal_ended"
   })
 }
 

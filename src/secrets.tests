@@ -1,7 +1,8 @@
 import tasks
 import server/scenarios
 import ./scene {
-  Cast, assign, mark, open_case, say, sign_up, start_reveal, thread, with_case, with_server,
+  Cast, assign, mark, of_secrets, open_case, refusal, say, sign_up, start_reveal, thread, with_case,
+  with_server,
 }
 
 test "a marked secret is masked in the subject, and in earlier and later messages" with scenarios {
@@ -37,6 +38,7 @@ test "a mark that can't work is refused" with scenarios {
       expect mark(ann, case, text).status() == 400
     }
 
+    expect refusal(mark(ann, case, "[hidden-1] rest")) == "400 has_placeholder"
     expect mark(sign_up("bo"), case, "tiger").status() == 404
     for i in 0..200 { expect mark(ann, case, "word {i}").status() == 201 }
     expect mark(ann, case, "tiger").status() == 409
@@ -219,5 +221,31 @@ test "a token has one placeholder, alone and in a URL, whichever comes first" wi
       first.replace("[hidden-1]", token),
       second.replace("[hidden-1]", token),
     ) == [first, second, token]
+  })
+}
+
+test "a password or token that's inside another secret is listed as a connection's" with scenarios {
+  token = "[REDACTED]"
+  (url, settings) = ("https://{token}@github.com/a/b.git", "Server=db;Password=Otter55")
+  with_server(() => {
+    cast = Cast()
+    for (written, shown, kinds) in [
+      ("git clone {url}", "git clone https://[hidden-1]@github.com/a/b.git", `"random"`),
+      ("REPO_SECRET=\"{url}\"", `REPO_SECRET="[hidden-1]"`, `"labeled" "connection"`),
+      (settings, "Server=db;Password=[hidden-1]", `"labeled"`),
+      ("DB_SECRET=\"{settings}\"", `DB_SECRET="[hidden-1]"`, `"labeled" "connection"`),
+    ] {
+      case = cast.open(written)
+      expect thread(cast.gil, case) == [shown] and of_secrets(cast.ann, case, "kind") == kinds
+    }
+  })
+}
+
+// README.md warns of this.
+test "a token with a password after it is hidden with the URL's slashes" with scenarios {
+  url = "https://[REDACTED]:x-oauth-basic@github.com"
+  with_case(url, (case, Cast { ann, gil, .. }) => {
+    expect thread(gil, case) == ["https:[hidden-1]:[hidden-2]@github.com"]
+    expect of_secrets(ann, case, "kind") == `"random" "connection"`
   })
 }
