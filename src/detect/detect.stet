@@ -2,11 +2,12 @@
 // on a common word costs more than it would in a scanner of logs.
 import ../masking { min_secret_size }
 import ../threads { Kind }
-import ./connections
+import ./commands
 import ./keys
 import ./labels
 import ./random_text
 import ./spans { Span }
+import ./urls
 import ./words
 
 pub data Finding { span: Span, kind: Kind }
@@ -19,8 +20,8 @@ pub fn find_secrets(text: Str) -> List<Finding> {
   bytes = spaced.bytes
   blocks = keys.find_blocks(bytes)
   var all = findings(bytes, blocks.filter(key => key.is_private).map(key => key.body), :private_key)
-  all.append(findings(bytes, connections.find_in_urls(bytes), :connection))
-  all.append(findings(bytes, connections.find_in_commands(bytes), :connection))
+  all.append(findings(bytes, urls.find_passwords(bytes), :connection))
+  all.append(findings(bytes, commands.find(bytes), :connection))
 
   labeled = labels.find(bytes)
   all.append(findings(bytes, labeled.inner, :connection))
@@ -31,7 +32,7 @@ pub fn find_secrets(text: Str) -> List<Finding> {
 
   // Looks are the weakest sign, so they only count where nothing else says what a text is.
   explained = all.map(finding => finding.span) + blocks.map(key => key.body)
-  names = connections.find_names_in_urls(bytes)
+  names = urls.find_names(bytes)
   random = random_text.find(bytes, Span { start: 0, end: bytes.size })
     .filter(span => not span.overlaps_any(explained) and not span.overlaps_any(names))
   all.append(findings(bytes, random, :random))

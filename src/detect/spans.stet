@@ -6,6 +6,7 @@ pub data Span { start: Size, end: Size } where start <= end
 pub const blanks = ascii_set(" \t")
 pub const spaces = ascii_set(" \t\r\n")
 pub const punctuation = ascii_set(",;\"'`.)}")
+pub const ends_of_url = ascii_set(" \t\r\n\"'`<>")
 const line_breaks = ascii_set("\r\n")
 
 pub const name_bytes =
