@@ -1,5 +1,5 @@
 // Finds the name and the password in a URL.
-import ./pairs
+import ./settings
 import ./spans { ends_of_url, Span }
 
 // The password in `scheme://user:password@host`.
@@ -61,5 +61,5 @@ fn sign_before_host(rest: [u8]) -> Size? {
 }
 
 fn is_setting_at(url: [u8], at: Size) -> Bool {
-  url.get(at) is some('?' | ';') and pairs.starts_setting(url[at + 1..])
+  url.get(at) is some('?' | ';') and settings.starts_setting(url[at + 1..])
 }
