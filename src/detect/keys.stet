@@ -27,6 +27,8 @@ pub fn find_blocks(text: [u8]) -> List<Key> {
   keys
 }
 
+pub fn starts_block(text: [u8]) -> Bool { text.starts_with("-----BEGIN") }
+
 fn body_at(block: [u8], title_end: Size) -> Span {
   start = block.skip(title_end, spans.spaces)
   if block[start..].find_bytes("-----END ") is some(size) {

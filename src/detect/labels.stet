@@ -1,4 +1,5 @@
 // Finds the values that a configuration file, a command or a sentence labels as secret.
+import ./keys
 import ./sentences
 import ./settings { starts_line }
 import ./spans { blanks, name_bytes, Span }
@@ -6,14 +7,16 @@ import ./words
 
 const after_name = ascii_set("\"'`]\\*")
 
-// `inner` has the passwords of the connection strings that are among `values`.
+// `inner` has the passwords of the connection strings that are labeled as a whole.
 pub data Labeled { values: List<Span>, inner: List<Span> }
 
 pub fn find(text: [u8]) -> Labeled {
   breaks = settings.find_breaks(text)
   values = search(text, 0, name => value_of(text, name, breaks))
   inner = values.flat_map(value => passwords_in(text[..value.end], value.start, breaks))
-  Labeled { values, inner }
+
+  // The key is the secret, and not the title that a label comes before.
+  Labeled { values: values.filter(value => not keys.starts_block(value.of(text))), inner }
 }
 
 // The values of a connection string's password settings, and of no other label.

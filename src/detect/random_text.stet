@@ -1,6 +1,7 @@
 // Finds text that looks as if a machine chose it.
 import ./keys
 import ./spans { Span }
+import ./urls
 
 const token_bytes =
   ascii_set_where(byte => byte.is_letter() or byte.is_digit() or byte is '+' | '/' | '_' | '-')
@@ -18,8 +19,27 @@ const issuers: List<Text> = [
   "AKIA", "ASIA", "AIza", "ghp_", "github_pat_", "glpat-", "sk_live_", "xoxb-", "xoxp-",
 ]
 
+// `inner` has the tokens that are a URL's name, where that's in a text which is explained already.
+pub data RandomText { values: List<Span>, inner: List<Span> }
+
+// Leaves out what overlaps `explained`, but for the name in a URL. That's judged without the rest
+// of the URL, wherever it is.
+pub fn find(text: [u8], explained: [Span]) -> RandomText {
+  names = urls.find_names(text)
+  var values = find_within(text, Span { start: 0, end: text.size })
+    .filter(span => not span.overlaps_any(explained) and not span.overlaps_any(names))
+  var inner = List<Span>()
+  for name in names {
+    tokens = find_within(text, name)
+    if tokens.is_empty() { continue }
+    if name.overlaps_any(explained) { inner.append(tokens) } else { values.append(tokens) }
+  }
+
+  RandomText { values, inner }
+}
+
 // In the text of `part`, as if that stood alone.
-pub fn find(text: [u8], part: Span) -> List<Span> {
+fn find_within(text: [u8], part: Span) -> List<Span> {
   (find_tokens(part.of(text)) + find_passwords(part.of(text))).map(span => Span {
     start: part.start + span.start,
     end: part.start + span.end,
