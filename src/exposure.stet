@@ -1,22 +1,23 @@
 // Works out which of a case's secrets someone may know, from what they have done in it.
 import bitset { BitSet }
 import ./finder { Direction, Finder, Match }
+import ./threads { TextId }
 
-// What one person has done. Texts are by number, and secrets by index.
+// What one person has done. Secrets are by index.
 pub data Trail {
-  wrote: List<Int> = [],
+  wrote: List<TextId> = [],
   added: BitSet = BitSet(),
   marked_again: BitSet = BitSet(),
   revealed: BitSet = BitSet(),
 }
 
-// The secrets that each trail may have given away. `search` runs a finder over the original of the
-// text with that number.
+// The secrets that each trail may have given away. `search` runs a finder over the original of one
+// of `texts`.
 pub fn of_each(
   trails: [Trail],
   secrets: [Text],
-  text_count: Int,
-  search: fn(Finder, Int) -> List<Match>,
+  texts: [TextId],
+  search: fn(Finder, TextId) -> List<Match>,
 ) -> List<BitSet> {
   if trails.is_empty() { return [] }
 
@@ -30,7 +31,7 @@ pub fn of_each(
       known = trails.map(trail => read_by(trail, finder, secrets))
     }
 
-    add_crossed(edit known, guessed, finder, secrets, text_count, search)
+    add_crossed(edit known, guessed, finder, secrets, texts, search)
   }
 
   for person, own in guessed { known[person].add_all(own) }
@@ -39,10 +40,10 @@ pub fn of_each(
 }
 
 // The secrets that they have written or marked.
-fn guessed_by(trail: Trail, finder: Finder, search: fn(Finder, Int) -> List<Match>) -> BitSet {
+fn guessed_by(trail: Trail, finder: Finder, search: fn(Finder, TextId) -> List<Match>) -> BitSet {
   var longest = BitSet()
-  for number in trail.wrote {
-    for found in search(finder, number) { longest.add(found.word) }
+  for id in trail.wrote {
+    for found in search(finder, id) { longest.add(found.word) }
   }
 
   var guessed = finder.with_endings(longest)
@@ -68,8 +69,8 @@ fn add_crossed(
   guessed: [BitSet],
   finder: Finder,
   secrets: [Text],
-  text_count: Int,
-  search: fn(Finder, Int) -> List<Match>,
+  texts: [TextId],
+  search: fn(Finder, TextId) -> List<Match>,
 ) {
   // For each person and secret, the size of their longest guess that it ends with.
   reaches = guessed.map(own => List.filled_by(secrets.size, index => {
@@ -77,8 +78,8 @@ fn add_crossed(
   }))
 
   var crossed = List.filled(guessed.size, BitSet())
-  for number in 0..text_count {
-    matches = search(finder, number)
+  for id in texts {
+    matches = search(finder, id)
     for person, reach in reaches {
       var earliest = Int.max_value()  // the start of any guess that ends after this match
       for Match { end, word } in reverse matches {

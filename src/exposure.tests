@@ -1,7 +1,13 @@
 import random
 
+fn text_with(id: TextId, texts: [Text]) -> Str {
+  :message(number) = id else panic("these tests have only messages")
+  texts[number]
+}
+
 fn exposed(trails: [Trail], secrets: [Text], texts: [Text]) -> List<List<Size>> {
-  of_each(trails, secrets, texts.size, (finder, number) => finder.matches(texts[number]))
+  ids = List<TextId>.filled_by(texts.size, i => :message(i))
+  of_each(trails, secrets, ids, (finder, id) => finder.matches(text_with(id, texts)))
     .map(known => known.list())
 }
 
@@ -46,7 +52,7 @@ fn may_know(trail: Trail, index: Size, secrets: [Text], texts: [Text]) -> Bool {
   for i, other in secrets {
     is_guessed = trail.added.has(i)
       or trail.marked_again.has(i)
-      or trail.wrote.any(number => texts[number].contains(other))
+      or trail.wrote.any(id => text_with(id, texts).contains(other))
     is_read = trail.revealed.has(i) or trail.marked_again.has(i)
     if is_read and other.contains(secrets[index]) { return true }
     if is_guessed and (i == index or texts.any(text => overlaps_in(text, other, secrets[index]))) {
@@ -64,7 +70,7 @@ test "what each trail exposes agrees with trying every pair of secrets" (seed: u
     secrets = Set.of(List.filled_by(7, _ => noise(edit rng, 3 + rng.below(4)))).keys()
     texts = List.filled_by(3, _ => noise(edit rng, rng.below(14)))
     trails = List.filled_by(3, _ => Trail {
-      wrote: few_of(edit rng, texts.size).map(number => Int(number)),
+      wrote: few_of(edit rng, texts.size).map(number => TextId.message(number)),
       added: BitSet.of(few_of(edit rng, secrets.size)),
       marked_again: BitSet.of(few_of(edit rng, secrets.size)),
       revealed: BitSet.of(few_of(edit rng, secrets.size)),

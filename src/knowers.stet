@@ -23,12 +23,11 @@ pub fn of_each_secret(state: State, reader: Access) -> List<List<Text>> {
 fn trails_in(state: State, case_id: Str) -> Map<Text, Trail> {
   var trails = Map<Text, Trail>()
   for row in state.renames.all().under(case_id) {
-    trails.get_or_insert(row.value().name, Trail {}).wrote.push(row.key().1)
+    trails.get_or_insert(row.value().name, Trail {}).wrote.push(:subject(row.key().1))
   }
 
-  rename_count = state.renames.count_under(case_id)
   for row in state.messages.all().under(case_id) {
-    trails.get_or_insert(row.value().author.name, Trail {}).wrote.push(rename_count + row.key().1)
+    trails.get_or_insert(row.value().author.name, Trail {}).wrote.push(:message(row.key().1))
   }
 
   for row in state.reveals.all().under(case_id) {

@@ -56,15 +56,14 @@ pub fn rename_case(edit state: State, tx: Tx, id: Str, new: NewSubject) -> Respo
   }
 
   writer = access.to_change(state, tx, id, :write)
-  count = state.renames.count_under(writer.id)
-  if count >= max_renames {
+  if state.renames.count_under(writer.id) >= max_renames {
     fail error.conflict("This case has been renamed too many times.", code: "too_many_renames")
   }
 
   messages.check_size(writer, new.subject)
   secrets.learn_from(edit state, tx, writer, new.subject)
-  state.threads.replace_subject(writer.id, count, new.subject)
-  state.renames.insert((writer.id, count + 1), accounts.acting_person(tx))
+  version = state.threads.replace_subject(writer.id, new.subject)
+  state.renames.insert((writer.id, version), accounts.acting_person(tx))
   state.update_case(writer.id, case => case.size += new.subject.size)
   http.empty(204)
 }

@@ -75,7 +75,7 @@ pub type State {
   // The engineer who first shared a secret with the customer, likewise.
   pub shares: store.Table<(Text, Int), Person> = store.Table(),
 
-  // Who wrote each subject after the first, by case and number, from 1.
+  // Who wrote each subject after the first, by case and version.
   pub renames: store.Table<(Text, Int), Person> = store.Table(),
 }
 
@@ -220,8 +220,8 @@ pub State is saved_state.Stored {
     )
     proved require kept_writer_renames
 
-    renames_are_listed = threads.only_replaces_subjects(before.threads, (case_id, number) => {
-      renames.has((case_id, number + 1)) and not before.renames.has((case_id, number + 1))
+    renames_are_listed = threads.only_adds_versions(before.threads, (case_id, version) => {
+      renames.has((case_id, version)) and not before.renames.has((case_id, version))
     })
 
     kept_renames_are_listed =

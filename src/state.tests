@@ -174,8 +174,8 @@ test "a secret that's marked again can't be left cleared" {
 }
 
 fn rename(edit state: State, id: Str, name: Str) {
-  state.threads.replace_subject(id, 0, "Mail bounces")
-  state.renames.insert((id, 1), person(name))
+  version = state.threads.replace_subject(id, "Mail bounces")
+  state.renames.insert((id, version), person(name))
 }
 
 test "only the customer and the engineer rename an open case, in their own name" {
@@ -183,12 +183,13 @@ test "only the customer and the engineer rename an open case, in their own name"
   expect is_allowed(user_id, role, state => rename(edit state, id, user_id))
     == (id == "open" and (user_id == "ann" or (user_id == "eve" and role > 0)))
   expect not is_allowed(user_id, role, state => rename(edit state, id, "kim"))
-  expect not is_allowed(user_id, role, state => state.threads.replace_subject(id, 0, "Unlisted"))
+  expect not is_allowed(user_id, role, state => _ = state.threads.replace_subject(id, "Unlisted"))
 }
 
 test "a rename and the subject that it replaced are final" {
   var before = sample_state()
   rename(edit before, "open", "eve")
+  expect before.renames.has(("open", 1))  // Saved data has the first rename under this key.
 
   var after = copy before, tx = saved_state.fake_tx("ann", now)
   match each(0..3) {

@@ -9,6 +9,15 @@ import ./masking { Masked, SecretText, Span }
 // A case's subject is its first text, so a message's text has the message's number.
 pub const subject_number = 0
 
+// Each subject that a case has had is a version. The case is opened with the first, and each rename
+// writes the next. Every table that's about subjects is keyed by version.
+pub const first_version = 0
+
+fn version_after(version: Int) -> Int { version + 1 }
+
+// One of the texts that have been written in a case, which may be a subject that has been replaced.
+pub type TextId = subject(version: Int) | message(number: Int)
+
 // How a secret was recognized.
 pub type Kind = labeled | connection | private_key | random | marked
 
@@ -36,8 +45,8 @@ pub type Threads {
   secrets: store.Table<Text, List<Secret>> = store.Table(),  // by case
   clears: store.Table<Text, Clears> = store.Table(),         // likewise
 
-  // The subjects that have been replaced, by case and number, from 0. They're kept for `known_to`
-  // and `was_visible`, and are never shown or changed.
+  // The subjects that have been replaced, by case and version. They're kept for `known_to` and
+  // `was_visible`, and are never shown or changed.
   old_subjects: store.Table<(Text, Int), Masked> = store.Table(),
 }
 
@@ -82,9 +91,9 @@ pub spec fn Threads.keeps_or_retires_texts_of(self, before: Threads) -> Bool {
   every case_id: Text, number: Int {
     if before.written(case_id, number) is some(was) {
       @written(case_id, number) == some(was)
-        or (number == subject_number and any old_number: Int {
-          before.old_subjects.row((case_id, old_number)) is none
-            and @old_subjects.row((case_id, old_number)) is some(kept)
+        or (number == subject_number and any version: Int {
+          before.old_subjects.row((case_id, version)) is none
+            and @old_subjects.row((case_id, version)) is some(kept)
             and kept.written() == was
         })
     }
@@ -114,8 +123,8 @@ spec fn Threads.is_showing(self, case_id: Str, secret: SecretText) -> Bool {
 }
 
 spec fn Threads.old_subject_would_show(self, case_id: Str, secret: SecretText) -> Bool {
-  any number: Int {
-    @old_subjects.row((case_id, number)) is some(subject)
+  any version: Int {
+    @old_subjects.row((case_id, version)) is some(subject)
       and subject.would_leave_readable(secret.bytes, @all_secrets(case_id), @clears_of(case_id).now)
   }
 }
@@ -187,20 +196,28 @@ pub fn Threads.placeholders(self, case_id: Str, number: Int) -> List<Span> {
 // The numbers of the placeholders in the subject that the case was opened with, as it was last
 // shown.
 pub fn Threads.first_subject_hides(self, case_id: Str) -> Set<Size> {
-  first = @old_subjects.get((case_id, 0)) else @text(case_id, subject_number)
+  first = @text_by_id(case_id, :subject(first_version))
   Set.of(first.placeholders().map(span => span.number))
 }
 
-// The index of each secret that each trail may have given away. A trail numbers all of the case's
-// subjects from 0, oldest first, and then its messages. A claim in main.stet says who may call it.
+// The index of each secret that each trail may have given away. A claim in main.stet says who may
+// call it.
 pub fn Threads.exposed_by(self, case_id: Str, trails: [Trail]) -> List<BitSet> {
-  old_count = @old_subjects.count_under(case_id)
-  count = old_count + @text_count(case_id)
-  exposure.of_each(trails, @secret_texts(case_id), count, (finder, number) => {
-    if number < old_count { return @old_subject(case_id, number).matches(finder) }
-    @text(case_id, number - old_count).matches(finder)
+  exposure.of_each(trails, @secret_texts(case_id), @text_ids(case_id), (finder, id) => {
+    @text_by_id(case_id, id).matches(finder)
   })
 }
+
+// Every subject that the case has had, and every message.
+fn Threads.text_ids(self, case_id: Str) -> List<TextId> {
+  var ids = List<TextId>()
+  for version in first_version..=@current_version(case_id) { ids.push(:subject(version)) }
+  for number in 1..@text_count(case_id) { ids.push(:message(number)) }
+
+  ids
+}
+
+fn Threads.current_version(self, case_id: Str) -> Int { @old_subjects.count_under(case_id) }
 
 // This stays private: whoever held a Masked could compare it with a guess, or mask it again with
 // fewer secrets.
@@ -208,8 +225,16 @@ fn Threads.text(self, case_id: Str, number: Int) -> Masked {
   @texts.get((case_id, number)) else panic("every subject and message has its text")
 }
 
-fn Threads.old_subject(self, case_id: Str, number: Int) -> Masked {
-  @old_subjects.get((case_id, number)) else panic("every rename keeps the subject that it replaced")
+fn Threads.old_subject(self, case_id: Str, version: Int) -> Masked {
+  @old_subjects.get((case_id, version)) else panic("a rename keeps the subject that it replaced")
+}
+
+fn Threads.text_by_id(self, case_id: Str, id: TextId) -> Masked {
+  match id {
+    :subject(version) if version < @current_version(case_id) => @old_subject(case_id, version)
+    :subject(_) => @text(case_id, subject_number)
+    :message(number) => @text(case_id, number)
+  }
 }
 
 pub fn Threads.add_text(edit self, case_id: Str, number: Int, text: Str) {
@@ -220,16 +245,18 @@ pub fn Threads.add_text(edit self, case_id: Str, number: Int, text: Str) {
   @texts.insert((case_id, number), Masked(text, @secret_texts(case_id), @clears_of(case_id).now))
 }
 
-// Makes this text the case's subject, and keeps the one that it had under `old_number`.
-pub fn Threads.replace_subject(edit self, case_id: Str, old_number: Int, text: Str) {
+// Makes this text the case's subject, and keeps the one that it had. Returns the new version.
+pub fn Threads.replace_subject(edit self, case_id: Str, text: Str) -> Int {
   proved require @has_secrets_of(case_id, text)
   claim if (old self).is_masked() { @is_masked() }
   claim @written(case_id, subject_number) == some(text.bytes)
   claim @keeps_or_retires_texts_of(old self)
 
-  @old_subjects.insert((case_id, old_number), @text(case_id, subject_number))
+  replaced = @current_version(case_id)
+  @old_subjects.insert((case_id, replaced), @text(case_id, subject_number))
   subject = Masked(text, @secret_texts(case_id), @clears_of(case_id).now)
   @texts.put((case_id, subject_number), subject)
+  version_after(replaced)
 }
 
 // Makes each candidate one of the case's secrets, unless it's one already.
@@ -486,14 +513,11 @@ pub fn Threads.only_changes_secrets_of(
     and @clears.all_changes(before.clears, (case_id, _, _) => may_change(case_id))
 }
 
-// Whether a change has kept every old subject, and has replaced only those that pass the test.
-pub fn Threads.only_replaces_subjects(
-  self,
-  before: Threads,
-  may_replace: fn(Text, Int) -> Bool,
-) -> Bool {
-  @old_subjects.all_changes(before.old_subjects, ((case_id, number), was, _) => {
-    was is none and may_replace(case_id, number)
+// Whether a change has kept every old subject, and has replaced one only with a new version that
+// passes the test.
+pub fn Threads.only_adds_versions(self, before: Threads, may_add: fn(Text, Int) -> Bool) -> Bool {
+  @old_subjects.all_changes(before.old_subjects, ((case_id, replaced), was, _) => {
+    was is none and may_add(case_id, version_after(replaced))
   })
 }
 
