@@ -11,7 +11,8 @@ limits src/main.stet
   // Whatever depends on a secret's text is closed to other modules, even if it's added later. The
   // first seven exceptions give only the masked text, and what's known of a secret besides its text.
   // Claims in src/main.stet say who may call the other eight.
-  only src/state may use src/threads.stet except src/threads.Threads.shown, src/threads.Threads.placeholders, src/threads.Threads.first_subject_hides, src/threads.Threads.origins, src/threads.Threads.text_count, src/threads.Threads.clears_of, src/threads.Threads.is_cleared, src/threads.Threads.unmasked_secret, src/threads.Threads.secret_number, src/threads.Threads.add_secrets, src/threads.Threads.add_text, src/threads.Threads.replace_subject, src/threads.Threads.exposed_by, src/threads.Threads.clear, src/threads.Threads.hide_again
+  only src/state may use src/threads.stet except src/threads.Threads.shown, src/threads.Threads.placeholders, src/threads.Threads.numbers_hidden_in, src/threads.Threads.origins, src/threads.Threads.text_count, src/threads.Threads.clears_of, src/threads.Threads.is_cleared, src/threads.Threads.unmasked_secret, src/threads.Threads.secret_number, src/threads.Threads.add_secrets, src/threads.Threads.add_text, src/threads.Threads.replace_subject, src/threads.Threads.exposed_by, src/threads.Threads.clear, src/threads.Threads.hide_again
+  only src/oldest_data may use src/threads.Threads.numbers_hidden_in
   only src/threads may use src/masking.stet except src/masking.placeholder
   only src/accounts may use members.set_role
   only src/privacy may use src/messages.add_message, src/renaming.rename_case, src/secrets.add_mark

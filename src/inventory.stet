@@ -6,8 +6,9 @@ import ./access { Access }
 import ./excerpts
 import ./knowers
 import ./masking
+import ./oldest_data
 import ./state { database, State }
-import ./threads { Kind, Origin, subject_number }
+import ./threads { Kind }
 
 pub fn add_routes(edit router: http.Router<Text>) { router.read("GET /cases/:id/secrets", list) }
 
@@ -75,31 +76,25 @@ pub fn entries(state: State, reader: Access) -> List<Entry> {
     none
   }
 
-  in_subject = first_places(state, reader, subject_number, 1)
-  in_messages = first_places(state, reader, 1, state.threads.text_count(reader.id))
-  in_first_subject = state.threads.first_subject_hides(reader.id)
+  origins = state.threads.origins(reader.id)
+  places = first_places(state, reader)
+  visible_in_oldest_data = oldest_data.visible_secrets(state, reader.id, origins)
   times_revealed = tally(revealed_numbers(state, reader))
   clears = state.threads.clears_of(reader.id)
   var listed = List<Entry>()
-  for index, origin in state.threads.origins(reader.id) {
+  for index, origin in origins {
     invariant listed.size == index
 
     number = index + 1
-    first_message = if in_first_subject.has(number) {
-      subject_number
-    } else {
-      in_messages.get(number)?.message
-    }
-
     listed.push(Entry {
       number,
       placeholder: masking.placeholder(number),
       kind: origin.kind,
       added_by: origin.added_by,
       added_at: origin.added_at,
-      first_place: in_subject.get(number) else in_messages.get(number),
+      first_place: places.get(number),
       was_visible: clears.ever.has(number)
-        or (origin.was_visible else was_placed_earlier(origin, first_message)),
+        or (origin.was_visible else visible_in_oldest_data.has(number)),
       shared: state.shares.has((reader.id, number)),
       cleared: clears.now.has(number),
       times_revealed: times_revealed.get(number) else 0,
@@ -132,20 +127,16 @@ fn tally(numbers: [Int]) -> Map<Int, Int> {
   counts
 }
 
-// The best that can be said of a secret whose origin doesn't say if it was visible. Such a
-// secret is older than any rename, so message 0 here is the case's first subject.
-fn was_placed_earlier(origin: Origin, first_message: Int?) -> Bool {
-  first_message is some(message) and message < origin.texts_before
-}
-
-// Among the messages `from..to`, by the secret's number.
-fn first_places(state: State, reader: Access, from: Int, to: Int) -> Map<Int, Place> {
+// By the secret's number.
+fn first_places(state: State, reader: Access) -> Map<Int, Place> {
   claim terminates
 
   var places = Map<Int, Place>()
-  for message in from..to {
+  for message in 0..state.threads.text_count(reader.id) {
+    placeholders = state.threads.placeholders(reader.id, message)
+    first_new = placeholders.find_where(span => not places.has(span.number)) else continue
     shown = state.threads.shown(reader.id, message)
-    for masking.Span { start, end, number } in state.threads.placeholders(reader.id, message) {
+    for masking.Span { start, end, number } in placeholders[first_new..] {
       if places.has(number) { continue }
       line = shown[..start].count("\n") + 1
       places[number] = Place { message, line, excerpt: excerpts.around(shown, start, end) }

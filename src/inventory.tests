@@ -48,10 +48,3 @@ test "a piece of what's already hidden looks like text that was never written" w
     for i in 1..=2 { expect listed.json_at("items.{i}.first_place") == "null" }
   })
 }
-
-test "a secret from before visibility was recorded goes by its first place" {
-  origin = Origin { kind: :marked, added_by: "ann", added_at: Moment.epoch(), texts_before: 2 }
-  expect was_placed_earlier(origin, 1)
-  expect not was_placed_earlier(origin, 2)
-  expect not was_placed_earlier(origin, none)
-}

@@ -1,6 +1,7 @@
 // Replaces known secrets with placeholders. A case's secrets are a list that only grows, and a
 // secret's number is its position there, counting from 1. `cleared` has the numbers of those that
 // aren't to be masked.
+import bitset { BitSet }
 import server/store
 import ./finder { Finder, Match }
 
@@ -368,6 +369,13 @@ pub fn Masked.placeholders(self) -> List<Span> {
   }
 
   placed
+}
+
+pub fn Masked.placeholder_numbers(self) -> BitSet {
+  var numbers = BitSet()
+  for span in @spans { numbers.add(span.number) }
+
+  numbers
 }
 
 // Where the finder's words are in the original, even under a placeholder.

@@ -21,13 +21,15 @@ pub type TextId = subject(version: Int) | message(number: Int)
 // How a secret was recognized.
 pub type Kind = labeled | connection | private_key | random | marked
 
-// All that's known of a secret but its text. `texts_before` counts the texts that had already been
-// saved by then, and `was_visible` says whether one of them was showing it, or a replaced subject
-// would have been. That's none for a secret from before it was recorded.
+// All that's known of a secret but its text. `was_visible` says whether a saved text was showing it
+// when it was added, or a replaced subject would have been.
 pub data Origin {
   kind: Kind,
   added_by: Text,
   added_at: Moment,
+
+  // This counts the texts that had been saved by then. Only oldest_data.stet reads it, for a secret
+  // that has no `was_visible`.
   texts_before: Int,
   was_visible: Bool? = none,
 }
@@ -193,11 +195,9 @@ pub fn Threads.placeholders(self, case_id: Str, number: Int) -> List<Span> {
   @text(case_id, number).placeholders()
 }
 
-// The numbers of the placeholders in the subject that the case was opened with, as it was last
-// shown.
-pub fn Threads.first_subject_hides(self, case_id: Str) -> Set<Size> {
-  first = @text_by_id(case_id, :subject(first_version))
-  Set.of(first.placeholders().map(span => span.number))
+// The number of each placeholder that the text had when it was last shown.
+pub fn Threads.numbers_hidden_in(self, case_id: Str, id: TextId) -> BitSet {
+  @text_by_id(case_id, id).placeholder_numbers()
 }
 
 // The index of each secret that each trail may have given away. A claim in main.stet says who may
