@@ -8,10 +8,17 @@ limits src/main.stet
   may edit ($DATA or data) including $MORE_DATA
   nobody may use saved_state.Tx.skip_proof
 
-  // Whatever depends on a secret's text is closed to other modules, even if it's added later. The
-  // first seven exceptions give only the masked text, and what's known of a secret besides its text.
-  // Claims in src/main.stet say who may call the other eight.
-  only src/state may use src/threads.stet except src/threads.Threads.shown, src/threads.Threads.placeholders, src/threads.Threads.numbers_hidden_in, src/threads.Threads.origins, src/threads.Threads.text_count, src/threads.Threads.clears_of, src/threads.Threads.is_cleared, src/threads.Threads.unmasked_secret, src/threads.Threads.secret_number, src/threads.Threads.add_secrets, src/threads.Threads.add_text, src/threads.Threads.replace_subject, src/threads.Threads.exposed_by, src/threads.Threads.clear, src/threads.Threads.hide_again
+  // Whatever depends on a secret's text is closed to other modules, even if it's added later. A
+  // limit can't be split over lines, so here is why each exception is safe:
+  // - shown, placeholders and numbers_hidden_in tell only of the masked text.
+  // - origins, text_count, clears_of and is_cleared give counts, and what's known of a secret
+  //   besides its text.
+  // - unmasked_secret gives a secret away, and secret_number and exposed_by could test a guess.
+  //   Claims in src/main.stet say who may call them.
+  // - add_secrets, add_text, replace_subject, clear and hide_again change what's masked. Claims in
+  //   src/main.stet say who may call these too.
+  only src/state may use src/threads.stet except Threads.shown, Threads.placeholders, Threads.origins, Threads.text_count, Threads.clears_of, Threads.is_cleared, Threads.numbers_hidden_in, Threads.unmasked_secret, Threads.secret_number, Threads.exposed_by, Threads.add_secrets, Threads.add_text, Threads.replace_subject, Threads.clear, Threads.hide_again
+
   only src/oldest_data may use src/threads.Threads.numbers_hidden_in
   only src/threads may use src/masking.stet except src/masking.placeholder
   only src/accounts may use members.set_role
