@@ -19,6 +19,7 @@ limits src/main.stet
   //   src/main.stet say who may call these too.
   only src/state may use src/threads.stet except Threads.shown, Threads.placeholders, Threads.origins, Threads.text_count, Threads.clears_of, Threads.is_cleared, Threads.numbers_hidden_in, Threads.unmasked_secret, Threads.secret_number, Threads.exposed_by, Threads.add_secrets, Threads.add_text, Threads.replace_subject, Threads.clear, Threads.hide_again
 
+  only src/texts may use src/threads.Threads.add_text, src/threads.Threads.replace_subject
   only src/oldest_data may use src/threads.Threads.numbers_hidden_in
   only src/threads may use src/masking.stet except src/masking.placeholder
   only src/accounts may use members.set_role

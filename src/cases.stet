@@ -8,6 +8,7 @@ import ./accounts
 import ./messages { MessageText }
 import ./secrets
 import ./state { Case, database, State }
+import ./texts
 import ./threads { subject_number }
 
 const max_cases_per_customer = 1_000
@@ -33,13 +34,12 @@ fn open(caller: SignedIn<Text>, request: Request, new: NewCase) -> Response {
       customer: accounts.acting_person(tx),
       opened_at: tx.now,
       active_at: tx.now,
-      size: new.subject.size,
     })
 
     writer = access.to_change(state, tx, id, :write)
     secrets.learn_from(edit state, tx, writer, new.subject)
     secrets.learn_from(edit state, tx, writer, new.text)
-    state.threads.add_text(id, subject_number, new.subject)
+    texts.add(edit state, id, subject_number, new.subject)
     _ = messages.append(edit state, tx, writer, new.text, quote: none)
     Created(Opened { id }).respond()
   })

@@ -10,15 +10,15 @@ import ./detect/detect
 import ./paging { Page, Wanted }
 import ./secrets
 import ./state { database, Message, State }
+import ./texts
 import ./threads { Threads }
 import ./excerpts
 
 pub type MessageText = Text
   where not it.is_blank() and it.size <= 65_536, "must have 1 to 65,536 bytes"
 
-// A new secret is masked in the whole thread in one change, so these bound how long that takes.
+// A new secret is masked in the whole thread in one change, so this bounds how long that takes.
 const max_messages = 1_000
-const max_case_size = 2 << 20
 
 pub fn add_routes(edit router: http.Router<Text>) {
   router.write("POST /cases/:id/messages", post)
@@ -30,18 +30,14 @@ pub fn append(edit state: State, tx: Tx, to: Access, text: MessageText, quote: I
   proved require state.threads.has_secrets_of(to.id, text)
 
   number = state.messages.count_under(to.id) + 1
-  state.threads.add_text(to.id, number, text)
+  texts.add(edit state, to.id, number, text)
   state.messages.insert((to.id, number), Message {
     author: accounts.acting_person(tx),
     sent_at: tx.now,
     quote,
   })
 
-  state.update_case(to.id, case => {
-    case.size += text.size
-    case.active_at = tx.now
-  })
-
+  state.update_case(to.id, case => case.active_at = tx.now)
   number
 }
 
@@ -49,19 +45,11 @@ pub data NewMessage is Json { text: MessageText, quote: Int? }
 
 fn check_message(state: State, to: Access, new: NewMessage) {
   count = state.messages.count_under(to.id)
-  if count >= max_messages { fail case_full() }
-  check_size(to, new.text)
+  if count >= max_messages { fail texts.case_full() }
+  texts.check_size(to, new.text)
   if new.quote is some(quoted) and not 1 <= quoted <= count {
     fail error.bad_request("The case has no such message to quote.", code: "no_such_message")
   }
-}
-
-pub fn check_size(to: Access, text: Str) {
-  if to.case.size + text.size > max_case_size { fail case_full() }
-}
-
-fn case_full() -> error.Error {
-  error.conflict("This case is full. Open another.", code: "case_full")
 }
 
 // A write's reply is stored for repeats, and a secret that's marked later wouldn't be masked there.

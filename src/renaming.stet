@@ -8,9 +8,9 @@ import ./access
 import ./accounts
 import ./cases { Subject }
 import ./detect/detect
-import ./messages
 import ./secrets
 import ./state { Case, database, State }
+import ./texts
 import ./threads { Threads }
 
 const max_renames = 100
@@ -60,10 +60,9 @@ pub fn rename_case(edit state: State, tx: Tx, id: Str, new: NewSubject) -> Respo
     fail error.conflict("This case has been renamed too many times.", code: "too_many_renames")
   }
 
-  messages.check_size(writer, new.subject)
+  texts.check_size(writer, new.subject)
   secrets.learn_from(edit state, tx, writer, new.subject)
-  version = state.threads.replace_subject(writer.id, new.subject)
+  version = texts.replace_subject(edit state, writer.id, new.subject)
   state.renames.insert((writer.id, version), accounts.acting_person(tx))
-  state.update_case(writer.id, case => case.size += new.subject.size)
   http.empty(204)
 }

@@ -12,8 +12,8 @@ pub const admin_role = 2
 // A member's name never changes, so rows keep it beside the id.
 pub data Person { id: Text, name: Text }
 
-// `size` counts the bytes of the messages and of every subject that it has had. `shift` goes up
-// whenever the engineer is replaced or leaves the staff.
+// `size` counts the bytes of the messages and of every subject that it has had, and texts.stet
+// keeps it. `shift` goes up whenever the engineer is replaced or leaves the staff.
 pub data Case {
   customer: Person,
   engineer: Person? = none,
