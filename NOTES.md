@@ -25,6 +25,8 @@
 13. Anyone who signs up can be invited, and can be put on the staff. That leaves out older accounts
     that are named by an email address.
 
+README.md's warnings say where the oldest data, or a damaged data file, falls short of these.
+
 ## Other rules
 These are the ones that neither SPEC.md nor README.md gives.
 
@@ -39,8 +41,13 @@ These are the ones that neither SPEC.md nor README.md gives.
 - A message is searched for likely secrets only when it's sent, and not again by a later version.
 - In a command or a sentence, a closing quote, bracket, comma, semicolon or full stop isn't taken as
   part of a password that's not in quotes.
-- A connection string's settings are on one line, with `;`, `,` or `&` between them. Its password is
-  the one named `Password`, `Passwd`, `Pwd`, `AccountKey` or `SharedAccessKey`.
+- A connection string is a line of settings, with `;`, `,` or `&` between them, of which one besides the
+  password has a well-known name, such as `Server` or `User Id`. So `DB_PASSWORD=k3;Zq=9vX` is one
+  password. A string's password is named `Password`, `Passwd`, `Pwd`, `AccountKey` or `SharedAccessKey`.
+- Its next setting is a separator, a name and an `=`, even in a URL such as
+  `redis://:[REDACTED]@example.com`. Without one, the password ends as any value does, or with
+  the quote or element around the string, or in a URL at the last `@` before the host's path.
+- Where a whole connection string is a secret, its password or token is one too.
 - A mark is trimmed of spaces, can't contain a placeholder, and needn't be in the thread yet.
 - Marking a text that's secret already puts the marker's name in that secret's `marked_again_by`.
   Writing or marking a secret that an engineer added doesn't open it to the customer.
@@ -76,7 +83,7 @@ These are the ones that neither SPEC.md nor README.md gives.
 
 ### Limits
 - A search has up to 500 bytes, a message 65,536 and a mark 8,192. A case has up to 1,000 messages,
-  2 MiB of text, 1,000 detected secrets and 50 guests, and a customer up to 1,000 cases, open or closed.
+  1,000 detected secrets and 50 guests, and a customer up to 1,000 cases, open or closed.
   Past those, a write is refused whole. There's no other quota, and nothing deletes a case or an account.
 - The customer may add 200 secrets to a case by marking, and its engineers share another 200. A
   secret counts for whoever added it, and a detected one counts for neither side.
@@ -92,3 +99,19 @@ These are the ones that neither SPEC.md nor README.md gives.
 - The store's 422 and 507 may depend on the secrets, since a known one takes less time and room than
   a new one. So wrong guesses may be refused unseen where a right one is accepted.
 - A member may have 16 requests open at once.
+
+### Refusals
+A rename, a share, a clear or a reveal is refused for the first of these that applies.
+
+| Status | For | When |
+|-|-|-|
+| 400 | a rename | The subject is blank, or over 500 bytes |
+| 404 | all | You have no part in the case |
+| 403 `not_allowed` | all | Your part may not do this |
+| 409 `case_closed` | a rename, an engineer's reveal | The case is closed |
+| 409 `too_many_renames` | a rename | The case has been renamed 100 times |
+| 409 `case_full` | a rename | It would have over 2 MiB of text, counting its old subjects |
+| 409 `too_many_secrets` | a rename | It has no room for the secrets in the subject |
+| 404 `no_such_secret` | a share, a clear, a reveal | No secret has that number |
+| 403 `not_shared` | a clear, the customer's reveal | The secret isn't open to the customer |
+| 409 `marked_secret` | a clear | Someone has marked the secret, first or again |
