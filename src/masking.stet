@@ -14,6 +14,12 @@ pub const placeholder_start = "[hidden-"
 
 pub fn placeholder(number: Int) -> Text { "{placeholder_start}{number}]" }
 
+// This is quicker than writing it out, and a case may have two million placeholders.
+fn placeholder_size(number: Int) -> Int {
+  digits = number.ilog10() + 1
+  placeholder_start.size + digits + "]".size
+}
+
 // Where one secret is in a text.
 pub data Span { start: Size, end: Size, number: Size }
 
@@ -363,7 +369,7 @@ pub fn Masked.placeholders(self) -> List<Span> {
   var placed = List<Span>(), done: Size = 0, end: Size = 0
   for span in @spans {
     start = end + max(span.start - done, 0)
-    end = start + placeholder(span.number).size
+    end = start + placeholder_size(span.number)
     placed.push(Span { start, end, number: span.number })
     done = span.end
   }

@@ -24,6 +24,10 @@ test "a secret isn't looked for in a placeholder" {
   expect mask("tiger hidden", ["tiger", "hidden"]) == "[hidden-1] [hidden-2]"
 }
 
+test "a placeholder's size is known without writing it out" {
+  for number in 1..=10_000 { expect placeholder_size(number) == placeholder(number).size }
+}
+
 type Word = List<Letter> where 3 <= it.size <= 5
 
 // The bytes that are in no occurrence of any secret, found the slow way.
